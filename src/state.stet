@@ -1,0 +1,38 @@
+// The stored data, and the rules that every change to it has to pass.
+import server/saved_state { Tx }
+import server/store
+import ./tickets { Ticket }
+
+pub data TicketIndexes { employee: store.Index<Text> }
+
+pub TicketIndexes is store.Indexes<Text, Ticket> {
+  fn add_keys(edit self, _id: Text, ticket: Ticket) { @employee.add(ticket.employee.id) }
+}
+
+pub type State {
+  pub tickets: store.Table<Text, Ticket, store.InMemory, TicketIndexes> = store.Table(),
+}
+
+pub State is store.Tables
+
+pub const database = saved_state.Database<State>.new()
+
+pub State is saved_state.Stored {
+  keeps_members = true
+
+  // This runs after every change. If a rule is broken, nothing is saved.
+  fn rules(before: State, after: State, edit tx: Tx) {
+    State { tickets } = after  // A new table won't compile until it's listed here.
+
+    own_tickets =
+      tickets.all_new_values(before.tickets, ticket => ticket.employee.id, id => id == tx.user_id)
+    tx.guard_rule("a ticket belongs to the employee who filed it", own_tickets)
+
+    few_tickets = tickets.count_by(it => it.employee, tx.user_id) <= 10_000
+    tx.guard_rule(
+      "an employee has at most 10,000 tickets",
+      few_tickets,
+      message: "You have too many tickets.",
+    )
+  }
+}

@@ -1,0 +1,31 @@
+// These tests break each rule in `State.rules` on purpose. The routes never do, so nothing else
+// would notice if a rule were weakened or removed.
+import ./tickets { Person }
+
+fn person(name: Str) -> Person { Person { id: name, name } }
+
+fn add_ticket(edit state: State, id: Str, employee: Str) {
+  ticket = Ticket { employee: person(employee), subject: "No mail", opened_at: Moment.epoch() }
+  state.tickets.put(id, ticket)
+}
+
+// Returns whether the rules let `user_id` make this edit, starting from a State in which Ann has
+// the ticket "t".
+fn is_allowed(user_id: Str, make_edit: fn(edit State)) -> Bool {
+  var before = State {}
+  add_ticket(edit before, "t", "ann")
+  var after = copy before, tx = saved_state.fake_tx(user_id, Moment.epoch())
+  make_edit(edit after)
+  saved_state.run_rules(before, after, edit tx)
+  tx.broken_rule is none
+}
+
+test "a ticket belongs to the employee who filed it" {
+  expect is_allowed("bo", state => add_ticket(edit state, "u", "bo"))
+  expect not is_allowed("bo", state => add_ticket(edit state, "u", "ann"))
+}
+
+test "an employee has at most 10,000 tickets" {
+  expect is_allowed("ann", state => for i in 1..10_000 { add_ticket(edit state, "{i}", "ann") })
+  expect not is_allowed("ann", state => for i in 0..10_000 { add_ticket(edit state, "{i}", "ann") })
+}
