@@ -8,6 +8,10 @@ with scenarios
 
 fn set_up_customer(name: Str) -> Customer {
   (owner, spare) = (sign_up(name), log_in(name))
+  settings = `{"mail":{"signature":"NAME's mail"},"pay":"NAME's pay"}`.replace("NAME", name)
+  _ = owner.put("/settings", settings)
+  _ = owner.put("/settings/mail", `{"signature":"NAME"}`.replace("NAME", name))
+  _ = owner.get("/settings/mail")
   Customer { people: [owner], leavers: [(spare, spare.new_request("POST", "/logout", ""))] }
 }
 

@@ -1,6 +1,8 @@
 // The stored data, and the rules that every change to it has to pass.
+import server/private_rows { Private }
 import server/saved_state { Tx }
 import server/store
+import ./setting_tree { Settings }
 import ./tickets { Ticket }
 
 pub data TicketIndexes { employee: store.Index<Text> }
@@ -10,6 +12,7 @@ pub TicketIndexes is store.Indexes<Text, Ticket> {
 }
 
 pub type State {
+  pub settings: store.Table<Text, Private<Settings>> = store.Table(),  // by employee
   pub tickets: store.Table<Text, Ticket, store.InMemory, TicketIndexes> = store.Table(),
 }
 
@@ -22,7 +25,10 @@ pub State is saved_state.Stored {
 
   // This runs after every change. If a rule is broken, nothing is saved.
   fn rules(before: State, after: State, edit tx: Tx) {
-    State { tickets } = after  // A new table won't compile until it's listed here.
+    State { settings, tickets } = after  // A new table won't compile until it's listed here.
+
+    own_settings = settings.all_changes(before.settings, (employee, _, _) => employee == tx.user_id)
+    tx.guard_rule("only an employee changes their settings", own_settings)
 
     own_tickets =
       tickets.all_new_values(before.tickets, ticket => ticket.employee.id, id => id == tx.user_id)

@@ -29,3 +29,9 @@ test "an employee has at most 10,000 tickets" {
   expect is_allowed("ann", state => for i in 1..10_000 { add_ticket(edit state, "{i}", "ann") })
   expect not is_allowed("ann", state => for i in 0..10_000 { add_ticket(edit state, "{i}", "ann") })
 }
+
+test "only an employee changes their settings" {
+  empty = Private("ann", Settings.empty())
+  expect is_allowed("ann", state => state.settings.put("ann", empty))
+  expect not is_allowed("bo", state => state.settings.put("ann", empty))
+}

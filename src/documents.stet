@@ -1,0 +1,78 @@
+// Converts between nested JSON and the flat nodes that settings are kept as.
+import error
+import json { Tree }
+import ./pointers { Pointer }
+import ./setting_tree { Node, Nodes }
+
+// What a client wants a branch to hold. `nodes` also has the records that lead to the branch.
+pub type Document { pub readonly nodes: Nodes = Map(), size: Int = 0 }
+
+// The document that removes a branch.
+pub fn Document.empty() -> Document { Document {} }
+
+// Reads the JSON that's meant for the branch at `top`.
+pub fn parse(top: Pointer, tree: Tree) -> Document {
+  if top.is_empty() and tree is not :object(_) {
+    fail error.bad_request("the top of the settings has to be a record", code: "not_a_record")
+  }
+
+  var document = Document {}
+  for size in 1..top.size { document.add(copy top[..size], :record) }
+  document.add_tree(top, tree)
+  document
+}
+
+fn Document.add_tree(edit self, path: Pointer, tree: Tree) {
+  if not pointers.is_valid(path) { fail bad_path() }
+
+  if tree is :object(fields) {
+    if not path.is_empty() { @add(path, :record) }
+    for i, name in fields.names { @add_tree(copy path + [copy name], fields.values[i]) }
+  } else if tree.is_within(json.max_size, pointers.max_levels) {
+    @add(path, :value(tree.json()))
+  } else {
+    fail error.bad_request("a list is nested too deeply", code: "too_deep")
+  }
+}
+
+// Each node repeats its path, so a small body could take a great deal of memory without this limit.
+fn Document.add(edit self, path: Pointer, node: Node) {
+  @size += setting_tree.size_of(path, node)
+  if @size > setting_tree.max_size { fail too_large() }
+  @nodes[path] = node
+}
+
+pub fn bad_path() -> error.Error {
+  error.bad_request(
+    "a path is malformed or too long, or has a name that can't be used",
+    code: "bad_path",
+  )
+}
+
+pub fn too_large() -> error.Error {
+  error.new(413, "the settings would be too large", code: "too_large")
+}
+
+// Writes the branch at `top` from its nodes, with each record's names in order. Returns none if
+// there's nothing there.
+pub fn render(top: Pointer, nodes: Nodes) -> Text? {
+  if not top.is_empty() and not nodes.has(top) { return none }
+
+  var tree = empty_record()
+  for path in nodes.keys().sorted() {
+    part = match nodes[path] {
+      :record => empty_record()
+      :value(text) => Tree.read_json(text) else panic("a value is stored as JSON")
+    }
+
+    if path == top {
+      tree = part
+    } else if not tree.put_at(path[top.size..].map(name => name[..]), part) {
+      panic("a node's parent is a record")
+    }
+  }
+
+  tree.json()
+}
+
+fn empty_record() -> Tree { json.from_members([]) }

@@ -1,0 +1,23 @@
+// What several routes read from a request, and how they word a refusal.
+import error
+import server/http
+import /src/documents
+import /src/pointers { Pointer }
+import /src/setting_tree { Refusal }
+
+// The routes that take settings accept a body as large as the settings themselves, with as much
+// again for white space.
+pub const large_bodies = http.Options { max_body: 2 * setting_tree.max_size }
+
+// The pointer that a route's final `*` matched.
+pub fn pointer_in(rest: http.Rest) -> Pointer {
+  pointers.parse("/{rest.text}") else fail documents.bad_path()
+}
+
+pub fn error_for(refusal: Refusal) -> error.Error {
+  match refusal {
+    :value_in_the_way =>
+      error.conflict("there's a value where a record is needed", code: "value_in_the_way")
+    :too_large => documents.too_large()
+  }
+}
