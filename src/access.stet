@@ -1,11 +1,28 @@
 // Who may do what. Handlers reach rows through these functions, and don't test the caller
 // themselves.
+import error
+import json { Json }
 import server/http
 import server/private_rows { Private, Reader }
 import server/saved_state { Tx }
 import ./setting_tree { Settings }
 import ./state { State }
-import ./tickets { Person }
+import ./tickets { Person, Ticket }
+
+// Each role includes those with a lower rank, but none of them opens anyone else's settings.
+pub table Role | rank: Int {
+  employee     | 0
+  technician   | 1
+  admin        | 2
+}
+
+pub Role is Json
+
+pub fn is_staff(rank: Int) -> Bool { rank >= Role.technician.rank }
+
+pub fn check_admin(caller: http.Staff<Text>) {
+  if caller.role < Role.admin.rank { fail error.forbidden("only an admin may do that") }
+}
 
 // The member who a change is made for.
 pub fn actor(tx: Tx) -> Person {
@@ -13,6 +30,28 @@ pub fn actor(tx: Tx) -> Person {
 
   member = tx.members.get(tx.user_id) else panic("the store checked that the caller is a member")
   Person { id: tx.user_id, name: member.name }
+}
+
+// A ticket is for its employee and the help desk. Anyone else gets 404, as if it didn't exist.
+pub fn ticket(state: State, member_id: Str, rank: Int, id: Str) -> Ticket {
+  found = error.found(state.tickets.get(id))
+  if found.employee.id != member_id and not is_staff(rank) { fail error.not_found() }
+  found
+}
+
+// The member with this name, if they may work on the ticket.
+pub fn technician_for(tx: Tx, on: Ticket, name: Str) -> Person {
+  member = tx.members.by_name(name) else fail not_a_technician()
+  if not is_staff(member.role) { fail not_a_technician() }
+  if member.id == on.employee.id {
+    fail error.conflict("nobody works on their own ticket", code: "own_ticket")
+  }
+
+  Person { id: member.id, name: member.name }
+}
+
+fn not_a_technician() -> error.Error {
+  error.conflict("no technician has that name", code: "not_a_technician")
 }
 
 // An employee, acting on their own account.

@@ -10,7 +10,7 @@ import server/http
 import server/members
 import server/private_rows
 import server/saved_state
-import ./access
+import ./access { Role }
 import ./routes/account_routes
 import ./routes/setting_routes
 import ./routes/ticket_routes
@@ -37,6 +37,7 @@ pub fn main() {
   port = settings.port("PORT") else 8080
 
   http_config = http.Config {
+    staff_role: Role.technician.rank,
     max_body: 65_536,
     logged_params: ["id"],  // The log shows each write's :id, so it mustn't be a secret.
   }
@@ -44,6 +45,7 @@ pub fn main() {
   // Check the settings first, since opening the data may upgrade it, and that can't be undone.
   http_config.validate(host)
   with saved_state.Store = database.open() {
+    members.add_admin_from_env("ADMIN_NAME", "ADMIN_PASSWORD", database, Role.admin.rank)
     cores.each(config.core_count(port), _ => {
       http.serve(
         host,

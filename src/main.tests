@@ -2,7 +2,7 @@
 import server/access_test { Customer }
 import server/request_search
 import server/scenarios
-import ./scenes { log_in, sign_up, with_server }
+import ./scenes { admin, assign, file_ticket, hire, log_in, sign_up, with_server }
 
 with scenarios
 
@@ -12,7 +12,16 @@ fn set_up_customer(name: Str) -> Customer {
   _ = owner.put("/settings", settings)
   _ = owner.put("/settings/mail", `{"signature":"NAME"}`.replace("NAME", name))
   _ = owner.get("/settings/mail")
-  Customer { people: [owner], leavers: [(spare, spare.new_request("POST", "/logout", ""))] }
+
+  technician = hire("{name}_technician")
+  ticket = file_ticket(owner)
+  _ = assign(technician, ticket, technician.name)
+  Customer {
+    people: [owner],
+    staff: [admin(), technician],
+    staff_only: ["/queue", "/tickets/:id/assign", "/members/*"],
+    leavers: [(spare, spare.new_request("POST", "/logout", ""))],
+  }
 }
 
 test "each route keeps employees apart" {

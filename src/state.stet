@@ -5,10 +5,14 @@ import server/store
 import ./setting_tree { Settings }
 import ./tickets { Ticket }
 
-pub data TicketIndexes { employee: store.Index<Text> }
+// Only open tickets are in `waiting_since`.
+pub data TicketIndexes { employee: store.Index<Text>, waiting_since: store.Index<Moment> }
 
 pub TicketIndexes is store.Indexes<Text, Ticket> {
-  fn add_keys(edit self, _id: Text, ticket: Ticket) { @employee.add(ticket.employee.id) }
+  fn add_keys(edit self, _id: Text, ticket: Ticket) {
+    @employee.add(ticket.employee.id)
+    if ticket.is_open() { @waiting_since.add(ticket.opened_at) }
+  }
 }
 
 pub type State {
@@ -33,6 +37,9 @@ pub State is saved_state.Stored {
     own_tickets =
       tickets.all_new_values(before.tickets, ticket => ticket.employee.id, id => id == tx.user_id)
     tx.guard_rule("a ticket belongs to the employee who filed it", own_tickets)
+
+    closed_for_good = tickets.all_old_rows(before.tickets, ticket => ticket.is_open())
+    tx.guard_rule("a closed ticket never changes", closed_for_good)
 
     few_tickets = tickets.count_by(it => it.employee, tx.user_id) <= 10_000
     tx.guard_rule(

@@ -4,6 +4,12 @@ import server/http
 import /src/documents
 import /src/pointers { Pointer }
 import /src/setting_tree { Refusal }
+import /src/tickets { Ticket }
+
+type PageSize = Int where 1 <= it <= 200
+
+// `from` is the `next` of the previous page.
+pub data Paging is http.Query { from: Text = "", limit: PageSize = 50 }
 
 // The routes that take settings accept a body as large as the settings themselves, with as much
 // again for white space.
@@ -19,5 +25,11 @@ pub fn error_for(refusal: Refusal) -> error.Error {
     :value_in_the_way =>
       error.conflict("there's a value where a record is needed", code: "value_in_the_way")
     :too_large => documents.too_large()
+  }
+}
+
+pub fn check_open(ticket: Ticket) {
+  if not ticket.is_open() {
+    fail error.conflict("the ticket is closed", code: "ticket_closed")
   }
 }

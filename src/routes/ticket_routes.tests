@@ -1,14 +1,51 @@
 import server/scenarios { anonymous }
-import /src/scenes { sign_up, with_server }
+import /src/scenes { admin, assign, file_ticket, hire, sign_up, with_server }
 
 with scenarios
 
-test "an employee files a ticket" {
+test "an employee files a ticket, which only they and the help desk see" {
   with_server(() => {
-    ann = sign_up("ann")
+    (ann, bo, tess) = (sign_up("ann"), sign_up("bo"), hire("tess"))
     filed = ann.post("/tickets", `{"subject":"No mail"}`)
     expect filed.status() == 201 and filed.text_at("employee") == "ann"
     expect ann.post("/tickets", `{"subject":""}`).status() == 400
     expect anonymous().post("/tickets", `{"subject":"No mail"}`).status() == 401
+
+    id = filed.text_at("id")
+    expect ann.get("/tickets").text_at("tickets.0.id") == id
+    expect tess.get("/queue").text_at("tickets.0.id") == id
+    expect tess.get("/tickets/{id}").body == filed.body
+    expect bo.get("/tickets").int_at("tickets.size") == 0
+    expect bo.get("/tickets/{id}").status() == 404 and bo.get("/queue").status() == 403
+    expect bo.post("/tickets/{id}/close", "").status() == 404
+  })
+}
+
+test "the help desk assigns a ticket to a technician, until it's closed" {
+  with_server(() => {
+    (ann, tess) = (sign_up("ann"), hire("tess"))
+    _ = sign_up("bo")
+    id = file_ticket(ann)
+    expect assign(ann, id, "tess").status() == 403
+    expect assign(tess, id, "bo").text_at("error") == "not_a_technician"
+    expect assign(tess, file_ticket(tess), "tess").text_at("error") == "own_ticket"
+    expect assign(tess, id, "tess").text_at("technician") == "tess"
+    expect tess.post("/tickets/{id}/assign", `{}`).status() == 400
+    expect tess.post("/tickets/{id}/assign", `{"technician":null}`).json_at("technician") == "null"
+
+    expect ann.post("/tickets/{id}/close", "").status() == 200
+    expect assign(tess, id, "tess").text_at("error") == "ticket_closed"
+    expect not tess.get("/queue").contains(id)
+  })
+}
+
+test "only an admin gives roles" {
+  with_server(() => {
+    (ann, tess) = (sign_up("ann"), hire("tess"))
+    expect ann.put("/members/ann/role", `{"role":"technician"}`).status() == 403
+    expect tess.put("/members/ann/role", `{"role":"technician"}`).status() == 403
+    expect admin().put("/members/zed/role", `{"role":"technician"}`).status() == 404
+    expect admin().put("/members/tess/role", `{"role":"employee"}`).status() == 204
+    expect tess.get("/queue").status() == 403
   })
 }
