@@ -5,6 +5,7 @@ import json { Json }
 import server/http
 import server/private_rows { Private, Reader }
 import server/saved_state { Tx }
+import ./sessions { Reason, Session }
 import ./setting_tree { Settings }
 import ./state { State }
 import ./tickets { Person, Ticket }
@@ -39,6 +40,17 @@ pub fn ticket(state: State, member_id: Str, rank: Int, id: Str) -> Ticket {
   found
 }
 
+// A ticket, for something that only its employee may do.
+pub fn own_ticket(state: State, tx: Tx, id: Str) -> Ticket {
+  found = ticket(state, tx.user_id, tx.role, id)
+  if found.employee.id != tx.user_id { fail only_the_employee() }
+  found
+}
+
+fn only_the_employee() -> error.Error {
+  error.forbidden("only the employee may do that", code: "not_the_employee")
+}
+
 // The member with this name, if they may work on the ticket.
 pub fn technician_for(tx: Tx, on: Ticket, name: Str) -> Person {
   member = tx.members.by_name(name) else fail not_a_technician()
@@ -52,6 +64,21 @@ pub fn technician_for(tx: Tx, on: Ticket, name: Str) -> Person {
 
 fn not_a_technician() -> error.Error {
   error.conflict("no technician has that name", code: "not_a_technician")
+}
+
+pub fn is_party_to(found: Session, member_id: Str, rank: Int) -> Bool {
+  found.employee.id == member_id or (found.technician.id == member_id and is_staff(rank))
+}
+
+// A session is for its employee and its technician. Anyone else gets 404.
+pub fn session(state: State, member_id: Str, rank: Int, id: Str) -> Session {
+  found = error.found(state.sessions.get(id))
+  if not is_party_to(found, member_id, rank) { fail error.not_found() }
+  found
+}
+
+pub fn reason_for_ending(found: Session, tx: Tx) -> Reason {
+  if found.employee.id == tx.user_id { :ended_by_employee } else { :ended_by_technician }
 }
 
 // An employee, acting on their own account.

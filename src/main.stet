@@ -12,6 +12,7 @@ import server/private_rows
 import server/saved_state
 import ./access { Role }
 import ./routes/account_routes
+import ./routes/session_routes
 import ./routes/setting_routes
 import ./routes/ticket_routes
 import ./state { database }
@@ -21,6 +22,7 @@ claim never uses private_rows.read_as except [access.owner_for, access.owner_in]
 
 fn add_routes(edit router: http.Router<Text>) {
   account_routes.add_routes(edit router)
+  session_routes.add_routes(edit router)
   setting_routes.add_routes(edit router)
   ticket_routes.add_routes(edit router)
   router.health("/healthz", () => true)

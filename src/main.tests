@@ -2,7 +2,7 @@
 import server/access_test { Customer }
 import server/request_search
 import server/scenarios
-import ./scenes { admin, assign, file_ticket, hire, log_in, sign_up, with_server }
+import ./scenes { admin, assign, file_ticket, hire, log_in, open_session, sign_up, with_server }
 
 with scenarios
 
@@ -16,6 +16,7 @@ fn set_up_customer(name: Str) -> Customer {
   technician = hire("{name}_technician")
   ticket = file_ticket(owner)
   _ = assign(technician, ticket, technician.name)
+  _ = open_session(owner, ticket, technician.name, ["/mail", "/vpn"])
   Customer {
     people: [owner],
     staff: [admin(), technician],

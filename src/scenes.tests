@@ -1,7 +1,8 @@
 // Helpers for the tests that run the real server on a simulated network, disk and clock.
 import json
-import server/scenarios { Reply, TestClient, anonymous, as_user }
+import server/scenarios { Reply, TestClient, anonymous, as_user, wait }
 import ./main
+import ./sessions { Reason }
 
 pub fn with_server(scene: fn()) {
   scenarios.run(main.main, settings: ["ADMIN_NAME=root", "ADMIN_PASSWORD=root password"], scene)
@@ -33,4 +34,39 @@ pub fn file_ticket(employee: TestClient) -> Text {
 
 pub fn assign(by: TestClient, ticket: Str, technician: Str) -> Reply {
   by.post("/tickets/{ticket}/assign", json.object().put("technician", technician).finish())
+}
+
+// Opens a session for half an hour.
+pub fn open_session(by: TestClient, ticket: Str, technician: Str, branches: List<Text>) -> Reply {
+  body = json.object().put("technician", technician).put("branches", branches).put("minutes", 30)
+  by.post("/tickets/{ticket}/sessions", body.finish())
+}
+
+// Ann, her ticket, and a session on it for Tess. `session` is that session's address.
+pub data Desk { ann: TestClient, tess: TestClient, ticket: Text, session: Text }
+
+pub const anns_settings = `{"mail":{"forward":{"to":"home"},"signature":"Ann"},"pay":{"iban":"DE89"},"vpn":{"host":"old","port":1}}`
+
+// Sets up a Desk whose session covers /mail/signature and /vpn.
+pub fn set_up_desk() -> Desk {
+  (ann, tess) = (sign_up("ann"), hire("tess"))
+  expect ann.put("/settings", anns_settings).status() == 204
+  ticket = file_ticket(ann)
+  expect assign(tess, ticket, "tess").status() == 200
+  id = open_session(ann, ticket, "tess", ["/mail/signature", "/vpn"]).text_at("id")
+  Desk { ann, tess, ticket, session: "/sessions/{id}" }
+}
+
+// Does what should end the session for this reason.
+pub fn Desk.end_session(self, reason: Reason) {
+  reply = match reason {
+    :expired => return wait(30m)
+    :ended_by_employee => @ann.post("{@session}/end", "")
+    :ended_by_technician => @tess.post("{@session}/end", "")
+    :ticket_closed => @tess.post("/tickets/{@ticket}/close", "")
+    :ticket_reassigned => assign(@tess, @ticket, "root")
+    :technician_left => admin().put("/members/tess/role", `{"role":"employee"}`)
+  }
+
+  expect reply.status() is 200 | 204
 }

@@ -2,6 +2,7 @@
 import server/private_rows { Private }
 import server/saved_state { Tx }
 import server/store
+import ./sessions { Reason, Session }
 import ./setting_tree { Settings }
 import ./tickets { Ticket }
 
@@ -15,21 +16,38 @@ pub TicketIndexes is store.Indexes<Text, Ticket> {
   }
 }
 
+pub data SessionIndexes { ticket: store.Index<Text>, unended_by_technician: store.Index<Text> }
+
+pub SessionIndexes is store.Indexes<Text, Session> {
+  fn add_keys(edit self, _id: Text, session: Session) {
+    @ticket.add(session.ticket)
+    if session.ending is none { @unended_by_technician.add(session.technician.id) }
+  }
+}
+
 pub type State {
   pub settings: store.Table<Text, Private<Settings>> = store.Table(),  // by employee
   pub tickets: store.Table<Text, Ticket, store.InMemory, TicketIndexes> = store.Table(),
+  pub sessions: store.Table<Text, Session, store.InMemory, SessionIndexes> = store.Table(),
 }
 
 pub State is store.Tables
 
 pub const database = saved_state.Database<State>.new()
 
+pub fn State.end_session(edit self, id: Str, reason: Reason, now: Moment) {
+  if not @sessions.update(id, session => session.end(reason, now)) {
+    panic("sessions are never removed")
+  }
+}
+
 pub State is saved_state.Stored {
   keeps_members = true
 
   // This runs after every change. If a rule is broken, nothing is saved.
   fn rules(before: State, after: State, edit tx: Tx) {
-    State { settings, tickets } = after  // A new table won't compile until it's listed here.
+    // A new table won't compile until it's listed here.
+    State { settings, tickets, sessions } = after
 
     own_settings = settings.all_changes(before.settings, (employee, _, _) => employee == tx.user_id)
     tx.guard_rule("only an employee changes their settings", own_settings)
@@ -41,11 +59,77 @@ pub State is saved_state.Stored {
     closed_for_good = tickets.all_old_rows(before.tickets, ticket => ticket.is_open())
     tx.guard_rule("a closed ticket never changes", closed_for_good)
 
+    ends_with_ticket = tickets.all_changes(before.tickets, (_, old_ticket, new_ticket) => {
+      was = old_ticket else return true
+      id = was.session else return true
+      is_same_work = new_ticket is some(now)
+        and now.is_open()
+        and now.technician == was.technician
+        and now.session == was.session
+      is_same_work or (sessions.get(id) is some(session) and session.ending is not none)
+    })
+
+    kept_ends_with_ticket =
+      tx.keeps_rule("closing or reassigning a ticket ends its session", ends_with_ticket)
+    proved require kept_ends_with_ticket
+
+    opened_on_ticket = sessions.all_changes(before.sessions, (id, old_session, new_session) => {
+      session = new_session else return true
+      old_session is not none
+        or (tickets.get(session.ticket) is some(ticket) and is_current(ticket, id, session))
+    })
+
+    kept_opened_on_ticket =
+      tx.keeps_rule("a session is opened for an open ticket's technician", opened_on_ticket)
+    proved require kept_opened_on_ticket
+
+    by_consent = sessions.all_changes(before.sessions, (_, old_session, new_session) => {
+      session = new_session else return true
+      old_session?.grant == session.grant or session.employee.id == tx.user_id
+    })
+
+    kept_by_consent = tx.keeps_rule("only the employee grants access", by_consent)
+    proved require kept_by_consent
+
+    terms_hold = sessions.all_changes(before.sessions, (_, old_session, new_session) => {
+      was = old_session else return true
+      now = new_session else return false
+      now.ticket == was.ticket
+        and now.employee == was.employee
+        and now.technician == was.technician
+        and now.expires_at == was.expires_at
+        and (was.ending is none or now.ending == was.ending)
+    })
+
+    kept_terms_hold = tx.keeps_rule("a session isn't extended, handed on or reopened", terms_hold)
+    proved require kept_terms_hold
+
+    // A request may reach these quotas, so each has a message, which is sent with a 409.
     few_tickets = tickets.count_by(it => it.employee, tx.user_id) <= 10_000
     tx.guard_rule(
       "an employee has at most 10,000 tickets",
       few_tickets,
       message: "You have too many tickets.",
     )
+
+    few_sessions = sessions.all_new_values(
+      before.sessions,
+      session => session.ticket,
+      ticket => sessions.count_by(it => it.ticket, ticket) <= 100,
+    )
+
+    tx.guard_rule(
+      "a ticket has at most 100 sessions",
+      few_sessions,
+      message: "This ticket has too many sessions.",
+    )
   }
+}
+
+// Returns whether this is the session of an open ticket, between the two people who are on it.
+fn is_current(ticket: Ticket, id: Str, session: Session) -> Bool {
+  ticket.is_open()
+    and ticket.session == id
+    and ticket.employee == session.employee
+    and ticket.is_assigned_to(session.technician.id)
 }

@@ -1,5 +1,6 @@
 // These tests break each rule in `State.rules` on purpose. The routes never do, so nothing else
 // would notice if a rule were weakened or removed.
+import ./grants { Grant }
 import ./tickets { Person }
 
 fn person(name: Str) -> Person { Person { id: name, name } }
@@ -9,10 +10,33 @@ fn add_ticket(edit state: State, id: Str, employee: Str) {
   state.tickets.put(id, ticket)
 }
 
-// A State in which Ann has the ticket "t".
+// Lends /vpn to Tess for an hour, on the ticket "t".
+fn add_session(edit state: State, id: Str) {
+  session = Session {
+    ticket: "t",
+    employee: person("ann"),
+    technician: person("tess"),
+    grant: Grant { branches: [["vpn"]] },
+    opened_at: Moment.epoch(),
+    expires_at: Moment.epoch() + 1h,
+  }
+
+  state.sessions.put(id, session)
+  change_ticket(edit state, ticket => ticket.session = id)
+}
+
+// A State in which Tess has Ann's ticket "t", with the session "s".
 fn starting_state() -> State {
   var state = State {}
   add_ticket(edit state, "t", "ann")
+  change_ticket(edit state, ticket => ticket.technician = person("tess"))
+  add_session(edit state, "s")
+  state
+}
+
+fn ended_state() -> State {
+  var state = starting_state()
+  state.end_session("s", :ended_by_employee, Moment.epoch())
   state
 }
 
@@ -32,6 +56,10 @@ fn change_ticket(edit state: State, change: fn(edit Ticket)) {
   expect state.tickets.update("t", change)
 }
 
+fn change_session(edit state: State, change: fn(edit Session)) {
+  expect state.sessions.update("s", change)
+}
+
 test "a ticket belongs to the employee who filed it" {
   expect is_allowed("bo", state => add_ticket(edit state, "u", "bo"))
   expect not is_allowed("bo", state => add_ticket(edit state, "u", "ann"))
@@ -49,9 +77,56 @@ test "only an employee changes their settings" {
 }
 
 test "a closed ticket never changes" {
-  var closed = starting_state()
+  var closed = ended_state()
   change_ticket(edit closed, ticket => ticket.closed_at = Moment.epoch())
   expect not is_allowed_from(closed, "ann", state => {
     change_ticket(edit state, ticket => ticket.closed_at = none)
   })
+}
+
+type TicketChange = close | reassign | unassign
+
+test "closing or reassigning a ticket ends its session" {
+  change = each(TicketChange.all)
+  for (before, has_ended) in [(starting_state(), false), (ended_state(), true)] {
+    expect has_ended == is_allowed_from(before, "tess", state => {
+      change_ticket(edit state, ticket => match change {
+        :close => ticket.closed_at = Moment.epoch()
+        :reassign => ticket.technician = person("tom")
+        :unassign => ticket.technician = none
+      })
+    })
+  }
+}
+
+test "only the employee opens or widens a session, for the ticket's technician" {
+  expect is_allowed_from(ended_state(), "ann", state => add_session(edit state, "s2"))
+  expect not is_allowed_from(ended_state(), "tess", state => add_session(edit state, "s2"))
+  expect not is_allowed("ann", state => add_session(edit state, "s2"))
+  expect not is_allowed_from(ended_state(), "ann", state => {
+    add_session(edit state, "s2")
+    change_ticket(edit state, ticket => ticket.technician = person("tom"))
+  })
+
+  expect not is_allowed("tess", state => {
+    change_session(edit state, session => session.grant.branches.push(["pay"]))
+  })
+}
+
+test "a session isn't extended, handed on or reopened" {
+  expect not is_allowed("ann", state => change_session(edit state, it => it.expires_at += 1s))
+  expect not is_allowed("ann", state => change_session(edit state, it => it.technician.id = "tom"))
+  expect not is_allowed("ann", state => state.sessions.remove("s"))
+  expect not is_allowed_from(ended_state(), "ann", state => {
+    change_session(edit state, session => session.ending = none)
+  })
+}
+
+test "a ticket has at most 100 sessions" {
+  var state = ended_state()
+  for i in 2..=101 {
+    expect is_allowed_from(state, "ann", after => add_session(edit after, "{i}")) == (i <= 100)
+    add_session(edit state, "{i}")
+    state.end_session("{i}", :ended_by_employee, Moment.epoch())
+  }
 }

@@ -11,6 +11,7 @@ pub data Ticket {
   opened_at: Moment,
   technician: Person? = none,
   closed_at: Moment? = none,
+  session: Text? = none,  // The latest one. All of the others have ended.
 }
 
 pub fn Ticket.is_open(self) -> Bool { @closed_at is none }

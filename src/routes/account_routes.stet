@@ -35,9 +35,15 @@ data NewRole is Json { role: Role }
 
 fn set_role(caller: Staff<Text>, request: Request, name: Str, new: NewRole) -> Response {
   access.check_admin(caller)
-  database.write(request, caller, (_, tx) => {
+  database.write(request, caller, (state, tx) => {
     member = error.found(tx.members.by_name(name))
     members.set_role(edit tx, member.id, new.role.rank, members.as_staff(caller), database)
+    if not access.is_staff(new.role.rank) {
+      for id in state.sessions.all_with_key(it => it.unended_by_technician, member.id).keys() {
+        state.end_session(id, :technician_left, tx.now)
+      }
+    }
+
     http.empty(204)
   })
 }

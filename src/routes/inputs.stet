@@ -20,6 +20,16 @@ pub fn pointer_in(rest: http.Rest) -> Pointer {
   pointers.parse("/{rest.text}") else fail documents.bad_path()
 }
 
+pub type Branches = List<Text> where 1 <= it.size <= 32
+
+// A branch can't be the top, so a blank that's sent by mistake doesn't grant the whole account.
+pub fn parse_branches(branches: Branches) -> List<Pointer> {
+  branches.map(text => {
+    if text.is_empty() { fail documents.bad_path() }
+    pointers.parse(text) else fail documents.bad_path()
+  })
+}
+
 pub fn error_for(refusal: Refusal) -> error.Error {
   match refusal {
     :value_in_the_way =>

@@ -5,7 +5,7 @@ import server/http { Created, Reply, Request, Response, SignedIn, Staff }
 import server/verbs { Verbs }
 import /src/access
 import /src/state { database }
-import /src/tickets { Remark, Ticket }
+import /src/tickets { Person, Remark, Ticket }
 import ./inputs { Paging }
 
 pub fn add_routes(edit router: http.Router<Text>) {
@@ -86,12 +86,17 @@ fn set_technician(
   database.write(request, caller, (state, tx) => {
     var ticket = access.ticket(state, tx.user_id, tx.role, id)
     inputs.check_open(ticket)
-    ticket.technician = if name is some(given) {
+    technician: Person? = if name is some(given) {
       access.technician_for(tx, ticket, given)
     } else {
       none
     }
 
+    if technician != ticket.technician and ticket.session is some(session) {
+      state.end_session(session, :ticket_reassigned, tx.now)
+    }
+
+    ticket.technician = technician
     state.tickets.put(id, ticket)
     http.json_of(200, TicketReply(id, ticket))
   })
@@ -101,7 +106,9 @@ fn close(caller: SignedIn<Text>, request: Request, id: Str) -> Response {
   database.write(request, caller, (state, tx) => {
     var ticket = access.ticket(state, tx.user_id, tx.role, id)
     inputs.check_open(ticket)
+    if ticket.session is some(session) { state.end_session(session, :ticket_closed, tx.now) }
     ticket.closed_at = tx.now
+    tx.allow_when_full()
     state.tickets.put(id, ticket)
     http.json_of(200, TicketReply(id, ticket))
   })

@@ -1,0 +1,117 @@
+// Opening and ending sessions.
+import error
+import json { Json }
+import server/http { Created, Reply, Request, Response, SignedIn }
+import server/verbs { Verbs }
+import /src/access
+import /src/grants { Grant }
+import /src/pointers
+import /src/sessions { Ending, Session }
+import /src/state { database }
+import ./inputs { Branches, Paging }
+
+pub fn add_routes(edit router: http.Router<Text>) {
+  router.write("POST /tickets/:id/sessions", open)
+  router.read("GET /tickets/:id/sessions", list)
+  router.read("GET /sessions/:id", show)
+  router.write("POST /sessions/:id/end", end)
+}
+
+pub data SessionReply {
+  id: Text,
+  ticket: Text,
+  employee: Text,
+  technician: Text,
+  branches: List<Text>,
+  opened_at: Moment,
+  expires_at: Moment,
+  ended: Ending?,
+}
+
+pub SessionReply is Json { writes_null = true }
+
+pub fn SessionReply.new(id: Str, session: Session, now: Moment) -> SessionReply {
+  SessionReply {
+    id,
+    ticket: session.ticket,
+    employee: session.employee.name,
+    technician: session.technician.name,
+    branches: session.grant.branches.map(branch => pointers.format(branch)),
+    opened_at: session.opened_at,
+    expires_at: session.expires_at,
+    ended: session.ending_by(now),
+  }
+}
+
+data SessionsReply { sessions: List<SessionReply>, next: Text? }
+SessionsReply is Json { writes_null = true }
+
+type Minutes = Int where 1 <= it <= 24 * 60
+
+// The employee names the technician, so that a ticket that was reassigned a moment ago doesn't let
+// in someone they never chose.
+data NewSession is Json { technician: Text, branches: Branches, minutes: Minutes }
+
+fn open(caller: SignedIn<Text>, request: Request, id: Str, new: NewSession) -> Response {
+  grant = Grant { branches: inputs.parse_branches(new.branches) }
+  database.write(request, caller, (state, tx) => {
+    var ticket = access.own_ticket(state, tx, id)
+    inputs.check_open(ticket)
+    technician = access.technician_for(tx, ticket, new.technician)
+    if not ticket.is_assigned_to(technician.id) {
+      fail error.conflict("the ticket isn't assigned to that technician", code: "not_assigned")
+    }
+
+    if ticket.session is some(previous) {
+      if state.sessions.get(previous) is some(session) and session.is_live(tx.now) {
+        fail error.conflict("the ticket already has a live session", code: "session_live")
+      }
+
+      state.end_session(previous, :expired, tx.now)
+    }
+
+    session_id = tx.new_id()
+    session = Session {
+      ticket: id,
+      employee: ticket.employee,
+      technician,
+      grant,
+      opened_at: tx.now,
+      expires_at: tx.now + 1m * new.minutes,
+    }
+
+    state.sessions.insert(session_id, session)
+    ticket.session = session_id
+    state.tickets.put(id, ticket)
+    Created(SessionReply(session_id, session, tx.now)).respond()
+  })
+}
+
+fn list(caller: SignedIn<Text>, request: Request, id: Str, paging: Paging) -> SessionsReply {
+  now = Clock.now()
+  database.read(request, state => {
+    _ = access.ticket(state, caller.id, caller.role, id)
+    rows = state.sessions.all_with_key(it => it.ticket, id).reversed()
+    page = rows.page(paging.from, paging.limit, (session_id, session) => {
+      if not access.is_party_to(session, caller.id, caller.role) { return none }
+      SessionReply(session_id, session, now)
+    })
+
+    SessionsReply { sessions: page.items, next: page.next }
+  })
+}
+
+fn show(caller: SignedIn<Text>, request: Request, id: Str) -> SessionReply {
+  session = database.read(request, state => access.session(state, caller.id, caller.role, id))
+  SessionReply(id, session, Clock.now())
+}
+
+fn end(caller: SignedIn<Text>, request: Request, id: Str) -> Response {
+  database.write(request, caller, (state, tx) => {
+    tx.allow_when_full()
+    var session = access.session(state, tx.user_id, tx.role, id)
+    session.end(access.reason_for_ending(session, tx), tx.now)
+    state.sessions.put(id, session)
+    http.json_of(200, SessionReply(id, session, tx.now))
+  })
+}

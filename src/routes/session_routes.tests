@@ -1,0 +1,59 @@
+import server/scenarios { wait }
+import /src/scenes { admin, assign, hire, open_session, set_up_desk, sign_up, with_server }
+import /src/sessions { Reason }
+
+with scenarios
+
+test "only the employee opens a session, for the technician who has the ticket" {
+  with_server(() => {
+    desk = set_up_desk()
+    (ann, tess, ticket) = (desk.ann, desk.tess, desk.ticket)
+    expect ann.get(desk.session).json_at("branches") == `["/mail/signature","/vpn"]`
+    expect tess.get(desk.session).json_at("ended") == "null"
+    expect open_session(ann, ticket, "tess", ["/vpn"]).text_at("error") == "session_live"
+    expect ann.post("{desk.session}/end", "").text_at("ended.reason") == "ended_by_employee"
+
+    (bo, tom) = (sign_up("bo"), hire("tom"))
+    expect open_session(tess, ticket, "tess", ["/vpn"]).status() == 403
+    expect open_session(admin(), ticket, "tess", ["/vpn"]).status() == 403
+    expect open_session(bo, ticket, "tess", ["/vpn"]).status() == 404
+    expect open_session(ann, ticket, "tom", ["/vpn"]).text_at("error") == "not_assigned"
+    for branch in ["", "/", "vpn"] {
+      expect open_session(ann, ticket, "tess", [branch]).text_at("error") == "bad_path"
+    }
+
+    expect open_session(ann, ticket, "tess", []).status() == 400
+    expect open_session(ann, ticket, "tess", ["/vpn"]).status() == 201
+    expect tess.get("/tickets/{ticket}/sessions").int_at("sessions.size") == 2
+    expect tom.get("/tickets/{ticket}/sessions").int_at("sessions.size") == 0
+    expect tom.get(desk.session).status() == 404
+    expect tom.post("{desk.session}/end", "").status() == 404
+  })
+}
+
+test "a session ends for good, and keeps the first reason" {
+  with_server(() => {
+    desk = set_up_desk()
+    reason = each(Reason.all)
+    desk.end_session(reason)
+    expect desk.ann.get(desk.session).text_at("ended.reason") == reason.name
+
+    _ = admin().put("/members/tess/role", `{"role":"technician"}`)
+    _ = assign(admin(), desk.ticket, "tess")
+    expect desk.ann.get(desk.session).text_at("ended.reason") == reason.name
+    _ = desk.ann.post("/tickets/{desk.ticket}/close", "")
+    expect desk.ann.get(desk.session).text_at("ended.reason") == reason.name
+  })
+}
+
+test "a session lasts its whole time, even if the ticket is given to its technician again" {
+  with_server(() => {
+    desk = set_up_desk()
+    expect assign(desk.tess, desk.ticket, "tess").status() == 200
+    wait(29m)
+    expect desk.ann.get(desk.session).json_at("ended") == "null"
+    wait(1m)
+    expect open_session(desk.ann, desk.ticket, "tess", ["/vpn"]).status() == 201
+    expect desk.ann.get(desk.session).text_at("ended.reason") == "expired"
+  })
+}

@@ -1,0 +1,41 @@
+// A session lends some branches of an employee's settings to one technician, for one ticket.
+import json { Json }
+import ./grants { Grant }
+import ./tickets { Person }
+
+pub type Reason =
+  | expired
+  | ended_by_employee
+  | ended_by_technician
+  | ticket_closed
+  | ticket_reassigned
+  | technician_left
+
+pub data Ending is Json { at: Moment, reason: Reason }
+
+pub data Session {
+  ticket: Text,
+  employee: Person,
+  technician: Person,
+  grant: Grant,
+  opened_at: Moment,
+  expires_at: Moment,
+  ending: Ending? = none,  // This stays none when the time runs out, until something else ends it.
+}
+
+// Returns how the session ended, or none if it's still live.
+pub fn Session.ending_by(self, now: Moment) -> Ending? {
+  if @ending is none and now >= @expires_at { return Ending { at: @expires_at, reason: :expired } }
+  @ending
+}
+
+pub fn Session.is_live(self, now: Moment) -> Bool {
+  claim result == (@ending is none and now < @expires_at)
+
+  @ending_by(now) is none
+}
+
+// A session that's already over keeps the reason that came first.
+pub fn Session.end(edit self, reason: Reason, now: Moment) {
+  @ending = @ending_by(now) else Ending { at: now, reason }
+}
