@@ -5,6 +5,7 @@ import json { Json }
 import server/http
 import server/private_rows { Private, Reader }
 import server/saved_state { Tx }
+import ./receipts { Entry }
 import ./sessions { Reason, Session }
 import ./setting_tree { Settings }
 import ./state { State }
@@ -77,6 +78,16 @@ pub fn session(state: State, member_id: Str, rank: Int, id: Str) -> Session {
   found
 }
 
+pub fn check_technician(found: Session, tx: Tx) {
+  if found.technician.id != tx.user_id {
+    fail error.forbidden("only the technician may do that", code: "not_the_technician")
+  }
+}
+
+pub fn session_ended() -> error.Error {
+  error.forbidden("the session has ended", code: "session_ended")
+}
+
 pub fn reason_for_ending(found: Session, tx: Tx) -> Reason {
   if found.employee.id == tx.user_id { :ended_by_employee } else { :ended_by_technician }
 }
@@ -97,11 +108,20 @@ pub fn owner_in(tx: Tx) -> Owner {
   Owner { reader: private_rows.read_as(tx.user_id) }
 }
 
-pub fn Owner.settings(self, state: State) -> Settings {
-  stored = state.settings.get(@reader.owner) else return Settings.empty()
-  stored.read(@reader) else panic("settings are stored under their owner's id")
-}
+pub fn Owner.settings(self, state: State) -> Settings { state.settings_for(@reader) }
 
 pub fn Owner.save_settings(self, edit state: State, take settings: Settings) {
-  state.settings.put(@reader.owner, Private(@reader.owner, settings))
+  state.save_settings(@reader, settings)
+}
+
+// A session, for something that only its employee may do.
+pub fn Owner.session(self, state: State, rank: Int, id: Str) -> Session {
+  found = session(state, @reader.owner, rank, id)
+  if found.employee.id != @reader.owner { fail only_the_employee() }
+  found
+}
+
+// An entry on the receipt of one of their sessions.
+pub fn Owner.entry(self, stored: Private<Entry>) -> Entry {
+  stored.read(@reader) else panic("a receipt belongs to its session's employee")
 }

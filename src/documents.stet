@@ -1,6 +1,6 @@
 // Converts between nested JSON and the flat nodes that settings are kept as.
 import error
-import json { Tree }
+import json { RawJson, Tree }
 import ./pointers { Pointer }
 import ./setting_tree { Node, Nodes }
 
@@ -76,3 +76,6 @@ pub fn render(top: Pointer, nodes: Nodes) -> Text? {
 }
 
 fn empty_record() -> Tree { json.from_members([]) }
+
+// Lets a reply hold stored JSON as it is.
+pub fn raw(text: Str) -> RawJson { RawJson.read_json(text) else panic("it was stored as JSON") }

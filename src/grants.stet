@@ -1,4 +1,17 @@
 // The part of an employee's settings that someone may act within.
-import ./pointers { Pointer }
+import ./pointers { Pointer, is_within }
 
 pub data Grant { branches: List<Pointer> }
+
+// What an employee has of their own settings.
+pub fn Grant.everything() -> Grant { Grant { branches: [[]] } }
+
+// Returns whether `path` is in a granted branch.
+pub fn Grant.covers(self, path: [Text]) -> Bool { @branches.any(branch => is_within(path, branch)) }
+
+// Returns whether `path` is on the way to a granted branch.
+pub fn Grant.leads_through(self, path: [Text]) -> Bool {
+  @branches.any(branch => is_within(branch, path))
+}
+
+pub fn Grant.reaches(self, path: [Text]) -> Bool { @covers(path) or @leads_through(path) }

@@ -11,17 +11,22 @@ import server/members
 import server/private_rows
 import server/saved_state
 import ./access { Role }
+import ./loans
 import ./routes/account_routes
+import ./routes/loan_routes
+import ./routes/receipt_routes
 import ./routes/session_routes
 import ./routes/setting_routes
 import ./routes/ticket_routes
 import ./state { database }
 
 // These are the only ways to look inside an employee's rows. Each has a claim about who it lets in.
-claim never uses private_rows.read_as except [access.owner_for, access.owner_in]
+claim never uses private_rows.read_as except [access.owner_for, access.owner_in, loans.borrow]
 
 fn add_routes(edit router: http.Router<Text>) {
   account_routes.add_routes(edit router)
+  loan_routes.add_routes(edit router)
+  receipt_routes.add_routes(edit router)
   session_routes.add_routes(edit router)
   setting_routes.add_routes(edit router)
   ticket_routes.add_routes(edit router)

@@ -16,11 +16,12 @@ fn set_up_customer(name: Str) -> Customer {
   technician = hire("{name}_technician")
   ticket = file_ticket(owner)
   _ = assign(technician, ticket, technician.name)
-  _ = open_session(owner, ticket, technician.name, ["/mail", "/vpn"])
+  id = open_session(owner, ticket, technician.name, ["/mail", "/vpn"]).text_at("id")
+  _ = technician.post("/sessions/{id}/view", `{"path":"/mail"}`)
   Customer {
     people: [owner],
     staff: [admin(), technician],
-    staff_only: ["/queue", "/tickets/:id/assign", "/members/*"],
+    staff_only: ["/queue", "/tickets/:id/assign", "/members/*", "/sessions/:id/view"],
     leavers: [(spare, spare.new_request("POST", "/logout", ""))],
   }
 }

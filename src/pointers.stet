@@ -11,11 +11,17 @@ pub fn is_within(path: [Text], branch: [Text]) -> Bool {
   branch.size <= path.size and path[..branch.size] == branch
 }
 
-// Returns whether a setting may be kept at `path`. A URL couldn't name "", "." or "..".
+// The record that holds `path`. The top is its own parent.
+pub fn parent(path: [Text]) -> [Text] {
+  if path.is_empty() { path } else { path[..path.size - 1] }
+}
+
+// Returns whether a setting may be kept at `path`. A URL couldn't name "", "." or "..", and
+// "$masked" marks what a view hides.
 pub fn is_valid(path: [Text]) -> Bool {
   path.size <= max_levels
     and path.sum(name => name.size) <= max_bytes
-    and not path.any(name => name is "" | "." | "..")
+    and not path.any(name => name is "" | "." | ".." | "$masked")
 }
 
 // Writes a JSON Pointer (RFC 6901), such as "/mail/signature".
@@ -37,7 +43,7 @@ pub fn parse(text: Str) -> Pointer? {
 expect parse("/types/text~1html/~0") == ["types", "text/html", "~"]
 expect parse("/~01") == ["~1"]
 expect parse("") == Pointer()
-expect parse(each("mail", "/", "/mail/", "/a//b", "/a/../b", "/~", "/~2")) is none
+expect parse(each("mail", "/", "/mail/", "/a//b", "/a/../b", "/~", "/~2", "/$masked")) is none
 expect parse("/a".repeat(32)) is not none and parse("/a".repeat(33)) is none
 expect parse("/" + "a".repeat(1_024)) is not none and parse("/" + "a".repeat(1_025)) is none
 

@@ -70,3 +70,10 @@ pub fn Desk.end_session(self, reason: Reason) {
 
   expect reply.status() is 200 | 204
 }
+
+// Has Tess read the branch at `path`.
+pub fn Desk.look(self, path: Str) -> Reply {
+  @tess.post("{@session}/view", json.object().put("path", path).finish())
+}
+
+pub fn Desk.receipt(self) -> Reply { @ann.get("{@session}/receipt") }

@@ -21,6 +21,7 @@ pub data Session {
   opened_at: Moment,
   expires_at: Moment,
   ending: Ending? = none,  // This stays none when the time runs out, until something else ends it.
+  receipt_size: Int = 0,
 }
 
 // Returns how the session ended, or none if it's still live.

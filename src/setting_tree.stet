@@ -1,6 +1,7 @@
 // One employee's settings. They're kept flat, with a node for each record and each value, so that a
 // change can be worked out, checked and recorded one path at a time.
 import server/store
+import ./grants { Grant }
 import ./pointers { Pointer, is_within }
 
 // A value is any JSON but an object, as text. So a list is one value, whatever it holds.
@@ -12,7 +13,10 @@ pub type Nodes = Map<Pointer, Node>
 pub type Settings { nodes: Nodes = Map() }
 pub Settings is store.Row
 
-pub type Refusal = value_in_the_way | too_large
+pub type Refusal = outside_grant | value_in_the_way | too_large
+
+// A view shows this in place of a hidden value or record. It's an object, so no value is like it.
+pub const mask = `{"$masked":true}`
 
 pub const max_size = 256 << 10
 
@@ -31,14 +35,26 @@ pub fn Settings.empty() -> Settings { Settings {} }
 
 pub fn Settings.node(self, path: Pointer) -> Node? { @nodes.get(path) }
 
-// Returns the nodes at `top` and below it.
-pub fn Settings.branch(self, top: Pointer) -> Nodes {
-  var found = Nodes()
+// Returns whether someone with this grant may see or write such a node. A record on the way to a
+// branch counts, since the node says nothing of what the record holds.
+fn is_allowed(grant: Grant, path: Pointer, node: Node) -> Bool {
+  grant.covers(path) or (node is :record and grant.leads_through(path))
+}
+
+// Returns the nodes at `top` and below it, as they look to someone with this grant. Where a record
+// that they can see has something hidden, they get its name and the mask.
+pub fn Settings.view(self, grant: Grant, top: Pointer) -> Nodes {
+  var shown = Nodes()
   for path, node in @nodes {
-    if is_within(path, top) { found[path] = node }
+    if not is_within(path, top) { continue }
+    if is_allowed(grant, path, node) {
+      shown[path] = node
+    } else if grant.leads_through(pointers.parent(path)) {
+      shown[path] = :value(mask)
+    }
   }
 
-  found
+  shown
 }
 
 // Makes the branch at `top` hold just what's `wanted`, which also lists the records above it. If

@@ -1,7 +1,8 @@
 // The stored data, and the rules that every change to it has to pass.
-import server/private_rows { Private }
+import server/private_rows { Private, Reader }
 import server/saved_state { Tx }
 import server/store
+import ./receipts { Entry }
 import ./sessions { Reason, Session }
 import ./setting_tree { Settings }
 import ./tickets { Ticket }
@@ -29,11 +30,21 @@ pub type State {
   pub settings: store.Table<Text, Private<Settings>> = store.Table(),  // by employee
   pub tickets: store.Table<Text, Ticket, store.InMemory, TicketIndexes> = store.Table(),
   pub sessions: store.Table<Text, Session, store.InMemory, SessionIndexes> = store.Table(),
+  pub receipts: store.Table<(Text, Int), Private<Entry>> = store.Table(),  // by session and number
 }
 
 pub State is store.Tables
 
 pub const database = saved_state.Database<State>.new()
+
+pub fn State.settings_for(self, reader: Reader) -> Settings {
+  stored = @settings.get(reader.owner) else return Settings.empty()
+  stored.read(reader) else panic("settings are stored under their owner's id")
+}
+
+pub fn State.save_settings(edit self, reader: Reader, take settings: Settings) {
+  @settings.put(reader.owner, Private(reader.owner, settings))
+}
 
 pub fn State.end_session(edit self, id: Str, reason: Reason, now: Moment) {
   if not @sessions.update(id, session => session.end(reason, now)) {
@@ -47,7 +58,7 @@ pub State is saved_state.Stored {
   // This runs after every change. If a rule is broken, nothing is saved.
   fn rules(before: State, after: State, edit tx: Tx) {
     // A new table won't compile until it's listed here.
-    State { settings, tickets, sessions } = after
+    State { settings, tickets, sessions, receipts } = after
 
     own_settings = settings.all_changes(before.settings, (employee, _, _) => employee == tx.user_id)
     tx.guard_rule("only an employee changes their settings", own_settings)
@@ -103,6 +114,22 @@ pub State is saved_state.Stored {
 
     kept_terms_hold = tx.keeps_rule("a session isn't extended, handed on or reopened", terms_hold)
     proved require kept_terms_hold
+
+    receipts_stay = receipts.all_old_rows(before.receipts, _ => false)
+    kept_receipts_stay = tx.keeps_rule("nothing is changed on a receipt", receipts_stay)
+    proved require kept_receipts_stay
+
+    only_while_live = receipts.all_changes(before.receipts, ((id, _), _, new_entry) => {
+      entry = new_entry else return true
+      session = before.sessions.get(id) else return false
+      session.is_live(tx.now)
+        and session.technician.id == tx.user_id
+        and session.employee.id == entry.owner
+    })
+
+    kept_only_while_live =
+      tx.keeps_rule("only a live session's technician acts in it", only_while_live)
+    proved require kept_only_while_live
 
     // A request may reach these quotas, so each has a message, which is sent with a 409.
     few_tickets = tickets.count_by(it => it.employee, tx.user_id) <= 10_000

@@ -130,3 +130,18 @@ test "a ticket has at most 100 sessions" {
     state.end_session("{i}", :ended_by_employee, Moment.epoch())
   }
 }
+
+fn add_entry(edit state: State, number: Int) {
+  entry = Entry { at: Moment.epoch(), path: [], action: :read(none) }
+  state.receipts.put(("s", number), Private("ann", entry))
+}
+
+test "only a live session's technician adds to its receipt, and nobody takes from it" {
+  expect is_allowed("tess", state => add_entry(edit state, 1))
+  expect not is_allowed("tom", state => add_entry(edit state, 1))
+  expect not is_allowed_from(ended_state(), "tess", state => add_entry(edit state, 1))
+
+  var before = starting_state()
+  add_entry(edit before, 1)
+  expect not is_allowed_from(before, "tess", state => state.receipts.remove(("s", 1)))
+}

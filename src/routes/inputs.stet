@@ -32,6 +32,7 @@ pub fn parse_branches(branches: Branches) -> List<Pointer> {
 
 pub fn error_for(refusal: Refusal) -> error.Error {
   match refusal {
+    :outside_grant => error.forbidden("that's outside the granted branches", code: "outside_grant")
     :value_in_the_way =>
       error.conflict("there's a value where a record is needed", code: "value_in_the_way")
     :too_large => documents.too_large()

@@ -5,6 +5,7 @@ import server/http { Request, Response, Rest, SignedIn }
 import server/verbs { Verbs }
 import /src/access
 import /src/documents { Document }
+import /src/grants { Grant }
 import /src/pointers { Pointer }
 import /src/setting_tree { Refusal }
 import /src/state { database }
@@ -29,7 +30,8 @@ pub fn add_routes(edit router: http.Router<Text>) {
 
 fn show(caller: SignedIn<Text>, request: Request, top: Pointer) -> Response {
   body = database.read(request, state => {
-    documents.render(top, access.owner_for(caller).settings(state).branch(top))
+    settings = access.owner_for(caller).settings(state)
+    documents.render(top, settings.view(Grant.everything(), top))
   })
 
   http.json(200, error.found(body))

@@ -1,0 +1,62 @@
+// What a technician does within a session. This is their only way to an employee's settings, and it
+// adds to the receipt in the same change.
+import error
+import server/private_rows { Private, Reader }
+import server/saved_state { Tx }
+import ./access
+import ./documents
+import ./pointers { Pointer }
+import ./receipts { Action, Entry }
+import ./sessions { Session }
+import ./state { State }
+
+// Permission to do one thing, which will be the receipt's entry with this number.
+pub check Loan { id: Text, session: Session, number: Int, now: Moment, reader: Reader }
+
+pub fn borrow(state: State, tx: Tx, id: Str) -> Loan {
+  claim if succeeds {
+    state.sessions.row(id) is some(stored)
+      and stored.technician.id == tx.user_id
+      and stored.ending is none
+      and tx.now < stored.expires_at
+      and result.session.grant == stored.grant
+      and result.reader.owner == stored.employee.id
+  }
+
+  session = access.session(state, tx.user_id, tx.role, id)
+  access.check_technician(session, tx)
+  if not session.is_live(tx.now) { fail access.session_ended() }
+
+  // This doesn't depend on what's being done, or a refusal would tell of the settings unrecorded.
+  if session.receipt_size >= receipts.max_size {
+    fail error.conflict("the receipt is full, so a new session is needed", code: "receipt_full")
+  }
+
+  Loan {
+    id,
+    session,
+    number: state.receipts.count_under(id) + 1,
+    now: tx.now,
+    reader: private_rows.read_as(session.employee.id),
+  }
+}
+
+// Returns the masked view of the branch at `top`, as it was put on the receipt.
+pub fn Loan.read(self, edit state: State, top: Pointer) -> Action {
+  action: Action = if @session.grant.reaches(top) {
+    :read(documents.render(top, state.settings_for(@reader).view(@session.grant, top)))
+  } else {
+    :refused(:outside_grant)
+  }
+
+  @record(edit state, top, action)
+  action
+}
+
+fn Loan.record(self, edit state: State, path: Pointer, action: Action) {
+  entry = Entry { at: @now, path, action }
+  state.receipts.insert((@id, @number), Private(@reader.owner, entry))
+  if not state.sessions.update(@id, session => session.receipt_size += entry.size()) {
+    panic("sessions are never removed")
+  }
+}
