@@ -2,13 +2,9 @@
 import error
 import json { RawJson, Tree }
 import ./pointers { Pointer }
-import ./setting_tree { Node, Nodes }
+import ./setting_tree { Document, Node, Nodes }
 
-// What a client wants a branch to hold. `nodes` also has the records that lead to the branch.
-pub type Document { pub readonly nodes: Nodes = Map(), size: Int = 0 }
-
-// The document that removes a branch.
-pub fn Document.empty() -> Document { Document {} }
+type Parser { document: Document = Document {}, size: Int = 0 }
 
 // Reads the JSON that's meant for the branch at `top`.
 pub fn parse(top: Pointer, tree: Tree) -> Document {
@@ -16,16 +12,19 @@ pub fn parse(top: Pointer, tree: Tree) -> Document {
     fail error.bad_request("the top of the settings has to be a record", code: "not_a_record")
   }
 
-  var document = Document {}
-  for size in 1..top.size { document.add(copy top[..size], :record) }
-  document.add_tree(top, tree)
-  document
+  var parser = Parser {}
+  for size in 1..top.size { parser.add(copy top[..size], :record) }
+  parser.add_tree(top, tree)
+  parser.document
 }
 
-fn Document.add_tree(edit self, path: Pointer, tree: Tree) {
+fn Parser.add_tree(edit self, path: Pointer, tree: Tree) {
   if not pointers.is_valid(path) { fail bad_path() }
 
-  if tree is :object(fields) {
+  if is_mask(tree) {
+    @count(path, :record)
+    @document.masked.push(path)
+  } else if tree is :object(fields) {
     if not path.is_empty() { @add(path, :record) }
     for i, name in fields.names { @add_tree(copy path + [copy name], fields.values[i]) }
   } else if tree.is_within(json.max_size, pointers.max_levels) {
@@ -35,11 +34,19 @@ fn Document.add_tree(edit self, path: Pointer, tree: Tree) {
   }
 }
 
+fn is_mask(tree: Tree) -> Bool {
+  tree.get("$masked") is not none and tree.json() == setting_tree.mask
+}
+
+fn Parser.add(edit self, path: Pointer, node: Node) {
+  @count(path, node)
+  @document.nodes[path] = node
+}
+
 // Each node repeats its path, so a small body could take a great deal of memory without this limit.
-fn Document.add(edit self, path: Pointer, node: Node) {
+fn Parser.count(edit self, path: Pointer, node: Node) {
   @size += setting_tree.size_of(path, node)
   if @size > setting_tree.max_size { fail too_large() }
-  @nodes[path] = node
 }
 
 pub fn bad_path() -> error.Error {
@@ -79,3 +86,12 @@ fn empty_record() -> Tree { json.from_members([]) }
 
 // Lets a reply hold stored JSON as it is.
 pub fn raw(text: Str) -> RawJson { RawJson.read_json(text) else panic("it was stored as JSON") }
+
+// A node by itself, as a receipt shows it. A record is empty, since what it holds has its own
+// paths.
+pub fn raw_node(node: Node) -> RawJson {
+  match node {
+    :record => raw(`{}`)
+    :value(text) => raw(text)
+  }
+}

@@ -8,10 +8,11 @@ import ./documents
 import ./pointers { Pointer }
 import ./receipts { Action, Entry }
 import ./sessions { Session }
+import ./setting_tree { Document, Refusal }
 import ./state { State }
 
 // Permission to do one thing, which will be the receipt's entry with this number.
-pub check Loan { id: Text, session: Session, number: Int, now: Moment, reader: Reader }
+pub check Loan { id: Text, session: Session, pub readonly number: Int, now: Moment, reader: Reader }
 
 pub fn borrow(state: State, tx: Tx, id: Str) -> Loan {
   claim if succeeds {
@@ -41,7 +42,7 @@ pub fn borrow(state: State, tx: Tx, id: Str) -> Loan {
   }
 }
 
-// Returns the masked view of the branch at `top`, as it was put on the receipt.
+// Reads the masked view of the branch at `top`, and returns what was put on the receipt.
 pub fn Loan.read(self, edit state: State, top: Pointer) -> Action {
   action: Action = if @session.grant.reaches(top) {
     :read(documents.render(top, state.settings_for(@reader).view(@session.grant, top)))
@@ -51,6 +52,19 @@ pub fn Loan.read(self, edit state: State, top: Pointer) -> Action {
 
   @record(edit state, top, action)
   action
+}
+
+// Replaces the granted part of the branch at `top`, and returns what was put on the receipt.
+pub fn Loan.replace(self, edit state: State, top: Pointer, wanted: Document) -> Action {
+  var settings = state.settings_for(@reader)
+  changes = settings.replace(@session.grant, top, wanted) catch Refusal(refusal) {
+    @record(edit state, top, :refused(refusal))
+    return :refused(refusal)
+  }
+
+  state.save_settings(@reader, settings)
+  @record(edit state, top, :edited(changes))
+  :edited(changes)
 }
 
 fn Loan.record(self, edit state: State, path: Pointer, action: Action) {

@@ -20,8 +20,14 @@ import ./routes/setting_routes
 import ./routes/ticket_routes
 import ./state { database }
 
-// These are the only ways to look inside an employee's rows. Each has a claim about who it lets in.
-claim never uses private_rows.read_as except [access.owner_for, access.owner_in, loans.borrow]
+// These are the only ways to look inside an employee's rows. The first three have claims about who
+// they let in, and the rules show nothing to anyone.
+claim never uses private_rows.read_as except [
+  access.owner_for,
+  access.owner_in,
+  loans.borrow,
+  state.State.rules,
+]
 
 fn add_routes(edit router: http.Router<Text>) {
   account_routes.add_routes(edit router)

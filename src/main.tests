@@ -18,10 +18,16 @@ fn set_up_customer(name: Str) -> Customer {
   _ = assign(technician, ticket, technician.name)
   id = open_session(owner, ticket, technician.name, ["/mail", "/vpn"]).text_at("id")
   _ = technician.post("/sessions/{id}/view", `{"path":"/mail"}`)
+  _ = technician.put("/sessions/{id}/settings", `{"mail":{},"vpn":{"host":"old"}}`)
+  _ = technician.put("/sessions/{id}/settings/vpn", `{"host":"NAME"}`.replace("NAME", name))
+  _ = technician.delete("/sessions/{id}/settings/mail")
   Customer {
     people: [owner],
     staff: [admin(), technician],
-    staff_only: ["/queue", "/tickets/:id/assign", "/members/*", "/sessions/:id/view"],
+    staff_only: [
+      "/queue", "/tickets/:id/assign", "/members/*", "/sessions/:id/view",
+      "/sessions/:id/settings/*",
+    ],
     leavers: [(spare, spare.new_request("POST", "/logout", ""))],
   }
 }

@@ -1,9 +1,10 @@
 // The entries on a session's receipt. There's one for each thing that the technician did.
 import ./pointers { Pointer }
-import ./setting_tree { Refusal }
+import ./setting_tree { Changes, Refusal, size_of }
 
 pub type Action =
   | read(Text?)  // The JSON that they were sent, or none if nothing was there.
+  | edited(Changes)
   | refused(Refusal)
 
 pub data Entry { at: Moment, path: Pointer, action: Action }
@@ -15,8 +16,11 @@ pub const max_size = 8 << 20
 pub fn Entry.size(self) -> Int {
   action_size = match @action {
     :read(shown) => shown?.size else 0
+    :edited(changes) => changes
+      .map((path, change) => size_of(path, change.before) + size_of(path, change.after))
+      .sum()
     :refused(_) => 0
   }
 
-  200 + setting_tree.size_of(@path, :record) + action_size
+  200 + size_of(@path, :record) + action_size
 }

@@ -76,4 +76,14 @@ pub fn Desk.look(self, path: Str) -> Reply {
   @tess.post("{@session}/view", json.object().put("path", path).finish())
 }
 
+// Has Tess replace the branch at `path`.
+pub fn Desk.put(self, path: Str, body: Str) -> Reply {
+  @tess.put("{@session}/settings{path}", body)
+}
+
+pub fn Desk.delete(self, path: Str) -> Reply { @tess.delete("{@session}/settings{path}") }
+
+// What Ann has at `path`.
+pub fn Desk.stored(self, path: Str) -> Text { @ann.get("/settings{path}").body }
+
 pub fn Desk.receipt(self) -> Reply { @ann.get("{@session}/receipt") }

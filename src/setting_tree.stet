@@ -13,7 +13,16 @@ pub type Nodes = Map<Pointer, Node>
 pub type Settings { nodes: Nodes = Map() }
 pub Settings is store.Row
 
-pub type Refusal = outside_grant | value_in_the_way | too_large
+// What a client wants a branch to hold. `nodes` also has the records that lead to the branch, and
+// `masked` has the paths where they sent the mask back.
+pub data Document { nodes: Nodes = Map(), masked: List<Pointer> = [] }
+
+// What an edit did at one path. None means that nothing is there.
+pub data Change { before: Node?, after: Node? }
+
+pub type Changes = Map<Pointer, Change>
+
+pub type Refusal = outside_grant | value_in_the_way | stale_mask | too_large
 
 // A view shows this in place of a hidden value or record. It's an object, so no value is like it.
 pub const mask = `{"$masked":true}`
@@ -34,6 +43,10 @@ pub fn size_of(path: [Text], node: Node?) -> Int {
 pub fn Settings.empty() -> Settings { Settings {} }
 
 pub fn Settings.node(self, path: Pointer) -> Node? { @nodes.get(path) }
+
+fn Settings.has_record(self, path: Pointer) -> Bool {
+  path.is_empty() or @node(path) is some(:record)
+}
 
 // Returns whether someone with this grant may see or write such a node. A record on the way to a
 // branch counts, since the node says nothing of what the record holds.
@@ -57,32 +70,71 @@ pub fn Settings.view(self, grant: Grant, top: Pointer) -> Nodes {
   shown
 }
 
-// Makes the branch at `top` hold just what's `wanted`, which also lists the records above it. If
-// nothing is wanted, the branch is removed.
-pub fn Settings.replace(edit self, top: Pointer, wanted: Nodes) {
-  var changes = Map<Pointer, Node?>()
-  for path, node in wanted {
-    current = @node(path)
-    if current == node { continue }
-    if current is not none and not is_within(path, top) { fail Refusal.value_in_the_way }
-    changes[path] = node
+// Makes the granted part of the branch at `top` hold just what's `wanted`, and returns what
+// changed. An empty document removes that part.
+pub fn Settings.replace(edit self, grant: Grant, top: Pointer, wanted: Document) -> Changes {
+  changes = @plan(grant, top, wanted)
+  if not @has_room_for(grant, changes) { fail Refusal.too_large }
+
+  for path, change in changes {
+    if change.after is some(node) { @nodes[path] = node } else { _ = @nodes.swap_remove(path) }
   }
 
-  for path, _ in @nodes {
-    if is_within(path, top) and not wanted.has(path) { changes[path] = none }
-  }
-
-  if not @has_room_for(changes) { fail Refusal.too_large }
-
-  for path, after in changes {
-    if after is some(node) { @nodes[path] = node } else { _ = @nodes.swap_remove(path) }
-  }
+  changes
 }
 
-fn Settings.has_room_for(self, changes: Map<Pointer, Node?>) -> Bool {
+fn Settings.plan(self, grant: Grant, top: Pointer, wanted: Document) -> Changes {
+  // This comes before any look at what's stored, so that a right guess at a hidden value is refused
+  // just as a wrong one is.
+  if not grant.reaches(top) or not wanted.nodes.all((path, node) => is_allowed(grant, path, node)) {
+    fail Refusal.outside_grant
+  }
+
+  // A mask over what the writer can now see is from an older view, and would erase what it hid.
+  for path in wanted.masked {
+    if grant.covers(path) or (grant.leads_through(path) and @has_record(path)) {
+      fail Refusal.stale_mask
+    }
+  }
+
+  var changes = Changes()
+  for path, node in wanted.nodes {
+    before = @node(path)
+    if before == node { continue }
+    if before is not none and not (is_within(path, top) and grant.covers(path)) {
+      fail Refusal.value_in_the_way
+    }
+
+    changes[path] = Change { before, after: node }
+  }
+
+  for path, node in @nodes {
+    if is_within(path, top) and grant.covers(path) and not wanted.nodes.has(path) {
+      changes[path] = Change { before: node, after: none }
+    }
+  }
+
+  changes
+}
+
+// Only what's granted counts. Otherwise a technician could learn the size of what's hidden, by
+// padding a value until it was refused.
+fn Settings.has_room_for(self, grant: Grant, changes: Changes) -> Bool {
   var size = 0, growth = 0
-  for path, node in @nodes { size += size_of(path, node) }
-  for path, after in changes { growth += size_of(path, after) - size_of(path, @node(path)) }
+  for path, node in @nodes {
+    if grant.covers(path) { size += size_of(path, node) }
+  }
+
+  for path, change in changes {
+    growth += size_of(path, change.after) - size_of(path, change.before)
+  }
 
   growth <= 0 or size + growth <= max_size
+}
+
+// Returns whether all that's outside the grant is as it was `before`, apart from new records on the
+// way to a branch. It's a second opinion on `replace`, for the store's rules.
+pub fn Settings.differs_only_within(self, before: Settings, grant: Grant) -> Bool {
+  before.nodes.all((path, node) => @node(path) == node or grant.covers(path))
+    and @nodes.all((path, node) => before.nodes.has(path) or is_allowed(grant, path, node))
 }

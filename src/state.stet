@@ -60,8 +60,21 @@ pub State is saved_state.Stored {
     // A new table won't compile until it's listed here.
     State { settings, tickets, sessions, receipts } = after
 
-    own_settings = settings.all_changes(before.settings, (employee, _, _) => employee == tx.user_id)
-    tx.guard_rule("only an employee changes their settings", own_settings)
+    within_grant = settings.all_changes(before.settings, (employee, _, _) => {
+      if employee == tx.user_id { return true }
+
+      reader = private_rows.read_as(employee)
+      (was, now) = (before.settings_for(reader), after.settings_for(reader))
+      before.sessions.all_with_key(it => it.unended_by_technician, tx.user_id).any(row => {
+        (id, session) = (row.key(), row.value())
+        session.employee.id == employee
+          and session.is_live(tx.now)
+          and receipts.count_under(id) > before.receipts.count_under(id)
+          and now.differs_only_within(was, session.grant)
+      })
+    })
+
+    tx.guard_rule("others change settings only within a grant, and on its receipt", within_grant)
 
     own_tickets =
       tickets.all_new_values(before.tickets, ticket => ticket.employee.id, id => id == tx.user_id)

@@ -1,6 +1,7 @@
 // These tests break each rule in `State.rules` on purpose. The routes never do, so nothing else
 // would notice if a rule were weakened or removed.
 import ./grants { Grant }
+import ./setting_tree { Document }
 import ./tickets { Person }
 
 fn person(name: Str) -> Person { Person { id: name, name } }
@@ -68,12 +69,6 @@ test "a ticket belongs to the employee who filed it" {
 test "an employee has at most 10,000 tickets" {
   expect is_allowed("ann", state => for i in 1..10_000 { add_ticket(edit state, "{i}", "ann") })
   expect not is_allowed("ann", state => for i in 0..10_000 { add_ticket(edit state, "{i}", "ann") })
-}
-
-test "only an employee changes their settings" {
-  empty = Private("ann", Settings.empty())
-  expect is_allowed("ann", state => state.settings.put("ann", empty))
-  expect not is_allowed("bo", state => state.settings.put("ann", empty))
 }
 
 test "a closed ticket never changes" {
@@ -144,4 +139,29 @@ test "only a live session's technician adds to its receipt, and nobody takes fro
   var before = starting_state()
   add_entry(edit before, 1)
   expect not is_allowed_from(before, "tess", state => state.receipts.remove(("s", 1)))
+}
+
+// Gives Ann settings that hold just this one value.
+fn set_value(edit state: State, name: Str) {
+  var settings = Settings.empty(), wanted = Document {}
+  wanted.nodes[[copy name]] = :value("1")
+  _ = settings.replace(Grant.everything(), [], wanted) catch _ { panic("it's small") }
+  state.settings.put("ann", Private("ann", settings))
+}
+
+fn set_and_record(edit state: State, name: Str) {
+  set_value(edit state, name)
+  add_entry(edit state, 1)
+}
+
+test "others change settings only within a grant, and on its receipt" {
+  expect is_allowed("ann", state => set_value(edit state, "pay"))
+  expect is_allowed("tess", state => set_and_record(edit state, "vpn"))
+  expect not is_allowed("bo", state => set_value(edit state, "vpn"))
+  expect not is_allowed("tess", state => set_value(edit state, "vpn"))
+  expect not is_allowed("tess", state => set_and_record(edit state, "pay"))
+
+  var before = starting_state()
+  set_value(edit before, "pay")
+  expect not is_allowed_from(before, "tess", state => set_and_record(edit state, "vpn"))
 }

@@ -35,6 +35,7 @@ pub fn error_for(refusal: Refusal) -> error.Error {
     :outside_grant => error.forbidden("that's outside the granted branches", code: "outside_grant")
     :value_in_the_way =>
       error.conflict("there's a value where a record is needed", code: "value_in_the_way")
+    :stale_mask => error.conflict("a mask is over something that isn't hidden", code: "stale_mask")
     :too_large => documents.too_large()
   }
 }

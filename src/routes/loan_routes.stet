@@ -2,32 +2,72 @@
 //
 // These routes use `database.change`, since `write` would discard a refusal's entry on the receipt.
 // It would also answer a repeated request unrecorded, even after the session had ended.
-import json { Json, RawJson }
-import server/http { Response, Staff }
+import json { Json, RawJson, Tree }
+import server/http { Response, Rest, Staff }
 import server/verbs { Verbs }
 import /src/documents
 import /src/loans
-import /src/pointers
+import /src/pointers { Pointer }
 import /src/receipts { Action }
+import /src/setting_tree { Document }
 import /src/state { database }
-import ./inputs
+import ./inputs { pointer_in }
 
 pub fn add_routes(edit router: http.Router<Text>) {
   // This is a POST because it adds to the receipt.
   router.write("POST /sessions/:id/view", view)
+
+  router.with(inputs.large_bodies, group => {
+    group.write("PUT /sessions/:id/settings", put_all)
+    group.write("PUT /sessions/:id/settings/*", put)
+  })
+
+  router.write("DELETE /sessions/:id/settings/*", delete)
 }
 
 data ViewRequest is Json { path: Text = "" }
-data ViewReply is Json { value: RawJson? }
 
 fn view(caller: Staff<Text>, id: Str, wanted: ViewRequest) -> Response {
   top = pointers.parse(wanted.path) else fail documents.bad_path()
-  respond(database.change(caller, (state, tx) => loans.borrow(state, tx, id).read(edit state, top)))
+  (number, action) = database.change(caller, (state, tx) => {
+    loan = loans.borrow(state, tx, id)
+    (loan.number, loan.read(edit state, top))
+  })
+
+  respond(number, action)
 }
 
-fn respond(action: Action) -> Response {
-  match action {
-    :read(shown) => http.json_of(200, ViewReply { value: shown.map(text => documents.raw(text)) })
+fn put_all(caller: Staff<Text>, id: Str, tree: Tree) -> Response {
+  save(caller, id, [], documents.parse([], tree))
+}
+
+fn put(caller: Staff<Text>, id: Str, rest: Rest, tree: Tree) -> Response {
+  top = pointer_in(rest)
+  save(caller, id, top, documents.parse(top, tree))
+}
+
+fn delete(caller: Staff<Text>, id: Str, rest: Rest) -> Response {
+  save(caller, id, pointer_in(rest), Document {})
+}
+
+fn save(caller: Staff<Text>, id: Str, top: Pointer, document: Document) -> Response {
+  (number, action) = database.change(caller, (state, tx) => {
+    loan = loans.borrow(state, tx, id)
+    (loan.number, loan.replace(edit state, top, document))
+  })
+
+  respond(number, action)
+}
+
+// `entry` is the number on the receipt.
+data ActionReply is Json { entry: Int, value: RawJson? = none }
+
+fn respond(entry: Int, action: Action) -> Response {
+  reply = match action {
+    :read(shown) => ActionReply { entry, value: shown.map(text => documents.raw(text)) }
+    :edited(_) => ActionReply { entry }  // To show what it replaced would be a read.
     :refused(refusal) => fail inputs.error_for(refusal)
   }
+
+  http.json_of(200, reply)
 }

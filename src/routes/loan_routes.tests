@@ -1,5 +1,5 @@
 import server/scenarios
-import /src/scenes { admin, assign, hire, set_up_desk, with_server }
+import /src/scenes { admin, anns_settings, assign, hire, set_up_desk, with_server }
 import /src/sessions { Reason }
 
 with scenarios
@@ -14,8 +14,8 @@ test "a technician sees the granted branches, and only the names of what's besid
       `{"mail":{"forward":MASK,"signature":"Ann"},"pay":MASK,"vpn":{"host":"old","port":1}}`
     )
 
-    expect desk.look("/vpn/port").body == `{"value":1}`
-    expect desk.look("/vpn/proxy").body == `{}`
+    expect desk.look("/vpn/port").body == `{"entry":2,"value":1}`
+    expect desk.look("/vpn/proxy").body == `{"entry":3}`
     for path in ["/pay", "/pay/iban", "/pay/none", "/mail/forward/to", "/vpn2"] {
       expect desk.look(path).text_at("error") == "outside_grant"
     }
@@ -23,7 +23,7 @@ test "a technician sees the granted branches, and only the names of what's besid
     // A value where the way to a branch should be is still outside that branch.
     _ = desk.ann.put("/settings/mail", `"off"`)
     expect desk.look("/mail").json_at("value") == masked("MASK")
-    expect desk.look("/mail/signature").body == `{}`
+    expect desk.look("/mail/signature").body == `{"entry":10}`
   })
 }
 
@@ -37,7 +37,7 @@ test "a session is for its own technician" {
   })
 }
 
-test "nothing can be read once the session is over, even by repeating a request" {
+test "nothing can be read or changed once the session is over, even by repeating a request" {
   with_server(() => {
     desk = set_up_desk()
     tess = desk.tess.with_header("idempotency-key", "k")
@@ -47,5 +47,84 @@ test "nothing can be read once the session is over, even by repeating a request"
     _ = admin().put("/members/tess/role", `{"role":"technician"}`)
     _ = assign(admin(), desk.ticket, "tess")
     expect tess.post("{desk.session}/view", `{}`).text_at("error") == "session_ended"
+    expect desk.put("/vpn/port", "2").text_at("error") == "session_ended"
+    expect desk.delete("/vpn").text_at("error") == "session_ended"
+    expect desk.stored("") == anns_settings
+  })
+}
+
+test "replacing or removing a parent record leaves what's hidden in it" {
+  with_server(() => {
+    desk = set_up_desk()
+    expect desk.put("/mail", `{"signature":"A."}`).body == `{"entry":1}`
+    expect desk.stored("/mail") == `{"forward":{"to":"home"},"signature":"A."}`
+    expect desk.delete("/mail").status() == 200
+    expect desk.stored("/mail") == `{"forward":{"to":"home"}}`
+    expect desk.put("", `{}`).status() == 200
+    expect desk.stored("") == `{"mail":{"forward":{"to":"home"}},"pay":{"iban":"DE89"}}`
+  })
+}
+
+test "a write outside the grant is refused whole, even if it guesses the hidden value" {
+  with_server(() => {
+    desk = set_up_desk()
+    attempts = [
+      ("/pay/iban", `"DE89"`),
+      ("/pay/iban", `"FR14"`),
+      ("/pay", `{}`),
+      ("/vpn2", "1"),
+      ("/mail", "null"),
+      ("/mail", `[]`),
+      ("/mail", `{"signature":"A.","forward":{"to":"home"}}`),
+      ("/mail", `{"signature":"A.","new":{}}`),
+      ("", `{"vpn":{},"pay":1}`),
+    ]
+
+    for (path, body) in attempts {
+      expect desk.put(path, body).text_at("error") == "outside_grant"
+    }
+
+    expect desk.delete(each("/pay", "/mail/forward", "/none")).text_at("error") == "outside_grant"
+    expect desk.put("/vpn/../pay", "1").status() == 400
+    expect desk.put("/vpn%2F..%2Fpay", "1").status() == 400
+    expect desk.stored("") == anns_settings
+  })
+}
+
+test "the way to a branch is made if it's missing, but never over a value" {
+  with_server(() => {
+    desk = set_up_desk()
+    _ = desk.ann.put("/settings/mail", `"off"`)
+    expect desk.put("/mail/signature", `"A."`).text_at("error") == "value_in_the_way"
+    expect desk.put("/mail", `{}`).text_at("error") == "value_in_the_way"
+    expect desk.delete("/mail").status() == 200 and desk.stored("/mail") == `"off"`
+
+    _ = desk.ann.delete("/settings/mail")
+    expect desk.put("/mail/signature", `"A."`).status() == 200
+    expect desk.stored("/mail") == `{"signature":"A."}`
+  })
+}
+
+test "a view can be edited and sent back, but its mask is never stored" {
+  with_server(() => {
+    desk = set_up_desk()
+    expect desk.put("", desk.look("").json_at("value").replace("old", "new")).status() == 200
+    expect desk.put(each("/vpn/host", "/mail"), masked("MASK")).text_at("error") == "stale_mask"
+    expect desk.put("/vpn", `{"$masked":false}`).text_at("error") == "bad_path"
+    expect desk.stored("") == anns_settings.replace("old", "new")
+  })
+}
+
+test "the limit on size tells a technician nothing of what's hidden" {
+  with_server(() => {
+    desk = set_up_desk()
+    large = "\"{"x".repeat(200_000)}\""
+    expect desk.ann.put("/settings/pay/note", large).status() == 204
+    expect desk.put("/vpn/a", large).status() == 200
+    expect desk.put("/vpn/b", large).status() == 413
+
+    // Ann is now over the limit, and can still make changes that add nothing.
+    expect desk.ann.put("/settings/vpn/port", "2").status() == 204
+    expect desk.ann.put("/settings/vpn/port", "22").status() == 413
   })
 }

@@ -6,16 +6,29 @@ import /src/access
 import /src/documents
 import /src/pointers
 import /src/receipts { Entry }
+import /src/setting_tree { Changes }
 import /src/state { database }
 import ./inputs { Paging }
 import ./session_routes { SessionReply }
 
 pub fn add_routes(edit router: http.Router<Text>) { router.read("GET /sessions/:id/receipt", show) }
 
+// A side is left out if nothing was there.
+data ChangeReply { path: Text, before: RawJson?, after: RawJson? }
+
+fn change_replies(changes: Changes) -> List<ChangeReply> {
+  changes.keys().sorted().map(path => ChangeReply {
+    path: pointers.format(path),
+    before: changes[path].before.map(node => documents.raw_node(node)),
+    after: changes[path].after.map(node => documents.raw_node(node)),
+  })
+}
+
 data ReadReply { number: Int, at: Moment, path: Text, shown: RawJson? }
+data EditReply { number: Int, at: Moment, path: Text, changes: List<ChangeReply> }
 data RefusalReply { number: Int, at: Moment, path: Text, error: Text }
 
-type EntryReply = read(ReadReply) | refused(RefusalReply)
+type EntryReply = read(ReadReply) | edited(EditReply) | refused(RefusalReply)
 EntryReply is Json { tag = :member("kind") }
 
 fn EntryReply.new(number: Int, entry: Entry) -> EntryReply {
@@ -23,6 +36,7 @@ fn EntryReply.new(number: Int, entry: Entry) -> EntryReply {
   match entry.action {
     :read(shown) =>
       :read(ReadReply { number, at, path, shown: shown.map(text => documents.raw(text)) })
+    :edited(changes) => :edited(EditReply { number, at, path, changes: change_replies(changes) })
     :refused(refusal) => :refused(RefusalReply { number, at, path, error: refusal.name })
   }
 }

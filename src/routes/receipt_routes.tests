@@ -36,3 +36,19 @@ test "a read that doesn't fit on the receipt isn't answered" {
     expect desk.look("/vpn/port").text_at("error") == "receipt_full"
   })
 }
+
+test "the receipt has each path that an edit changed, before and after" {
+  with_server(() => {
+    desk = set_up_desk()
+    _ = desk.put("/vpn", `{"port":1,"proxy":{"on":null}}`)
+    _ = desk.put("/vpn/port", "1")
+
+    receipt = desk.receipt()
+    expect receipt.text_at("entries.0.kind") == "edited"
+    expect receipt.int_at("entries.0.changes.size") == 3
+    expect receipt.json_at("entries.0.changes.0") == `{"path":"/vpn/host","before":"old"}`
+    expect receipt.json_at("entries.0.changes.1") == `{"path":"/vpn/proxy","after":{}}`
+    expect receipt.json_at("entries.0.changes.2") == `{"path":"/vpn/proxy/on","after":null}`
+    expect receipt.json_at("entries.1.changes") == "[]"
+  })
+}

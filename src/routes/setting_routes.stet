@@ -4,10 +4,10 @@ import json { Tree }
 import server/http { Request, Response, Rest, SignedIn }
 import server/verbs { Verbs }
 import /src/access
-import /src/documents { Document }
+import /src/documents
 import /src/grants { Grant }
 import /src/pointers { Pointer }
-import /src/setting_tree { Refusal }
+import /src/setting_tree { Document, Refusal }
 import /src/state { database }
 import ./inputs { pointer_in }
 
@@ -47,14 +47,17 @@ fn put(caller: SignedIn<Text>, request: Request, rest: Rest, tree: Tree) -> Resp
 }
 
 fn delete(caller: SignedIn<Text>, request: Request, rest: Rest) -> Response {
-  save(caller, request, pointer_in(rest), Document.empty())
+  save(caller, request, pointer_in(rest), Document {})
 }
 
 fn save(caller: SignedIn<Text>, request: Request, top: Pointer, document: Document) -> Response {
   database.write(request, caller, (state, tx) => {
     owner = access.owner_in(tx)
     var settings = owner.settings(state)
-    settings.replace(top, document.nodes) catch Refusal(refusal) { fail inputs.error_for(refusal) }
+    _ = settings.replace(Grant.everything(), top, document) catch Refusal(refusal) {
+      fail inputs.error_for(refusal)
+    }
+
     owner.save_settings(edit state, settings)
     http.empty(204)
   })
