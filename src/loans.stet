@@ -8,7 +8,7 @@ import ./documents
 import ./pointers { Pointer }
 import ./receipts { Action, Entry }
 import ./sessions { Session }
-import ./setting_tree { Document, Refusal }
+import ./setting_tree { Document, EditId, Refusal }
 import ./state { State }
 
 // Permission to do one thing, which will be the receipt's entry with this number.
@@ -57,7 +57,8 @@ pub fn Loan.read(self, edit state: State, top: Pointer) -> Action {
 // Replaces the granted part of the branch at `top`, and returns what was put on the receipt.
 pub fn Loan.replace(self, edit state: State, top: Pointer, wanted: Document) -> Action {
   var settings = state.settings_for(@reader)
-  changes = settings.replace(@session.grant, top, wanted) catch Refusal(refusal) {
+  by = EditId { session: @id, number: @number }
+  changes = settings.replace(@session.grant, top, wanted, by) catch Refusal(refusal) {
     @record(edit state, top, :refused(refusal))
     return :refused(refusal)
   }

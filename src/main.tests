@@ -21,6 +21,7 @@ fn set_up_customer(name: Str) -> Customer {
   _ = technician.put("/sessions/{id}/settings", `{"mail":{},"vpn":{"host":"old"}}`)
   _ = technician.put("/sessions/{id}/settings/vpn", `{"host":"NAME"}`.replace("NAME", name))
   _ = technician.delete("/sessions/{id}/settings/mail")
+  _ = owner.post("/sessions/{id}/receipt/4/undo", "")
   Customer {
     people: [owner],
     staff: [admin(), technician],

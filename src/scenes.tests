@@ -87,3 +87,5 @@ pub fn Desk.delete(self, path: Str) -> Reply { @tess.delete("{@session}/settings
 pub fn Desk.stored(self, path: Str) -> Text { @ann.get("/settings{path}").body }
 
 pub fn Desk.receipt(self) -> Reply { @ann.get("{@session}/receipt") }
+
+pub fn Desk.undo(self, number: Int) -> Reply { @ann.post("{@session}/receipt/{number}/undo", "") }

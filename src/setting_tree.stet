@@ -1,5 +1,7 @@
 // One employee's settings. They're kept flat, with a node for each record and each value, so that a
 // change can be worked out, checked and recorded one path at a time.
+part undo
+
 import server/store
 import ./grants { Grant }
 import ./pointers { Pointer, is_within }
@@ -9,8 +11,14 @@ pub type Node = record | value(Text)
 
 pub type Nodes = Map<Pointer, Node>
 
+// A technician's edit, by its entry on a session's receipt.
+pub data EditId { session: Text, number: Int }
+
 // Each node's parent is a record. The top is one too, but isn't stored.
-pub type Settings { nodes: Nodes = Map() }
+//
+// A path has a stamp if the last change to it was a technician's edit, even one that removed it.
+// Undo goes by stamps, since a value that was changed and then changed back would look untouched.
+pub type Settings { nodes: Nodes = Map(), stamps: Map<Pointer, EditId> = Map() }
 pub Settings is store.Row
 
 // What a client wants a branch to hold. `nodes` also has the records that lead to the branch, and
@@ -18,7 +26,7 @@ pub Settings is store.Row
 pub data Document { nodes: Nodes = Map(), masked: List<Pointer> = [] }
 
 // What an edit did at one path. None means that nothing is there.
-pub data Change { before: Node?, after: Node? }
+pub data Change { before: Node?, after: Node?, stamp_before: EditId? }
 
 pub type Changes = Map<Pointer, Change>
 
@@ -43,6 +51,13 @@ pub fn size_of(path: [Text], node: Node?) -> Int {
 pub fn Settings.empty() -> Settings { Settings {} }
 
 pub fn Settings.node(self, path: Pointer) -> Node? { @nodes.get(path) }
+
+pub fn Settings.stamp(self, path: Pointer) -> EditId? { @stamps.get(path) }
+
+fn Settings.set(edit self, path: Pointer, node: Node?, stamp: EditId?) {
+  if node is some(given) { @nodes[path] = given } else { _ = @nodes.swap_remove(path) }
+  if stamp is some(given) { @stamps[path] = given } else { _ = @stamps.swap_remove(path) }
+}
 
 fn Settings.has_record(self, path: Pointer) -> Bool {
   path.is_empty() or @node(path) is some(:record)
@@ -71,14 +86,18 @@ pub fn Settings.view(self, grant: Grant, top: Pointer) -> Nodes {
 }
 
 // Makes the granted part of the branch at `top` hold just what's `wanted`, and returns what
-// changed. An empty document removes that part.
-pub fn Settings.replace(edit self, grant: Grant, top: Pointer, wanted: Document) -> Changes {
+// changed. An empty document removes that part. `by` is none for the employee's own changes.
+pub fn Settings.replace(
+  edit self,
+  grant: Grant,
+  top: Pointer,
+  wanted: Document,
+  by: EditId?,
+) -> Changes {
   changes = @plan(grant, top, wanted)
   if not @has_room_for(grant, changes) { fail Refusal.too_large }
 
-  for path, change in changes {
-    if change.after is some(node) { @nodes[path] = node } else { _ = @nodes.swap_remove(path) }
-  }
+  for path, change in changes { @set(path, change.after, by) }
 
   changes
 }
@@ -105,12 +124,12 @@ fn Settings.plan(self, grant: Grant, top: Pointer, wanted: Document) -> Changes 
       fail Refusal.value_in_the_way
     }
 
-    changes[path] = Change { before, after: node }
+    changes[path] = Change { before, after: node, stamp_before: @stamp(path) }
   }
 
   for path, node in @nodes {
     if is_within(path, top) and grant.covers(path) and not wanted.nodes.has(path) {
-      changes[path] = Change { before: node, after: none }
+      changes[path] = Change { before: node, after: none, stamp_before: @stamp(path) }
     }
   }
 

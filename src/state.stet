@@ -31,6 +31,7 @@ pub type State {
   pub tickets: store.Table<Text, Ticket, store.InMemory, TicketIndexes> = store.Table(),
   pub sessions: store.Table<Text, Session, store.InMemory, SessionIndexes> = store.Table(),
   pub receipts: store.Table<(Text, Int), Private<Entry>> = store.Table(),  // by session and number
+  pub undone_at: store.Table<(Text, Int), Moment> = store.Table(),         // by the same key
 }
 
 pub State is store.Tables
@@ -58,7 +59,7 @@ pub State is saved_state.Stored {
   // This runs after every change. If a rule is broken, nothing is saved.
   fn rules(before: State, after: State, edit tx: Tx) {
     // A new table won't compile until it's listed here.
-    State { settings, tickets, sessions, receipts } = after
+    State { settings, tickets, sessions, receipts, undone_at } = after
 
     within_grant = settings.all_changes(before.settings, (employee, _, _) => {
       if employee == tx.user_id { return true }
@@ -143,6 +144,12 @@ pub State is saved_state.Stored {
     kept_only_while_live =
       tx.keeps_rule("only a live session's technician acts in it", only_while_live)
     proved require kept_only_while_live
+
+    own_undo = undone_at.all_changes(before.undone_at, (key, old_time, _) => {
+      old_time is none and receipts.get(key) is some(entry) and entry.owner == tx.user_id
+    })
+
+    tx.guard_rule("only the employee undoes an edit, and only once", own_undo)
 
     // A request may reach these quotas, so each has a message, which is sent with a 409.
     few_tickets = tickets.count_by(it => it.employee, tx.user_id) <= 10_000

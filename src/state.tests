@@ -145,7 +145,7 @@ test "only a live session's technician adds to its receipt, and nobody takes fro
 fn set_value(edit state: State, name: Str) {
   var settings = Settings.empty(), wanted = Document {}
   wanted.nodes[[copy name]] = :value("1")
-  _ = settings.replace(Grant.everything(), [], wanted) catch _ { panic("it's small") }
+  _ = settings.replace(Grant.everything(), [], wanted, by: none) catch _ { panic("it's small") }
   state.settings.put("ann", Private("ann", settings))
 }
 
@@ -164,4 +164,14 @@ test "others change settings only within a grant, and on its receipt" {
   var before = starting_state()
   set_value(edit before, "pay")
   expect not is_allowed_from(before, "tess", state => set_and_record(edit state, "vpn"))
+}
+
+test "only the employee undoes an edit, and only once" {
+  var before = starting_state()
+  add_entry(edit before, 1)
+  expect is_allowed_from(before, "ann", state => state.undone_at.put(("s", 1), Moment.epoch()))
+  expect not is_allowed_from(before, "tess", state => state.undone_at.put(("s", 1), Moment.epoch()))
+
+  before.undone_at.put(("s", 1), Moment.epoch())
+  expect not is_allowed_from(before, "ann", state => state.undone_at.remove(("s", 1)))
 }

@@ -1,17 +1,21 @@
-// The employee's receipt for a session.
+// The employee's receipt for a session, and undoing the edits on it.
+import error
 import json { Json, RawJson }
-import server/http { Request, SignedIn }
+import server/http { Request, Response, SignedIn }
 import server/verbs { Verbs }
 import /src/access
 import /src/documents
-import /src/pointers
+import /src/pointers { Pointer }
 import /src/receipts { Entry }
-import /src/setting_tree { Changes }
-import /src/state { database }
+import /src/setting_tree { Changes, Conflicts, EditId, Settings }
+import /src/state { State, database }
 import ./inputs { Paging }
 import ./session_routes { SessionReply }
 
-pub fn add_routes(edit router: http.Router<Text>) { router.read("GET /sessions/:id/receipt", show) }
+pub fn add_routes(edit router: http.Router<Text>) {
+  router.read("GET /sessions/:id/receipt", show)
+  router.write("POST /sessions/:id/receipt/:number/undo", undo)
+}
 
 // A side is left out if nothing was there.
 data ChangeReply { path: Text, before: RawJson?, after: RawJson? }
@@ -24,19 +28,56 @@ fn change_replies(changes: Changes) -> List<ChangeReply> {
   })
 }
 
+// `session` and `entry` say which edit made the later change. Without them, it was the employee.
+data ConflictReply { path: Text, now: RawJson?, session: Text?, entry: Int? }
+
+fn conflict_replies(settings: Settings, paths: [Pointer]) -> List<ConflictReply> {
+  paths.sorted().map(path => ConflictReply {
+    path: pointers.format(path),
+    now: settings.node(path).map(node => documents.raw_node(node)),
+    session: settings.stamp(path)?.session,
+    entry: settings.stamp(path)?.number,
+  })
+}
+
 data ReadReply { number: Int, at: Moment, path: Text, shown: RawJson? }
-data EditReply { number: Int, at: Moment, path: Text, changes: List<ChangeReply> }
 data RefusalReply { number: Int, at: Moment, path: Text, error: Text }
+
+data EditReply {
+  number: Int,
+  at: Moment,
+  path: Text,
+  changes: List<ChangeReply>,
+  conflicts: List<ConflictReply>,
+  undone_at: Moment?,
+}
 
 type EntryReply = read(ReadReply) | edited(EditReply) | refused(RefusalReply)
 EntryReply is Json { tag = :member("kind") }
 
-fn EntryReply.new(number: Int, entry: Entry) -> EntryReply {
-  (at, path) = (entry.at, pointers.format(entry.path))
+fn EntryReply.new(state: State, settings: Settings, id: EditId, entry: Entry) -> EntryReply {
+  (number, at, path) = (id.number, entry.at, pointers.format(entry.path))
   match entry.action {
     :read(shown) =>
       :read(ReadReply { number, at, path, shown: shown.map(text => documents.raw(text)) })
-    :edited(changes) => :edited(EditReply { number, at, path, changes: change_replies(changes) })
+    :edited(changes) => {
+      undone_at = state.undone_at.get((id.session, number))
+      paths: List<Pointer> = if undone_at is none {
+        settings.conflicts(id, changes).keys()
+      } else {
+        []
+      }
+
+      conflicts = conflict_replies(settings, paths)
+      :edited(EditReply {
+        number,
+        at,
+        path,
+        changes: change_replies(changes),
+        conflicts,
+        undone_at,
+      })
+    }
     :refused(refusal) => :refused(RefusalReply { number, at, path, error: refusal.name })
   }
 }
@@ -49,10 +90,41 @@ fn show(caller: SignedIn<Text>, request: Request, id: Str, paging: Paging) -> Re
   database.read(request, state => {
     owner = access.owner_for(caller)
     session = owner.session(state, caller.role, id)
+    settings = owner.settings(state)
     page = state.receipts.all().under(id).page(paging.from, paging.limit, ((_, number), stored) => {
-      EntryReply(number, owner.entry(stored))
+      EntryReply(state, settings, EditId { session: id, number }, owner.entry(stored))
     })
 
     ReceiptReply { session: SessionReply(id, session, now), entries: page.items, next: page.next }
+  })
+}
+
+data ConflictsReply is Json { error: Text, message: Text, conflicts: List<ConflictReply> }
+
+fn undo(caller: SignedIn<Text>, request: Request, id: Str, number: Int) -> Response {
+  database.write(request, caller, (state, tx) => {
+    owner = access.owner_in(tx)
+    _ = owner.session(state, tx.role, id)
+    entry = owner.entry(error.found(state.receipts.get((id, number))))
+    :edited(changes) =
+      entry.action else fail error.conflict("that isn't an edit", code: "not_an_edit")
+    if state.undone_at.has((id, number)) {
+      fail error.conflict("that edit was already undone", code: "already_undone")
+    }
+
+    var settings = owner.settings(state)
+    settings.undo(EditId { session: id, number }, changes) catch Conflicts(found) {
+      reply = ConflictsReply {
+        error: "changed_since",
+        message: "undoing that edit would erase later changes",
+        conflicts: conflict_replies(settings, found.paths),
+      }
+
+      return http.json(409, json.encode(reply))
+    }
+
+    owner.save_settings(edit state, settings)
+    state.undone_at.insert((id, number), tx.now)
+    http.empty(204)
   })
 }

@@ -1,5 +1,5 @@
 import server/scenarios
-import /src/scenes { admin, set_up_desk, with_server }
+import /src/scenes { admin, anns_settings, open_session, set_up_desk, with_server }
 
 with scenarios
 
@@ -50,5 +50,72 @@ test "the receipt has each path that an edit changed, before and after" {
     expect receipt.json_at("entries.0.changes.1") == `{"path":"/vpn/proxy","after":{}}`
     expect receipt.json_at("entries.0.changes.2") == `{"path":"/vpn/proxy/on","after":null}`
     expect receipt.json_at("entries.1.changes") == "[]"
+  })
+}
+
+test "the employee undoes one edit, once, and the others stay" {
+  with_server(() => {
+    desk = set_up_desk()
+    _ = desk.put("/vpn", `{"host":"new"}`)
+    _ = desk.put("/mail/signature", `"A."`)
+    _ = desk.look("")
+    expect desk.tess.post("{desk.session}/receipt/1/undo", "").status() == 403
+    desk.end_session(:ticket_closed)
+
+    expect desk.undo(1).status() == 204
+    expect desk.stored("") == anns_settings.replace("Ann", "A.")
+    expect desk.receipt().is_time_near("entries.0.undone_at", 0s)
+    expect desk.receipt().json_at("entries.0.conflicts") == "[]"
+    expect desk.undo(1).text_at("error") == "already_undone"
+    expect desk.undo(3).text_at("error") == "not_an_edit"
+    expect desk.undo(4).status() == 404
+  })
+}
+
+test "a later change stops an undo, even if it put the same value back" {
+  with_server(() => {
+    desk = set_up_desk()
+    _ = desk.put("/vpn", `{"host":"new"}`)
+    for host in [`"mine"`, `"new"`] { _ = desk.ann.put("/settings/vpn/host", host) }
+    _ = desk.ann.put("/settings/vpn/port", "2")
+    _ = desk.ann.delete("/settings/vpn/port")
+
+    conflicts = `[{"path":"/vpn/host","now":"new"},{"path":"/vpn/port"}]`
+    expect desk.receipt().json_at("entries.0.conflicts") == conflicts
+    refused = desk.undo(1)
+    expect refused.status() == 409 and refused.json_at("conflicts") == conflicts
+    expect desk.stored("/vpn") == `{"host":"new"}`
+  })
+}
+
+test "edits to one value are undone from the last, across sessions" {
+  with_server(() => {
+    first = set_up_desk()
+    _ = first.put("/vpn/port", "2")
+    first.end_session(:expired)
+    id = open_session(first.ann, first.ticket, "tess", ["/vpn"]).text_at("id")
+    second = scenes.Desk { ..first, session: "/sessions/{id}" }
+    _ = second.put("/vpn/port", "3")
+
+    refused = first.undo(1)
+    expect refused.text_at("conflicts.0.session") == id and refused.int_at("conflicts.0.entry") == 1
+    expect second.undo(1).status() == 204 and first.stored("/vpn/port") == "2"
+    expect first.undo(1).status() == 204 and first.stored("") == anns_settings
+  })
+}
+
+test "an undo keeps what was later put in a record, and doesn't bring a record back" {
+  with_server(() => {
+    desk = set_up_desk()
+    _ = desk.put("/vpn/proxy/a", "1")
+    _ = desk.put("/vpn/host", `{"name":{}}`)
+    _ = desk.delete("/mail/signature")
+    _ = desk.ann.put("/settings/vpn/proxy/b", "2")
+    _ = desk.ann.put("/settings/vpn/host/name/short", "3")
+    _ = desk.ann.delete("/settings/mail")
+
+    expect desk.undo(1).status() == 204 and desk.stored("/vpn/proxy") == `{"b":2}`
+    expect desk.undo(2).json_at("conflicts") == `[{"path":"/vpn/host/name/short","now":3}]`
+    expect desk.undo(3).json_at("conflicts") == `[{"path":"/mail"}]`
   })
 }

@@ -54,7 +54,7 @@ fn save(caller: SignedIn<Text>, request: Request, top: Pointer, document: Docume
   database.write(request, caller, (state, tx) => {
     owner = access.owner_in(tx)
     var settings = owner.settings(state)
-    _ = settings.replace(Grant.everything(), top, document) catch Refusal(refusal) {
+    _ = settings.replace(Grant.everything(), top, document, by: none) catch Refusal(refusal) {
       fail inputs.error_for(refusal)
     }
 
