@@ -84,8 +84,10 @@ pub fn check_technician(found: Session, tx: Tx) {
   }
 }
 
-pub fn session_ended() -> error.Error {
-  error.forbidden("the session has ended", code: "session_ended")
+pub fn check_live(found: Session, tx: Tx) {
+  if not found.is_live(tx.now) {
+    fail error.forbidden("the session has ended", code: "session_ended")
+  }
 }
 
 pub fn reason_for_ending(found: Session, tx: Tx) -> Reason {

@@ -26,7 +26,7 @@ pub fn borrow(state: State, tx: Tx, id: Str) -> Loan {
 
   session = access.session(state, tx.user_id, tx.role, id)
   access.check_technician(session, tx)
-  if not session.is_live(tx.now) { fail access.session_ended() }
+  access.check_live(session, tx)
 
   // This doesn't depend on what's being done, or a refusal would tell of the settings unrecorded.
   if session.receipt_size >= receipts.max_size {

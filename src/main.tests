@@ -22,11 +22,16 @@ fn set_up_customer(name: Str) -> Customer {
   _ = technician.put("/sessions/{id}/settings/vpn", `{"host":"NAME"}`.replace("NAME", name))
   _ = technician.delete("/sessions/{id}/settings/mail")
   _ = owner.post("/sessions/{id}/receipt/4/undo", "")
+  for _ in 0..2 {
+    _ = technician.post("/sessions/{id}/requests", `{"branches":["/a","/b"],"reason":"Why"}`)
+  }
+
+  _ = owner.post("/sessions/{id}/requests/1/answer", `{"approved":true}`)
   Customer {
     people: [owner],
     staff: [admin(), technician],
     staff_only: [
-      "/queue", "/tickets/:id/assign", "/members/*", "/sessions/:id/view",
+      "/queue", "/tickets/:id/assign", "/members/*", "/sessions/:id/view", "/sessions/:id/requests",
       "/sessions/:id/settings/*",
     ],
     leavers: [(spare, spare.new_request("POST", "/logout", ""))],

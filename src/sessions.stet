@@ -1,7 +1,8 @@
 // A session lends some branches of an employee's settings to one technician, for one ticket.
 import json { Json }
 import ./grants { Grant }
-import ./tickets { Person }
+import ./pointers { Pointer }
+import ./tickets { Person, Remark }
 
 pub type Reason =
   | expired
@@ -13,6 +14,18 @@ pub type Reason =
 
 pub data Ending is Json { at: Moment, reason: Reason }
 
+pub data Answer is Json { at: Moment, approved: Bool }
+
+// A technician's request for more branches.
+pub data AccessRequest {
+  branches: List<Pointer>,
+  reason: Remark,
+  asked_at: Moment,
+  answer: Answer? = none,
+}
+
+pub const max_requests = 20
+
 pub data Session {
   ticket: Text,
   employee: Person,
@@ -21,6 +34,7 @@ pub data Session {
   opened_at: Moment,
   expires_at: Moment,
   ending: Ending? = none,  // This stays none when the time runs out, until something else ends it.
+  requests: List<AccessRequest> = [],
   receipt_size: Int = 0,
 }
 

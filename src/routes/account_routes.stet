@@ -39,6 +39,7 @@ fn set_role(caller: Staff<Text>, request: Request, name: Str, new: NewRole) -> R
     member = error.found(tx.members.by_name(name))
     members.set_role(edit tx, member.id, new.role.rank, members.as_staff(caller), database)
     if not access.is_staff(new.role.rank) {
+      tx.withhold_stored_responses(member.id)
       for id in state.sessions.all_with_key(it => it.unended_by_technician, member.id).keys() {
         state.end_session(id, :technician_left, tx.now)
       }

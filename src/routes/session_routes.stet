@@ -1,13 +1,14 @@
-// Opening and ending sessions.
+// Opening, widening and ending sessions.
 import error
 import json { Json }
-import server/http { Created, Reply, Request, Response, SignedIn }
+import server/http { Created, Reply, Request, Response, SignedIn, Staff }
 import server/verbs { Verbs }
 import /src/access
 import /src/grants { Grant }
 import /src/pointers
-import /src/sessions { Ending, Session }
+import /src/sessions { AccessRequest, Answer, Ending, Session }
 import /src/state { database }
+import /src/tickets { Remark }
 import ./inputs { Branches, Paging }
 
 pub fn add_routes(edit router: http.Router<Text>) {
@@ -15,6 +16,28 @@ pub fn add_routes(edit router: http.Router<Text>) {
   router.read("GET /tickets/:id/sessions", list)
   router.read("GET /sessions/:id", show)
   router.write("POST /sessions/:id/end", end)
+  router.write("POST /sessions/:id/requests", ask)
+  router.write("POST /sessions/:id/requests/:number/answer", answer)
+}
+
+pub data RequestReply {
+  number: Int,
+  branches: List<Text>,
+  reason: Text,
+  asked_at: Moment,
+  answer: Answer?,
+}
+
+pub RequestReply is Json { writes_null = true }
+
+fn RequestReply.new(number: Int, asked: AccessRequest) -> RequestReply {
+  RequestReply {
+    number,
+    branches: asked.branches.map(branch => pointers.format(branch)),
+    reason: asked.reason,
+    asked_at: asked.asked_at,
+    answer: asked.answer,
+  }
 }
 
 pub data SessionReply {
@@ -26,6 +49,7 @@ pub data SessionReply {
   opened_at: Moment,
   expires_at: Moment,
   ended: Ending?,
+  requests: List<RequestReply>,
 }
 
 pub SessionReply is Json { writes_null = true }
@@ -40,6 +64,7 @@ pub fn SessionReply.new(id: Str, session: Session, now: Moment) -> SessionReply 
     opened_at: session.opened_at,
     expires_at: session.expires_at,
     ended: session.ending_by(now),
+    requests: List.filled_by(session.requests.size, i => RequestReply(i + 1, session.requests[i])),
   }
 }
 
@@ -111,6 +136,52 @@ fn end(caller: SignedIn<Text>, request: Request, id: Str) -> Response {
     tx.allow_when_full()
     var session = access.session(state, tx.user_id, tx.role, id)
     session.end(access.reason_for_ending(session, tx), tx.now)
+    state.sessions.put(id, session)
+    http.json_of(200, SessionReply(id, session, tx.now))
+  })
+}
+
+data NewRequest is Json { branches: Branches, reason: Remark }
+
+fn ask(caller: Staff<Text>, request: Request, id: Str, new: NewRequest) -> Response {
+  branches = inputs.parse_branches(new.branches)
+  database.write(request, caller, (state, tx) => {
+    var session = access.session(state, tx.user_id, tx.role, id)
+    access.check_technician(session, tx)
+    access.check_live(session, tx)
+    if session.requests.size >= sessions.max_requests {
+      fail error.conflict("this session has too many requests", code: "too_many_requests")
+    }
+
+    asked = AccessRequest { branches, reason: new.reason, asked_at: tx.now }
+    session.requests.push(asked)
+    state.sessions.put(id, session)
+    Created(RequestReply(session.requests.size, asked)).respond()
+  })
+}
+
+data NewAnswer is Json { approved: Bool }
+
+// A request is never edited, so the employee approves just the branches that they were shown.
+fn answer(
+  caller: SignedIn<Text>,
+  request: Request,
+  id: Str,
+  number: Int,
+  new: NewAnswer,
+) -> Response {
+  database.write(request, caller, (state, tx) => {
+    var session = access.owner_in(tx).session(state, tx.role, id)
+    access.check_live(session, tx)
+    if not (1 <= number <= session.requests.size) { fail error.not_found() }
+
+    edit asked = session.requests[number - 1]
+    if asked.answer is not none {
+      fail error.conflict("that request was already answered", code: "already_answered")
+    }
+
+    asked.answer = Answer { at: tx.now, approved: new.approved }
+    if new.approved { session.grant.branches.extend(asked.branches) }
     state.sessions.put(id, session)
     http.json_of(200, SessionReply(id, session, tx.now))
   })

@@ -1,5 +1,5 @@
-import server/scenarios { wait }
-import /src/scenes { admin, assign, hire, open_session, set_up_desk, sign_up, with_server }
+import server/scenarios { TestClient, wait }
+import /src/scenes { Desk, admin, assign, hire, open_session, set_up_desk, sign_up, with_server }
 import /src/sessions { Reason }
 
 with scenarios
@@ -55,5 +55,48 @@ test "a session lasts its whole time, even if the ticket is given to its technic
     wait(1m)
     expect open_session(desk.ann, desk.ticket, "tess", ["/vpn"]).status() == 201
     expect desk.ann.get(desk.session).text_at("ended.reason") == "expired"
+  })
+}
+
+fn ask_for(desk: Desk, branch: Str) -> scenarios.Reply {
+  body = `{"branches":["BRANCH"],"reason":"To check it"}`.replace("BRANCH", branch)
+  desk.tess.post("{desk.session}/requests", body)
+}
+
+fn give_answer(by: TestClient, desk: Desk, number: Int, approved: Bool) -> scenarios.Reply {
+  by.post("{desk.session}/requests/{number}/answer", "\{\"approved\":{approved}}")
+}
+
+test "a technician gets more branches only once the employee approves" {
+  with_server(() => {
+    desk = set_up_desk()
+    expect ask_for(desk, "/mail/forward").int_at("number") == 1
+    expect ask_for(desk, "/pay").int_at("number") == 2
+    expect desk.ann.get(desk.session).json_at("requests.0.branches") == `["/mail/forward"]`
+    expect give_answer(desk.tess, desk, 1, true).status() == 403
+    expect desk.look("/mail/forward").status() == 403
+
+    old_view = desk.look("/mail").json_at("value")
+    expect give_answer(desk.ann, desk, 1, true).status() == 200
+    expect desk.put("/mail", old_view).text_at("error") == "stale_mask"
+    expect desk.look("/mail/forward/to").text_at("value") == "home"
+
+    expect give_answer(desk.ann, desk, 2, false).status() == 200
+    expect give_answer(desk.ann, desk, 2, true).text_at("error") == "already_answered"
+    expect give_answer(desk.ann, desk, each(0, 3), true).status() == 404
+    expect desk.look("/pay").status() == 403
+    expect desk.receipt().json_at("session.requests.1.answer.approved") == "false"
+  })
+}
+
+test "requests are limited, and end with their session" {
+  with_server(() => {
+    desk = set_up_desk()
+    for _ in 0..20 { expect ask_for(desk, "/pay").status() == 201 }
+    expect ask_for(desk, "/pay").text_at("error") == "too_many_requests"
+
+    desk.end_session(:expired)
+    expect ask_for(desk, "/pay").text_at("error") == "session_ended"
+    expect give_answer(desk.ann, desk, 1, true).text_at("error") == "session_ended"
   })
 }
