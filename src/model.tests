@@ -1,0 +1,250 @@
+// Compares the flat, stamped settings with a plain model: a nested tree, and a history of it.
+import error
+import json
+import ./documents
+import ./grants { Grant }
+import ./setting_tree { Changes, Document, EditId, Settings }
+
+// With two names and two values, random steps often meet.
+type Name = a | b
+type Shape = absent | one | two | record(Shape, Shape)
+type Place = List<Name> where it.size <= 3
+
+fn Shape.child(self, name: Name) -> Shape {
+  :record(left, right) = self else return :absent
+  if name is :a { left } else { right }
+}
+
+fn Shape.at(self, place: [Name]) -> Shape {
+  if place.first() is some(name) { @child(name).at(place[1..]) } else { self }
+}
+
+fn Shape.is_value(self) -> Bool { self is :one | :two }
+
+// What's at a place, without what it holds.
+fn Shape.outline(self) -> Shape {
+  if self is :record(_, _) { :record(:absent, :absent) } else { self }
+}
+
+// Every place that has something, from this one down.
+fn Shape.places(self, here: [Name]) -> List<List<Name>> {
+  if self is :absent { return [] }
+  [copy here] + Name.all.flat_map(name => @child(name).places(below(here, name)))
+}
+
+fn below(place: [Name], name: Name) -> List<Name> { copy place + [name] }
+
+fn begins_with(place: [Name], start: [Name]) -> Bool { place.first_items(start.size) == start }
+
+fn is_granted(branches: [Place], place: [Name]) -> Bool {
+  branches.any(it => begins_with(place, it))
+}
+
+fn is_on_the_way(branches: [Place], place: [Name]) -> Bool {
+  branches.any(it => begins_with(it, place))
+}
+
+// The JSON that someone with these branches sees of a shape.
+fn seen(shape: Shape, here: [Name], branches: [Place]) -> Text? {
+  if shape is :absent { return none }
+  if not is_granted(branches, here) and (shape.is_value() or not is_on_the_way(branches, here)) {
+    return `{"$masked":true}`
+  }
+
+  if shape.is_value() {
+    return if shape is :one { "1" } else { "2" }
+  }
+
+  members = Name.all.filter_map(name => {
+    "\"{name.name}\":{try seen(shape.child(name), below(here, name), branches)}"
+  })
+
+  "\{{members.join(",")}}"
+}
+
+// What `current` becomes when `wanted` is written at `top`, or none if that's refused.
+fn written(current: Shape, here: [Name], top: [Name], wanted: Shape, branches: [Place]) -> Shape? {
+  is_above = here.size < top.size
+  if not is_above and is_granted(branches, here) { return wanted }
+  if wanted is :absent and current is not :record(_, _) { return current }
+  if current.is_value() { return none }
+  if not is_above and (wanted.is_value() or not is_on_the_way(branches, here)) {
+    return if wanted is :absent { current } else { none }
+  }
+
+  var children = List<Shape>()
+  for name in Name.all {
+    (child, place) = (current.child(name), below(here, name))
+    if not is_above {
+      children.push(try written(child, place, top, wanted.child(name), branches))
+    } else if name == top[here.size] {
+      children.push(try written(child, place, top, wanted, branches))
+    } else {
+      children.push(child)
+    }
+  }
+
+  :record(children[0], children[1])
+}
+
+// One write or undo. An edit and its undo both stop standing.
+data Event { before: Shape, after: Shape, changes: Changes?, stands: Bool = true }
+
+fn Event.places(self) -> List<List<Name>> {
+  (@before.places([]) + @after.places([])).filter(
+    place => @before.at(place).outline() != @after.at(place).outline()
+  )
+}
+
+const whole: List<Place> = [[]]
+
+fn pointer(place: [Name]) -> List<Text> { place.map(name => copy name.name) }
+
+fn grant_of(branches: [Place]) -> Grant { Grant { branches: branches.map(it => pointer(it)) } }
+
+fn shape_of(tree: json.Tree) -> Shape {
+  if tree.as_int() is some(number) {
+    return if number == 1 { :one } else { :two }
+  }
+
+  parts = Name.all.map(name => if tree.get(name.name) is some(part) {
+    shape_of(part)
+  } else {
+    Shape.absent
+  })
+
+  :record(parts[0], parts[1])
+}
+
+fn document_for(top: [Name], wanted: Shape) -> Document {
+  text = seen(wanted, [], whole) else return Document {}
+  documents.parse(pointer(top), json.parse(text).tree())
+}
+
+type World { settings: Settings = Settings.empty(), history: List<Event> = [] }
+
+fn World.shape(self) -> Shape {
+  nodes = @settings.view(Grant.everything(), [])
+  expect nodes.all(
+    (path, _) => path.size == 1 or nodes.get(copy path[..path.size - 1]) is some(:record)
+  )
+  text = documents.render([], nodes) else panic("the top is always there")
+  shape_of(json.Tree.read_json(text) else panic("it's JSON"))
+}
+
+fn World.write(edit self, branches: [Place], top: Place, wanted: Shape, is_edit: Bool) {
+  is_too_deep = wanted.places(top).any(place => place.size > 32)
+  if is_too_deep or (top.is_empty() and wanted.is_value()) {
+    expect document_for(top, wanted) fails error.Error { status: 400, .. }
+    return
+  }
+
+  before = @shape()
+  reaches = is_granted(branches, top) or is_on_the_way(branches, top)
+  expected: Shape? = if reaches { written(before, [], top, wanted, branches) } else { none }
+  document = document_for(top, wanted)
+  by: EditId? = if is_edit { EditId { session: "s", number: @history.size } } else { none }
+  changes = @settings.replace(grant_of(branches), pointer(top), document, by) catch _ {
+    expect expected is none and @shape() == before
+    return
+  }
+
+  event = Event { before, after: @shape(), changes: if is_edit { changes } else { none } }
+  expect expected is some(shape)
+    and event.after == if shape is :absent { before.outline() } else { shape }
+  expect Set.of(changes.keys()) == Set.of(event.places().map(it => pointer(it)))
+  @history.push(event)
+
+  if reaches {
+    view = documents.render(pointer(top), @settings.view(grant_of(branches), pointer(top)))
+    expect view == seen(event.after.at(top), top, branches)
+  }
+}
+
+// Returns whether the edit with this number was undone.
+fn World.undo(edit self, number: Int) -> Bool {
+  event = copy @history[number]
+  changes = event.changes else return false
+  if not event.stands { return false }
+
+  (before, places) = (@shape(), event.places())
+  later = copy @history[number + 1..]
+  @settings.undo(EditId { session: "s", number }, changes) catch _ {
+    // There has to be a reason.
+    expect later.flat_map(it => it.places()).any(other => {
+      places.any(place => begins_with(place, other) or begins_with(other, place))
+    })
+
+    expect @shape() == before
+    return false
+  }
+
+  after = @shape()
+  for place in later.filter(it => it.stands).flat_map(it => it.places()) {
+    expect after.at(place).outline() == before.at(place).outline()
+  }
+
+  undo = Event { before, after, changes: none, stands: false }
+  expect undo.places().all(place => places.has(place))
+  for place in places {
+    holds_others = after.at(place).places(place).any(inner => not places.has(inner))
+    expect after.at(place).outline() == event.before.at(place).outline()
+      or (holds_others and event.before.at(place) is :absent)
+  }
+
+  @history[number].stands = false
+  @history.push(undo)
+  true
+}
+
+type Branches = List<Place> where 1 <= it.size <= 2
+type Step = employee(Place, Shape) | technician(Branches, Place, Shape) | undo(u8)
+
+test "writes, views and undos agree with the model" (steps: List<Step>) {
+  var world = World {}
+  for step in steps {
+    match step {
+      :employee(top, wanted) => world.write(whole, top, wanted, is_edit: false)
+      :technician(branches, top, wanted) => world.write(branches, top, wanted, is_edit: true)
+      :undo(n) => if not world.history.is_empty() { _ = world.undo(Int(n) % world.history.size) }
+    }
+  }
+}
+
+test "undoing every edit from the last puts the settings back" (
+  start: Shape,
+  edits: List<(Branches, Place, Shape)>,
+) {
+  var world = World {}
+  world.write(whole, [], start, is_edit: false)
+  (original, first) = (world.shape(), world.history.size)
+  for (branches, top, wanted) in edits { world.write(branches, top, wanted, is_edit: true) }
+  for number in reverse first..world.history.size { expect world.undo(number) }
+
+  expect world.shape() == original
+}
+
+// Random runs seldom pile changes on one place, so this tries every three in a small world.
+test "any three changes along one path can be undone in any order, or are refused" {
+  set_time_limit(120s)
+  places: List<Place> = [[:a], [:a, :a], [:a, :b]]
+  shapes: List<Shape> = [:absent, :one, :record(:two, :absent)]
+  writes = places.flat_map(place => shapes.map(shape => (copy place, copy shape)))
+  start = each(Shape.absent, :two, :record(:one, :one))
+  employees_turn = each(1, 2, 3)
+  for i in 0..writes.size.pow(3) {
+    var world = World {}
+    world.write(whole, [:a], start, is_edit: false)
+    for turn in 0..3 {
+      (top, wanted) = writes[i / writes.size.pow(turn) % writes.size]
+      world.write(whole, top, wanted, is_edit: turn != employees_turn)
+    }
+
+    for order in [[1, 2, 3], [1, 3, 2], [2, 1, 3], [2, 3, 1], [3, 1, 2], [3, 2, 1]] {
+      var attempt = copy world
+      for number in order {
+        if number < world.history.size { _ = attempt.undo(number) }
+      }
+    }
+  }
+}
