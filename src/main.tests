@@ -1,8 +1,13 @@
-// Tests of the whole server, which find each route by themselves.
+// Tests of the whole server: who can learn what, races, and failures.
+import tasks
 import server/access_test { Customer }
 import server/request_search
 import server/scenarios
-import ./scenes { admin, assign, file_ticket, hire, log_in, open_session, sign_up, with_server }
+import server/two_worlds
+import ./scenes {
+  set_up_desk, admin, assign, file_ticket, hire, log_in, open_session, sign_up, with_server,
+}
+import ./sessions { Reason }
 
 with scenarios
 
@@ -46,4 +51,97 @@ test "each route keeps employees apart" {
 // This fails if a generated request breaks a rule in state.stet, causes a panic or gets a 500.
 test "no sequence of requests breaks a rule" (seed: request_search.Seed) {
   request_search.run(with_server, seed, set_up_customer)
+}
+
+// This runs twice, with different hidden settings, and fails if Tess or Bo is sent anything
+// different.
+test "nobody else can tell what's outside the grant" {
+  set_time_limit(5m)
+  two_worlds.run(with_server, worlds => {
+    (desk, bo) = (set_up_desk(), sign_up("bo"))
+    _ = worlds.secretly_either(
+      owner: desk.ann,
+      outsiders: [desk.tess, bo],
+      () => desk.ann.put("/settings/pay", `{"iban":"FR14","bonus":{"due":1}}`),
+      () => desk.ann.put("/settings/pay", "7"),
+    )
+
+    for outsider in [desk.tess, bo] {
+      trying = scenes.Desk { ..desk, tess: outsider }
+      _ = outsider.post("{desk.session}/requests", `{"branches":["/pay/bonus"],"reason":"Why"}`)
+      _ = outsider.post("{desk.session}/requests/1/answer", `{"approved":true}`)
+      _ = trying.put("", `{"pay":{"$masked":true}}`)
+      for path in ["/pay", "/pay/iban", "/pay/bonus", "/vpn"] {
+        _ = trying.look(path)
+        for guess in ["7", `"FR14"`, `{"$masked":true}`] { _ = trying.put(path, guess) }
+        _ = trying.delete(path)
+      }
+
+      _ = trying.look("")
+    }
+  })
+}
+
+// With `only: []` there are no faults, and just the order of the server's tasks changes.
+test "an undo that races with a change never erases it" {
+  with_server(() => {
+    desk = set_up_desk()
+    _ = desk.put("/vpn/port", "2")
+    statuses = simulate(only: [], () => tasks.map_index(3, i => {
+      (if i < 2 { desk.undo(1) } else { desk.ann.put("/settings/vpn/port", "3") }).status()
+    }))
+
+    expect statuses is [204, 409, 204] | [409, 204, 204] | [409, 409, 204]
+    expect desk.stored("/vpn/port") == "3"
+  })
+}
+
+test "edits that race with the end of a session are done and recorded, or neither" {
+  with_server(() => {
+    desk = set_up_desk()
+    reason = each(Reason.ticket_closed, :ticket_reassigned)
+    statuses = simulate(only: [], () => tasks.map_index(3, i => {
+      if i < 2 { return desk.put("/vpn/new{i}", "1").status() }
+      desk.end_session(reason)
+      desk.put("/vpn/new{i}", "1").status()
+    }))
+
+    expect statuses.all(status => status is 200 | 403) and statuses[2] == 403
+    expect desk.receipt().int_at("entries.size") == statuses.count(status => status == 200)
+    for i, status in statuses {
+      expect desk.stored("/vpn").contains("new{i}") == (status == 200)
+    }
+  })
+}
+
+// This runs many times, each with a different crash, power loss, full disk or failed sync.
+test "whatever fails, each read that was answered and each change is on the receipt" {
+  with_server(() => {
+    desk = set_up_desk()
+    replies = simulate(() => tasks.map_index(2, i => {
+      if i == 0 { desk.look("/mail/signature") } else { desk.put("/vpn/host", `"new"`) }
+    }))
+
+    (receipt, is_changed) = (desk.receipt(), desk.stored("/vpn/host") == `"new"`)
+    expect receipt.body.contains(`"after":"new"`) == is_changed
+    if replies[0].end is :status(200) { expect receipt.body.contains(`"shown":"Ann"`) }
+    if replies[1].end is :status(200) { expect is_changed }
+  })
+}
+
+test "whatever fails, an undo is whole and a closed ticket's session has ended" {
+  with_server(() => {
+    desk = set_up_desk()
+    _ = desk.put("/vpn", `{"host":"new"}`)
+    simulate(() => {
+      _ = desk.ann.post("/tickets/{desk.ticket}/close", "")
+      _ = desk.undo(1)
+    })
+
+    is_closed = desk.ann.get("/tickets/{desk.ticket}").json_at("closed_at") != "null"
+    expect desk.look("").status() == if is_closed { 403 } else { 200 }
+    is_undone = desk.receipt().body.contains("undone_at")
+    expect desk.stored("/vpn")
+      == if is_undone { `{"host":"old","port":1}` } else { `{"host":"new"}` }
+  })
 }
