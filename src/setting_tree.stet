@@ -30,12 +30,15 @@ pub data Change { before: Node?, after: Node?, stamp_before: EditId? }
 
 pub type Changes = Map<Pointer, Change>
 
-pub type Refusal = outside_grant | value_in_the_way | stale_mask | too_large
+pub type Refusal = outside_grant | value_in_the_way | stale_mask | too_large | too_many_paths
 
 // A view shows this in place of a hidden value or record. It's an object, so no value is like it.
 pub const mask = `{"$masked":true}`
 
 pub const max_size = 256 << 10
+
+// A removed path keeps its stamp, so stamps need a limit of their own.
+const max_stamps_size = 1 << 20
 
 // What a node counts toward `max_size`, which is roughly the bytes that it takes to store.
 pub fn size_of(path: [Text], node: Node?) -> Int {
@@ -96,6 +99,7 @@ pub fn Settings.replace(
 ) -> Changes {
   changes = @plan(grant, top, wanted)
   if not @has_room_for(grant, changes) { fail Refusal.too_large }
+  if by is not none and not @has_room_to_stamp(grant, changes) { fail Refusal.too_many_paths }
 
   for path, change in changes { @set(path, change.after, by) }
 
@@ -149,6 +153,19 @@ fn Settings.has_room_for(self, grant: Grant, changes: Changes) -> Bool {
   }
 
   growth <= 0 or size + growth <= max_size
+}
+
+fn Settings.has_room_to_stamp(self, grant: Grant, changes: Changes) -> Bool {
+  var size = 0, growth = 0
+  for path, _ in @stamps {
+    if grant.covers(path) { size += size_of(path, :record) }
+  }
+
+  for path, change in changes {
+    if change.stamp_before is none { growth += size_of(path, :record) }
+  }
+
+  growth == 0 or size + growth <= max_stamps_size
 }
 
 // Returns whether all that's outside the grant is as it was `before`, apart from new records on the

@@ -39,11 +39,14 @@ pub fn Settings.undo(edit self, id: EditId, changes: Changes) {
 
 // For each record at a path that an edit changed, returns what's in it that isn't the edit's.
 fn Settings.additions_to(self, changes: Changes) -> Map<Pointer, List<Pointer>> {
+  // Most edits only change values, and so leave no level to look at.
+  levels = Set.of(changes.keys().filter(path => @has_record(path)).map(path => path.size))
   var additions = Map<Pointer, List<Pointer>>()
   for path, _ in @nodes {
     if changes.has(path) { continue }
-    for size in 0..path.size {
-      holder = copy path[..size]
+    for level in 0..path.size {
+      if not levels.has(level) { continue }
+      holder = copy path[..level]
       if changes.has(holder) { additions.get_or_insert(holder, []).push(path) }
     }
   }

@@ -1,34 +1,140 @@
-// A check of the built server, for what a simulation can't show: real sockets and files.
+// Runs a session on the built server at the largest sizes that it allows, and then kills it.
 import exec
-import json { Json }
+import json
 import settings
-import unix
 import web
 
-data Login is Json { name: Text, password: Text }
-data Joined is Json { token: Text }
-data Filed is Json { id: Text }
+// The most names that fit in one record of the settings.
+const widest = 4_500
 
 // Starts the server, and waits until it says that it's ready.
 fn start() -> exec.Child {
   program = settings.program("PROGRAM") else panic("PROGRAM isn't set")
-  options = exec.Start { output: :pipe, error: :inherit, overrides: exec.any_environment() }
+  options = exec.Start {
+    output: :pipe,
+    error: :inherit,
+    overrides: exec.any_environment(),
+    settings: [
+      exec.EnvVar { name: "ADMIN_NAME", value: "root" },
+      exec.EnvVar { name: "ADMIN_PASSWORD", value: "a long password" },
+    ],
+  }
+
   :started(server) = exec.start(program, options) else panic("the server didn't start")
   if Exec.stream(server, :output)?.next() is none { panic("the server didn't start") }
   server
 }
 
-fn main() {
-  url = settings.url("URL") else panic("URL isn't set")
-  var api = web.Client { site: web.site(url) }, server = start()
-  login = Login { name: "ann", password: "a long password" }
-  token = api.post_json<Joined>("/join", json.encode(login)).token
-  api.auth = web.bearer_from_secret(copy token, url)
-  _ = api.post_json<Filed>("/tickets", `{"subject":"No mail"}`)
-
-  // On Windows, :term is a kill.
-  stopped = exec.stop(server, :term, 10s)
-  if stopped is not :exited(0) and Process.system() is not :windows {
-    panic("the server didn't stop cleanly")
+// Makes a call that has to get `status`, and returns its body.
+fn call(api: web.Client, method: Str, path: Url, body: Str, status: Int) -> json.Doc {
+  request = web.Request {
+    method,
+    body: if body.is_empty() { :empty } else { :bytes("application/json", body) },
   }
+
+  :response(reply) = api.send(path, request) else panic("{method} {Str(path)} got no reply")
+  if reply.status != status { panic("{method} {Str(path)} got {reply.status}") }
+  json.parse(if reply.body.is_empty() { "null".bytes } else { reply.body })
+}
+
+fn sign_in(path: Url, name: Str) -> web.Client {
+  url = settings.url("URL") else panic("URL isn't set")
+  var api = web.Client { site: web.site(url) }
+  login = json.object().put("name", name).put("password", "a long password").finish()
+  token = call(api, "POST", path, login, 200).at("token").text()
+  api.auth = web.bearer_from_secret(copy token, url)
+  api
+}
+
+fn record(first_name: Int, size: Int) -> Text {
+  json.encode(Map.of(List.filled_by(size, i => first_name + i), name => ("{name}", 1)))
+}
+
+// A record of `widest` names that no other round has.
+fn wide_record(round: Int) -> Text { record(round * widest, widest) }
+
+// The most branches that one request may name.
+fn branches(round: Int) -> List<Text> { List.filled_by(32, i => "/other/{round}/{i}") }
+
+// Returns the address of a new session, on a new ticket.
+fn open_session(ann: web.Client, root: web.Client, granted: List<Text>) -> Url {
+  ticket = call(ann, "POST", "/tickets", `{"subject":"No mail"}`, 201).at("id").text()
+  _ = call(root, "POST", "/tickets/{ticket}/assign", `{"technician":"root"}`, 200)
+  terms = json.object().put("technician", "root").put("branches", granted).put("minutes", 60)
+  id = call(ann, "POST", "/tickets/{ticket}/sessions", terms.finish(), 201).at("id").text()
+  "/sessions/{id}"
+}
+
+// Finds the conflicts of a full page of edits, in settings that are as deep as they may be.
+fn try_deepest(ann: web.Client, root: web.Client) {
+  deepest = `{"d":`.repeat(31) + record(0, 680) + "}".repeat(31)
+  _ = call(ann, "PUT", "/settings", deepest, 204)
+  session = open_session(ann, root, ["/d"])
+  for i in 0..200 {
+    _ = call(root, "PUT", "{session}/settings/d/new{i}/a", "1", 200)
+  }
+
+  page = call(ann, "GET", "{session}/receipt?limit=200", "", 200)
+  if page.at("entries").items().count() != 200 { panic("the page isn't full") }
+  _ = call(root, "DELETE", "{session}/settings/d", "", 200)
+  _ = call(ann, "POST", "{session}/receipt/201/undo", "", 204)
+}
+
+fn main() {
+  var server = start()
+  (ann, root) = (sign_in("/join", "ann"), sign_in("/login", "root"))
+  _ = call(ann, "PUT", "/settings/w", wide_record(0), 204)
+  original = call(ann, "GET", "/settings", "", 200).json()
+
+  session = open_session(ann, root, branches(0))
+
+  // The branch that matters comes last, where it takes longest to find.
+  for number in 1..=20 {
+    var wanted = branches(number)
+    if number == 20 { wanted[31] = "/w" }
+    asked = json.object().put("branches", wanted).put("reason", "r".repeat(1_000)).finish()
+    _ = call(root, "POST", "{session}/requests", asked, 201)
+    _ = call(ann, "POST", "{session}/requests/{number}/answer", `{"approved":true}`, 200)
+  }
+
+  // Each edit replaces every name. Four rounds of names reach the limit on paths, and then they
+  // take turns until the receipt is full.
+  for round in 1..=3 {
+    _ = call(root, "PUT", "{session}/settings/w", wide_record(round), 200)
+  }
+
+  _ = call(root, "PUT", "{session}/settings/w", wide_record(4), 409)
+  for round in 4..=18 {
+    _ = call(root, "PUT", "{session}/settings/w", wide_record(round % 4), 200)
+  }
+
+  _ = call(root, "POST", "{session}/view", `{}`, 409)
+
+  _ = exec.stop(server, :kill, 0s)
+  server = start()
+
+  var entries = 0, from: Text? = ""
+  while from is some(cursor) {
+    page = call(ann, "GET", "{session}/receipt?limit=200&from={cursor}", "", 200)
+    entries += page.at("entries").items().count()
+    from = page.at("next").opt_text()
+  }
+
+  if entries != 19 { panic("the receipt has {entries} entries") }
+
+  _ = call(ann, "POST", "{session}/receipt/1/undo", "", 409)
+  for number in reverse 1..=entries {
+    _ = call(
+      ann,
+      "POST",
+      "{session}/receipt/{number}/undo",
+      "",
+      if number == 4 { 409 } else { 204 },
+    )
+  }
+
+  if call(ann, "GET", "/settings", "", 200).json() != original { panic("the undos left a trace") }
+
+  try_deepest(ann, root)
+  if exec.stop(server, :term, 10s) is not :exited(0) { panic("the server didn't stop cleanly") }
 }

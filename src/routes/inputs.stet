@@ -36,6 +36,8 @@ pub fn error_for(refusal: Refusal) -> error.Error {
     :value_in_the_way =>
       error.conflict("there's a value where a record is needed", code: "value_in_the_way")
     :stale_mask => error.conflict("a mask is over something that isn't hidden", code: "stale_mask")
+    :too_many_paths =>
+      error.conflict("technicians have changed too many paths here", code: "too_many_paths")
     :too_large => documents.too_large()
   }
 }
