@@ -7,10 +7,16 @@ pub data Grant { branches: List<Pointer> }
 pub fn Grant.everything() -> Grant { Grant { branches: [[]] } }
 
 // Returns whether `path` is in a granted branch.
-pub fn Grant.covers(self, path: [Text]) -> Bool { @branches.any(branch => is_within(path, branch)) }
+pub fn Grant.covers(self, path: [Text]) -> Bool {
+  claim result == any branch in @branches { is_within(path, branch) }
+
+  @branches.any(branch => is_within(path, branch))
+}
 
 // Returns whether `path` is on the way to a granted branch.
 pub fn Grant.leads_through(self, path: [Text]) -> Bool {
+  claim result == any branch in @branches { is_within(branch, path) }
+
   @branches.any(branch => is_within(branch, path))
 }
 

@@ -20,6 +20,7 @@ pub fn borrow(state: State, tx: Tx, id: Str) -> Loan {
       and stored.technician.id == tx.user_id
       and stored.ending is none
       and tx.now < stored.expires_at
+      and result.id == id
       and result.session.grant == stored.grant
       and result.reader.owner == stored.employee.id
   }
@@ -44,6 +45,9 @@ pub fn borrow(state: State, tx: Tx, id: Str) -> Loan {
 
 // Reads the masked view of the branch at `top`, and returns what was put on the receipt.
 pub fn Loan.read(self, edit state: State, top: Pointer) -> Action {
+  claim @is_on_receipt(state, top, result)
+  claim identical(state.settings, (old state).settings)
+
   action: Action = if @session.grant.reaches(top) {
     :read(documents.render(top, state.settings_for(@reader).view(@session.grant, top)))
   } else {
@@ -56,6 +60,8 @@ pub fn Loan.read(self, edit state: State, top: Pointer) -> Action {
 
 // Replaces the granted part of the branch at `top`, and returns what was put on the receipt.
 pub fn Loan.replace(self, edit state: State, top: Pointer, wanted: Document) -> Action {
+  claim @is_on_receipt(state, top, result)
+
   var settings = state.settings_for(@reader)
   by = EditId { session: @id, number: @number }
   changes = settings.replace(@session.grant, top, wanted, by) catch Refusal(refusal) {
@@ -66,6 +72,13 @@ pub fn Loan.replace(self, edit state: State, top: Pointer, wanted: Document) -> 
   state.save_settings(@reader, settings)
   @record(edit state, top, :edited(changes))
   :edited(changes)
+}
+
+spec fn Loan.is_on_receipt(self, state: State, path: Pointer, action: Action) -> Bool {
+  state.receipts.row((@id, @number)) is some(stored)
+    and stored.read(@reader) is some(entry)
+    and entry.path == path
+    and identical(entry.action, action)
 }
 
 fn Loan.record(self, edit state: State, path: Pointer, action: Action) {

@@ -8,6 +8,8 @@ const max_bytes = 1_024
 
 // Returns whether `path` is `branch` itself, or is somewhere below it.
 pub fn is_within(path: [Text], branch: [Text]) -> Bool {
+  claim result == (branch.size <= path.size and every i in 0..branch.size { path[i] == branch[i] })
+
   branch.size <= path.size and path[..branch.size] == branch
 }
 

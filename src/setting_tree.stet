@@ -75,6 +75,16 @@ fn is_allowed(grant: Grant, path: Pointer, node: Node) -> Bool {
 // Returns the nodes at `top` and below it, as they look to someone with this grant. Where a record
 // that they can see has something hidden, they get its name and the mask.
 pub fn Settings.view(self, grant: Grant, top: Pointer) -> Nodes {
+  // No value from outside the grant is shown.
+  claim every path, node in result {
+    grant.covers(path) or node is :record or node == :value(mask)
+  }
+
+  // All that's granted is shown as it is.
+  claim every path: Pointer {
+    if is_within(path, top) and grant.covers(path) { result.get(path) == @nodes.get(path) }
+  }
+
   var shown = Nodes()
   for path, node in @nodes {
     if not is_within(path, top) { continue }
@@ -97,16 +107,79 @@ pub fn Settings.replace(
   wanted: Document,
   by: EditId?,
 ) -> Changes {
+  claim if fails { identical(self, old self) }
+
+  // Nothing outside the grant is overwritten or removed. All that can appear there is a record on
+  // the way to a branch.
+  claim every path: Pointer {
+    grant.covers(path)
+      or @node(path) == (old self).node(path)
+      or ((old self).node(path) is none
+        and @node(path) is some(:record)
+        and grant.leads_through(path))
+  }
+
+  // What was asked for is done.
+  claim if succeeds {
+    every path: Pointer {
+      if is_within(path, top) and grant.covers(path) { @node(path) == wanted.nodes.get(path) }
+    }
+  }
+
+  // Every change is reported and stamped.
+  claim if succeeds {
+    every path: Pointer {
+      if result.get(path) is some(change) {
+        change.before == (old self).node(path)
+          and change.after == @node(path)
+          and change.stamp_before == (old self).stamp(path)
+          and @stamp(path) == by
+      } else {
+        @node(path) == (old self).node(path) and @stamp(path) == (old self).stamp(path)
+      }
+    }
+  }
+
   changes = @plan(grant, top, wanted)
   if not @has_room_for(grant, changes) { fail Refusal.too_large }
   if by is not none and not @has_room_to_stamp(grant, changes) { fail Refusal.too_many_paths }
 
-  for path, change in changes { @set(path, change.after, by) }
+  for path, change in changes {
+    invariant every other: Pointer {
+      if changes.get(other) is some(done) and not _rest.has(other) {
+        @node(other) == done.after and @stamp(other) == by
+      } else {
+        @node(other) == (old self).node(other) and @stamp(other) == (old self).stamp(other)
+      }
+    }
+
+    @set(path, change.after, by)
+  }
 
   changes
 }
 
 fn Settings.plan(self, grant: Grant, top: Pointer, wanted: Document) -> Changes {
+  claim if succeeds {
+    every path, change in result {
+      change.before == @node(path)
+        and change.stamp_before == @stamp(path)
+        and change.after == wanted.nodes.get(path)
+        and (grant.covers(path)
+          or (change.before is none
+            and change.after is some(:record)
+            and grant.leads_through(path)))
+    }
+  }
+
+  claim if succeeds {
+    every path: Pointer {
+      if is_within(path, top) and grant.covers(path) and not result.has(path) {
+        @node(path) == wanted.nodes.get(path)
+      }
+    }
+  }
+
   // This comes before any look at what's stored, so that a right guess at a hidden value is refused
   // just as a wrong one is.
   if not grant.reaches(top) or not wanted.nodes.all((path, node) => is_allowed(grant, path, node)) {
@@ -122,6 +195,10 @@ fn Settings.plan(self, grant: Grant, top: Pointer, wanted: Document) -> Changes 
 
   var changes = Changes()
   for path, node in wanted.nodes {
+    invariant every other, given in wanted.nodes {
+      _rest.has(other) or changes.has(other) or @node(other) == given
+    }
+
     before = @node(path)
     if before == node { continue }
     if before is not none and not (is_within(path, top) and grant.covers(path)) {
@@ -132,6 +209,13 @@ fn Settings.plan(self, grant: Grant, top: Pointer, wanted: Document) -> Changes 
   }
 
   for path, node in @nodes {
+    invariant every other, given in wanted.nodes { changes.has(other) or @node(other) == given }
+    invariant every other, _ in @nodes {
+      if is_within(other, top) and grant.covers(other) and not _rest.has(other) {
+        wanted.nodes.has(other) or changes.has(other)
+      }
+    }
+
     if is_within(path, top) and grant.covers(path) and not wanted.nodes.has(path) {
       changes[path] = Change { before: node, after: none, stamp_before: @stamp(path) }
     }

@@ -6,6 +6,10 @@ pub data Conflicts { paths: List<Pointer> }
 
 // Returns the paths of the later changes that stop the edit `id` from being undone.
 pub fn Settings.conflicts(self, id: EditId, changes: Changes) -> Set<Pointer> {
+  claim if result.is_empty() {
+    every path, _ in changes { @stamp(path) == id }
+  }
+
   additions = @additions_to(changes)
   var found = Set<Pointer>()
   for path, change in changes {
@@ -24,11 +28,43 @@ pub fn Settings.conflicts(self, id: EditId, changes: Changes) -> Set<Pointer> {
 
 // Puts back what the edit `id` changed, or changes nothing if there's a conflict.
 pub fn Settings.undo(edit self, id: EditId, changes: Changes) {
+  claim if fails { identical(self, old self) }
+
+  // A path that anyone has changed since no longer has this edit's stamp, and is left alone.
+  claim every path: Pointer {
+    if (old self).stamp(path) != id {
+      @node(path) == (old self).node(path) and @stamp(path) == (old self).stamp(path)
+    }
+  }
+
+  // So is each record that holds anything else. The rest goes back to what it was.
+  claim if succeeds {
+    every path, change in changes {
+      @stamp(path) == change.stamp_before
+        and @node(path)
+          == if (old self).holds_others(path, changes) {
+            (old self).node(path)
+          } else {
+            change.before
+          }
+    }
+  }
+
   conflicts = @conflicts(id, changes)
   if not conflicts.is_empty() { fail Conflicts { paths: conflicts.keys() } }
 
   additions = @additions_to(changes)
   for path, change in changes {
+    invariant every other: Pointer {
+      if changes.get(other) is some(done) and not _rest.has(other) {
+        @stamp(other) == done.stamp_before
+          and @node(other)
+            == if additions.has(other) { (old self).node(other) } else { done.before }
+      } else {
+        @node(other) == (old self).node(other) and @stamp(other) == (old self).stamp(other)
+      }
+    }
+
     // A record that the edit made has to stay, if something else has since been put in it.
     node = if additions.has(path) { @node(path) } else { change.before }
 
@@ -37,19 +73,61 @@ pub fn Settings.undo(edit self, id: EditId, changes: Changes) {
   }
 }
 
+// Whether `holder` is a record with something in it that isn't among an edit's changes.
+spec fn Settings.holds_others(self, holder: Pointer, changes: Changes) -> Bool {
+  @has_record(holder)
+    and any path, _ in @nodes { not changes.has(path) and is_within(path, holder) }
+}
+
 // For each record at a path that an edit changed, returns what's in it that isn't the edit's.
 fn Settings.additions_to(self, changes: Changes) -> Map<Pointer, List<Pointer>> {
-  // Most edits only change values, and so leave no level to look at.
-  levels = Set.of(changes.keys().filter(path => @has_record(path)).map(path => path.size))
+  claim every holder, _ in changes { result.has(holder) == @holds_others(holder, changes) }
+
+  records = Set.of(changes.keys().filter(path => @has_record(path)))
+  levels = Set.of(records.keys().map(path => path.size))
+  prove every record in records { levels.has(record.size) }
   var additions = Map<Pointer, List<Pointer>>()
   for path, _ in @nodes {
+    invariant every holder, _ in additions { @holds_others(holder, changes) }
+    invariant every other, _ in @nodes {
+      if not _rest.has(other) and not changes.has(other) {
+        every holder in records {
+          if is_within(other, holder) { additions.has(holder) }
+        }
+      }
+    }
+
     if changes.has(path) { continue }
-    for level in 0..path.size {
-      if not levels.has(level) { continue }
-      holder = copy path[..level]
-      if changes.has(holder) { additions.get_or_insert(holder, []).push(path) }
+    spec earlier = additions
+    holders = records_above(path, records, levels)
+    for at, holder in holders {
+      invariant every key: Pointer {
+        additions.has(key) == (earlier.has(key) or holders[..at].has(key))
+      }
+
+      additions.get_or_insert(holder, []).push(path)
     }
   }
 
   additions
+}
+
+// Returns those of the `records` that hold `path`. `levels` has their depths, which saves a search
+// at each of the others.
+fn records_above(path: Pointer, records: Set<Pointer>, levels: Set<Int>) -> List<Pointer> {
+  proved require every record in records { levels.has(record.size) }
+  claim every record: Pointer {
+    result.has(record) == (records.has(record) and is_within(path, record))
+  }
+
+  var found = List<Pointer>()
+  for level in 0..path.size + 1 {
+    invariant every record: Pointer {
+      found.has(record) == (records.has(record) and is_within(path, record) and record.size < level)
+    }
+
+    if levels.has(level) and records.has(copy path[..level]) { found.push(copy path[..level]) }
+  }
+
+  found
 }
