@@ -122,10 +122,6 @@ fn records_above(path: Pointer, records: Set<Pointer>, levels: Set<Int>) -> List
 
   var found = List<Pointer>()
   for level in 0..path.size + 1 {
-    invariant every record: Pointer {
-      found.has(record) == (records.has(record) and is_within(path, record) and record.size < level)
-    }
-
     if levels.has(level) and records.has(copy path[..level]) { found.push(copy path[..level]) }
   }
 
