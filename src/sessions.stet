@@ -33,7 +33,7 @@ pub data Session {
   grant: Grant,
   opened_at: Moment,
   expires_at: Moment,
-  ending: Ending? = none,  // This stays none when the time runs out, until something else ends it.
+  ending: Ending? = none,  // An expiry is saved a little late, so ask `ending_by`.
   requests: List<AccessRequest> = [],
   receipt_size: Int = 0,
 }

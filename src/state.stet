@@ -17,12 +17,19 @@ pub TicketIndexes is store.Indexes<Text, Ticket> {
   }
 }
 
-pub data SessionIndexes { ticket: store.Index<Text>, unended_by_technician: store.Index<Text> }
+pub data SessionIndexes {
+  ticket: store.Index<Text>,
+  unended_by_technician: store.Index<Text>,
+  expires: store.Due,
+}
 
 pub SessionIndexes is store.Indexes<Text, Session> {
   fn add_keys(edit self, _id: Text, session: Session) {
     @ticket.add(session.ticket)
-    if session.ending is none { @unended_by_technician.add(session.technician.id) }
+    if session.ending is none {
+      @unended_by_technician.add(session.technician.id)
+      @expires.add(session.expires_at)
+    }
   }
 }
 

@@ -2,6 +2,7 @@
 import error
 import json { Json }
 import server/http { Created, Reply, Request, Response, SignedIn, Staff }
+import server/jobs
 import server/verbs { Verbs }
 import /src/access
 import /src/grants { Grant }
@@ -18,6 +19,15 @@ pub fn add_routes(edit router: http.Router<Text>) {
   router.write("POST /sessions/:id/end", end)
   router.write("POST /sessions/:id/requests", ask)
   router.write("POST /sessions/:id/requests/:number/answer", answer)
+
+  // Each use tests the time anyway. This makes an expiry final, even if the clock is set back.
+  router.background(() => {
+    jobs.when_due(
+      database,
+      state => state.sessions.times(it => it.expires),
+      (state, tx, id) => { state.end_session(id, :expired, tx.now) },
+    )
+  })
 }
 
 pub data RequestReply {

@@ -1,4 +1,4 @@
-import server/scenarios { TestClient, wait }
+import server/scenarios { TestClient, move_clock, wait }
 import /src/scenes { Desk, admin, assign, hire, open_session, set_up_desk, sign_up, with_server }
 import /src/sessions { Reason }
 
@@ -55,6 +55,15 @@ test "a session lasts its whole time, even if the ticket is given to its technic
     wait(1m)
     expect open_session(desk.ann, desk.ticket, "tess", ["/vpn"]).status() == 201
     expect desk.ann.get(desk.session).text_at("ended.reason") == "expired"
+  })
+}
+
+test "an expired session stays over if the clock is set back" {
+  with_server(() => {
+    desk = set_up_desk()
+    wait(31m)
+    move_clock(-20m)
+    expect desk.look("").text_at("error") == "session_ended"
   })
 }
 
