@@ -17,3 +17,44 @@
    reassigned, and it doesn't come back.
 5. Everything that a technician read or changed is on my receipt, and stays there.
 6. Undoing an edit never erases a later change.
+
+## Other rules
+Settings
+- A list is one value, so a branch can't lead into it. Numbers are kept as they're written, and a
+  record's names come back sorted.
+- A name can't be "", ".", ".." or "$masked".
+- A write makes any missing records on the way to its path, even above a granted branch. It gets 409
+  if a value is there instead.
+- Removing what isn't there succeeds.
+
+Sessions
+- A ticket has one live session at a time. A closed ticket can't be reopened, and nobody is assigned
+  their own.
+- Assigning a ticket to the technician who has it doesn't end the session. Taking away their role
+  does.
+- A branch needn't exist yet. The top can't be granted, so the employee has to name each branch.
+- When a technician replaces a parent record, hidden parts may be left out or sent back as their
+  masks. Anything else outside the grant refuses the whole write, even a correct guess.
+- A mask that's sent over something the writer can see is refused.
+- Reads and edits in a session ignore `idempotency-key`, so each repeat is a new entry.
+
+Receipts and undo
+- The employee can read the receipt and undo edits while the session is live, too.
+- A read or edit that's refused for its path or its size is on the receipt. A malformed request, a
+  body that's too large by itself, and anything after the session's end are not.
+- Writing the value that's already there isn't a change, so it doesn't stop an undo. Changing a value
+  and changing it back does.
+- Once a later edit is undone, it no longer stops an earlier one from being undone. An undo can't
+  itself be undone.
+- An undo keeps a record that the edit made, if something else has since been put in it. It's refused
+  if the record that it would restore into is gone.
+
+Limits
+- A path has up to 32 names and 1,024 bytes of them, and a list nests up to 32 deep.
+- A write can't grow what its writer can see past 256 KiB, counting each entry's whole path and
+  about 50 bytes more. Hidden settings don't count, and an undo is never refused for size.
+- Technicians can have changed up to 1 MiB of different paths within a grant, which is about 20,000.
+  A path stops counting when its edits are undone, or the employee changes it.
+- A session lasts up to 24 hours. It has up to 20 requests, and each list of branches has up to 32.
+  It can do no more once its receipt has 8 MiB.
+- An employee has up to 10,000 tickets, and a ticket up to 100 sessions.
