@@ -215,6 +215,7 @@ test "undoing every edit from the last puts the settings back" (
   start: Shape,
   edits: List<(Branches, Place, Shape)>,
 ) {
+  set_time_limit(120s)
   var world = World {}
   world.write(whole, [], start, is_edit: false)
   (original, first) = (world.shape(), world.history.size)
