@@ -6,6 +6,8 @@
   It shows nothing below those names.
 - **Should an edit be undone in part?** Here it's all or nothing: one conflict refuses the undo. The
   receipt has the old values, so the employee can put the rest back by hand.
+- **Should a record that an undo kept go once it's empty?** Here it stays, so undoing every edit in
+  some orders leaves an empty record, which can stop an earlier undo.
 - **Who is an employee?** Anyone who can reach the service may sign up as one.
 - **How long are receipts kept?** For good. Nothing deletes a receipt, a ticket or an account.
 
@@ -48,6 +50,8 @@ Receipts and undo
   itself be undone.
 - An undo keeps a record that the edit made, if something else has since been put in it. It's refused
   if the record that it would restore into is gone.
+- A record that an undo kept stays, even once it's empty again. Like anything else in a record, it
+  stops an undo that would put a value in that record's place, until the employee removes it.
 
 Limits
 - A path has up to 32 names and 1,024 bytes of them, and a list nests up to 32 deep.

@@ -3,7 +3,7 @@ import error
 import json
 import ./documents
 import ./grants { Grant }
-import ./setting_tree { Changes, Document, EditId, Settings }
+import ./setting_tree { Changes, Conflicts, Document, EditId, Settings }
 
 // With two names and two values, random steps often meet.
 type Name = a | b
@@ -87,18 +87,39 @@ fn written(current: Shape, here: [Name], top: [Name], wanted: Shape, branches: [
   :record(children[0], children[1])
 }
 
-// One write or undo. An edit and its undo both stop standing.
-data Event { before: Shape, after: Shape, changes: Changes?, stands: Bool = true }
+// One write or undo, and the places that it changed. An edit and its undo both stop standing.
+data Event { before: Shape, places: List<List<Name>>, changes: Changes?, stands: Bool = true }
 
-fn Event.places(self) -> List<List<Name>> {
-  (@before.places([]) + @after.places([])).filter(
-    place => @before.at(place).outline() != @after.at(place).outline()
-  )
+fn differences(before: Shape, after: Shape) -> List<List<Name>> {
+  Set.of(before.places([]) + after.places([]))
+    .keys()
+    .filter(place => before.at(place).outline() != after.at(place).outline())
+}
+
+// The places that stop the edit with this number from being undone, if the settings are as `now`.
+fn conflicts_of(history: [Event], number: Int, now: Shape) -> List<List<Name>> {
+  event = history[number]
+  event.places.flat_map(place => {
+    (was, holder) = (event.before.at(place), copy place[..place.size - 1])
+    if history[number + 1..].any(later => later.stands and later.places.has(place)) {
+      [copy place]
+    } else if was is not :absent
+        and not event.places.has(holder)
+        and now.at(holder) is not :record(_, _) {
+      [holder]
+    } else if was.is_value() {
+      now.at(place).places(place).filter(inner => not event.places.has(inner))
+    } else {
+      []
+    }
+  })
 }
 
 const whole: List<Place> = [[]]
 
 fn pointer(place: [Name]) -> List<Text> { place.map(name => copy name.name) }
+
+fn pointers_to(places: [List<Name>]) -> Set<List<Text>> { Set.of(places.map(it => pointer(it))) }
 
 fn grant_of(branches: [Place]) -> Grant { Grant { branches: branches.map(it => pointer(it)) } }
 
@@ -149,15 +170,16 @@ fn World.write(edit self, branches: [Place], top: Place, wanted: Shape, is_edit:
     return
   }
 
-  event = Event { before, after: @shape(), changes: if is_edit { changes } else { none } }
+  after = @shape()
   expect expected is some(shape)
-    and event.after == if shape is :absent { before.outline() } else { shape }
-  expect Set.of(changes.keys()) == Set.of(event.places().map(it => pointer(it)))
-  @history.push(event)
+    and after == if shape is :absent { before.outline() } else { shape }
+  places = differences(before, after)
+  expect Set.of(changes.keys()) == pointers_to(places)
+  @history.push(Event { before, places, changes: if is_edit { changes } else { none } })
 
   if reaches {
     view = documents.render(pointer(top), @settings.view(grant_of(branches), pointer(top)))
-    expect view == seen(event.after.at(top), top, branches)
+    expect view == seen(after.at(top), top, branches)
   }
 }
 
@@ -167,25 +189,28 @@ fn World.undo(edit self, number: Int) -> Bool {
   changes = event.changes else return false
   if not event.stands { return false }
 
-  (before, places) = (@shape(), event.places())
+  (before, places) = (@shape(), event.places)
   later = copy @history[number + 1..]
-  @settings.undo(EditId { session: "s", number }, changes) catch _ {
-    // There has to be a reason.
-    expect later.flat_map(it => it.places()).any(other => {
-      places.any(place => begins_with(place, other) or begins_with(other, place))
-    })
+  id = EditId { session: "s", number }
+  conflicts = conflicts_of(@history, number, before)
+  expect @settings.conflicts(id, changes) == pointers_to(conflicts)
+  @settings.undo(id, changes) catch Conflicts(found) {
+    expect not conflicts.is_empty() and Set.of(found.paths) == pointers_to(conflicts)
 
+    // Whatever the rule is, each place that's named was changed after the edit.
+    expect conflicts.all(place => later.any(it => it.places.has(place)))
     expect @shape() == before
     return false
   }
 
+  expect conflicts.is_empty()
   after = @shape()
-  for place in later.filter(it => it.stands).flat_map(it => it.places()) {
+  for place in later.filter(it => it.stands).flat_map(it => it.places) {
     expect after.at(place).outline() == before.at(place).outline()
   }
 
-  undo = Event { before, after, changes: none, stands: false }
-  expect undo.places().all(place => places.has(place))
+  undo = Event { before, places: differences(before, after), changes: none, stands: false }
+  expect undo.places.all(place => places.has(place))
   for place in places {
     holds_others = after.at(place).places(place).any(inner => not places.has(inner))
     expect after.at(place).outline() == event.before.at(place).outline()

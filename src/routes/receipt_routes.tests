@@ -119,3 +119,17 @@ test "an undo keeps what was later put in a record, and doesn't bring a record b
     expect desk.undo(3).json_at("conflicts") == `[{"path":"/mail"}]`
   })
 }
+
+test "a record that an undo had to keep stops an earlier undo, until it's removed" {
+  with_server(() => {
+    desk = set_up_desk()
+    _ = desk.put("/vpn/host", `{}`)
+    _ = desk.put("/vpn/host/names", `{}`)
+    _ = desk.put("/vpn/host/names/short", "1")
+    expect desk.undo(2).status() == 204 and desk.undo(3).status() == 204
+
+    expect desk.undo(1).json_at("conflicts") == `[{"path":"/vpn/host/names","now":{}}]`
+    expect desk.ann.delete("/settings/vpn/host/names").status() == 204
+    expect desk.undo(1).status() == 204 and desk.stored("") == anns_settings
+  })
+}
