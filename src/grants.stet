@@ -4,7 +4,11 @@ import ./pointers { Pointer, is_within }
 pub data Grant { branches: List<Pointer> }
 
 // What an employee has of their own settings.
-pub fn Grant.everything() -> Grant { Grant { branches: [[]] } }
+pub fn Grant.everything() -> Grant {
+  claim every path: Pointer { result.covers(path) }
+
+  Grant { branches: [[]] }
+}
 
 // Returns whether `path` is in a granted branch.
 pub fn Grant.covers(self, path: [Text]) -> Bool {
@@ -20,4 +24,8 @@ pub fn Grant.leads_through(self, path: [Text]) -> Bool {
   @branches.any(branch => is_within(branch, path))
 }
 
-pub fn Grant.reaches(self, path: [Text]) -> Bool { @covers(path) or @leads_through(path) }
+pub fn Grant.reaches(self, path: [Text]) -> Bool {
+  claim result == (@covers(path) or @leads_through(path))
+
+  @covers(path) or @leads_through(path)
+}

@@ -15,6 +15,8 @@ pub fn is_within(path: [Text], branch: [Text]) -> Bool {
 
 // The record that holds `path`. The top is its own parent.
 pub fn parent(path: [Text]) -> [Text] {
+  claim result.size == max(path.size - 1, 0) and is_within(path, result)
+
   if path.is_empty() { path } else { path[..path.size - 1] }
 }
 

@@ -72,13 +72,28 @@ fn is_allowed(grant: Grant, path: Pointer, node: Node) -> Bool {
   grant.covers(path) or (node is :record and grant.leads_through(path))
 }
 
+// What someone with this grant may know of a path. Something that's hidden has its mask if it's
+// directly in a record on the way to a branch, and anywhere deeper there's no sign of it.
+pub spec fn Settings.seen(self, grant: Grant, path: Pointer) -> Node? {
+  node = @node(path) else return none
+  if grant.covers(path) or (node is :record and grant.leads_through(path)) { return node }
+  if grant.leads_through(pointers.parent(path)) { :value(mask) } else { none }
+}
+
 // Returns the nodes at `top` and below it, as they look to someone with this grant. Where a record
 // that they can see has something hidden, they get its name and the mask.
 pub fn Settings.view(self, grant: Grant, top: Pointer) -> Nodes {
+  claim every path: Pointer {
+    result.get(path) == if is_within(path, top) { @seen(grant, path) } else { none }
+  }
+
   // No value from outside the grant is shown.
   claim every path, node in result {
     grant.covers(path) or node is :record or node == :value(mask)
   }
+
+  // Nor is any name that's in a hidden record.
+  claim every path, _ in result { grant.reaches(pointers.parent(path)) }
 
   // All that's granted is shown as it is.
   claim every path: Pointer {
