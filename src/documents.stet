@@ -2,9 +2,9 @@
 import error
 import json { RawJson, Tree }
 import ./pointers { Pointer }
-import ./setting_tree { Document, Node, Nodes }
+import ./setting_tree { Document, Node, Nodes, is_branch, is_record_in }
 
-type Parser { document: Document = Document {}, size: Int = 0 }
+type Parser { document: Document = Document.empty(), size: Int = 0 }
 
 // Reads the JSON that's meant for the branch at `top`.
 pub fn parse(top: Pointer, tree: Tree) -> Document {
@@ -13,12 +13,21 @@ pub fn parse(top: Pointer, tree: Tree) -> Document {
   }
 
   var parser = Parser {}
-  for size in 1..top.size { parser.add(copy top[..size], :record) }
+  for size in 1..top.size {
+    invariant is_record_in(parser.document.nodes, top[..size - 1])
+
+    parser.add(copy top[..size], :record)
+  }
+
   parser.add_tree(top, tree)
   parser.document
 }
 
 fn Parser.add_tree(edit self, path: Pointer, tree: Tree) {
+  proved require is_record_in(@document.nodes, pointers.parent(path))
+  proved require not path.is_empty() or tree is :object(_)
+  claim every other, node in old @document.nodes { @document.nodes.get(other) == node }
+
   if not pointers.is_valid(path) { fail bad_path() }
 
   if is_mask(tree) {
@@ -26,7 +35,12 @@ fn Parser.add_tree(edit self, path: Pointer, tree: Tree) {
     @document.masked.push(path)
   } else if tree is :object(fields) {
     if not path.is_empty() { @add(path, :record) }
-    for i, name in fields.names { @add_tree(copy path + [copy name], fields.values[i]) }
+    for i, name in fields.names {
+      invariant is_record_in(@document.nodes, path)
+      invariant every other, node in old @document.nodes { @document.nodes.get(other) == node }
+
+      @add_tree(copy path + [copy name], fields.values[i])
+    }
   } else if tree.is_within(json.max_size, pointers.max_levels) {
     @add(path, :value(tree.json()))
   } else {
@@ -39,8 +53,10 @@ fn is_mask(tree: Tree) -> Bool {
 }
 
 fn Parser.add(edit self, path: Pointer, node: Node) {
+  proved require not path.is_empty() and is_record_in(@document.nodes, pointers.parent(path))
+
   @count(path, node)
-  @document.nodes[path] = node
+  @document.add(path, node)
 }
 
 // Each node repeats its path, so a small body could take a great deal of memory without this limit.
@@ -63,6 +79,8 @@ pub fn too_large() -> error.Error {
 // Writes the branch at `top` from its nodes, with each record's names in order. Returns none if
 // there's nothing there.
 pub fn render(top: Pointer, nodes: Nodes) -> Text? {
+  proved require is_branch(nodes, top)
+
   if not top.is_empty() and not nodes.has(top) { return none }
 
   var tree = empty_record()

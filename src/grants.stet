@@ -25,7 +25,7 @@ pub fn Grant.leads_through(self, path: [Text]) -> Bool {
 }
 
 pub fn Grant.reaches(self, path: [Text]) -> Bool {
-  claim result == (@covers(path) or @leads_through(path))
+  claim result == any branch in @branches { is_within(path, branch) or is_within(branch, path) }
 
   @covers(path) or @leads_through(path)
 }

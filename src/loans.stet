@@ -54,7 +54,7 @@ pub fn Loan.read(self, edit state: State, top: Pointer) -> Action {
     :refused(:outside_grant)
   }
 
-  @record(edit state, top, action)
+  @record(edit state, Entry(@now, top, action))
   action
 }
 
@@ -65,12 +65,12 @@ pub fn Loan.replace(self, edit state: State, top: Pointer, wanted: Document) -> 
   var settings = state.settings_for(@reader)
   by = EditId { session: @id, number: @number }
   changes = settings.replace(@session.grant, top, wanted, by) catch Refusal(refusal) {
-    @record(edit state, top, :refused(refusal))
+    @record(edit state, Entry(@now, top, :refused(refusal)))
     return :refused(refusal)
   }
 
   state.save_settings(@reader, settings)
-  @record(edit state, top, :edited(changes))
+  @record(edit state, Entry(@now, top, :edited(changes)))
   :edited(changes)
 }
 
@@ -81,10 +81,10 @@ spec fn Loan.is_on_receipt(self, state: State, path: Pointer, action: Action) ->
     and identical(entry.action, action)
 }
 
-fn Loan.record(self, edit state: State, path: Pointer, action: Action) {
-  entry = Entry { at: @now, path, action }
+fn Loan.record(self, edit state: State, take entry: Entry) {
+  size = entry.size()
   state.receipts.insert((@id, @number), Private(@reader.owner, entry))
-  if not state.sessions.update(@id, session => session.receipt_size += entry.size()) {
+  if not state.sessions.update(@id, session => session.receipt_size += size) {
     panic("sessions are never removed")
   }
 }

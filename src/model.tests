@@ -138,7 +138,7 @@ fn shape_of(tree: json.Tree) -> Shape {
 }
 
 fn document_for(top: [Name], wanted: Shape) -> Document {
-  text = seen(wanted, [], whole) else return Document {}
+  text = seen(wanted, [], whole) else return Document.empty()
   documents.parse(pointer(top), json.parse(text).tree())
 }
 

@@ -1,13 +1,24 @@
 // The entries on a session's receipt. There's one for each thing that the technician did.
+import server/store
 import ./pointers { Pointer }
-import ./setting_tree { Changes, Refusal, size_of }
+import ./setting_tree { Changes, Refusal, is_from_a_tree, size_of }
 
 pub type Action =
   | read(Text?)  // The JSON that they were sent, or none if nothing was there.
   | edited(Changes)
   | refused(Refusal)
 
-pub data Entry { at: Moment, path: Pointer, action: Action }
+pub type Entry { pub readonly at: Moment, pub readonly path: Pointer, pub readonly action: Action }
+  // An undo relies on this to leave every setting in a record.
+  claim @action is not :edited(changes) or is_from_a_tree(changes)
+
+pub Entry is store.Row, Equal
+
+pub fn Entry.new(at: Moment, take path: Pointer, take action: Action) -> Entry {
+  proved require action is not :edited(changes) or is_from_a_tree(changes)
+
+  Entry { at, path, action }
+}
 
 // Once a receipt's entries add up to this, its session can do no more.
 pub const max_size = 8 << 20

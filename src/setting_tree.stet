@@ -11,24 +11,65 @@ pub type Node = record | value(Text)
 
 pub type Nodes = Map<Pointer, Node>
 
+// Each node's parent is a record. The top is one too, but isn't stored.
+pub spec fn is_tree(nodes: Nodes) -> Bool {
+  every path, _ in nodes {
+    not path.is_empty() and is_record_in(nodes, pointers.parent(path))
+  }
+}
+
+// The same for the part of a tree that's at `top` and below it.
+pub spec fn is_branch(nodes: Nodes, top: Pointer) -> Bool {
+  every path, _ in nodes {
+    is_within(path, top) and (path == top or is_record_in(nodes, pointers.parent(path)))
+  }
+}
+
+pub spec fn is_record_in(nodes: Nodes, path: [Text]) -> Bool {
+  path.is_empty() or nodes.get(path) is some(:record)
+}
+
 // A technician's edit, by its entry on a session's receipt.
 pub data EditId { session: Text, number: Int }
 
-// Each node's parent is a record. The top is one too, but isn't stored.
-//
 // A path has a stamp if the last change to it was a technician's edit, even one that removed it.
 // Undo goes by stamps, since a value that was changed and then changed back would look untouched.
 pub type Settings { nodes: Nodes = Map(), stamps: Map<Pointer, EditId> = Map() }
+  claim is_tree(@nodes)
+
 pub Settings is store.Row
 
 // What a client wants a branch to hold. `nodes` also has the records that lead to the branch, and
 // `masked` has the paths where they sent the mask back.
-pub data Document { nodes: Nodes = Map(), masked: List<Pointer> = [] }
+pub type Document { pub readonly nodes: Nodes = Map(), pub masked: List<Pointer> = [] }
+  claim is_tree(@nodes)
+
+pub fn Document.empty() -> Document { Document {} }
+
+pub fn Document.add(edit self, path: Pointer, node: Node) {
+  require not @nodes.has(path)  // A JSON object that repeats a name is refused as it's read.
+  proved require not path.is_empty() and is_record_in(@nodes, pointers.parent(path))
+  claim every other: Pointer {
+    @nodes.get(other) == if other == path { node } else { (old @nodes).get(other) }
+  }
+
+  @nodes[path] = node
+}
 
 // What an edit did at one path. None means that nothing is there.
 pub data Change { before: Node?, after: Node?, stamp_before: EditId? }
 
 pub type Changes = Map<Pointer, Change>
+
+// Whether these could be changes to a tree, where whatever was there before was in a record.
+pub spec fn is_from_a_tree(changes: Changes) -> Bool {
+  every path, change in changes {
+    not path.is_empty()
+      and (change.before is none
+        or changes.get(pointers.parent(path)) is not some(holder)
+        or holder.before is some(:record))
+  }
+}
 
 pub type Refusal = outside_grant | value_in_the_way | stale_mask | too_large | too_many_paths
 
@@ -57,9 +98,8 @@ pub fn Settings.node(self, path: Pointer) -> Node? { @nodes.get(path) }
 
 pub fn Settings.stamp(self, path: Pointer) -> EditId? { @stamps.get(path) }
 
-fn Settings.set(edit self, path: Pointer, node: Node?, stamp: EditId?) {
-  if node is some(given) { @nodes[path] = given } else { _ = @nodes.swap_remove(path) }
-  if stamp is some(given) { @stamps[path] = given } else { _ = @stamps.swap_remove(path) }
+fn put_or_remove<V: Copy + Owned>(edit map: Map<Pointer, V>, path: Pointer, value: V?) {
+  if value is some(given) { map[path] = given } else { _ = map.swap_remove(path) }
 }
 
 fn Settings.has_record(self, path: Pointer) -> Bool {
@@ -99,6 +139,8 @@ pub fn Settings.view(self, grant: Grant, top: Pointer) -> Nodes {
   claim every path: Pointer {
     if is_within(path, top) and grant.covers(path) { result.get(path) == @nodes.get(path) }
   }
+
+  claim is_branch(result, top)
 
   var shown = Nodes()
   for path, node in @nodes {
@@ -155,6 +197,8 @@ pub fn Settings.replace(
     }
   }
 
+  claim if succeeds { is_from_a_tree(result) }
+
   changes = @plan(grant, top, wanted)
   if not @has_room_for(grant, changes) { fail Refusal.too_large }
   if by is not none and not @has_room_to_stamp(grant, changes) { fail Refusal.too_many_paths }
@@ -162,37 +206,55 @@ pub fn Settings.replace(
   for path, change in changes {
     invariant every other: Pointer {
       if changes.get(other) is some(done) and not _rest.has(other) {
-        @node(other) == done.after and @stamp(other) == by
+        @nodes.get(other) == done.after and @stamps.get(other) == by
       } else {
-        @node(other) == (old self).node(other) and @stamp(other) == (old self).stamp(other)
+        @nodes.get(other) == (old self).node(other)
+          and @stamps.get(other) == (old self).stamp(other)
       }
     }
 
-    @set(path, change.after, by)
+    put_or_remove(edit @nodes, path, change.after)
+    put_or_remove(edit @stamps, path, by)
   }
 
   changes
 }
 
+// Whether a write at `top` may overwrite or remove what's at `path`.
+spec fn is_replaced(grant: Grant, top: Pointer, path: Pointer) -> Bool {
+  is_within(path, top) and grant.covers(path)
+}
+
+spec fn is_all_allowed(grant: Grant, wanted: Document) -> Bool {
+  every path, node in wanted.nodes { is_allowed(grant, path, node) }
+}
+
+spec fn Settings.is_in_the_way(self, grant: Grant, top: Pointer, wanted: Document) -> Bool {
+  any path, node in wanted.nodes {
+    @node(path) is some(stored) and stored != node and not is_replaced(grant, top, path)
+  }
+}
+
+// What a write that's accepted does at `path`.
+spec fn Settings.change_at(
+  self,
+  grant: Grant,
+  top: Pointer,
+  wanted: Document,
+  path: Pointer,
+) -> Change? {
+  after = wanted.nodes.get(path)
+  if after == @node(path) or (after is none and not is_replaced(grant, top, path)) { return none }
+  Change { before: @node(path), after, stamp_before: @stamp(path) }
+}
+
 fn Settings.plan(self, grant: Grant, top: Pointer, wanted: Document) -> Changes {
   claim if succeeds {
-    every path, change in result {
-      change.before == @node(path)
-        and change.stamp_before == @stamp(path)
-        and change.after == wanted.nodes.get(path)
-        and (grant.covers(path)
-          or (change.before is none
-            and change.after is some(:record)
-            and grant.leads_through(path)))
-    }
+    every path: Pointer { result.get(path) == @change_at(grant, top, wanted, path) }
   }
 
   claim if succeeds {
-    every path: Pointer {
-      if is_within(path, top) and grant.covers(path) and not result.has(path) {
-        @node(path) == wanted.nodes.get(path)
-      }
-    }
+    grant.reaches(top) and is_all_allowed(grant, wanted) and not @is_in_the_way(grant, top, wanted)
   }
 
   // This comes before any look at what's stored, so that a right guess at a hidden value is refused
@@ -210,8 +272,20 @@ fn Settings.plan(self, grant: Grant, top: Pointer, wanted: Document) -> Changes 
 
   var changes = Changes()
   for path, node in wanted.nodes {
+    invariant every other: Pointer {
+      changes.get(other)
+        == if wanted.nodes.has(other) and not _rest.has(other) {
+          @change_at(grant, top, wanted, other)
+        } else {
+          none
+        }
+    }
+
     invariant every other, given in wanted.nodes {
-      _rest.has(other) or changes.has(other) or @node(other) == given
+      _rest.has(other)
+        or @node(other) is none
+        or @node(other) == given
+        or is_replaced(grant, top, other)
     }
 
     before = @node(path)
@@ -224,11 +298,13 @@ fn Settings.plan(self, grant: Grant, top: Pointer, wanted: Document) -> Changes 
   }
 
   for path, node in @nodes {
-    invariant every other, given in wanted.nodes { changes.has(other) or @node(other) == given }
-    invariant every other, _ in @nodes {
-      if is_within(other, top) and grant.covers(other) and not _rest.has(other) {
-        wanted.nodes.has(other) or changes.has(other)
-      }
+    invariant every other: Pointer {
+      changes.get(other)
+        == if wanted.nodes.has(other) or not _rest.has(other) {
+          @change_at(grant, top, wanted, other)
+        } else {
+          none
+        }
     }
 
     if is_within(path, top) and grant.covers(path) and not wanted.nodes.has(path) {

@@ -127,7 +127,7 @@ test "a ticket has at most 100 sessions" {
 }
 
 fn add_entry(edit state: State, number: Int) {
-  entry = Entry { at: Moment.epoch(), path: [], action: :read(none) }
+  entry = Entry(Moment.epoch(), [], :read(none))
   state.receipts.put(("s", number), Private("ann", entry))
 }
 
@@ -143,8 +143,8 @@ test "only a live session's technician adds to its receipt, and nobody takes fro
 
 // Gives Ann settings that hold just this one value.
 fn set_value(edit state: State, name: Str) {
-  var settings = Settings.empty(), wanted = Document {}
-  wanted.nodes[[copy name]] = :value("1")
+  var settings = Settings.empty(), wanted = Document.empty()
+  wanted.add([copy name], :value("1"))
   _ = settings.replace(Grant.everything(), [], wanted, by: none) catch _ { panic("it's small") }
   state.settings.put("ann", Private("ann", settings))
 }

@@ -7,7 +7,12 @@ pub data Conflicts { paths: List<Pointer> }
 // Returns the paths of the later changes that stop the edit `id` from being undone.
 pub fn Settings.conflicts(self, id: EditId, changes: Changes) -> Set<Pointer> {
   claim if result.is_empty() {
-    every path, _ in changes { @stamp(path) == id }
+    every path, change in changes {
+      @stamp(path) == id
+        and (change.before is none
+          or changes.has(pointers.parent(path))
+          or is_record_in(@nodes, pointers.parent(path)))
+    }
   }
 
   additions = @additions_to(changes)
@@ -28,6 +33,7 @@ pub fn Settings.conflicts(self, id: EditId, changes: Changes) -> Set<Pointer> {
 
 // Puts back what the edit `id` changed, or changes nothing if there's a conflict.
 pub fn Settings.undo(edit self, id: EditId, changes: Changes) {
+  proved require is_from_a_tree(changes)
   claim if fails { identical(self, old self) }
 
   // A path that anyone has changed since no longer has this edit's stamp, and is left alone.
@@ -57,19 +63,20 @@ pub fn Settings.undo(edit self, id: EditId, changes: Changes) {
   for path, change in changes {
     invariant every other: Pointer {
       if changes.get(other) is some(done) and not _rest.has(other) {
-        @stamp(other) == done.stamp_before
-          and @node(other)
+        @stamps.get(other) == done.stamp_before
+          and @nodes.get(other)
             == if additions.has(other) { (old self).node(other) } else { done.before }
       } else {
-        @node(other) == (old self).node(other) and @stamp(other) == (old self).stamp(other)
+        @nodes.get(other) == (old self).node(other)
+          and @stamps.get(other) == (old self).stamp(other)
       }
     }
 
     // A record that the edit made has to stay, if something else has since been put in it.
-    node = if additions.has(path) { @node(path) } else { change.before }
+    if not additions.has(path) { put_or_remove(edit @nodes, path, change.before) }
 
     // With the earlier stamp back, the edit before this one can be undone in its turn.
-    @set(path, node, change.stamp_before)
+    put_or_remove(edit @stamps, path, change.stamp_before)
   }
 }
 

@@ -47,7 +47,7 @@ fn put(caller: Staff<Text>, id: Str, rest: Rest, tree: Tree) -> Response {
 }
 
 fn delete(caller: Staff<Text>, id: Str, rest: Rest) -> Response {
-  save(caller, id, pointer_in(rest), Document {})
+  save(caller, id, pointer_in(rest), Document.empty())
 }
 
 fn save(caller: Staff<Text>, id: Str, top: Pointer, document: Document) -> Response {

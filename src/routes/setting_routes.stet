@@ -47,7 +47,7 @@ fn put(caller: SignedIn<Text>, request: Request, rest: Rest, tree: Tree) -> Resp
 }
 
 fn delete(caller: SignedIn<Text>, request: Request, rest: Rest) -> Response {
-  save(caller, request, pointer_in(rest), Document {})
+  save(caller, request, pointer_in(rest), Document.empty())
 }
 
 fn save(caller: SignedIn<Text>, request: Request, top: Pointer, document: Document) -> Response {
