@@ -4,20 +4,44 @@ part of setting_tree
 // The paths whose later changes an undo would erase.
 pub data Conflicts { paths: List<Pointer> }
 
+// Whether `found` is a reason not to put back what the edit `id` changed at `path`.
+spec fn Settings.blocks(self, id: EditId, changes: Changes, path: Pointer, found: Pointer) -> Bool {
+  change = changes.get(path) else return false
+  if @stamp(path) != id { return found == path }
+
+  parent = pointers.parent(path)
+  if change.before is not none and not changes.has(parent) and not is_record_in(@nodes, parent) {
+    return found == parent
+  }
+
+  change.before is some(:value(_)) and @is_addition(changes, path, found)
+}
+
+pub spec fn Settings.is_conflict(self, id: EditId, changes: Changes, found: Pointer) -> Bool {
+  any path, _ in changes { @blocks(id, changes, path, found) }
+}
+
 // Returns the paths of the later changes that stop the edit `id` from being undone.
 pub fn Settings.conflicts(self, id: EditId, changes: Changes) -> Set<Pointer> {
+  claim every path: Pointer { result.has(path) == @is_conflict(id, changes, path) }
   claim if result.is_empty() {
     every path, change in changes {
       @stamp(path) == id
         and (change.before is none
           or changes.has(pointers.parent(path))
           or is_record_in(@nodes, pointers.parent(path)))
+        and not (change.before is some(:value(_)) and @holds_others(path, changes))
     }
   }
 
   additions = @additions_to(changes)
   var found = Set<Pointer>()
   for path, change in changes {
+    invariant every other: Pointer {
+      found.has(other)
+        == any done, _ in changes { not _rest.has(done) and @blocks(id, changes, done, other) }
+    }
+
     parent = copy pointers.parent(path)
     if @stamp(path) != id {
       _ = found.add(path)
@@ -35,6 +59,20 @@ pub fn Settings.conflicts(self, id: EditId, changes: Changes) -> Set<Pointer> {
 pub fn Settings.undo(edit self, id: EditId, changes: Changes) {
   proved require is_from_a_tree(changes)
   claim if fails { identical(self, old self) }
+
+  // It's refused just if there's a conflict, and the refusal names each one.
+  claim succeeds == every path: Pointer { not (old self).is_conflict(id, changes, path) }
+  claim if fails Conflicts(refusal) {
+    every path: Pointer {
+      refusal.paths.has(path) == (old self).is_conflict(id, changes, path)
+    }
+  }
+
+  // It touches only what the edit changed.
+  claim every path: Pointer {
+    changes.has(path)
+      or (@node(path) == (old self).node(path) and @stamp(path) == (old self).stamp(path))
+  }
 
   // A path that anyone has changed since no longer has this edit's stamp, and is left alone.
   claim every path: Pointer {
@@ -57,7 +95,10 @@ pub fn Settings.undo(edit self, id: EditId, changes: Changes) {
   }
 
   conflicts = @conflicts(id, changes)
-  if not conflicts.is_empty() { fail Conflicts { paths: conflicts.keys() } }
+  if not conflicts.is_empty() {
+    prove @is_conflict(id, changes, conflicts.keys()[0])
+    fail Conflicts { paths: conflicts.keys() }
+  }
 
   additions = @additions_to(changes)
   for path, change in changes {
@@ -80,15 +121,26 @@ pub fn Settings.undo(edit self, id: EditId, changes: Changes) {
   }
 }
 
-// Whether `holder` is a record with something in it that isn't among an edit's changes.
-spec fn Settings.holds_others(self, holder: Pointer, changes: Changes) -> Bool {
-  @has_record(holder)
-    and any path, _ in @nodes { not changes.has(path) and is_within(path, holder) }
+// Whether `holder` is a record, and `path` is something in it that isn't among an edit's changes.
+spec fn Settings.is_addition(self, changes: Changes, holder: Pointer, path: Pointer) -> Bool {
+  is_record_in(@nodes, holder)
+    and @nodes.has(path)
+    and not changes.has(path)
+    and is_within(path, holder)
+}
+
+pub spec fn Settings.holds_others(self, holder: Pointer, changes: Changes) -> Bool {
+  any path, _ in @nodes { @is_addition(changes, holder, path) }
 }
 
 // For each record at a path that an edit changed, returns what's in it that isn't the edit's.
 fn Settings.additions_to(self, changes: Changes) -> Map<Pointer, List<Pointer>> {
   claim every holder, _ in changes { result.has(holder) == @holds_others(holder, changes) }
+  claim every holder, _ in changes {
+    every path: Pointer {
+      lists(result, holder, path) == @is_addition(changes, holder, path)
+    }
+  }
 
   records = Set.of(changes.keys().filter(path => @has_record(path)))
   levels = Set.of(records.keys().map(path => path.size))
@@ -96,11 +148,10 @@ fn Settings.additions_to(self, changes: Changes) -> Map<Pointer, List<Pointer>> 
   var additions = Map<Pointer, List<Pointer>>()
   for path, _ in @nodes {
     invariant every holder, _ in additions { @holds_others(holder, changes) }
-    invariant every other, _ in @nodes {
-      if not _rest.has(other) and not changes.has(other) {
-        every holder in records {
-          if is_within(other, holder) { additions.has(holder) }
-        }
+    invariant every holder, _ in changes {
+      every other: Pointer {
+        lists(additions, holder, other)
+          == (@is_addition(changes, holder, other) and not _rest.has(other))
       }
     }
 
@@ -112,11 +163,22 @@ fn Settings.additions_to(self, changes: Changes) -> Map<Pointer, List<Pointer>> 
         additions.has(key) == (earlier.has(key) or holders[..at].has(key))
       }
 
+      invariant every key: Pointer {
+        every other: Pointer {
+          lists(additions, key, other)
+            == (lists(earlier, key, other) or (other == path and holders[..at].has(key)))
+        }
+      }
+
       additions.get_or_insert(holder, []).push(path)
     }
   }
 
   additions
+}
+
+spec fn lists(additions: Map<Pointer, List<Pointer>>, holder: Pointer, path: Pointer) -> Bool {
+  additions.get(holder) is some(added) and added.has(path)
 }
 
 // Returns those of the `records` that hold `path`. `levels` has their depths, which saves a search
