@@ -57,13 +57,14 @@ test "no sequence of requests breaks a rule" (seed: request_search.Seed) {
 // different.
 test "nobody else can tell what's outside the grant" {
   set_time_limit(5m)
+  hidden = each("/pay", "/mail/forward")  // The second is in a record that Tess can replace.
   two_worlds.run(with_server, worlds => {
     (desk, bo) = (set_up_desk(), sign_up("bo"))
     _ = worlds.secretly_either(
       owner: desk.ann,
       outsiders: [desk.tess, bo],
-      () => desk.ann.put("/settings/pay", `{"iban":"FR14","bonus":{"due":1}}`),
-      () => desk.ann.put("/settings/pay", "7"),
+      () => desk.ann.put("/settings{hidden}", `{"iban":"FR14","bonus":{"due":1}}`),
+      () => desk.ann.put("/settings{hidden}", "7"),
     )
 
     for outsider in [desk.tess, bo] {
@@ -71,7 +72,7 @@ test "nobody else can tell what's outside the grant" {
       _ = outsider.post("{desk.session}/requests", `{"branches":["/pay/bonus"],"reason":"Why"}`)
       _ = outsider.post("{desk.session}/requests/1/answer", `{"approved":true}`)
       _ = trying.put("", `{"pay":{"$masked":true}}`)
-      for path in ["/pay", "/pay/iban", "/pay/bonus", "/vpn"] {
+      for path in [copy hidden, "{hidden}/iban", "{hidden}/bonus", "/vpn", "/mail"] {
         _ = trying.look(path)
         for guess in ["7", `"FR14"`, `{"$masked":true}`] { _ = trying.put(path, guess) }
         _ = trying.delete(path)

@@ -1,6 +1,6 @@
 // One employee's settings. They're kept flat, with a node for each record and each value, so that a
 // change can be worked out, checked and recorded one path at a time.
-part undo, proofs/undoing
+part undo, proofs/hiding, proofs/undoing
 
 import server/store
 import ./grants { Grant }
@@ -83,6 +83,8 @@ const max_stamps_size = 1 << 20
 
 // What a node counts toward `max_size`, which is roughly the bytes that it takes to store.
 pub fn size_of(path: [Text], node: Node?) -> Int {
+  claim result == exact_size(path, node)
+
   text_size = match node {
     none => return 0
     some(:record) => 0
@@ -90,6 +92,11 @@ pub fn size_of(path: [Text], node: Node?) -> Int {
   }
 
   32 + path.sum(name => 8 + name.size) + text_size
+}
+
+pub spec fn exact_size(path: [Text], node: Node?) -> Int {
+  given = node else return 0
+  32 + path.sum(name => 8 + name.size) + if given is :value(text) { text.size } else { 0 }
 }
 
 pub fn Settings.empty() -> Settings { Settings {} }
@@ -199,6 +206,21 @@ pub fn Settings.replace(
 
   claim if succeeds { is_from_a_tree(result) }
 
+  // A write is refused only for an objection, or for a limit.
+  claim if (old self).objection(grant, top, wanted) is some(reason) {
+    fails Refusal(given) and given == reason
+  }
+
+  claim if (old self).plan(grant, top, wanted) returns changes {
+    if not (old self).has_room_for(grant, changes) {
+      fails Refusal.too_large
+    } else if by is not none and not (old self).has_room_to_stamp(grant, changes) {
+      fails Refusal.too_many_paths
+    } else {
+      succeeds and identical(result, changes)
+    }
+  }
+
   changes = @plan(grant, top, wanted)
   if not @has_room_for(grant, changes) { fail Refusal.too_large }
   if by is not none and not @has_room_to_stamp(grant, changes) { fail Refusal.too_many_paths }
@@ -225,14 +247,24 @@ spec fn is_replaced(grant: Grant, top: Pointer, path: Pointer) -> Bool {
   is_within(path, top) and grant.covers(path)
 }
 
-spec fn is_all_allowed(grant: Grant, wanted: Document) -> Bool {
-  every path, node in wanted.nodes { is_allowed(grant, path, node) }
-}
+// Why a write is refused, whatever its size.
+pub spec fn Settings.objection(self, grant: Grant, top: Pointer, wanted: Document) -> Refusal? {
+  is_outside = not grant.reaches(top)
+    or any path, node in wanted.nodes { not is_allowed(grant, path, node) }
+  if is_outside { return :outside_grant }
 
-spec fn Settings.is_in_the_way(self, grant: Grant, top: Pointer, wanted: Document) -> Bool {
-  any path, node in wanted.nodes {
+  is_stale = any path in wanted.masked { @is_unmasked(grant, path) }
+  if is_stale { return :stale_mask }
+
+  is_in_the_way = any path, node in wanted.nodes {
     @node(path) is some(stored) and stored != node and not is_replaced(grant, top, path)
   }
+
+  if is_in_the_way { :value_in_the_way } else { none }
+}
+
+spec fn Settings.is_unmasked(self, grant: Grant, path: Pointer) -> Bool {
+  grant.covers(path) or (grant.leads_through(path) and is_record_in(@nodes, path))
 }
 
 // What a write that's accepted does at `path`.
@@ -253,9 +285,8 @@ fn Settings.plan(self, grant: Grant, top: Pointer, wanted: Document) -> Changes 
     every path: Pointer { result.get(path) == @change_at(grant, top, wanted, path) }
   }
 
-  claim if succeeds {
-    grant.reaches(top) and is_all_allowed(grant, wanted) and not @is_in_the_way(grant, top, wanted)
-  }
+  claim succeeds == (@objection(grant, top, wanted) is none)
+  claim if fails Refusal(reason) { @objection(grant, top, wanted) == reason }
 
   // This comes before any look at what's stored, so that a right guess at a hidden value is refused
   // just as a wrong one is.
@@ -315,15 +346,43 @@ fn Settings.plan(self, grant: Grant, top: Pointer, wanted: Document) -> Changes 
   changes
 }
 
+// What the granted nodes count toward `max_size`, and how much some changes add to that.
+spec fn size_within(grant: Grant, nodes: SpecMap<Pointer, Node>) -> Int {
+  nodes.entry_list().sum(it => if grant.covers(it.key) { exact_size(it.key, it.value) } else { 0 })
+}
+
+spec fn size_added(changes: SpecMap<Pointer, Change>) -> Int {
+  changes.entry_list()
+    .sum(it => exact_size(it.key, it.value.after) - exact_size(it.key, it.value.before))
+}
+
+// The same for stamps, and `max_stamps_size`.
+spec fn stamps_within(grant: Grant, stamps: SpecMap<Pointer, EditId>) -> Int {
+  stamps.entry_list().sum(it => if grant.covers(it.key) { exact_size(it.key, :record) } else { 0 })
+}
+
+spec fn stamps_added(changes: SpecMap<Pointer, Change>) -> Int {
+  changes.entry_list()
+    .sum(it => if it.value.stamp_before is none { exact_size(it.key, :record) } else { 0 })
+}
+
 // Only what's granted counts. Otherwise a technician could learn the size of what's hidden, by
 // padding a value until it was refused.
 fn Settings.has_room_for(self, grant: Grant, changes: Changes) -> Bool {
+  spec used = size_within(grant, SpecMap.of(@nodes))
+  spec added = size_added(SpecMap.of(changes))
+  claim result == (added <= 0 or used + added <= 256 * 1_024)
+
   var size = 0, growth = 0
   for path, node in @nodes {
+    invariant size + size_within(grant, _rest) == used
+
     if grant.covers(path) { size += size_of(path, node) }
   }
 
   for path, change in changes {
+    invariant growth + size_added(_rest) == added
+
     growth += size_of(path, change.after) - size_of(path, change.before)
   }
 
@@ -331,12 +390,20 @@ fn Settings.has_room_for(self, grant: Grant, changes: Changes) -> Bool {
 }
 
 fn Settings.has_room_to_stamp(self, grant: Grant, changes: Changes) -> Bool {
+  spec used = stamps_within(grant, SpecMap.of(@stamps))
+  spec added = stamps_added(SpecMap.of(changes))
+  claim result == (added == 0 or used + added <= 1_024 * 1_024)
+
   var size = 0, growth = 0
   for path, _ in @stamps {
+    invariant size + stamps_within(grant, _rest) == used
+
     if grant.covers(path) { size += size_of(path, :record) }
   }
 
   for path, change in changes {
+    invariant growth + stamps_added(_rest) == added
+
     if change.stamp_before is none { growth += size_of(path, :record) }
   }
 
