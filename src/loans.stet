@@ -8,7 +8,7 @@ import ./documents
 import ./pointers { Pointer }
 import ./receipts { Action, Entry }
 import ./sessions { Session }
-import ./setting_tree { Document, EditId, Refusal }
+import ./setting_tree { Document, EditId, Refusal, Settings }
 import ./state { State }
 
 // Permission to do one thing, which will be the receipt's entry with this number.
@@ -23,6 +23,16 @@ pub fn borrow(state: State, tx: Tx, id: Str) -> Loan {
       and result.id == id
       and result.session.grant == stored.grant
       and result.reader.owner == stored.employee.id
+      and result.now == tx.now
+  }
+
+  // The technician is let in for as long as the session is live and its receipt has room.
+  claim if state.sessions.row(id) is some(stored)
+      and stored.technician.id == tx.user_id
+      and tx.role >= access.Role.technician.rank
+      and stored.is_live(tx.now)
+      and stored.receipt_size < 8 * 1_024 * 1_024 {
+    succeeds
   }
 
   session = access.session(state, tx.user_id, tx.role, id)
@@ -48,6 +58,15 @@ pub fn Loan.read(self, edit state: State, top: Pointer) -> Action {
   claim @is_on_receipt(state, top, result)
   claim identical(state.settings, (old state).settings)
 
+  // It's the view that this session's grant gives of its employee's settings.
+  claim if @session.grant.reaches(top) {
+    result is :read(shown)
+      and shown
+        == documents.render(top, (old state).settings_for(@reader).view(@session.grant, top))
+  } else {
+    result is :refused(:outside_grant)
+  }
+
   action: Action = if @session.grant.reaches(top) {
     :read(documents.render(top, state.settings_for(@reader).view(@session.grant, top)))
   } else {
@@ -61,6 +80,24 @@ pub fn Loan.read(self, edit state: State, top: Pointer) -> Action {
 // Replaces the granted part of the branch at `top`, and returns what was put on the receipt.
 pub fn Loan.replace(self, edit state: State, top: Pointer, wanted: Document) -> Action {
   claim @is_on_receipt(state, top, result)
+  claim state.settings.differs_only_at((old state).settings, @reader.owner)
+    or identical(state.settings, (old state).settings)
+
+  // An edit is within this session's grant, and its changes are stamped with its own entry.
+  spec was = (old state).settings_for(@reader)
+  claim match result {
+    :edited(changes) => {
+      now = state.settings_for(@reader)
+      now.keeps_what_is_outside(was, @session.grant)
+        and now.has_what_was_asked(@session.grant, top, wanted)
+        and now.differs_just_by(was, changes, EditId { session: @id, number: @number })
+    }
+    :refused(reason) => identical(state.settings, (old state).settings)
+      and (was.objection(@session.grant, top, wanted) == reason
+        or reason is :too_large | :too_many_paths)
+      and Settings.replace failed _
+    :read(_) => false
+  }
 
   var settings = state.settings_for(@reader)
   by = EditId { session: @id, number: @number }
@@ -77,6 +114,7 @@ pub fn Loan.replace(self, edit state: State, top: Pointer, wanted: Document) -> 
 spec fn Loan.is_on_receipt(self, state: State, path: Pointer, action: Action) -> Bool {
   state.receipts.row((@id, @number)) is some(stored)
     and stored.read(@reader) is some(entry)
+    and entry.at == @now
     and entry.path == path
     and identical(entry.action, action)
 }

@@ -162,6 +162,47 @@ pub fn Settings.view(self, grant: Grant, top: Pointer) -> Nodes {
   shown
 }
 
+// Nothing outside the grant is overwritten or removed. All that can appear there is a record on the
+// way to a branch.
+pub spec fn Settings.keeps_what_is_outside(self, before: Settings, grant: Grant) -> Bool {
+  every path: Pointer {
+    grant.covers(path)
+      or @node(path) == before.node(path)
+      or (before.node(path) is none and @node(path) is some(:record) and grant.leads_through(path))
+  }
+}
+
+pub spec fn Settings.has_what_was_asked(
+  self,
+  grant: Grant,
+  top: Pointer,
+  wanted: Document,
+) -> Bool {
+  every path: Pointer {
+    if is_within(path, top) and grant.covers(path) { @node(path) == wanted.nodes.get(path) }
+  }
+}
+
+// Every change is among `changes`, and each of those is a real change, which is stamped with `by`.
+pub spec fn Settings.differs_just_by(
+  self,
+  before: Settings,
+  changes: Changes,
+  by: EditId?,
+) -> Bool {
+  every path: Pointer {
+    if changes.get(path) is some(change) {
+      change.before == before.node(path)
+        and change.after == @node(path)
+        and change.after != change.before
+        and change.stamp_before == before.stamp(path)
+        and @stamp(path) == by
+    } else {
+      @node(path) == before.node(path) and @stamp(path) == before.stamp(path)
+    }
+  }
+}
+
 // Makes the granted part of the branch at `top` hold just what's `wanted`, and returns what
 // changed. An empty document removes that part. `by` is none for the employee's own changes.
 pub fn Settings.replace(
@@ -173,40 +214,22 @@ pub fn Settings.replace(
 ) -> Changes {
   claim if fails { identical(self, old self) }
 
-  // Nothing outside the grant is overwritten or removed. All that can appear there is a record on
-  // the way to a branch.
-  claim every path: Pointer {
-    grant.covers(path)
-      or @node(path) == (old self).node(path)
-      or ((old self).node(path) is none
-        and @node(path) is some(:record)
-        and grant.leads_through(path))
-  }
-
-  // What was asked for is done.
+  claim @keeps_what_is_outside(old self, grant)
+  claim if succeeds { @has_what_was_asked(grant, top, wanted) }
   claim if succeeds {
-    every path: Pointer {
-      if is_within(path, top) and grant.covers(path) { @node(path) == wanted.nodes.get(path) }
-    }
+    @differs_just_by(old self, result, by) and is_from_a_tree(result)
   }
 
-  // Every change is reported and stamped.
+  // Nothing else is touched, but for the records that lead to the branch.
   claim if succeeds {
-    every path: Pointer {
-      if result.get(path) is some(change) {
-        change.before == (old self).node(path)
-          and change.after == @node(path)
-          and change.stamp_before == (old self).stamp(path)
-          and @stamp(path) == by
-      } else {
-        @node(path) == (old self).node(path) and @stamp(path) == (old self).stamp(path)
-      }
-    }
+    every path, _ in result { is_within(path, top) or wanted.nodes.has(path) }
   }
-
-  claim if succeeds { is_from_a_tree(result) }
 
   // A write is refused only for an objection, or for a limit.
+  claim if fails Refusal(reason) {
+    (old self).objection(grant, top, wanted) == reason or reason is :too_large | :too_many_paths
+  }
+
   claim if (old self).objection(grant, top, wanted) is some(reason) {
     fails Refusal(given) and given == reason
   }

@@ -2,6 +2,7 @@
 import server/private_rows { Private, Reader }
 import server/saved_state { Tx }
 import server/store
+import ./pointers { Pointer }
 import ./receipts { Entry }
 import ./sessions { Reason, Session }
 import ./setting_tree { Settings }
@@ -46,6 +47,12 @@ pub State is store.Tables
 pub const database = saved_state.Database<State>.new()
 
 pub fn State.settings_for(self, reader: Reader) -> Settings {
+  claim if @settings.row(reader.owner) is some(stored) {
+    stored.read(reader) is some(found) and identical(result, found)
+  } else {
+    every path: Pointer { result.node(path) is none and result.stamp(path) is none }
+  }
+
   stored = @settings.get(reader.owner) else return Settings.empty()
   stored.read(reader) else panic("settings are stored under their owner's id")
 }
