@@ -1,11 +1,15 @@
 // The stored data, and the rules that every change to it has to pass.
+part bookkeeping
+
 import server/private_rows { Private, Reader }
 import server/saved_state { Tx }
 import server/store
+import ./documents
+import ./grants { Grant }
 import ./pointers { Pointer }
 import ./receipts { Entry }
 import ./sessions { Reason, Session }
-import ./setting_tree { Settings }
+import ./setting_tree { Changes, EditId, Settings }
 import ./tickets { Ticket }
 
 // Only open tickets are in `waiting_since`.
@@ -184,6 +188,13 @@ pub State is saved_state.Stored {
       few_sessions,
       message: "This ticket has too many sessions.",
     )
+
+    // These are proved, and never run. Only tests may skip a proof.
+    if not tx.skips_proof {
+      proved require are_entries_true(before, after)
+      proved require are_undos_true(before, after, tx.user_id)
+      proved require are_changes_stamped(before, after, tx.user_id)
+    }
   }
 }
 

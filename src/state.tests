@@ -1,5 +1,6 @@
 // These tests break each rule in `State.rules` on purpose. The routes never do, so nothing else
-// would notice if a rule were weakened or removed.
+// would notice if a rule were weakened or removed. Those in bookkeeping.stet never run, and so
+// aren't here.
 import ./grants { Grant }
 import ./setting_tree { Document }
 import ./tickets { Person }

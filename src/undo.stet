@@ -55,6 +55,21 @@ pub fn Settings.conflicts(self, id: EditId, changes: Changes) -> Set<Pointer> {
   found
 }
 
+// Only paths that still had the edit's stamp are touched. Each goes back to what it was, except
+// that a record stays if it holds anything else.
+pub spec fn Settings.is_undo_of(self, before: Settings, id: EditId, changes: Changes) -> Bool {
+  every path: Pointer {
+    if changes.get(path) is some(change) {
+      before.stamp(path) == id
+        and @stamp(path) == change.stamp_before
+        and @node(path)
+          == if before.holds_others(path, changes) { before.node(path) } else { change.before }
+    } else {
+      @node(path) == before.node(path) and @stamp(path) == before.stamp(path)
+    }
+  }
+}
+
 // Puts back what the edit `id` changed, or changes nothing if there's a conflict.
 pub fn Settings.undo(edit self, id: EditId, changes: Changes) {
   proved require is_from_a_tree(changes)
@@ -68,29 +83,12 @@ pub fn Settings.undo(edit self, id: EditId, changes: Changes) {
     }
   }
 
-  // It touches only what the edit changed.
-  claim every path: Pointer {
-    changes.has(path)
-      or (@node(path) == (old self).node(path) and @stamp(path) == (old self).stamp(path))
-  }
+  claim if succeeds { @is_undo_of(old self, id, changes) }
 
   // A path that anyone has changed since no longer has this edit's stamp, and is left alone.
   claim every path: Pointer {
     if (old self).stamp(path) != id {
       @node(path) == (old self).node(path) and @stamp(path) == (old self).stamp(path)
-    }
-  }
-
-  // So is each record that holds anything else. The rest goes back to what it was.
-  claim if succeeds {
-    every path, change in changes {
-      @stamp(path) == change.stamp_before
-        and @node(path)
-          == if (old self).holds_others(path, changes) {
-            (old self).node(path)
-          } else {
-            change.before
-          }
     }
   }
 

@@ -1,0 +1,85 @@
+// Rules that tie the settings, their stamps and the receipts together. `State.rules` has them
+// proved for every route and job. They never run, since they'd do each request's work again.
+part of state
+
+// Each new entry on a receipt says what really happened, and that was within its session's grant.
+spec fn are_entries_true(before: State, after: State) -> Bool {
+  every id: EditId {
+    if before.entry(id) is none and after.entry(id) is some(entry) {
+      before.sessions.row(id.session) is some(session)
+        and is_what_happened(
+          entry,
+          id,
+          session.grant,
+          before.settings_of(session.employee.id),
+          after.settings_of(session.employee.id),
+        )
+    }
+  }
+}
+
+spec fn is_what_happened(
+  entry: Entry,
+  id: EditId,
+  grant: Grant,
+  was: Settings,
+  now: Settings,
+) -> Bool {
+  match entry.action {
+    :read(shown) => if was.view(grant, entry.path) returns nodes {
+      if documents.render(entry.path, nodes) returns text { shown == text }
+    }
+    :edited(changes) =>
+      now.keeps_what_is_outside(was, grant) and now.differs_just_by(was, changes, id)
+    :refused(_) => true
+  }
+}
+
+// Only its employee marks an edit as undone, and just that edit is then put back.
+spec fn are_undos_true(before: State, after: State, user_id: Str) -> Bool {
+  every id: EditId {
+    if is_newly_undone(before, after, id) {
+      before.changes_to(user_id, id) is some(changes)
+        and after.settings_of(user_id).is_undo_of(before.settings_of(user_id), id, changes)
+    }
+  }
+}
+
+// Whoever changes a path replaces its stamp, or an undo could erase that change. The employee
+// clears it, a technician puts their new entry's there, and an undo takes its own edit's away.
+spec fn are_changes_stamped(before: State, after: State, user_id: Str) -> Bool {
+  every employee: Text {
+    every path: Pointer {
+      (was, now) = (before.settings_of(employee), after.settings_of(employee))
+      (now.node(path) == was.node(path) and now.stamp(path) == was.stamp(path))
+        or (employee == user_id and now.stamp(path) is none)
+        or (now.stamp(path) is some(made)
+          and before.entry(made) is none
+          and after.changes_to(employee, made) is not none)
+        or (employee == user_id
+          and was.stamp(path) is some(undone)
+          and is_newly_undone(before, after, undone))
+    }
+  }
+}
+
+spec fn is_newly_undone(before: State, after: State, id: EditId) -> Bool {
+  before.undone_at.row((id.session, id.number)) is none
+    and after.undone_at.row((id.session, id.number)) is not none
+}
+
+spec fn State.settings_of(self, employee: Str) -> Settings {
+  stored = @settings.row(employee) else return Settings.empty()
+  stored.read(private_rows.read_as(stored.owner)) else Settings.empty()
+}
+
+spec fn State.entry(self, id: EditId) -> Entry? {
+  stored = try @receipts.row((id.session, id.number))
+  stored.read(private_rows.read_as(stored.owner))
+}
+
+// What the entry `id` changed, if it's an edit of this employee's settings.
+spec fn State.changes_to(self, employee: Str, id: EditId) -> Changes? {
+  if @receipts.row((id.session, id.number))?.owner != employee { return none }
+  if @entry(id)?.action is some(:edited(changes)) { changes } else { none }
+}
