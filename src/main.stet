@@ -29,6 +29,15 @@ claim never uses private_rows.read_as except [
   state.State.rules,
 ]
 
+// A technician's Reader opens settings only in the two calls that add to the receipt.
+claim never uses private_rows.Private.read except [
+  access.Owner.entry,
+  access.Owner.settings,
+  loans.Loan.read,
+  loans.Loan.replace,
+  state.State.rules,
+]
+
 fn add_routes(edit router: http.Router<Text>) {
   account_routes.add_routes(edit router)
   loan_routes.add_routes(edit router)

@@ -100,7 +100,8 @@ pub State is saved_state.Stored {
     tx.guard_rule("a ticket belongs to the employee who filed it", own_tickets)
 
     closed_for_good = tickets.all_old_rows(before.tickets, ticket => ticket.is_open())
-    tx.guard_rule("a closed ticket never changes", closed_for_good)
+    kept_closed_for_good = tx.keeps_rule("a closed ticket never changes", closed_for_good)
+    proved require kept_closed_for_good
 
     ends_with_ticket = tickets.all_changes(before.tickets, (_, old_ticket, new_ticket) => {
       was = old_ticket else return true
@@ -167,7 +168,8 @@ pub State is saved_state.Stored {
       old_time is none and receipts.get(key) is some(entry) and entry.owner == tx.user_id
     })
 
-    tx.guard_rule("only the employee undoes an edit, and only once", own_undo)
+    kept_own_undo = tx.keeps_rule("only the employee undoes an edit, and only once", own_undo)
+    proved require kept_own_undo
 
     // A request may reach these quotas, so each has a message, which is sent with a 409.
     few_tickets = tickets.count_by(it => it.employee, tx.user_id) <= 10_000
@@ -191,6 +193,7 @@ pub State is saved_state.Stored {
 
     // These are proved, and never run. Only tests may skip a proof.
     if not tx.skips_proof {
+      proved require if before.are_sessions_current() { after.are_sessions_current() }
       proved require are_entries_true(before, after)
       proved require are_undos_true(before, after, tx.user_id)
       proved require are_changes_stamped(before, after, tx.user_id)
@@ -200,8 +203,24 @@ pub State is saved_state.Stored {
 
 // Returns whether this is the session of an open ticket, between the two people who are on it.
 fn is_current(ticket: Ticket, id: Str, session: Session) -> Bool {
+  claim if result {
+    ticket.closed_at is none and ticket.technician?.id == session.technician.id
+  }
+
   ticket.is_open()
     and ticket.session == id
     and ticket.employee == session.employee
     and ticket.is_assigned_to(session.technician.id)
 }
+
+// No session outlasts its ticket, or its technician's turn on it. Unlike the rules above, this
+// doesn't rely on a ticket's `session` to say which one has to end.
+spec fn State.are_sessions_current(self) -> Bool {
+  every id: Text {
+    if @sessions.row(id) is some(session) and session.ending is none {
+      @tickets.row(session.ticket) is some(ticket) and is_current(ticket, id, session)
+    }
+  }
+}
+
+pub proof fn a_new_state_has_no_stray_session() { claim State {}.are_sessions_current() }

@@ -63,6 +63,16 @@ fn save(caller: Staff<Text>, id: Str, top: Pointer, document: Document) -> Respo
 data ActionReply is Json { entry: Int, value: RawJson? = none }
 
 fn respond(entry: Int, action: Action) -> Response {
+  // Nothing of the settings is sent but what a read's entry has.
+  claim before http.json_of<ActionReply>(_, sent) {
+    sent.entry == entry
+      and if action is :read(some(text)) {
+        sent.value is some(value) and identical(value, documents.raw(text))
+      } else {
+        sent.value is none
+      }
+  }
+
   reply = match action {
     :read(shown) => ActionReply { entry, value: shown.map(text => documents.raw(text)) }
     :edited(_) => ActionReply { entry }  // To show what it replaced would be a read.
