@@ -54,3 +54,10 @@ pub fn Session.is_live(self, now: Moment) -> Bool {
 pub fn Session.end(edit self, reason: Reason, now: Moment) {
   @ending = @ending_by(now) else Ending { at: now, reason }
 }
+
+// Returns whether each request that the session had `before` is still there, for the same branches.
+pub fn Session.keeps_requests_of(self, before: Session) -> Bool {
+  claim if identical(@requests, before.requests) { result }
+
+  every i, asked in before.requests { @requests.get(i)?.branches == asked.branches }
+}

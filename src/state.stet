@@ -135,6 +135,16 @@ pub State is saved_state.Stored {
     kept_by_consent = tx.keeps_rule("only the employee grants access", by_consent)
     proved require kept_by_consent
 
+    // Otherwise a technician could swap a request's branches while the employee was reading it.
+    requests_stay = sessions.all_changes(before.sessions, (_, old_session, new_session) => {
+      was = old_session else return true
+      now = new_session else return true
+      now.keeps_requests_of(was)
+    })
+
+    kept_requests_stay = tx.keeps_rule("a request's branches never change", requests_stay)
+    proved require kept_requests_stay
+
     terms_hold = sessions.all_changes(before.sessions, (_, old_session, new_session) => {
       was = old_session else return true
       now = new_session else return false

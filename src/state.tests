@@ -109,6 +109,27 @@ test "only the employee opens or widens a session, for the ticket's technician" 
   })
 }
 
+test "a request's branches never change" {
+  asked = sessions.AccessRequest { branches: [["mail"]], reason: "Why", asked_at: Moment.epoch() }
+  var before = starting_state()
+  change_session(edit before, session => session.requests.push(asked))
+  expect is_allowed_from(
+    before,
+    "tess",
+    state => change_session(edit state, it => it.requests.push(asked)),
+  )
+  expect not is_allowed_from(
+    before,
+    "tess",
+    state => change_session(edit state, it => it.requests[0].branches = [["pay"]]),
+  )
+  expect not is_allowed_from(
+    before,
+    "tess",
+    state => change_session(edit state, it => it.requests.clear()),
+  )
+}
+
 test "a session isn't extended, handed on or reopened" {
   expect not is_allowed("ann", state => change_session(edit state, it => it.expires_at += 1s))
   expect not is_allowed("ann", state => change_session(edit state, it => it.technician.id = "tom"))

@@ -94,6 +94,8 @@ test "a technician gets more branches only once the employee approves" {
     expect give_answer(desk.ann, desk, 2, true).text_at("error") == "already_answered"
     expect give_answer(desk.ann, desk, each(0, 3), true).status() == 404
     expect desk.look("/pay").status() == 403
+    expect desk.ann.get(desk.session).json_at("branches")
+      == `["/mail/signature","/vpn","/mail/forward"]`
     expect desk.receipt().json_at("session.requests.1.answer.approved") == "false"
   })
 }
