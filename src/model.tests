@@ -1,8 +1,11 @@
 // Compares the flat, stamped settings with a plain model: a nested tree, and a history of it.
 import error
 import json
+import random
+import server/scenarios { kill, start }
 import ./documents
 import ./grants { Grant }
+import ./scenes { Desk, assign, file_ticket, hire, open_session, sign_up, with_server }
 import ./setting_tree { Changes, Conflicts, Document, EditId, Settings }
 
 // With two names and two values, random steps often meet.
@@ -34,7 +37,7 @@ fn Shape.places(self, here: [Name]) -> List<List<Name>> {
 
 fn below(place: [Name], name: Name) -> List<Name> { copy place + [name] }
 
-fn begins_with(place: [Name], start: [Name]) -> Bool { place.first_items(start.size) == start }
+fn begins_with(place: [Name], prefix: [Name]) -> Bool { place.first_items(prefix.size) == prefix }
 
 fn is_granted(branches: [Place], place: [Name]) -> Bool {
   branches.any(it => begins_with(place, it))
@@ -237,12 +240,12 @@ test "writes, views and undos agree with the model" (steps: List<Step>) {
 }
 
 test "undoing every edit from the last puts the settings back" (
-  start: Shape,
+  initial: Shape,
   edits: List<(Branches, Place, Shape)>,
 ) {
   set_time_limit(120s)
   var world = World {}
-  world.write(whole, [], start, is_edit: false)
+  world.write(whole, [], initial, is_edit: false)
   (original, first) = (world.shape(), world.history.size)
   for (branches, top, wanted) in edits { world.write(branches, top, wanted, is_edit: true) }
   for number in reverse first..world.history.size { expect world.undo(number) }
@@ -256,11 +259,11 @@ test "any three changes along one path can be undone in any order, or are refuse
   places: List<Place> = [[:a], [:a, :a], [:a, :b]]
   shapes: List<Shape> = [:absent, :one, :record(:two, :absent)]
   writes = places.flat_map(place => shapes.map(shape => (copy place, copy shape)))
-  start = each(Shape.absent, :two, :record(:one, :one))
+  initial = each(Shape.absent, :two, :record(:one, :one))
   employees_turn = each(1, 2, 3)
   for i in 0..writes.size.pow(3) {
     var world = World {}
-    world.write(whole, [:a], start, is_edit: false)
+    world.write(whole, [:a], initial, is_edit: false)
     for turn in 0..3 {
       (top, wanted) = writes[i / writes.size.pow(turn) % writes.size]
       world.write(whole, top, wanted, is_edit: turn != employees_turn)
@@ -273,4 +276,153 @@ test "any three changes along one path can be undone in any order, or are refuse
       }
     }
   }
+}
+
+// The same model beside the whole server, where two technicians have sessions that overlap.
+// For each edit in the history, `entries` has its desk and its number on that desk's receipt.
+type Office { desks: List<Desk>, world: World = World {}, entries: Map<Int, (Int, Int)> = Map() }
+
+// Each desk's branches.
+const lent: List<List<Place>> = [[[:a]], [[:a, :a], [:b, :a]]]
+
+fn address(place: [Name]) -> Text { place.map(name => "/{name.name}").join("") }
+
+fn Office.new() -> Office {
+  ann = sign_up("ann")
+  desks = List.filled_by(lent.size, i => {
+    (tess, ticket) = (hire("tess{i}"), file_ticket(ann))
+    _ = assign(tess, ticket, tess.name)
+    id = open_session(ann, ticket, tess.name, lent[i].map(it => address(it))).text_at("id")
+    Desk { ann, tess, ticket, session: "/sessions/{id}" }
+  })
+
+  Office { desks }
+}
+
+// `by` is a desk's number, or none for the employee.
+fn Office.write(edit self, by: Int?, top: Place, wanted: Shape) {
+  number = @world.history.size
+  @world.write(if by is some(i) { lent[i] } else { whole }, top, wanted, is_edit: by is not none)
+  (client, path) = if by is some(i) {
+    (@desks[i].tess, "{@desks[i].session}/settings{address(top)}")
+  } else {
+    (@desks[0].ann, "/settings{address(top)}")
+  }
+
+  reply = if seen(wanted, [], whole) is some(body) {
+    client.put(path, body)
+  } else {
+    client.delete(path)
+  }
+
+  if @world.history.size == number {
+    expect reply.text_at("error") is "outside_grant" | "value_in_the_way"
+  } else if by is some(i) {
+    @entries[number] = (i, reply.int_at("entry"))
+    changes = places_in_order(@world.history[number].places).map(place => {
+      json_of([
+        ("path", json.quote(address(place))),
+        ("before", node_at(@world.history[number].before, place)),
+        ("after", node_at(@world.shape(), place)),
+      ])
+    })
+
+    expect @on_receipt(number, "changes") == "[{changes.join(",")}]"
+  } else {
+    expect reply.status() == 204
+  }
+}
+
+fn Office.look(self, by: Int, top: Place) {
+  (desk, branches) = (@desks[by], lent[by])
+  reply = desk.look(address(top))
+  if is_granted(branches, top) or is_on_the_way(branches, top) {
+    (number, shown) = (reply.int_at("entry"), seen(@world.shape().at(top), top, branches))
+    expect reply.body == json_of([("entry", "{number}"), ("value", shown)])
+    if shown is some(text) {
+      expect desk.receipt().json_at("entries.{number - 1}.shown") == text
+    }
+  } else {
+    expect reply.text_at("error") == "outside_grant"
+  }
+}
+
+fn Office.undo(edit self, number: Int) {
+  (by, entry) = @entries[number]
+  if not @world.history[number].stands {
+    expect @desks[by].undo(entry).text_at("error") == "already_undone"
+    return
+  }
+
+  now = @world.shape()
+  conflicts = places_in_order(conflicts_of(@world.history, number, now)).map(place => {
+    last = @world.history.find_last_where(event => event.stands and event.places.has(place))
+    edited = if last is some(event) { @entries.get(event) } else { none }
+    json_of([
+      ("path", json.quote(address(place))),
+      ("now", node_at(now, place)),
+      ("session", edited.map(((i, _)) => json.quote(@desks[i].session.trim_prefix("/sessions/")))),
+      ("entry", edited.map(((_, n)) => "{n}")),
+    ])
+  })
+
+  expected = "[{conflicts.join(",")}]"
+  expect @on_receipt(number, "conflicts") == expected
+  reply = @desks[by].undo(entry)
+  if @world.undo(number) {
+    expect reply.status() == 204
+  } else {
+    expect reply.status() == 409 and reply.json_at("conflicts") == expected
+  }
+}
+
+fn Office.on_receipt(self, number: Int, field: Str) -> Text {
+  (by, entry) = @entries[number]
+  @desks[by].receipt().json_at("entries.{entry - 1}.{field}")
+}
+
+fn places_in_order(places: [List<Name>]) -> List<List<Name>> {
+  Set.of(places).keys().sorted_by(place => pointer(place))
+}
+
+fn node_at(shape: Shape, place: [Name]) -> Text? { seen(shape.at(place).outline(), [], whole) }
+
+// An object with those of the fields that have a value.
+fn json_of(fields: [(Str, Text?)]) -> Text {
+  "\{{fields.filter_map(((name, value)) => "\"{name}\":{try value}").join(",")}}"
+}
+
+// The steps come from a seed, since generated lists are mostly too short for edits to pile up.
+test "the server's views, receipts and undos agree with the model" (seed: u32) with scenarios {
+  set_time_limit(120s)
+  places: List<Place> = [[:a], [:a, :a], [:a, :b], [:a, :a, :a], [:b], [:b, :a]]
+  shapes: List<Shape> = [
+    :absent,
+    :one,
+    :two,
+    :record(:absent, :absent),
+    :record(:one, :absent),
+    :record(:record(:two, :one), :two),
+  ]
+  with_server(() => {
+    var office = Office(), rng = random.new(seed)
+    for _ in 0..40 {
+      (desk, top) = (rng.below(lent.size), places[rng.below(places.size)])
+      wanted = shapes[rng.below(shapes.size)]
+      match rng.below(20) {
+        0..=2 => office.write(none, top, wanted)
+        3..=10 => office.write(desk, top, wanted)
+        11..=13 => office.look(desk, top)
+        14..=18 => if rng.choice(office.entries.keys().last_items(4)) is some(edit_number) {
+          office.undo(edit_number)
+        }
+        else => {
+          kill()
+          start([])
+        }
+      }
+
+      expect office.desks[0].stored("") == seen(office.world.shape(), [], whole)
+    }
+  })
 }
