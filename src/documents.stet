@@ -13,11 +13,7 @@ pub fn parse(top: Pointer, tree: Tree) -> Document {
   }
 
   var parser = Parser {}
-  for size in 1..top.size {
-    invariant is_record_in(parser.document.nodes, top[..size - 1])
-
-    parser.add(copy top[..size], :record)
-  }
+  for size in 1..top.size { parser.add(copy top[..size], :record) }
 
   parser.add_tree(top, tree)
   parser.document
@@ -36,7 +32,6 @@ fn Parser.add_tree(edit self, path: Pointer, tree: Tree) {
   } else if tree is :object(fields) {
     if not path.is_empty() { @add(path, :record) }
     for i, name in fields.names {
-      invariant is_record_in(@document.nodes, path)
       invariant every other, node in old @document.nodes { @document.nodes.get(other) == node }
 
       @add_tree(copy path + [copy name], fields.values[i])
