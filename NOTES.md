@@ -34,6 +34,7 @@ Sessions
   their own.
 - Assigning a ticket to the technician who has it doesn't end the session. Taking away their role
   does.
+- A request for more branches can't be changed or withdrawn.
 - A branch needn't exist yet. The top can't be granted, so the employee has to name each branch.
 - When a technician replaces a parent record, hidden parts may be left out or sent back as their
   masks. Anything else outside the grant refuses the whole write, even a correct guess.

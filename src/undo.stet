@@ -24,6 +24,8 @@ pub spec fn Settings.is_conflict(self, id: EditId, changes: Changes, found: Poin
 // Returns the paths of the later changes that stop the edit `id` from being undone.
 pub fn Settings.conflicts(self, id: EditId, changes: Changes) -> Set<Pointer> {
   claim every path: Pointer { result.has(path) == @is_conflict(id, changes, path) }
+
+  // What `undo` needs from that.
   claim if result.is_empty() {
     every path, change in changes {
       @stamp(path) == id
