@@ -1,5 +1,5 @@
 import server/scenarios { anonymous }
-import /src/scenes { admin, assign, file_ticket, hire, sign_up, with_server }
+import /src/scenes { admin, assign, file_ticket, hire, open_session, sign_up, with_server }
 
 with scenarios
 
@@ -47,5 +47,17 @@ test "only an admin gives roles" {
     expect admin().put("/members/zed/role", `{"role":"technician"}`).status() == 404
     expect admin().put("/members/tess/role", `{"role":"employee"}`).status() == 204
     expect tess.get("/queue").status() == 403
+  })
+}
+
+test "someone who joined under an email address can work as a technician" {
+  with_server(() => {
+    (ann, tom) = (sign_up("ann"), hire("tom@example.com"))
+    id = file_ticket(ann)
+    expect assign(tom, id, "Tom@Example.com").text_at("technician") == "tom@example.com"
+    expect open_session(ann, id, "tom@example.com", ["/vpn"]).status() == 201
+
+    expect admin().put("/members/tom@example.com/role", `{"role":"employee"}`).status() == 204
+    expect tom.get("/queue").status() == 403
   })
 }
