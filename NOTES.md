@@ -8,7 +8,8 @@
   receipt has the old values, so the employee can put the rest back by hand.
 - **Should a record that an undo kept go once it's empty?** Here it stays, so undoing every edit in
   some orders leaves an empty record, which can stop an earlier undo.
-- **Who is an employee?** Anyone who can reach the service may sign up as one.
+- **Who is an employee?** Anyone who can reach the service may sign up as one. No name is verified,
+  even an email address, so an admin has to find out who holds a name before giving it a role.
 - **How long are receipts kept?** For good. Nothing deletes a receipt, a ticket or an account.
 
 ## Rules that must always hold

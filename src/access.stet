@@ -3,6 +3,7 @@
 import error
 import json { Json }
 import server/http
+import server/members { Member }
 import server/private_rows { Private, Reader }
 import server/saved_state { Tx }
 import ./receipts { Entry }
@@ -34,6 +35,9 @@ pub fn actor(tx: Tx) -> Person {
   Person { id: tx.user_id, name: member.name }
 }
 
+// No name is verified here, so one that looks like an email address is found as any other is.
+pub fn member_named(tx: Tx, name: Str) -> Member? { tx.members.any_by_name(name) }
+
 // A ticket is for its employee and the help desk. Anyone else gets 404, as if it didn't exist.
 pub fn ticket(state: State, member_id: Str, rank: Int, id: Str) -> Ticket {
   found = error.found(state.tickets.get(id))
@@ -54,7 +58,7 @@ fn only_the_employee() -> error.Error {
 
 // The member with this name, if they may work on the ticket.
 pub fn technician_for(tx: Tx, on: Ticket, name: Str) -> Person {
-  member = tx.members.by_name(name) else fail not_a_technician()
+  member = member_named(tx, name) else fail not_a_technician()
   if not is_staff(member.role) { fail not_a_technician() }
   if member.id == on.employee.id {
     fail error.conflict("nobody works on their own ticket", code: "own_ticket")

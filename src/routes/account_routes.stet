@@ -36,7 +36,7 @@ data NewRole is Json { role: Role }
 fn set_role(caller: Staff<Text>, request: Request, name: Str, new: NewRole) -> Response {
   access.check_admin(caller)
   database.write(request, caller, (state, tx) => {
-    member = error.found(tx.members.by_name(name))
+    member = error.found(access.member_named(tx, name))
     members.set_role(edit tx, member.id, new.role.rank, members.as_staff(caller), database)
     if not access.is_staff(new.role.rank) {
       tx.withhold_stored_responses(member.id)
