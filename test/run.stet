@@ -1,50 +1,11 @@
 // Runs a session on the built server at the largest sizes that it allows, and then kills it.
 import exec
 import json
-import settings
 import web
+import ./driver { call, open_session, sign_in, start }
 
 // The most names that fit in one record of the settings.
 const widest = 4_500
-
-// Starts the server, and waits until it says that it's ready.
-fn start() -> exec.Child {
-  program = settings.program("PROGRAM") else panic("PROGRAM isn't set")
-  options = exec.Start {
-    output: :pipe,
-    error: :inherit,
-    overrides: exec.any_environment(),
-    settings: [
-      exec.EnvVar { name: "ADMIN_NAME", value: "root" },
-      exec.EnvVar { name: "ADMIN_PASSWORD", value: "a long password" },
-    ],
-  }
-
-  :started(server) = exec.start(program, options) else panic("the server didn't start")
-  if Exec.stream(server, :output)?.next() is none { panic("the server didn't start") }
-  server
-}
-
-// Makes a call that has to get `status`, and returns its body.
-fn call(api: web.Client, method: Str, path: Url, body: Str, status: Int) -> json.Doc {
-  request = web.Request {
-    method,
-    body: if body.is_empty() { :empty } else { :bytes("application/json", body) },
-  }
-
-  :response(reply) = api.send(path, request) else panic("{method} {Str(path)} got no reply")
-  if reply.status != status { panic("{method} {Str(path)} got {reply.status}") }
-  json.parse(if reply.body.is_empty() { "null".bytes } else { reply.body })
-}
-
-fn sign_in(path: Url, name: Str) -> web.Client {
-  url = settings.url("URL") else panic("URL isn't set")
-  var api = web.Client { site: web.site(url) }
-  login = json.object().put("name", name).put("password", "a long password").finish()
-  token = call(api, "POST", path, login, 200).at("token").text()
-  api.auth = web.bearer_from_secret(copy token, url)
-  api
-}
 
 fn record(first_name: Int, size: Int) -> Text {
   json.encode(Map.of(List.filled_by(size, i => first_name + i), name => ("{name}", 1)))
@@ -55,15 +16,6 @@ fn wide_record(round: Int) -> Text { record(round * widest, widest) }
 
 // The most branches that one request may name.
 fn branches(round: Int) -> List<Text> { List.filled_by(32, i => "/other/{round}/{i}") }
-
-// Returns the address of a new session, on a new ticket.
-fn open_session(ann: web.Client, root: web.Client, granted: List<Text>) -> Url {
-  ticket = call(ann, "POST", "/tickets", `{"subject":"No mail"}`, 201).at("id").text()
-  _ = call(root, "POST", "/tickets/{ticket}/assign", `{"technician":"root"}`, 200)
-  terms = json.object().put("technician", "root").put("branches", granted).put("minutes", 60)
-  id = call(ann, "POST", "/tickets/{ticket}/sessions", terms.finish(), 201).at("id").text()
-  "/sessions/{id}"
-}
 
 // Finds the conflicts of a full page of edits, in settings that are as deep as they may be.
 fn try_deepest(ann: web.Client, root: web.Client) {

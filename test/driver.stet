@@ -1,0 +1,53 @@
+// Helpers for the scripts that start the built server and call it.
+import exec
+import json
+import settings
+import web
+
+// Starts the server, and waits until it says that it's ready.
+pub fn start() -> exec.Child {
+  program = settings.program("PROGRAM") else panic("PROGRAM isn't set")
+  options = exec.Start {
+    output: :pipe,
+    error: :inherit,
+    overrides: exec.any_environment(),
+    settings: [
+      exec.EnvVar { name: "ADMIN_NAME", value: "root" },
+      exec.EnvVar { name: "ADMIN_PASSWORD", value: "a long password" },
+    ],
+  }
+
+  :started(server) = exec.start(program, options) else panic("the server didn't start")
+  if Exec.stream(server, :output)?.next() is none { panic("the server didn't start") }
+  server
+}
+
+// Makes a call that has to get `status`, and returns its body.
+pub fn call(api: web.Client, method: Str, path: Url, body: Str, status: Int) -> json.Doc {
+  request = web.Request {
+    method,
+    body: if body.is_empty() { :empty } else { :bytes("application/json", body) },
+  }
+
+  :response(reply) = api.send(path, request) else panic("{method} {Str(path)} got no reply")
+  if reply.status != status { panic("{method} {Str(path)} got {reply.status}") }
+  json.parse(if reply.body.is_empty() { "null".bytes } else { reply.body })
+}
+
+pub fn sign_in(path: Url, name: Str) -> web.Client {
+  url = settings.url("URL") else panic("URL isn't set")
+  var api = web.Client { site: web.site(url) }
+  login = json.object().put("name", name).put("password", "a long password").finish()
+  token = call(api, "POST", path, login, 200).at("token").text()
+  api.auth = web.bearer_from_secret(copy token, url)
+  api
+}
+
+// Returns the address of a new session, on a new ticket.
+pub fn open_session(ann: web.Client, root: web.Client, granted: List<Text>) -> Url {
+  ticket = call(ann, "POST", "/tickets", `{"subject":"No mail"}`, 201).at("id").text()
+  _ = call(root, "POST", "/tickets/{ticket}/assign", `{"technician":"root"}`, 200)
+  terms = json.object().put("technician", "root").put("branches", granted).put("minutes", 60)
+  id = call(ann, "POST", "/tickets/{ticket}/sessions", terms.finish(), 201).at("id").text()
+  "/sessions/{id}"
+}
