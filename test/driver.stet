@@ -5,13 +5,13 @@ import settings
 import web
 
 // Starts the server, and waits until it says that it's ready.
-pub fn start() -> exec.Child {
+pub fn start(take extra_settings: List<exec.EnvVar> = []) -> exec.Child {
   program = settings.program("PROGRAM") else panic("PROGRAM isn't set")
   options = exec.Start {
     output: :pipe,
     error: :inherit,
     overrides: exec.any_environment(),
-    settings: [
+    settings: extra_settings + [
       exec.EnvVar { name: "ADMIN_NAME", value: "root" },
       exec.EnvVar { name: "ADMIN_PASSWORD", value: "a long password" },
     ],
@@ -22,14 +22,19 @@ pub fn start() -> exec.Child {
   server
 }
 
-// Makes a call that has to get `status`, and returns its body.
-pub fn call(api: web.Client, method: Str, path: Url, body: Str, status: Int) -> json.Doc {
+pub fn send(api: web.Client, method: Str, path: Url, body: Str) -> web.Response {
   request = web.Request {
     method,
     body: if body.is_empty() { :empty } else { :bytes("application/json", body) },
   }
 
   :response(reply) = api.send(path, request) else panic("{method} {Str(path)} got no reply")
+  reply
+}
+
+// Makes a call that has to get `status`, and returns its body.
+pub fn call(api: web.Client, method: Str, path: Url, body: Str, status: Int) -> json.Doc {
+  reply = send(api, method, path, body)
   if reply.status != status { panic("{method} {Str(path)} got {reply.status}") }
   json.parse(if reply.body.is_empty() { "null".bytes } else { reply.body })
 }
