@@ -49,10 +49,16 @@ pub fn sign_in(path: Url, name: Str) -> web.Client {
 }
 
 // Returns the address of a new session, on a new ticket.
-pub fn open_session(ann: web.Client, root: web.Client, granted: List<Text>) -> Url {
+pub fn open_session(
+  ann: web.Client,
+  root: web.Client,
+  granted: List<Text>,
+  technician: Str = "root",
+) -> Url {
   ticket = call(ann, "POST", "/tickets", `{"subject":"No mail"}`, 201).at("id").text()
-  _ = call(root, "POST", "/tickets/{ticket}/assign", `{"technician":"root"}`, 200)
-  terms = json.object().put("technician", "root").put("branches", granted).put("minutes", 60)
+  assignment = json.object().put("technician", technician).finish()
+  _ = call(root, "POST", "/tickets/{ticket}/assign", assignment, 200)
+  terms = json.object().put("technician", technician).put("branches", granted).put("minutes", 60)
   id = call(ann, "POST", "/tickets/{ticket}/sessions", terms.finish(), 201).at("id").text()
   "/sessions/{id}"
 }

@@ -1,4 +1,5 @@
-// Fills the built server's memory, which a simulation can't, and has an employee undo an edit.
+// Fills the built server's memory, which a scene can't. Technicians can still work then, so every
+// way to stop them, or to take back what they did, has to work too.
 import exec
 import web
 import ./driver { call, open_session, send, sign_in, start }
@@ -23,17 +24,34 @@ fn fill_memory(root: web.Client) {
   panic("memory didn't fill")
 }
 
+type Ending = end_session | close_ticket | reassign_ticket | take_role
+
 fn main() {
   server = start([exec.EnvVar { name: "STET_MEMORY", value: "200M" }])
   (ann, root) = (sign_in("/join", "ann"), sign_in("/login", "root"))
+  tess = sign_in("/join", "tess")
+  _ = call(root, "PUT", "/members/tess/role", `{"role":"technician"}`, 204)
   _ = call(ann, "PUT", "/settings/vpn/key", large_value, 204)
-  session = open_session(ann, root, ["/vpn"])
+  sessions = Ending.all.map(_ => open_session(ann, root, ["/vpn"], technician: "tess"))
   fill_memory(root)
 
-  _ = call(root, "DELETE", "{session}/settings/vpn/key", "", 200)
-  _ = call(ann, "POST", "{session}/receipt/1/undo", "", 204)
-  if call(ann, "GET", "/settings/vpn/key", "", 200).json() != large_value {
-    panic("the undo didn't put the value back")
+  for i, ending in Ending.all {
+    session = sessions[i]
+    ticket = call(ann, "GET", session, "", 200).at("ticket").text()
+    _ = call(tess, "DELETE", "{session}/settings/vpn/key", "", 200)
+    _ = match ending {
+      :end_session => call(ann, "POST", "{session}/end", "", 200)
+      :close_ticket => call(ann, "POST", "/tickets/{ticket}/close", "", 200)
+      :reassign_ticket =>
+        call(root, "POST", "/tickets/{ticket}/assign", `{"technician":"root"}`, 200)
+      :take_role => call(root, "PUT", "/members/tess/role", `{"role":"employee"}`, 204)
+    }
+
+    _ = call(tess, "POST", "{session}/view", `{}`, 403)
+    _ = call(ann, "POST", "{session}/receipt/1/undo", "", 204)
+    if call(ann, "GET", "/settings/vpn/key", "", 200).json() != large_value {
+      panic("the undo didn't put the value back")
+    }
   }
 
   if exec.stop(server, :term, 10s) is not :exited(0) { panic("the server didn't stop cleanly") }
