@@ -63,4 +63,7 @@ Limits
   A path stops counting when its edits are undone, or the employee changes it.
 - A session lasts up to 24 hours. It has up to 20 requests, and each list of branches has up to 32.
   It can do no more once its receipt has 8 MiB.
+- When memory is short, employees' writes that add data get 507, while technicians can go on for a
+  time. A session can still be ended in any way. While technicians can edit, an undo works if it
+  puts back up to about 1 KB. A larger one gets 507, and can be tried again when there's room.
 - An employee has up to 10,000 tickets, and a ticket up to 100 sessions.
