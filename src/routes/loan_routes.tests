@@ -1,5 +1,5 @@
 import server/scenarios
-import /src/scenes { admin, anns_settings, assign, hire, set_up_desk, with_server }
+import /src/scenes { admin, anns_settings, assign, hire, open_session, set_up_desk, with_server }
 import /src/sessions { Reason }
 
 with scenarios
@@ -126,5 +126,19 @@ test "the limit on size tells a technician nothing of what's hidden" {
     // Ann is now over the limit, and can still make changes that add nothing.
     expect desk.ann.put("/settings/vpn/port", "2").status() == 204
     expect desk.ann.put("/settings/vpn/port", "22").status() == 413
+  })
+}
+
+test "the records on the way to a branch count toward the limit on size" {
+  with_server(() => {
+    first = set_up_desk()
+    first.end_session(:ended_by_employee)
+
+    // The way to each branch counts about 36,000 bytes, so seven of them fit.
+    ways = List.filled_by(8, i => "/{"x".repeat(989)}{i}{"/a".repeat(30)}")
+    opened = open_session(first.ann, first.ticket, "tess", ways.map(way => "{way}/b"))
+    desk = scenes.Desk { ..first, session: "/sessions/{opened.text_at("id")}" }
+    for way in ways[..7] { expect desk.put(way, `{}`).status() == 200 }
+    expect desk.put(ways[7], `{}`).status() == 413
   })
 }
