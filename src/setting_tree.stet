@@ -1,6 +1,6 @@
 // One employee's settings. They're kept flat, with a node for each record and each value, so that a
 // change can be worked out, checked and recorded one path at a time.
-part undo, proofs/hiding, proofs/undoing
+part undo, proofs/hiding, proofs/sizing, proofs/undoing
 
 import server/store
 import ./grants { Grant }

@@ -1,0 +1,58 @@
+// No writer can fill an employee's settings past the limit.
+part of setting_tree
+
+// The size of all that someone with this grant sees unmasked, which is all that they can write.
+spec fn size_seen(grant: Grant, nodes: SpecMap<Pointer, Node>) -> Int {
+  nodes.entry_list()
+    .sum(it => if is_allowed(grant, it.key, it.value) { exact_size(it.key, it.value) } else { 0 })
+}
+
+// What the writer sees is within 256 KiB afterward, or else is no larger than it was.
+pub fn no_write_grows_past_the_limit(before: Settings, write: Write) -> ProofOnly<Bool>
+    fails nothing {
+  claim result
+
+  Write { grant, top, wanted, by } = write
+  var after = copy before
+  changes = after.replace(grant, top, wanted, by) catch _ { return proof_only(true) }
+
+  spec (was, now) = (SpecMap.of(before.nodes), SpecMap.of(after.nodes))
+  proof changes_add_up(grant, was, now, SpecMap.of(changes))
+  proof_only(size_seen(grant, now) <= max(size_seen(grant, was), 256 * 1_024))
+}
+
+proof fn changes_add_up(
+  grant: Grant,
+  was: SpecMap<Pointer, Node>,
+  now: SpecMap<Pointer, Node>,
+  changes: SpecMap<Pointer, Change>,
+) {
+  require every path: Pointer {
+    if changes.get(path) is some(change) {
+      change.before == was.get(path)
+        and change.after == now.get(path)
+        and (change.before is not some(node) or is_allowed(grant, path, node))
+        and (change.after is not some(node) or is_allowed(grant, path, node))
+    } else {
+      was.get(path) == now.get(path)
+    }
+  }
+
+  claim size_seen(grant, now) == size_seen(grant, was) + size_added(changes)
+  decreases changes.size()
+
+  if changes.entry_list().first() is some(entry) {
+    changes_add_up(
+      grant,
+      was.without(entry.key),
+      now.without(entry.key),
+      changes.without(entry.key),
+    )
+  } else {
+    same_sum(was, now, it => if is_allowed(grant, it.key, it.value) {
+      exact_size(it.key, it.value)
+    } else {
+      0
+    })
+  }
+}
