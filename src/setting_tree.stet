@@ -369,17 +369,19 @@ fn Settings.plan(self, grant: Grant, top: Pointer, wanted: Document) -> Changes 
   changes
 }
 
-// What the granted nodes count toward `max_size`, and how much some changes add to that.
-spec fn size_within(grant: Grant, nodes: SpecMap<Pointer, Node>) -> Int {
-  nodes.entry_list().sum(it => if grant.covers(it.key) { exact_size(it.key, it.value) } else { 0 })
+// The size of all that someone with this grant sees unmasked, which is all that they can write.
+spec fn size_seen(grant: Grant, nodes: SpecMap<Pointer, Node>) -> Int {
+  nodes.entry_list()
+    .sum(it => if is_allowed(grant, it.key, it.value) { exact_size(it.key, it.value) } else { 0 })
 }
 
+// How much some changes add to that.
 spec fn size_added(changes: SpecMap<Pointer, Change>) -> Int {
   changes.entry_list()
     .sum(it => exact_size(it.key, it.value.after) - exact_size(it.key, it.value.before))
 }
 
-// The same for stamps, and `max_stamps_size`.
+// What the stamps within a grant count toward `max_stamps_size`, and how much some changes add.
 spec fn stamps_within(grant: Grant, stamps: SpecMap<Pointer, EditId>) -> Int {
   stamps.entry_list().sum(it => if grant.covers(it.key) { exact_size(it.key, :record) } else { 0 })
 }
@@ -389,18 +391,18 @@ spec fn stamps_added(changes: SpecMap<Pointer, Change>) -> Int {
     .sum(it => if it.value.stamp_before is none { exact_size(it.key, :record) } else { 0 })
 }
 
-// Only what's granted counts. Otherwise a technician could learn the size of what's hidden, by
+// What's hidden doesn't count. Otherwise a technician could learn the size of what's hidden, by
 // padding a value until it was refused.
 fn Settings.has_room_for(self, grant: Grant, changes: Changes) -> Bool {
-  spec used = size_within(grant, SpecMap.of(@nodes))
+  spec used = size_seen(grant, SpecMap.of(@nodes))
   spec added = size_added(SpecMap.of(changes))
   claim result == (added <= 0 or used + added <= 256 * 1_024)
 
   var size = 0, growth = 0
   for path, node in @nodes {
-    invariant size + size_within(grant, _rest) == used
+    invariant size + size_seen(grant, _rest) == used
 
-    if grant.covers(path) { size += size_of(path, node) }
+    if is_allowed(grant, path, node) { size += size_of(path, node) }
   }
 
   for path, change in changes {

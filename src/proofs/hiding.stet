@@ -53,12 +53,12 @@ fn attempt(edit settings: Settings, write: Write) -> Outcome {
 
 proof fn same_room(a: Settings, b: Settings, grant: Grant, in_a: Changes, in_b: Changes) {
   require look_alike(a, b, grant), in_a == in_b
-  claim size_within(grant, SpecMap.of(a.nodes)) == size_within(grant, SpecMap.of(b.nodes))
+  claim size_seen(grant, SpecMap.of(a.nodes)) == size_seen(grant, SpecMap.of(b.nodes))
   claim stamps_within(grant, SpecMap.of(a.stamps)) == stamps_within(grant, SpecMap.of(b.stamps))
   claim size_added(SpecMap.of(in_a)) == size_added(SpecMap.of(in_b))
   claim stamps_added(SpecMap.of(in_a)) == stamps_added(SpecMap.of(in_b))
 
-  same_sum(SpecMap.of(a.nodes), SpecMap.of(b.nodes), it => if grant.covers(it.key) {
+  same_sum(SpecMap.of(a.nodes), SpecMap.of(b.nodes), it => if is_allowed(grant, it.key, it.value) {
     exact_size(it.key, it.value)
   } else {
     0

@@ -1,12 +1,6 @@
 // No writer can fill an employee's settings past the limit.
 part of setting_tree
 
-// The size of all that someone with this grant sees unmasked, which is all that they can write.
-spec fn size_seen(grant: Grant, nodes: SpecMap<Pointer, Node>) -> Int {
-  nodes.entry_list()
-    .sum(it => if is_allowed(grant, it.key, it.value) { exact_size(it.key, it.value) } else { 0 })
-}
-
 // What the writer sees is within 256 KiB afterward, or else is no larger than it was.
 pub fn no_write_grows_past_the_limit(before: Settings, write: Write) -> ProofOnly<Bool>
     fails nothing {
