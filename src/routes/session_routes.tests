@@ -58,6 +58,27 @@ test "a session lasts its whole time, even if the ticket is given to its technic
   })
 }
 
+fn open_for(desk: Desk, minutes: Int) -> scenarios.Reply {
+  terms = `{"technician":"tess","branches":["/vpn"],"minutes":N}`.replace("N", "{minutes}")
+  desk.ann.post("/tickets/{desk.ticket}/sessions", terms)
+}
+
+test "a session lasts the minutes that the employee chose, up to a day" {
+  with_server(() => {
+    first = set_up_desk()
+    first.end_session(:ended_by_employee)
+    for minutes in [-1, 0, 1_441] { expect open_for(first, minutes).status() == 400 }
+
+    for minutes in [1, 1_440] {
+      desk = Desk { ..first, session: "/sessions/{open_for(first, minutes).text_at("id")}" }
+      wait(1m * minutes - 2s)
+      expect desk.look("/vpn").status() == 200
+      wait(2s)
+      expect desk.look("/vpn").text_at("error") == "session_ended"
+    }
+  })
+}
+
 test "an expired session stays over if the clock is set back" {
   with_server(() => {
     desk = set_up_desk()
