@@ -6,8 +6,18 @@
   It shows nothing below those names.
 - **Should an edit be undone in part?** Here it's all or nothing: one conflict refuses the undo. The
   receipt has the old values, so the employee can put the rest back by hand.
-- **Should a record that an undo kept go once it's empty?** Here it stays, so undoing every edit in
-  some orders leaves an empty record, which can stop an earlier undo.
+- **Should a record that an undo kept go once it's empty?** Here it stays. If one edit sets
+  /vpn/proxy/host and the next sets /vpn/proxy/port, undoing them in that order leaves
+  `"proxy": {}`. That can stop an earlier undo, as a conflict that looks like the employee's own.
+  To remove it, an undo would have to touch a path that its edit didn't.
+- **Should one employee's settings have a total limit?** Here each grant has its own, so that a
+  refusal says nothing of what's hidden, and a removed path is remembered so that it can be undone.
+  About a dozen sessions that each reach the limits on a different branch make every write to that
+  account hold up all others for half a second. Technicians' edits there then get 413 `over_memory`,
+  which isn't on the receipt. A time limit on undo would let old paths be forgotten.
+- **Should an admin's role be revocable?** Here nobody can lower it, since an admin only outranks
+  technicians and employees. So anyone who's made an admin stays on the help desk for good. The admin
+  in `ADMIN_NAME` could be ranked above the others.
 - **Who is an employee?** Anyone who can reach the service may sign up as one. No name is verified,
   even an email address, so an admin has to find out who holds a name before giving it a role.
 - **How long are receipts kept?** For good. Nothing deletes a receipt, a ticket or an account.
@@ -25,7 +35,8 @@
 Settings
 - A list is one value, so a branch can't lead into it. Numbers are kept as they're written, and a
   record's names come back sorted.
-- A name can't be "", ".", ".." or "$masked".
+- A name can't be "", ".", ".." or "$masked". One that a URL can't carry, such as one with a control
+  character, is reached through its parent record.
 - A write makes any missing records on the way to its path, even above a granted branch. It gets 409
   if a value is there instead.
 - Removing what isn't there succeeds.
@@ -51,14 +62,15 @@ Receipts and undo
 - Once a later edit is undone, it no longer stops an earlier one from being undone. An undo can't
   itself be undone.
 - An undo keeps a record that the edit made, if something else has since been put in it. It's refused
-  if the record that it would restore into is gone.
+  if the record that it would restore into is gone, until there's a record at that path again.
 - A record that an undo kept stays, even once it's empty again. Like anything else in a record, it
   stops an undo that would put a value in that record's place, until the employee removes it.
 
 Limits
 - A path has up to 32 names and 1,024 bytes of them, and a list nests up to 32 deep.
 - A write can't grow what its writer can see past 256 KiB, counting each entry's whole path and
-  about 50 bytes more. Hidden settings don't count, and an undo is never refused for size.
+  about 50 bytes more. The records on the way to a branch count, and hidden settings don't. An undo
+  may pass this limit.
 - Technicians can have changed up to 1 MiB of different paths within a grant, which is about 20,000.
   A path stops counting when its edits are undone, or the employee changes it.
 - A session lasts up to 24 hours. It has up to 20 requests, and each list of branches has up to 32.
