@@ -16,8 +16,8 @@
   account hold up all others for half a second. Technicians' edits there then get 413 `over_memory`,
   which isn't on the receipt. A time limit on undo would let old paths be forgotten.
 - **Should an admin's role be revocable?** Here nobody can lower it, since an admin only outranks
-  technicians and employees. So anyone who's made an admin stays on the help desk for good. The admin
-  in `ADMIN_NAME` could be ranked above the others.
+  technicians and employees. So anyone who's made an admin stays on the help desk for good. The
+  admin in `ADMIN_NAME` could be ranked above the others.
 - **Who is an employee?** Anyone who can reach the service may sign up as one. No name is verified,
   even an email address, so an admin has to find out who holds a name before giving it a role.
 - **How long are receipts kept?** For good. Nothing deletes a receipt, a ticket or an account.
@@ -57,12 +57,13 @@ Receipts and undo
 - The employee can read the receipt and undo edits while the session is live, too.
 - A read or edit that's refused for its path or its size is on the receipt. A malformed request, a
   body that's too large by itself, and anything after the session's end are not.
-- Writing the value that's already there isn't a change, so it doesn't stop an undo. Changing a value
-  and changing it back does.
+- Writing the value that's already there isn't a change, so it doesn't stop an undo. Changing a
+  value and changing it back does.
 - Once a later edit is undone, it no longer stops an earlier one from being undone. An undo can't
   itself be undone.
-- An undo keeps a record that the edit made, if something else has since been put in it. It's refused
-  if the record that it would restore into is gone, until there's a record at that path again.
+- An undo keeps a record that the edit made, if something else has since been put in it. It's
+  refused if the record that it would restore into is gone, until there's a record at that path
+  again.
 - A record that an undo kept stays, even once it's empty again. Like anything else in a record, it
   stops an undo that would put a value in that record's place, until the employee removes it.
 
