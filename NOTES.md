@@ -1,26 +1,10 @@
 # Notes
 
 ## Open questions
-- **May a technician see the names of hidden settings?** The brief only protects values. A masked
-  view names what sits beside the way to a granted branch, so that the technician can ask for it.
-  It shows nothing below those names.
-- **Should an edit be undone in part?** Here it's all or nothing: one conflict refuses the undo. The
-  receipt has the old values, so the employee can put the rest back by hand.
 - **Should a record that an undo kept go once it's empty?** Here it stays. If one edit sets
   /vpn/proxy/host and the next sets /vpn/proxy/port, undoing them in that order leaves
   `"proxy": {}`. That can stop an earlier undo, as a conflict that looks like the employee's own.
   To remove it, an undo would have to touch a path that its edit didn't.
-- **Should one employee's settings have a total limit?** Here each grant has its own, so that a
-  refusal says nothing of what's hidden, and a removed path is remembered so that it can be undone.
-  About a dozen sessions that each reach the limits on a different branch make every write to that
-  account hold up all others for half a second. Technicians' edits there then get 413 `over_memory`,
-  which isn't on the receipt. A time limit on undo would let old paths be forgotten.
-- **Should an admin's role be revocable?** Here nobody can lower it, since an admin only outranks
-  technicians and employees. So anyone who's made an admin stays on the help desk for good. The
-  admin in `ADMIN_NAME` could be ranked above the others.
-- **Who is an employee?** Anyone who can reach the service may sign up as one. No name is verified,
-  even an email address, so an admin has to find out who holds a name before giving it a role.
-- **How long are receipts kept?** For good. Nothing deletes a receipt, a ticket or an account.
 
 ## Rules that must always hold
 1. A technician never reads a value outside the branches that I granted.
@@ -30,8 +14,20 @@
    reassigned, and it doesn't come back.
 5. Everything that a technician read or changed is on my receipt, and stays there.
 6. Undoing an edit never erases a later change.
+7. Someone who's taken off the help desk has no way left into anyone's settings, whatever their role
+   was.
 
 ## Other rules
+Members and roles
+- Anyone who can reach the service may sign up, as an employee. No name is verified, even an email
+  address.
+- The head admin is the member named in `ADMIN_NAME`, if that member is an admin. The name gives an
+  employee or a technician nothing, and without it there's no head admin.
+- The head admin may give any other member any role. Other admins give roles only to employees and
+  technicians. Any other attempt by an admin gets 403 `outranked`, so nobody lowers the head admin.
+- Making an admin an employee ends their live sessions, as it does a technician's. Making them a
+  technician doesn't.
+
 Settings
 - A list is one value, so a branch can't lead into it. Numbers are kept as they're written, and a
   record's names come back sorted.
@@ -48,12 +44,17 @@ Sessions
   does.
 - A request for more branches can't be changed or withdrawn.
 - A branch needn't exist yet. The top can't be granted, so the employee has to name each branch.
+- A masked view names what sits beside the way to a granted branch, so that the technician can ask
+  for it. It shows nothing below those names.
 - When a technician replaces a parent record, hidden parts may be left out or sent back as their
   masks. Anything else outside the grant refuses the whole write, even a correct guess.
 - A mask that's sent over something the writer can see is refused.
 - Reads and edits in a session ignore `idempotency-key`, so each repeat is a new entry.
 
 Receipts and undo
+- Receipts are kept for good. Nothing deletes a receipt, a ticket or an account.
+- An undo is all or nothing: one conflict refuses it. The receipt has the old values, so the
+  employee can put the rest back by hand.
 - The employee can read the receipt and undo edits while the session is live, too.
 - A read or edit that's refused for its path or its size is on the receipt. A malformed request, a
   body that's too large by itself, and anything after the session's end are not.
@@ -72,6 +73,8 @@ Limits
 - A write can't grow what its writer can see past 256 KiB, counting each entry's whole path and
   about 50 bytes more. The records on the way to a branch count, and hidden settings don't. An undo
   may pass this limit.
+- An account has no total limit on size. Each grant has its own, so that a refusal says nothing of
+  what's hidden.
 - Technicians can have changed up to 1 MiB of different paths within a grant, which is about 20,000.
   A path stops counting when its edits are undone, or the employee changes it.
 - A session lasts up to 24 hours. It has up to 20 requests, and each list of branches has up to 32.
