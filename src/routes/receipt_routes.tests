@@ -1,5 +1,5 @@
-import server/scenarios
-import /src/scenes { admin, anns_settings, open_session, set_up_desk, with_server }
+import server/scenarios { kill, start }
+import /src/scenes { Desk, admin, anns_settings, open_session, set_up_desk, with_server }
 
 with scenarios
 
@@ -94,7 +94,7 @@ test "edits to one value are undone from the last, across sessions" {
     _ = first.put("/vpn/port", "2")
     first.end_session(:expired)
     id = open_session(first.ann, first.ticket, "tess", ["/vpn"]).text_at("id")
-    second = scenes.Desk { ..first, session: "/sessions/{id}" }
+    second = Desk { ..first, session: "/sessions/{id}" }
     _ = second.put("/vpn/port", "3")
 
     refused = first.undo(1)
@@ -131,5 +131,70 @@ test "a record that an undo had to keep stops an earlier undo, until it's remove
     expect desk.undo(1).json_at("conflicts") == `[{"path":"/vpn/host/names","now":{}}]`
     expect desk.ann.delete("/settings/vpn/host/names").status() == 204
     expect desk.undo(1).status() == 204 and desk.stored("") == anns_settings
+  })
+}
+
+fn desk_with(settings: Str) -> Desk {
+  desk = set_up_desk()
+  expect desk.ann.put("/settings", settings).status() == 204
+  desk
+}
+
+// Undoes an edit, and returns all of Ann's settings.
+fn after_undo(desk: Desk, number: Int) -> Text {
+  expect desk.undo(number).status() == 204
+  desk.stored("")
+}
+
+test "the undo that empties a kept record removes it" {
+  with_server(() => {
+    desk = desk_with(`{"vpn":"off"}`)
+    _ = desk.put("/vpn", `{"mode":"on"}`)
+    _ = desk.put("/vpn/proxy/host", `"p1"`)
+    _ = desk.put("/vpn/proxy/port", "8080")
+    changes = desk.receipt().json_at("entries.2.changes")
+
+    expect after_undo(desk, 2) == `{"vpn":{"mode":"on","proxy":{"port":8080}}}`
+    expect after_undo(desk, 3) == `{"vpn":{"mode":"on"}}`
+    expect desk.receipt().json_at("entries.0.conflicts") == "[]"
+    expect desk.receipt().json_at("entries.2.changes") == changes
+    expect after_undo(desk, 1) == `{"vpn":"off"}`
+  })
+}
+
+test "kept records above it go too, even after a restart" {
+  with_server(() => {
+    desk = desk_with(`{}`)
+    _ = desk.put("/vpn/proxy", `{}`)
+    _ = desk.put("/vpn/proxy/host", `"p1"`)
+    expect after_undo(desk, 1) == `{"vpn":{"proxy":{"host":"p1"}}}`
+
+    kill()
+    start([])
+    expect after_undo(desk, 2) == `{}`
+  })
+}
+
+test "a record that the employee made stays" {
+  with_server(() => {
+    desk = desk_with(`{"vpn":{"proxy":{}}}`)
+    _ = desk.put("/vpn/proxy/host", `"p1"`)
+    _ = desk.put("/vpn/proxy/port", "8080")
+    _ = after_undo(desk, 1)
+    expect after_undo(desk, 2) == `{"vpn":{"proxy":{}}}`
+  })
+}
+
+test "a kept record that the employee emptied stays" {
+  with_server(() => {
+    desk = desk_with(`{"vpn":{}}`)
+    _ = desk.put("/vpn/proxy/host", `"p1"`)
+    _ = desk.ann.put("/settings/vpn/proxy/user", `"ann"`)
+    _ = after_undo(desk, 1)
+    _ = desk.ann.delete("/settings/vpn/proxy/user")
+    expect desk.stored("") == `{"vpn":{"proxy":{}}}`
+
+    _ = desk.put("/vpn/proxy/port", "8080")
+    expect after_undo(desk, 2) == `{"vpn":{"proxy":{}}}`
   })
 }
