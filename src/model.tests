@@ -6,7 +6,7 @@ import server/scenarios { kill, start }
 import ./documents
 import ./grants { Grant }
 import ./scenes { Desk, assign, file_ticket, hire, open_session, sign_up, with_server }
-import ./setting_tree { Changes, Conflicts, Document, EditId, Settings }
+import ./setting_tree { Changes, Conflicts, Document, EditId, Nodes, Settings }
 
 // With two names and two values, random steps often meet.
 type Name = a | b
@@ -251,6 +251,53 @@ test "undoing every edit from the last puts the settings back" (
   for number in reverse first..world.history.size { expect world.undo(number) }
 
   expect world.shape() == original
+}
+
+// Tries each edit that stands, and goes on from every undo that's accepted.
+fn undo_in_every_order(settings: Settings, standing: Map<EditId, Changes>, original: Nodes) {
+  if standing.is_empty() { expect all_of(settings) == original }
+  for id, changes in standing {
+    var after = copy settings
+    after.undo(id, changes) catch _ { continue }
+    undo_in_every_order(after, standing.filter((other, _) => other != id), original)
+  }
+}
+
+fn all_of(settings: Settings) -> Nodes { settings.view(Grant.everything(), []) }
+
+// Undos come between the edits too, so that edits fill, empty, remove and remake what those kept.
+test "undoing every edit, in any order that's accepted, puts the settings back" (seed: u32) {
+  set_time_limit(120s)
+  places: List<Place> = [[:a], [:a, :a], [:a, :b], [:a, :a, :a], [:a, :a, :b]]
+  shapes: List<Shape> = [:absent, :absent, :one, :two, :record(:absent, :absent)]
+  var rng = random.new(seed)
+  for initial in [Shape.absent, :one, :record(:absent, :absent), :record(:one, :two)] {
+    for _ in 0..10 {
+      var settings = Settings.empty(), standing = Map<EditId, Changes>()
+      _ = settings.replace(Grant.everything(), ["a"], document_for([:a], initial), by: none)
+      original = all_of(settings)
+      for number in 0..16 {
+        if standing.size == 5 or (not standing.is_empty() and rng.below(3) == 0) {
+          id = copy standing.key_at(rng.below(standing.size))
+          settings.undo(id, standing[id]) catch _ { continue }
+          _ = standing.swap_remove(id)
+        } else {
+          (id, top) = (EditId { session: "s", number }, places[rng.below(places.size)])
+          document = document_for(top, shapes[rng.below(shapes.size)])
+          before = all_of(settings)
+          changes = settings.replace(Grant.everything(), pointer(top), document, id) catch _ {
+            continue
+          }
+
+          // Nothing has followed this edit, so its undo is exact.
+          undo_in_every_order(settings, Map.of_pairs([(id, changes)]), before)
+          if not changes.is_empty() { standing[id] = changes }
+        }
+
+        undo_in_every_order(settings, standing, original)
+      }
+    }
+  }
 }
 
 // Random runs seldom pile changes on one place, so this tries every three in a small world.
