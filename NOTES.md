@@ -1,10 +1,10 @@
 # Notes
 
 ## Open questions
-- **Should a record that an undo kept go once it's empty?** Here it stays. If one edit sets
-  /vpn/proxy/host and the next sets /vpn/proxy/port, undoing them in that order leaves
-  `"proxy": {}`. That can stop an earlier undo, as a conflict that looks like the employee's own.
-  To remove it, an undo would have to touch a path that its edit didn't.
+- **Should an undo bring back a kept record that has gone?** Here it doesn't. Say that an edit
+  removed one value from a kept record, and an undo then takes the last one, so the record goes.
+  That edit's undo is then refused until there's a record at that path again, as for any record
+  that's gone.
 
 ## Rules that must always hold
 1. A technician never reads a value outside the branches that I granted.
@@ -16,6 +16,8 @@
 6. Undoing an edit never erases a later change.
 7. Someone who's taken off the help desk has no way left into anyone's settings, whatever their role
    was.
+8. If I undo all of the technicians' edits, in any order that's accepted, and have changed nothing
+   myself, my settings are exactly as they were before.
 
 ## Other rules
 Members and roles
@@ -65,8 +67,12 @@ Receipts and undo
 - An undo keeps a record that the edit made, if something else has since been put in it. It's
   refused if the record that it would restore into is gone, until there's a record at that path
   again.
-- A record that an undo kept stays, even once it's empty again. Like anything else in a record, it
-  stops an undo that would put a value in that record's place, until the employee removes it.
+- The undo that empties a kept record removes it, and any kept record above it that this empties.
+  An undo touches nothing else but its own edit's paths. While a kept record is there, it stops an
+  undo that would put a value in the place of a record above it.
+- A record that the employee made or emptied stays. A kept record that a technician's edit emptied
+  stays until that edit is undone, so an edit that nothing has followed is always undone exactly.
+- A record that was kept by a release that didn't yet remember them counts as the employee's own.
 
 Limits
 - A path has up to 32 names and 1,024 bytes of them, and a list nests up to 32 deep.

@@ -47,6 +47,7 @@ spec fn are_undos_true(before: State, after: State, user_id: Str) -> Bool {
 
 // Whoever changes a path replaces its stamp, or an undo could erase that change. The employee
 // clears it, a technician puts their new entry's there, and an undo takes its own edit's away.
+// An undo may also remove a record that an undo kept, which isn't any standing edit's.
 spec fn are_changes_stamped(before: State, after: State, user_id: Str) -> Bool {
   every employee: Text {
     every path: Pointer {
@@ -59,6 +60,14 @@ spec fn are_changes_stamped(before: State, after: State, user_id: Str) -> Bool {
         or (employee == user_id
           and was.stamp(path) is some(undone)
           and is_newly_undone(before, after, undone))
+        or (employee == user_id
+          and now.node(path) is none
+          and now.stamp(path) == was.stamp(path)
+          and any id: EditId {
+            is_newly_undone(before, after, id)
+              and before.changes_to(user_id, id) is some(changes)
+              and was.is_kept_after(id, changes, path)
+          })
     }
   }
 }

@@ -91,7 +91,27 @@ fn written(current: Shape, here: [Name], top: [Name], wanted: Shape, branches: [
 }
 
 // One write or undo, and the places that it changed. An edit and its undo both stop standing.
-data Event { before: Shape, places: List<List<Name>>, changes: Changes?, stands: Bool = true }
+// An undo lists the records that it `kept`. A write lists those that it `emptied`, and a
+// technician's only the kept ones.
+data Event {
+  before: Shape,
+  places: List<List<Name>>,
+  changes: Changes?,
+  stands: Bool = true,
+  kept: List<List<Name>> = [],
+  emptied: List<List<Name>> = [],
+}
+
+const empty_record: Shape = :record(:absent, :absent)
+
+// Whether an undo kept the record at this place, and nobody has since changed or emptied it.
+fn is_kept(history: [Event], place: List<Name>) -> Bool {
+  last = history.last_where(event => {
+    event.kept.has(place) or (event.stands and (event.places + event.emptied).has(place))
+  })
+
+  last is some(event) and event.kept.has(place)
+}
 
 fn differences(before: Shape, after: Shape) -> List<List<Name>> {
   Set.of(before.places([]) + after.places([]))
@@ -178,7 +198,13 @@ fn World.write(edit self, branches: [Place], top: Place, wanted: Shape, is_edit:
     and after == if shape is :absent { before.outline() } else { shape }
   places = differences(before, after)
   expect Set.of(changes.keys()) == pointers_to(places)
-  @history.push(Event { before, places, changes: if is_edit { changes } else { none } })
+  emptied = after.places([]).filter(place => {
+    after.at(place) == empty_record
+      and before.at(place).places(place).size > 1
+      and (not is_edit or is_kept(@history, place))
+  })
+
+  @history.push(Event { before, places, changes: if is_edit { changes } else { none }, emptied })
 
   if reaches {
     view = documents.render(pointer(top), @settings.view(grant_of(branches), pointer(top)))
@@ -208,20 +234,36 @@ fn World.undo(edit self, number: Int) -> Bool {
 
   expect conflicts.is_empty()
   after = @shape()
-  for place in later.filter(it => it.stands).flat_map(it => it.places) {
-    expect after.at(place).outline() == before.at(place).outline()
-  }
+  kept = places.filter(place => {
+    holds_others = before.at(place).places(place).any(inner => not places.has(inner))
+    holds_others and event.before.at(place) is :absent
+  })
 
-  undo = Event { before, places: differences(before, after), changes: none, stands: false }
-  expect undo.places.all(place => places.has(place))
-  for place in places {
-    holds_others = after.at(place).places(place).any(inner => not places.has(inner))
-    expect after.at(place).outline() == event.before.at(place).outline()
-      or (holds_others and event.before.at(place) is :absent)
-  }
-
+  // Each of the edit's places has its earlier record again, and not one that was kept since.
   @history[number].stands = false
+  for edit since in @history[number + 1..] {
+    since.kept.retain(place => not places.has(place))
+    if since.changes is not none { since.emptied.retain(place => not places.has(place)) }
+  }
+
+  undo = Event { before, places: differences(before, after), changes: none, stands: false, kept }
   @history.push(undo)
+  for place in before.places([]) + after.places([]) + places {
+    is_put_back = places.has(place) and not kept.has(place)
+    expected = (if is_put_back { event.before } else { before }).at(place).outline()
+    is_emptied = expected == empty_record and after.at(place).places(place).size <= 1
+    expect after.at(place).outline()
+      == if is_emptied and is_kept(@history, place) { Shape.absent } else { expected }
+  }
+
+  // Whatever the rule is, a place is as it was, or else as the last change there left it.
+  for place in later.filter(it => it.stands).flat_map(it => it.places) {
+    last =
+      @history.find_last_where(it => it.stands and it.places.has(place)) else panic("it's there")
+    expect after.at(place).outline() == before.at(place).outline()
+      or (after.at(place) is :absent and @history[last + 1].before.at(place) is :absent)
+  }
+
   true
 }
 
@@ -253,6 +295,27 @@ test "undoing every edit from the last puts the settings back" (
   expect world.shape() == original
 }
 
+const nested_places: List<Place> = [[:a], [:a, :a], [:a, :b], [:a, :a, :a], [:a, :a, :b]]
+const small_shapes: List<Shape> = [:absent, :absent, :one, :two, :record(:absent, :absent)]
+
+// Generated lists are mostly too short for one undo to empty what another kept.
+test "kept records come and go as in the model" (seed: u32) {
+  set_time_limit(120s)
+  var world = World {}, rng = random.new(seed)
+  for _ in 0..100 {
+    (top, wanted) =
+      (nested_places[rng.below(nested_places.size)], small_shapes[rng.below(small_shapes.size)])
+    standing = List
+      .filled_by(world.history.size, i => i)
+      .filter(i => world.history[i].stands and world.history[i].changes is not none)
+    match rng.below(12) {
+      0 => world.write(whole, top, wanted, is_edit: false)
+      1..=4 => world.write(whole, top, wanted, is_edit: true)
+      else => if rng.choice(standing.last_items(5)) is some(number) { _ = world.undo(number) }
+    }
+  }
+}
+
 // Tries each edit that stands, and goes on from every undo that's accepted.
 fn undo_in_every_order(settings: Settings, standing: Map<EditId, Changes>, original: Nodes) {
   if standing.is_empty() { expect all_of(settings) == original }
@@ -268,8 +331,6 @@ fn all_of(settings: Settings) -> Nodes { settings.view(Grant.everything(), []) }
 // Undos come between the edits too, so that edits fill, empty, remove and remake what those kept.
 test "undoing every edit, in any order that's accepted, puts the settings back" (seed: u32) {
   set_time_limit(120s)
-  places: List<Place> = [[:a], [:a, :a], [:a, :b], [:a, :a, :a], [:a, :a, :b]]
-  shapes: List<Shape> = [:absent, :absent, :one, :two, :record(:absent, :absent)]
   var rng = random.new(seed)
   for initial in [Shape.absent, :one, :record(:absent, :absent), :record(:one, :two)] {
     for _ in 0..10 {
@@ -282,8 +343,9 @@ test "undoing every edit, in any order that's accepted, puts the settings back" 
           settings.undo(id, standing[id]) catch _ { continue }
           _ = standing.swap_remove(id)
         } else {
-          (id, top) = (EditId { session: "s", number }, places[rng.below(places.size)])
-          document = document_for(top, shapes[rng.below(shapes.size)])
+          (id, top) =
+            (EditId { session: "s", number }, nested_places[rng.below(nested_places.size)])
+          document = document_for(top, small_shapes[rng.below(small_shapes.size)])
           before = all_of(settings)
           changes = settings.replace(Grant.everything(), pointer(top), document, id) catch _ {
             continue

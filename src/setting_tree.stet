@@ -1,6 +1,6 @@
 // One employee's settings. They're kept flat, with a node for each record and each value, so that a
 // change can be worked out, checked and recorded one path at a time.
-part undo, proofs/hiding, proofs/sizing, proofs/undoing
+part kept, undo, proofs/hiding, proofs/sizing, proofs/undoing
 
 import server/store
 import ./grants { Grant }
@@ -34,7 +34,11 @@ pub data EditId { session: Text, number: Int }
 
 // A path has a stamp if the last change to it was a technician's edit, even one that removed it.
 // Undo goes by stamps, since a value that was changed and then changed back would look untouched.
-pub type Settings { nodes: Nodes = Map(), stamps: Map<Pointer, EditId> = Map() }
+pub type Settings {
+  nodes: Nodes = Map(),
+  stamps: Map<Pointer, EditId> = Map(),
+  kept: Map<KeptRecord, Keeping> = Map(),
+}
   claim is_tree(@nodes)
 
 pub Settings is store.Row
@@ -225,6 +229,24 @@ pub fn Settings.replace(
     every path, _ in result { is_within(path, top) or wanted.nodes.has(path) }
   }
 
+  // No write makes a record a kept one, and one that the employee changes or empties is their own.
+  claim if (old self).is_tidy() { @is_tidy() }
+  claim every record, keeping in @kept {
+    (old @kept).get(record) == keeping
+      or (by is some(id)
+        and keeping == :emptied_by(id)
+        and (old @kept).get(record) is some(:while_needed))
+  }
+
+  claim if succeeds and by is none {
+    every record, _ in @kept {
+      not result.has(record.path)
+        and (@node(record.path) is not some(:record)
+          or @holds_anything(record.path)
+          or not (old self).holds_anything(record.path))
+    }
+  }
+
   // A write is refused only for an objection, or for a limit.
   claim if fails Refusal(reason) {
     (old self).objection(grant, top, wanted) == reason or reason is :too_large | :too_many_paths
@@ -262,6 +284,7 @@ pub fn Settings.replace(
     put_or_remove(edit @stamps, path, by)
   }
 
+  @note_write(changes, by)
   changes
 }
 

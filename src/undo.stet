@@ -57,19 +57,32 @@ pub fn Settings.conflicts(self, id: EditId, changes: Changes) -> Set<Pointer> {
   found
 }
 
-// Only paths that still had the edit's stamp are touched. Each goes back to what it was, except
-// that a record stays if it holds anything else.
+// The edit's paths all still had its stamp. Each goes back to what it was, except that a record is
+// kept if it holds anything else. All else that changes is that a kept record goes if it's empty.
 pub spec fn Settings.is_undo_of(self, before: Settings, id: EditId, changes: Changes) -> Bool {
   every path: Pointer {
-    if changes.get(path) is some(change) {
-      before.stamp(path) == id
-        and @stamp(path) == change.stamp_before
-        and @node(path)
-          == if before.holds_others(path, changes) { before.node(path) } else { change.before }
-    } else {
-      @node(path) == before.node(path) and @stamp(path) == before.stamp(path)
-    }
+    is_emptied = before.is_kept_after(id, changes, path) and not @holds_anything(path)
+    @node(path) == (if is_emptied { none } else { before.put_back(changes, path) })
+      and if changes.get(path) is some(change) {
+        before.stamp(path) == id and @stamp(path) == change.stamp_before
+      } else {
+        @stamp(path) == before.stamp(path)
+      }
   }
+}
+
+spec fn Settings.put_back(self, changes: Changes, path: Pointer) -> Node? {
+  change = changes.get(path) else return @node(path)
+  if @holds_others(path, changes) { @node(path) } else { change.before }
+}
+
+// Whether undoing the edit `id` leaves a record at `path` that this undo or an earlier one kept.
+pub spec fn Settings.is_kept_after(self, id: EditId, changes: Changes, path: Pointer) -> Bool {
+  if @put_back(changes, path) is not some(:record) { return false }
+  if changes.get(path) is some(made) and made.before is none { return true }
+
+  stamp = if changes.get(path) is some(change) { change.stamp_before } else { @stamp(path) }
+  @keeping_without(id, KeptRecord { path, stamp }) is some(:while_needed)
 }
 
 // Puts back what the edit `id` changed, or changes nothing if there's a conflict.
@@ -85,12 +98,30 @@ pub fn Settings.undo(edit self, id: EditId, changes: Changes) {
     }
   }
 
-  claim if succeeds { @is_undo_of(old self, id, changes) }
+  claim if succeeds { @is_undo_of(old self, id, changes) and @is_tidy() }
 
-  // A path that anyone has changed since no longer has this edit's stamp, and is left alone.
+  // A record counts as kept just if an undo kept it.
+  claim if succeeds {
+    every path, _ in @nodes {
+      @is_kept(path) == (old self).is_kept_after(id, changes, path)
+    }
+  }
+
+  claim every record, _ in @kept {
+    (old @kept).has(record)
+      or (changes.get(record.path) is some(change)
+        and change.before is none
+        and change.stamp_before == record.stamp
+        and (old self).holds_others(record.path, changes))
+  }
+
+  // A path that anyone has changed since no longer has this edit's stamp, and is left alone
+  // unless it has a kept record.
   claim every path: Pointer {
     if (old self).stamp(path) != id {
-      @node(path) == (old self).node(path) and @stamp(path) == (old self).stamp(path)
+      @stamp(path) == (old self).stamp(path)
+        and (@node(path) == (old self).node(path)
+          or (@node(path) is none and (old self).is_kept_after(id, changes, path)))
     }
   }
 
@@ -119,6 +150,14 @@ pub fn Settings.undo(edit self, id: EditId, changes: Changes) {
     // With the earlier stamp back, the edit before this one can be undone in its turn.
     put_or_remove(edit @stamps, path, change.stamp_before)
   }
+
+  prove every path: Pointer { @node(path) == (old self).put_back(changes, path) }
+  @note_undo(id, changes)
+  prove every path: Pointer {
+    @is_kept(path) == (old self).is_kept_after(id, changes, path)
+  }
+
+  @tidy()
 }
 
 // Whether `holder` is a record, and `path` is something in it that isn't among an edit's changes.

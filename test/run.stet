@@ -32,6 +32,18 @@ fn try_deepest(ann: web.Client, root: web.Client) {
   _ = call(ann, "POST", "{session}/receipt/201/undo", "", 204)
 }
 
+// One edit makes records and the next fills them, so the first undo keeps what the second removes.
+fn try_kept(ann: web.Client, root: web.Client, records: Str, filled: Str) {
+  _ = call(ann, "PUT", "/settings", `{}`, 204)
+  session = open_session(ann, root, ["/k"])
+  for body in [records, filled] { _ = call(root, "PUT", "{session}/settings/k", body, 200) }
+  for number in 1..=2 {
+    _ = call(ann, "POST", "{session}/receipt/{number}/undo", "", 204)
+  }
+
+  if call(ann, "GET", "/settings", "", 200).json() != `{}` { panic("a kept record is left") }
+}
+
 fn main() {
   var server = start()
   (ann, root) = (sign_in("/join", "ann"), sign_in("/login", "root"))
@@ -88,5 +100,9 @@ fn main() {
   if call(ann, "GET", "/settings", "", 200).json() != original { panic("the undos left a trace") }
 
   try_deepest(ann, root)
+  wide = record(0, 2_200)
+  try_kept(ann, root, wide.replace(":1", `:{}`), wide.replace(":1", `:{"a":1}`))
+  (opening, closing) = (`{"d":`.repeat(30), "}".repeat(30))
+  try_kept(ann, root, opening + `{}` + closing, opening + record(0, 680) + closing)
   if exec.stop(server, :term, 10s) is not :exited(0) { panic("the server didn't stop cleanly") }
 }

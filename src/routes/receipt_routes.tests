@@ -120,16 +120,16 @@ test "an undo keeps what was later put in a record, and doesn't bring a record b
   })
 }
 
-test "a record that an undo had to keep stops an earlier undo, until it's removed" {
+test "a record that an undo had to keep stops an earlier undo, until an undo empties it" {
   with_server(() => {
     desk = set_up_desk()
     _ = desk.put("/vpn/host", `{}`)
     _ = desk.put("/vpn/host/names", `{}`)
     _ = desk.put("/vpn/host/names/short", "1")
-    expect desk.undo(2).status() == 204 and desk.undo(3).status() == 204
+    expect desk.undo(2).status() == 204
 
-    expect desk.undo(1).json_at("conflicts") == `[{"path":"/vpn/host/names","now":{}}]`
-    expect desk.ann.delete("/settings/vpn/host/names").status() == 204
+    expect desk.undo(1).json_at("conflicts.0") == `{"path":"/vpn/host/names","now":{}}`
+    expect desk.undo(3).status() == 204
     expect desk.undo(1).status() == 204 and desk.stored("") == anns_settings
   })
 }
@@ -196,5 +196,46 @@ test "a kept record that the employee emptied stays" {
 
     _ = desk.put("/vpn/proxy/port", "8080")
     expect after_undo(desk, 2) == `{"vpn":{"proxy":{}}}`
+  })
+}
+
+// Edits 1 and 2 set a host and a port in /vpn/proxy, and undoing 1 keeps that record.
+fn desk_with_kept_proxy() -> Desk {
+  desk = desk_with(`{"vpn":{}}`)
+  _ = desk.put("/vpn/proxy/host", `"p1"`)
+  _ = desk.put("/vpn/proxy/port", "8080")
+  _ = after_undo(desk, 1)
+  desk
+}
+
+test "a kept record that an edit emptied stays until that edit is undone" {
+  with_server(() => {
+    desk = desk_with_kept_proxy()
+    _ = desk.delete("/vpn/proxy/port")
+    _ = desk.put("/vpn/proxy/user", `"ann"`)
+    expect after_undo(desk, 4) == `{"vpn":{"proxy":{}}}`
+    expect after_undo(desk, 3) == `{"vpn":{"proxy":{"port":8080}}}`
+    expect after_undo(desk, 2) == `{"vpn":{}}`
+  })
+}
+
+test "a record that's made in a kept one's place isn't taken for it" {
+  with_server(() => {
+    desk = desk_with_kept_proxy()
+    _ = desk.delete("/vpn/proxy")
+    is_anns = each(false, true)
+    _ = if is_anns {
+      desk.ann.put("/settings/vpn/proxy", `{}`)
+    } else {
+      desk.put("/vpn/proxy", `{}`)
+    }
+
+    number = desk.put("/vpn/proxy/user", `"ann"`).int_at("entry")
+    expect after_undo(desk, number) == `{"vpn":{"proxy":{}}}`
+    if is_anns { return }
+
+    expect after_undo(desk, 4) == `{"vpn":{}}`
+    expect after_undo(desk, 3) == `{"vpn":{"proxy":{"port":8080}}}`
+    expect after_undo(desk, 2) == `{"vpn":{}}`
   })
 }
