@@ -1,5 +1,6 @@
 // Fills the built server's memory, which a scene can't. The store refuses employees first and staff
-// later. Between the two a small edit has to be undoable, and after both a session has to end.
+// later. Between the two, edits have to be refused while views and a small undo work. After both,
+// a session has to end.
 import exec
 import tasks
 import web
@@ -33,9 +34,9 @@ fn Filler.fill_until_refused(edit self, caller: Caller) {
 }
 
 // When memory first runs short, the store may refuse even staff for a moment.
-fn call_when_settled(api: web.Client, method: Str, path: Url, status: Int) {
+fn call_when_settled(api: web.Client, method: Str, path: Url, body: Str, status: Int) {
   for _ in 0..10 {
-    reply = send(api, method, path, "")
+    reply = send(api, method, path, body)
     if reply.status == status { return }
     if reply.status != 507 { panic("{method} {Str(path)} got {reply.status}") }
     _ = tasks.sleep(200ms)
@@ -44,11 +45,19 @@ fn call_when_settled(api: web.Client, method: Str, path: Url, status: Int) {
   panic("{method} {Str(path)} kept getting 507")
 }
 
-fn try_undo(ann: web.Client, tess: web.Client, session: Url) {
+// No kind of edit gets through or is recorded, but a view still does.
+fn try_editing(ann: web.Client, technician: web.Client, session: Url) {
   before = call(ann, "GET", "/settings", "", 200).json()
-  call_when_settled(tess, "DELETE", "{session}/settings/vpn", 200)
-  call_when_settled(ann, "POST", "{session}/receipt/1/undo", 204)
-  if call(ann, "GET", "/settings", "", 200).json() != before { panic("the undo left a trace") }
+  _ = call(technician, "DELETE", "{session}/settings/mail/rules", "", 507)
+  _ = call(technician, "PUT", "{session}/settings/mail/rules", "1", 507)
+  _ = call(technician, "PUT", "{session}/settings", `{"mail":{}}`, 507)
+  if call(ann, "GET", "/settings", "", 200).json() != before { panic("an edit got through") }
+
+  call_when_settled(technician, "POST", "{session}/view", `{"path":"/mail"}`, 200)
+  entries = call(ann, "GET", "{session}/receipt", "", 200).at("entries").items().count()
+  if entries != 1 {
+    panic("the receipt has {entries} entries, and not just the view")
+  }
 }
 
 type Ending = end_session | close_ticket | reassign_ticket | take_role
@@ -74,10 +83,22 @@ fn main() {
   _ = call(root, "PUT", "/members/tess/role", `{"role":"technician"}`, 204)
   _ = call(ann, "PUT", "/settings/vpn", "\"{"v".repeat(1_000)}\"", 204)
   sessions = Ending.all.map(_ => open_session(ann, root, ["/vpn"], technician: "tess"))
+  _ = call(ann, "PUT", "/settings/mail/rules", "\"{"r".repeat(20_000)}\"", 204)
+  tess_on_mail = open_session(ann, root, ["/mail"], technician: "tess")
+  root_on_mail = open_session(ann, root, ["/mail"])
+  original = call(ann, "GET", "/settings", "", 200).json()
+  _ = call(tess, "DELETE", "{sessions[0]}/settings/vpn", "", 200)
 
   var filler = Filler(sign_in("/login", "root"))
   filler.fill_until_refused(:employee)
-  try_undo(ann, tess, sessions[0])
+  try_editing(ann, tess, tess_on_mail)
+  try_editing(ann, root, root_on_mail)
+  call_when_settled(ann, "POST", "{sessions[0]}/receipt/1/undo", "", 204)
+  if call(ann, "GET", "/settings", "", 200).json() != original { panic("the undo left a trace") }
+
+  // A session can be ended, and an edit in it is then refused for that.
+  try_ending(ann, root, tess_on_mail, :end_session)
+  _ = call(tess, "DELETE", "{tess_on_mail}/settings/mail/rules", "", 403)
 
   filler.fill_until_refused(:staff)
   for i, ending in Ending.all { try_ending(ann, root, sessions[i], ending) }
