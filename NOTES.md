@@ -5,6 +5,9 @@
   removed one value from a kept record, and an undo then takes the last one, so the record goes.
   That edit's undo is then refused until there's a record at that path again, as for any record
   that's gone.
+- **Is it all right that edits stop a little early when memory is short?** They get 507 from 70% of
+  the limit, and employees' writes from 75%. The server library tells a route only about the first
+  level. The gap leaves room to undo the last edits.
 
 ## Rules that must always hold
 1. A technician never reads a value outside the branches that I granted.
@@ -85,7 +88,6 @@ Limits
   A path stops counting when its edits are undone, or the employee changes it.
 - A session lasts up to 24 hours. It has up to 20 requests, and each list of branches has up to 32.
   It can do no more once its receipt has 8 MiB.
-- When memory is short, employees' writes that add data get 507, while technicians can go on for a
-  time. A session can still be ended in any way. While technicians can edit, an undo works if it
-  puts back up to about 1 KB. A larger one gets 507, and can be tried again when there's room.
+- When memory is short, an edit in a session gets 507, whoever holds the session. It changes nothing
+  and isn't on the receipt, even if it's outside the grant. README.md says what stops when.
 - An employee has up to 10,000 tickets, and a ticket up to 100 sessions.

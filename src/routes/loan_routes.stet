@@ -2,7 +2,9 @@
 //
 // These routes use `database.change`, since `write` would discard a refusal's entry on the receipt.
 // It would also answer a repeated request unrecorded, even after the session had ended.
+import error
 import json { Json, RawJson, Tree }
+import server/config
 import server/http { Response, Rest, Staff }
 import server/verbs { Verbs }
 import /src/documents
@@ -51,8 +53,15 @@ fn delete(caller: Staff<Text>, id: Str, rest: Rest) -> Response {
 }
 
 fn save(caller: Staff<Text>, id: Str, top: Pointer, document: Document) -> Response {
+  // The store would let staff go on editing after the employee's undo no longer fits. This turns
+  // false a little before it refuses employees.
+  has_room = config.has_memory_for_growth()
   (number, action) = database.change(caller, (state, tx) => {
     loan = loans.borrow(state, tx, id)
+    if not has_room {
+      fail error.new(507, "memory is too short for an edit", code: "memory")
+    }
+
     (loan.number, loan.replace(edit state, top, document))
   })
 

@@ -123,7 +123,7 @@ fn undo(caller: SignedIn<Text>, request: Request, id: Str, number: Int) -> Respo
       return http.json(409, json.encode(reply))
     }
 
-    tx.allow_when_full()  // Staff can still edit then. This only helps a small undo.
+    tx.allow_when_full()  // This only helps a small undo.
     owner.save_settings(edit state, settings)
     state.undone_at.insert((id, number), tx.now)
     http.empty(204)
