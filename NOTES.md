@@ -27,7 +27,8 @@ Members and roles
 - Anyone who can reach the service may sign up, as an employee. No name is verified, even an email
   address.
 - The head admin is the member named in `ADMIN_NAME`, if that member is an admin. The name gives an
-  employee or a technician nothing, and without it there's no head admin.
+  employee or a technician nothing, until an admin makes them an admin. If it isn't set, there's no
+  head admin.
 - The head admin may give any other member any role. Other admins give roles only to employees and
   technicians. Any other attempt by an admin gets 403 `outranked`, so nobody lowers the head admin.
 - Making an admin an employee ends their live sessions, as it does a technician's. Making them a

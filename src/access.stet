@@ -2,6 +2,7 @@
 // themselves.
 import error
 import json { Json }
+import settings
 import server/http
 import server/members { Member }
 import server/private_rows { Private, Reader }
@@ -25,6 +26,28 @@ pub fn is_staff(rank: Int) -> Bool { rank >= Role.technician.rank }
 
 pub fn check_admin(caller: http.Staff<Text>) {
   if caller.role < Role.admin.rank { fail error.forbidden("only an admin may do that") }
+}
+
+// The name in ADMIN_NAME. Its member is the head admin only if they're an admin.
+pub data HeadAdmin { name: Text? }
+
+fn is_head_admin(tx: Tx) -> Bool {
+  name = settings.Given<HeadAdmin>.get().name else return false
+  member = member_named(tx, name) else return false
+  member.id == tx.user_id and member.role >= Role.admin.rank
+}
+
+// The head admin may give anyone else a role. Otherwise the caller has to outrank the member.
+pub fn permission_to_set_role(
+  caller: http.Staff<Text>,
+  tx: Tx,
+  member: Member,
+) -> members.Permission {
+  if is_head_admin(tx) and member.id != tx.user_id {
+    members.allowed_by_app()
+  } else {
+    members.as_staff(caller)
+  }
 }
 
 // The member who a change is made for.

@@ -37,7 +37,8 @@ fn set_role(caller: Staff<Text>, request: Request, name: Str, new: NewRole) -> R
   access.check_admin(caller)
   database.write(request, caller, (state, tx) => {
     member = error.found(access.member_named(tx, name))
-    members.set_role(edit tx, member.id, new.role.rank, members.as_staff(caller), database)
+    permission = access.permission_to_set_role(caller, tx, member)
+    members.set_role(edit tx, member.id, new.role.rank, permission, database)
     if not access.is_staff(new.role.rank) {
       tx.withhold_stored_responses(member.id)
       for id in state.sessions.all_with_key(it => it.unended_by_technician, member.id).keys() {
