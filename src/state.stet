@@ -4,6 +4,7 @@ part bookkeeping
 import server/private_rows { Private, Reader }
 import server/saved_state { Tx }
 import server/store
+import ./access
 import ./documents
 import ./grants { Grant }
 import ./pointers { Pointer }
@@ -116,6 +117,13 @@ pub State is saved_state.Stored {
     kept_ends_with_ticket =
       tx.keeps_rule("closing or reassigning a ticket ends its session", ends_with_ticket)
     proved require kept_ends_with_ticket
+
+    ends_with_role = tx.members.new_roles().all(given => {
+      access.is_staff(given.role)
+        or sessions.count_by(it => it.unended_by_technician, given.id) == 0
+    })
+
+    tx.guard_rule("leaving the help desk ends a member's sessions", ends_with_role)
 
     opened_on_ticket = sessions.all_changes(before.sessions, (id, old_session, new_session) => {
       session = new_session else return true

@@ -1,6 +1,8 @@
 // These tests break each rule in `State.rules` on purpose. The routes never do, so nothing else
 // would notice if a rule were weakened or removed. Those in bookkeeping.stet never run, and so
 // aren't here.
+import server/members
+import ./access { Role }
 import ./grants { Grant }
 import ./setting_tree { Document }
 import ./tickets { Person }
@@ -93,6 +95,18 @@ test "closing or reassigning a ticket ends its session" {
       })
     })
   }
+}
+
+test "leaving the help desk ends a member's sessions" {
+  (role, has_ended) = (each(Role.all), each(false, true))
+  var tx = saved_state.fake_tx("root", Moment.epoch())
+  tess = members.add_account(edit tx, "tess", members.no_password(), database)
+  var state = if has_ended { ended_state() } else { starting_state() }
+  change_session(edit state, session => session.technician.id = tess.id)
+
+  members.set_role(edit tx, tess.id, role.rank, members.allowed_by_app(), database)
+  saved_state.run_rules(state, state, edit tx)
+  expect (tx.broken_rule is none) == (has_ended or role is not :employee)
 }
 
 test "only the employee opens or widens a session, for the ticket's technician" {
