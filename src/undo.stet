@@ -136,8 +136,7 @@ pub fn Settings.undo(edit self, id: EditId, changes: Changes) {
     invariant every other: Pointer {
       if changes.get(other) is some(done) and not _rest.has(other) {
         @stamps.get(other) == done.stamp_before
-          and @nodes.get(other)
-            == if additions.has(other) { (old self).node(other) } else { done.before }
+          and @nodes.get(other) == (old self).put_back(changes, other)
       } else {
         @nodes.get(other) == (old self).node(other)
           and @stamps.get(other) == (old self).stamp(other)
