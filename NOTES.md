@@ -1,13 +1,13 @@
 # Notes
 
 ## Open questions
-- **Should an undo bring back a kept record that has gone?** Here it doesn't. Say that an edit
-  removed one value from a kept record, and an undo then takes the last one, so the record goes.
-  That edit's undo is then refused until there's a record at that path again, as for any record
-  that's gone.
-- **Is it all right that edits stop a little early when memory is short?** They get 507 from 70% of
-  the limit, and employees' writes from 75%. The server library tells a route only about the first
-  level. The gap leaves room to undo the last edits.
+- **Should an undo also bring back a record that was never kept?** Here it doesn't, since only kept
+  ones were asked for. Say that Tess makes /vpn/proxy (1), Ann puts a value in it, and Tess removes
+  that value (2). Undoing 1 removes the record outright, and undoing 2 then gets 409, though nobody
+  changed anything later. The value is still on the receipt.
+- **May a technician learn that a value they weren't lent is a list?** Here they can, if it's on the
+  way to both a secret and one of their branches. A list there is refused as the secret is, while
+  any other value shows as a mask, and gets a write 409. They learn nothing of what the list holds.
 
 ## Rules that must always hold
 1. A technician never reads a value outside the branches that I granted.
@@ -21,6 +21,11 @@
    was.
 8. If I undo all of the technicians' edits, in any order that's accepted, and have changed nothing
    myself, my settings are exactly as they were before.
+9. While a path is on my list of secrets, no technician reads what's there, or anything inside it,
+   whatever I've lent or approved.
+10. No technician changes or removes a secret, even by replacing a parent, except by a reset that I
+    allowed by its exact path.
+11. A reset gets the same reply whatever the secret held.
 
 ## Other rules
 Members and roles
@@ -57,6 +62,23 @@ Sessions
 - A mask that's sent over something the writer can see is refused.
 - Reads and edits in a session ignore `idempotency-key`, so each repeat is a new entry.
 
+Secrets
+- The list has up to 64 paths, which needn't exist, and none is at or inside another. It comes back
+  sorted by each path's text. Only its employee's `PUT /secrets` changes it.
+- A view shows a secret as one mask, or leaves it out if nothing is there. A view, write or removal
+  at or inside one gets 403 `outside_grant`, whether or not it exists.
+- A write above a secret may leave it out or send its mask, even if nothing is there. Anything else
+  in its place refuses the whole write.
+- While something is at a secret's path, the records on the way to it stay when the rest of them is
+  removed, and no technician can put a value in their place.
+- A list on the way to a secret is hidden as if it were the secret, and no technician can write one
+  there. Neither it nor a secret inside it can be reset.
+- A reset is a PUT of a text at a secret's path, in a session that has exactly that branch. The text
+  has up to 4,096 bytes of UTF-8, however it's escaped. A longer one gets 413 `too_large`.
+- A reset makes any missing records on its way, as other writes do. One that puts the text that's
+  already there isn't a change.
+- A branch that's at or inside a secret still shows the names beside the way to that secret.
+
 Receipts and undo
 - Receipts are kept for good. Nothing deletes a receipt, a ticket or an account.
 - An undo is all or nothing: one conflict refuses it. The receipt has the old values, so the
@@ -70,13 +92,19 @@ Receipts and undo
   itself be undone.
 - An undo keeps a record that the edit made, if something else has since been put in it. It's
   refused if the record that it would restore into is gone, until there's a record at that path
-  again.
+  again, unless it can bring that record back.
+- An undo brings back a kept record that another undo has emptied and removed since its edit, with
+  any above it that went the same way, and they count as kept. It doesn't if a change at that path
+  or above it came after its edit and still stands. The conflict then names the missing record.
 - The undo that empties a kept record removes it, and any kept record above it that this empties.
-  An undo touches nothing else but its own edit's paths. While a kept record is there, it stops an
-  undo that would put a value in the place of a record above it.
+  Kept records aside, an undo touches only its own edit's paths. While a kept record is there, it
+  stops an undo that would put a value in the place of a record above it.
 - A record that the employee made or emptied stays. A kept record that a technician's edit emptied
   stays until that edit is undone, so an edit that nothing has followed is always undone exactly.
 - A record that was kept by a release that didn't yet remember them counts as the employee's own.
+- A record that went under a release that didn't yet bring them back stays gone. Such a release
+  didn't save the order of changes either. So of two of its edits in different sessions, each stops
+  the other from bringing a record back, and the employee's changes from then stop none.
 
 Limits
 - A path has up to 32 names and 1,024 bytes of them, and a list nests up to 32 deep.
@@ -87,8 +115,10 @@ Limits
   what's hidden.
 - Technicians can have changed up to 1 MiB of different paths within a grant, which is about 20,000.
   A path stops counting when its edits are undone, or the employee changes it.
+- Secrets count toward neither of those two limits.
 - A session lasts up to 24 hours. It has up to 20 requests, and each list of branches has up to 32.
-  It can do no more once its receipt has 8 MiB.
+  It can do no more once its receipt has 8 MiB. A reset counts toward that by the text that was
+  sent, and not by what it replaced, so that a full receipt says nothing of a secret.
 - When memory is short, an edit in a session gets 507, whoever holds the session. It changes nothing
   and isn't on the receipt, even if it's outside the grant. README.md says what stops when.
 - An employee has up to 10,000 tickets, and a ticket up to 100 sessions.
