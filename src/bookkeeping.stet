@@ -29,8 +29,9 @@ spec fn is_what_happened(
     :read(shown) => if was.view(grant, entry.path) returns nodes {
       if documents.render(entry.path, nodes) returns text { shown == text }
     }
-    :edited(changes) =>
-      now.keeps_what_is_outside(was, grant) and now.differs_just_by(was, changes, id)
+    :edited(changes) => now.keeps_what_is_outside(was, grant)
+      and now.differs_just_by(was, changes, EditId { ..id, turn: entry.turn })
+      and entry.turn > was.turn
     :refused(_) => true
   }
 }
@@ -47,7 +48,8 @@ spec fn are_undos_true(before: State, after: State, user_id: Str) -> Bool {
 
 // Whoever changes a path replaces its stamp, or an undo could erase that change. The employee
 // clears it, a technician puts their new entry's there, and an undo takes its own edit's away.
-// An undo may also remove a record that an undo kept, which isn't any standing edit's.
+// An undo may also remove a record that an undo kept, which isn't any standing edit's, or bring
+// one back.
 spec fn are_changes_stamped(before: State, after: State, user_id: Str) -> Bool {
   every employee: Text {
     every path: Pointer {
@@ -60,14 +62,13 @@ spec fn are_changes_stamped(before: State, after: State, user_id: Str) -> Bool {
         or (employee == user_id
           and was.stamp(path) is some(undone)
           and is_newly_undone(before, after, undone))
-        or (employee == user_id
-          and now.node(path) is none
-          and now.stamp(path) == was.stamp(path)
-          and any id: EditId {
-            is_newly_undone(before, after, id)
-              and before.changes_to(user_id, id) is some(changes)
-              and was.is_kept_after(id, changes, path)
-          })
+        or (employee == user_id and now.stamp(path) == was.stamp(path) and any id: EditId {
+          is_newly_undone(before, after, id)
+            and before.changes_to(user_id, id) is some(changes)
+            and was.is_kept_after(id, changes, path)
+            and (now.node(path) is none
+              or (now.node(path) is some(:record) and was.can_come_back(id, path)))
+        })
     }
   }
 }
@@ -75,6 +76,7 @@ spec fn are_changes_stamped(before: State, after: State, user_id: Str) -> Bool {
 spec fn is_newly_undone(before: State, after: State, id: EditId) -> Bool {
   before.undone_at.row((id.session, id.number)) is none
     and after.undone_at.row((id.session, id.number)) is not none
+    and (before.entry(id) is not some(entry) or entry.turn == id.turn)
 }
 
 spec fn State.settings_of(self, employee: Str) -> Settings {
@@ -90,5 +92,6 @@ spec fn State.entry(self, id: EditId) -> Entry? {
 // What the entry `id` changed, if it's an edit of this employee's settings.
 spec fn State.changes_to(self, employee: Str, id: EditId) -> Changes? {
   if @receipts.row((id.session, id.number))?.owner != employee { return none }
+  if @entry(id)?.turn != id.turn { return none }
   if @entry(id)?.action is some(:edited(changes)) { changes } else { none }
 }

@@ -208,6 +208,7 @@ fn Settings.remove_kept(edit self, emptied: Set<Pointer>) {
     }
 
     _ = @nodes.swap_remove(path)
+    @gone[path] = @turn
     _ = @kept.swap_remove(KeptRecord { path, stamp: @stamps.get(path) })
   }
 }

@@ -90,7 +90,7 @@ pub fn Loan.replace(self, edit state: State, top: Pointer, wanted: Document) -> 
       now = state.settings_for(@reader)
       now.keeps_what_is_outside(was, @session.grant)
         and now.has_what_was_asked(@session.grant, top, wanted)
-        and now.differs_just_by(was, changes, EditId { session: @id, number: @number })
+        and now.differs_just_by(was, changes, @next_edit(was))
     }
     :refused(reason) => identical(state.settings, (old state).settings)
       and (was.objection(@session.grant, top, wanted) == reason
@@ -100,15 +100,19 @@ pub fn Loan.replace(self, edit state: State, top: Pointer, wanted: Document) -> 
   }
 
   var settings = state.settings_for(@reader)
-  by = EditId { session: @id, number: @number }
+  by = @next_edit(settings)
   changes = settings.replace(@session.grant, top, wanted, by) catch Refusal(refusal) {
     @record(edit state, Entry(@now, top, :refused(refusal)))
     return :refused(refusal)
   }
 
   state.save_settings(@reader, settings)
-  @record(edit state, Entry(@now, top, :edited(changes)))
+  @record(edit state, Entry(@now, top, :edited(changes), by.turn))
   :edited(changes)
+}
+
+fn Loan.next_edit(self, settings: Settings) -> EditId {
+  EditId { session: @id, number: @number, turn: settings.turn + 1 }
 }
 
 spec fn Loan.is_on_receipt(self, state: State, path: Pointer, action: Action) -> Bool {

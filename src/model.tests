@@ -92,7 +92,7 @@ fn written(current: Shape, here: [Name], top: [Name], wanted: Shape, branches: [
 
 // One write or undo, and the places that it changed. An edit and its undo both stop standing.
 // An undo lists the records that it `kept`. A write lists those that it `emptied`, and a
-// technician's only the kept ones.
+// technician's only the kept ones. An undo also lists the kept records that it `removed`.
 data Event {
   before: Shape,
   places: List<List<Name>>,
@@ -100,6 +100,7 @@ data Event {
   stands: Bool = true,
   kept: List<List<Name>> = [],
   emptied: List<List<Name>> = [],
+  removed: List<List<Name>> = [],
 }
 
 const empty_record: Shape = :record(:absent, :absent)
@@ -119,6 +120,20 @@ fn differences(before: Shape, after: Shape) -> List<List<Name>> {
     .filter(place => before.at(place).outline() != after.at(place).outline())
 }
 
+fn way_to(place: [Name]) -> List<List<Name>> {
+  List.filled_by(place.size, i => copy place[..i + 1])
+}
+
+// Whether the `later` events took a record away only by emptying kept ones, and none that stands
+// has changed its place or one above it.
+fn can_come_back(later: [Event], record: [Name], now: Shape) -> Bool {
+  way_to(record).all(place => {
+    is_gone = now.at(place) is :absent and later.any(it => it.removed.has(place))
+    (is_gone or now.at(place) is :record(_, _))
+      and not later.any(it => it.stands and it.places.has(place))
+  })
+}
+
 // The places that stop the edit with this number from being undone, if the settings are as `now`.
 fn conflicts_of(history: [Event], number: Int, now: Shape) -> List<List<Name>> {
   event = history[number]
@@ -128,7 +143,8 @@ fn conflicts_of(history: [Event], number: Int, now: Shape) -> List<List<Name>> {
       [copy place]
     } else if was is not :absent
         and not event.places.has(holder)
-        and now.at(holder) is not :record(_, _) {
+        and now.at(holder) is not :record(_, _)
+        and not can_come_back(history[number + 1..], holder, now) {
       [holder]
     } else if was.is_value() {
       now.at(place).places(place).filter(inner => not event.places.has(inner))
@@ -143,6 +159,10 @@ const whole: List<Place> = [[]]
 fn pointer(place: [Name]) -> List<Text> { place.map(name => copy name.name) }
 
 fn pointers_to(places: [List<Name>]) -> Set<List<Text>> { Set.of(places.map(it => pointer(it))) }
+
+fn edit_id(number: Int) -> EditId {
+  EditId { session: "s{number % 2}", number, turn: number + 1 }
+}
 
 fn grant_of(branches: [Place]) -> Grant { Grant { branches: branches.map(it => pointer(it)) } }
 
@@ -187,7 +207,7 @@ fn World.write(edit self, branches: [Place], top: Place, wanted: Shape, is_edit:
   reaches = is_granted(branches, top) or is_on_the_way(branches, top)
   expected: Shape? = if reaches { written(before, [], top, wanted, branches) } else { none }
   document = document_for(top, wanted)
-  by: EditId? = if is_edit { EditId { session: "s", number: @history.size } } else { none }
+  by: EditId? = if is_edit { edit_id(@history.size) } else { none }
   changes = @settings.replace(grant_of(branches), pointer(top), document, by) catch _ {
     expect expected is none and @shape() == before
     return
@@ -220,7 +240,7 @@ fn World.undo(edit self, number: Int) -> Bool {
 
   (before, places) = (@shape(), event.places)
   later = copy @history[number + 1..]
-  id = EditId { session: "s", number }
+  id = edit_id(number)
   conflicts = conflicts_of(@history, number, before)
   expect @settings.conflicts(id, changes) == pointers_to(conflicts)
   @settings.undo(id, changes) catch Conflicts(found) {
@@ -239,6 +259,11 @@ fn World.undo(edit self, number: Int) -> Bool {
     holds_others and event.before.at(place) is :absent
   })
 
+  brought_back = places
+    .filter(place => event.before.at(place) is not :absent)
+    .flat_map(place => way_to(place))
+    .filter(place => not places.has(place) and before.at(place) is :absent)
+
   // Each of the edit's places has its earlier record again, and not one that was kept since.
   @history[number].stands = false
   for edit since in @history[number + 1..] {
@@ -246,14 +271,22 @@ fn World.undo(edit self, number: Int) -> Bool {
     if since.changes is not none { since.emptied.retain(place => not places.has(place)) }
   }
 
-  undo = Event { before, places: differences(before, after), changes: none, stands: false, kept }
-  @history.push(undo)
+  @history.push(Event {
+    before,
+    places: differences(before, after),
+    changes: none,
+    stands: false,
+    kept: kept + brought_back,
+  })
+
   for place in before.places([]) + after.places([]) + places {
     is_put_back = places.has(place) and not kept.has(place)
-    expected = (if is_put_back { event.before } else { before }).at(place).outline()
+    is_as_it_was = is_put_back or brought_back.has(place)
+    expected = (if is_as_it_was { event.before } else { before }).at(place).outline()
     is_emptied = expected == empty_record and after.at(place).places(place).size <= 1
-    expect after.at(place).outline()
-      == if is_emptied and is_kept(@history, place) { Shape.absent } else { expected }
+    is_removed = is_emptied and is_kept(@history, place)
+    expect after.at(place).outline() == if is_removed { Shape.absent } else { expected }
+    if is_removed { @history[@history.size - 1].removed.push(place) }
   }
 
   // Whatever the rule is, a place is as it was, or else as the last change there left it.
@@ -298,6 +331,13 @@ test "undoing every edit from the last puts the settings back" (
 const nested_places: List<Place> = [[:a], [:a, :a], [:a, :b], [:a, :a, :a], [:a, :a, :b]]
 const small_shapes: List<Shape> = [:absent, :absent, :one, :two, :record(:absent, :absent)]
 
+// The numbers of the edits that haven't been undone.
+fn World.standing(self) -> List<Int> {
+  List
+    .filled_by(@history.size, i => i)
+    .filter(i => @history[i].stands and @history[i].changes is not none)
+}
+
 // Generated lists are mostly too short for one undo to empty what another kept.
 test "kept records come and go as in the model" (seed: u32) {
   set_time_limit(120s)
@@ -305,15 +345,63 @@ test "kept records come and go as in the model" (seed: u32) {
   for _ in 0..100 {
     (top, wanted) =
       (nested_places[rng.below(nested_places.size)], small_shapes[rng.below(small_shapes.size)])
-    standing = List
-      .filled_by(world.history.size, i => i)
-      .filter(i => world.history[i].stands and world.history[i].changes is not none)
+    standing = world.standing()
     match rng.below(12) {
       0 => world.write(whole, top, wanted, is_edit: false)
       1..=4 => world.write(whole, top, wanted, is_edit: true)
       else => if rng.choice(standing.last_items(5)) is some(number) { _ = world.undo(number) }
     }
   }
+}
+
+// Even those runs seldom need a record back. So in these, edit 3 takes a value out of two kept
+// records. It's left until last, and tried on a copy after each random step.
+test "kept records come back as in the model" (seed: u32) {
+  set_time_limit(120s)
+  var rng = random.new(seed)
+  for _ in 0..6 {
+    var world = World {}
+    world.write(whole, [:a, :a], empty_record, is_edit: true)
+    world.write(whole, [:a, :a], :record(:one, :absent), is_edit: true)
+    world.write(whole, [:a, :a, :b], :two, is_edit: false)
+    world.write(whole, [:a, :a, :b], :absent, is_edit: true)
+    expect world.undo(0)
+    for _ in 0..16 {
+      (top, wanted) =
+        (nested_places[rng.below(nested_places.size)], small_shapes[rng.below(small_shapes.size)])
+      match rng.below(12) {
+        0 => world.write(whole, top, wanted, is_edit: false)
+        1..=4 => world.write(whole, top, wanted, is_edit: true)
+        else => if rng.choice(world.standing().filter(i => i != 3)) is some(number) {
+          _ = world.undo(number)
+        }
+      }
+
+      var attempt = copy world
+      _ = attempt.undo(3)
+    }
+  }
+}
+
+test "edits that were saved without a turn bring a record back, if they're known to be in order" {
+  maker = each("s", "another")
+  var settings = Settings.empty()
+  writes: List<(Str, Place, Shape)> = [
+    (maker, [:a], empty_record),
+    ("s", [:a, :a], empty_record),
+    ("s", [:a, :a, :a], :one),
+    ("s", [:a, :a, :b], :two),
+    ("s", [:a, :a, :a], :absent),
+  ]
+  var edits = List<(EditId, Changes)>()
+  for number, (session, top, wanted) in writes {
+    (id, document) = (EditId { session, number }, document_for(top, wanted))
+    edits.push((id, settings.replace(Grant.everything(), pointer(top), document, id)))
+  }
+
+  for number in [1, 3] { settings.undo(edits[number].0, edits[number].1) }
+  expect all_of(settings).size == 1
+  expect settings.conflicts(edits[4].0, edits[4].1).is_empty() == (maker == "s")
 }
 
 // Tries each edit that stands, and goes on from every undo that's accepted.
@@ -343,8 +431,7 @@ test "undoing every edit, in any order that's accepted, puts the settings back" 
           settings.undo(id, standing[id]) catch _ { continue }
           _ = standing.swap_remove(id)
         } else {
-          (id, top) =
-            (EditId { session: "s", number }, nested_places[rng.below(nested_places.size)])
+          (id, top) = (edit_id(number), nested_places[rng.below(nested_places.size)])
           document = document_for(top, small_shapes[rng.below(small_shapes.size)])
           before = all_of(settings)
           changes = settings.replace(Grant.everything(), pointer(top), document, id) catch _ {

@@ -20,6 +20,15 @@ pub fn parent(path: [Text]) -> [Text] {
   if path.is_empty() { path } else { path[..path.size - 1] }
 }
 
+// Every path that `path` is within, but for the top.
+pub fn way_to(path: [Text]) -> List<Pointer> {
+  claim every other: Pointer {
+    result.has(other) == (is_within(path, other) and not other.is_empty())
+  }
+
+  List.filled_by(path.size, i => copy path[..i + 1])
+}
+
 // Returns whether a setting may be kept at `path`. A URL couldn't name "", "." or "..", and
 // "$masked" marks what a view hides.
 pub fn is_valid(path: [Text]) -> Bool {

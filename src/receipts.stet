@@ -8,16 +8,21 @@ pub type Action =
   | edited(Changes)
   | refused(Refusal)
 
-pub type Entry { pub readonly at: Moment, pub readonly path: Pointer, pub readonly action: Action }
+pub type Entry {
+  pub readonly at: Moment,
+  pub readonly path: Pointer,
+  pub readonly action: Action,
+  pub readonly turn: Int = 0,  // An edit's, as in its EditId.
+}
   // An undo relies on this to leave every setting in a record.
   claim @action is not :edited(changes) or is_from_a_tree(changes)
 
 pub Entry is store.Row, Equal
 
-pub fn Entry.new(at: Moment, take path: Pointer, take action: Action) -> Entry {
+pub fn Entry.new(at: Moment, take path: Pointer, take action: Action, turn: Int = 0) -> Entry {
   proved require action is not :edited(changes) or is_from_a_tree(changes)
 
-  Entry { at, path, action }
+  Entry { at, path, action, turn }
 }
 
 // Once a receipt's entries add up to this, its session can do no more.

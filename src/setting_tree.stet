@@ -1,6 +1,6 @@
 // One employee's settings. They're kept flat, with a node for each record and each value, so that a
 // change can be worked out, checked and recorded one path at a time.
-part kept, undo, proofs/hiding, proofs/sizing, proofs/undoing
+part gone, kept, undo, proofs/hiding, proofs/sizing, proofs/undoing
 
 import server/store
 import ./grants { Grant }
@@ -29,8 +29,9 @@ pub spec fn is_record_in(nodes: Nodes, path: [Text]) -> Bool {
   path.is_empty() or nodes.get(path) is some(:record)
 }
 
-// A technician's edit, by its entry on a session's receipt.
-pub data EditId { session: Text, number: Int }
+// A technician's edit, by its entry on a session's receipt. `turn` counts the edits to one
+// employee's settings, across sessions. It's 0 for an edit from before they were counted.
+pub data EditId { session: Text, number: Int, turn: Int = 0 }
 
 // A path has a stamp if the last change to it was a technician's edit, even one that removed it.
 // Undo goes by stamps, since a value that was changed and then changed back would look untouched.
@@ -38,6 +39,9 @@ pub type Settings {
   nodes: Nodes = Map(),
   stamps: Map<Pointer, EditId> = Map(),
   kept: Map<KeptRecord, Keeping> = Map(),
+  pub readonly turn: Int = 0,                   // That of the latest edit.
+  gone: Map<Pointer, Int> = Map(),              // The turn when an undo removed a kept record.
+  employee_changed: Map<Pointer, Int> = Map(),  // The turn when the employee last changed a path.
 }
   claim is_tree(@nodes)
 
@@ -285,6 +289,7 @@ pub fn Settings.replace(
   }
 
   @note_write(changes, by)
+  @note_turn(changes, by)
   changes
 }
 

@@ -10,9 +10,7 @@ spec fn Settings.blocks(self, id: EditId, changes: Changes, path: Pointer, found
   if @stamp(path) != id { return found == path }
 
   parent = pointers.parent(path)
-  if change.before is not none and not changes.has(parent) and not is_record_in(@nodes, parent) {
-    return found == parent
-  }
+  if @lacks_holder(changes, path) and not @is_way_clear(id, parent) { return found == parent }
 
   change.before is some(:value(_)) and @is_addition(changes, path, found)
 }
@@ -29,9 +27,7 @@ pub fn Settings.conflicts(self, id: EditId, changes: Changes) -> Set<Pointer> {
   claim if result.is_empty() {
     every path, change in changes {
       @stamp(path) == id
-        and (change.before is none
-          or changes.has(pointers.parent(path))
-          or is_record_in(@nodes, pointers.parent(path)))
+        and (not @lacks_holder(changes, path) or @is_way_clear(id, pointers.parent(path)))
         and not (change.before is some(:value(_)) and @holds_others(path, changes))
     }
   }
@@ -47,8 +43,8 @@ pub fn Settings.conflicts(self, id: EditId, changes: Changes) -> Set<Pointer> {
     parent = copy pointers.parent(path)
     if @stamp(path) != id {
       _ = found.add(path)
-    } else if change.before is not none and not changes.has(parent) and not @has_record(parent) {
-      _ = found.add(parent)  // The record that it would go back into has gone.
+    } else if @lacks_holder(changes, path) and not @can_bring_back(id, parent) {
+      _ = found.add(parent)  // The record that it would go back into has gone for good.
     } else if change.before is some(:value(_)) and additions.get(path) is some(added) {
       found.extend(added)  // The value would replace the record that these are in.
     }
@@ -58,11 +54,13 @@ pub fn Settings.conflicts(self, id: EditId, changes: Changes) -> Set<Pointer> {
 }
 
 // The edit's paths all still had its stamp. Each goes back to what it was, except that a record is
-// kept if it holds anything else. All else that changes is that a kept record goes if it's empty.
+// kept if it holds anything else. All else that changes is that a kept record goes if it's empty,
+// and that one which has gone comes back if it's needed.
 pub spec fn Settings.is_undo_of(self, before: Settings, id: EditId, changes: Changes) -> Bool {
   every path: Pointer {
     is_emptied = before.is_kept_after(id, changes, path) and not @holds_anything(path)
     @node(path) == (if is_emptied { none } else { before.put_back(changes, path) })
+      and (not before.is_needed_by(changes, path) or before.can_come_back(id, path))
       and if changes.get(path) is some(change) {
         before.stamp(path) == id and @stamp(path) == change.stamp_before
       } else {
@@ -72,6 +70,8 @@ pub spec fn Settings.is_undo_of(self, before: Settings, id: EditId, changes: Cha
 }
 
 spec fn Settings.put_back(self, changes: Changes, path: Pointer) -> Node? {
+  if @is_needed_by(changes, path) { return :record }
+
   change = changes.get(path) else return @node(path)
   if @holds_others(path, changes) { @node(path) } else { change.before }
 }
@@ -79,6 +79,7 @@ spec fn Settings.put_back(self, changes: Changes, path: Pointer) -> Node? {
 // Whether undoing the edit `id` leaves a record at `path` that this undo or an earlier one kept.
 pub spec fn Settings.is_kept_after(self, id: EditId, changes: Changes, path: Pointer) -> Bool {
   if @put_back(changes, path) is not some(:record) { return false }
+  if @is_needed_by(changes, path) { return true }
   if changes.get(path) is some(made) and made.before is none { return true }
 
   stamp = if changes.get(path) is some(change) { change.stamp_before } else { @stamp(path) }
@@ -109,6 +110,7 @@ pub fn Settings.undo(edit self, id: EditId, changes: Changes) {
 
   claim every record, _ in @kept {
     (old @kept).has(record)
+      or ((old self).is_needed_by(changes, record.path) and record.stamp == @stamp(record.path))
       or (changes.get(record.path) is some(change)
         and change.before is none
         and change.stamp_before == record.stamp
@@ -116,12 +118,13 @@ pub fn Settings.undo(edit self, id: EditId, changes: Changes) {
   }
 
   // A path that anyone has changed since no longer has this edit's stamp, and is left alone
-  // unless it has a kept record.
+  // unless it has a kept record, or had one that can come back.
   claim every path: Pointer {
     if (old self).stamp(path) != id {
       @stamp(path) == (old self).stamp(path)
         and (@node(path) == (old self).node(path)
-          or (@node(path) is none and (old self).is_kept_after(id, changes, path)))
+          or (@node(path) is none and (old self).is_kept_after(id, changes, path))
+          or (@node(path) is some(:record) and (old self).can_come_back(id, path)))
     }
   }
 
@@ -132,13 +135,15 @@ pub fn Settings.undo(edit self, id: EditId, changes: Changes) {
   }
 
   additions = @additions_to(changes)
+  @bring_back(changes)
   for path, change in changes {
     invariant every other: Pointer {
       if changes.get(other) is some(done) and not _rest.has(other) {
         @stamps.get(other) == done.stamp_before
           and @nodes.get(other) == (old self).put_back(changes, other)
       } else {
-        @nodes.get(other) == (old self).node(other)
+        is_back = (old self).is_needed_by(changes, other)
+        @nodes.get(other) == (if is_back { some(Node.record) } else { (old self).node(other) })
           and @stamps.get(other) == (old self).stamp(other)
       }
     }
@@ -157,6 +162,7 @@ pub fn Settings.undo(edit self, id: EditId, changes: Changes) {
   }
 
   @tidy()
+  @forget_unneeded()
 }
 
 // Whether `holder` is a record, and `path` is something in it that isn't among an edit's changes.

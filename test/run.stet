@@ -44,6 +44,23 @@ fn try_kept(ann: web.Client, root: web.Client, records: Str, filled: Str) {
   if call(ann, "GET", "/settings", "", 200).json() != `{}` { panic("a kept record is left") }
 }
 
+// Each of the `records` has an "a", then a "b" too, and then only that. Undoing the "b"s removes
+// every record, and putting the "a"s back brings them all back.
+fn try_bringing_back(ann: web.Client, root: web.Client, records: Str) {
+  _ = call(ann, "PUT", "/settings", `{}`, 204)
+  session = open_session(ann, root, ["/k"])
+  for filling in [`:{}`, `:{"a":1}`, `:{"a":1,"b":1}`, `:{"b":1}`] {
+    _ = call(root, "PUT", "{session}/settings/k", records.replace(":1", filling), 200)
+  }
+
+  for (number, is_empty) in [(1, false), (3, true), (4, false), (2, true)] {
+    _ = call(ann, "POST", "{session}/receipt/{number}/undo", "", 204)
+    if (call(ann, "GET", "/settings", "", 200).json() == `{}`) != is_empty {
+      panic("undoing {number} left the wrong records")
+    }
+  }
+}
+
 fn main() {
   var server = start()
   (ann, root) = (sign_in("/join", "ann"), sign_in("/login", "root"))
@@ -104,5 +121,7 @@ fn main() {
   try_kept(ann, root, wide.replace(":1", `:{}`), wide.replace(":1", `:{"a":1}`))
   (opening, closing) = (`{"d":`.repeat(30), "}".repeat(30))
   try_kept(ann, root, opening + `{}` + closing, opening + record(0, 680) + closing)
+  try_bringing_back(ann, root, record(0, 1_400))
+  try_bringing_back(ann, root, `{"d":`.repeat(29) + record(0, 220) + "}".repeat(29))
   if exec.stop(server, :term, 10s) is not :exited(0) { panic("the server didn't stop cleanly") }
 }

@@ -92,7 +92,8 @@ fn show(caller: SignedIn<Text>, request: Request, id: Str, paging: Paging) -> Re
     session = owner.session(state, caller.role, id)
     settings = owner.settings(state)
     page = state.receipts.all().under(id).page(paging.from, paging.limit, ((_, number), stored) => {
-      EntryReply(state, settings, EditId { session: id, number }, owner.entry(stored))
+      entry = owner.entry(stored)
+      EntryReply(state, settings, EditId { session: id, number, turn: entry.turn }, entry)
     })
 
     ReceiptReply { session: SessionReply(id, session, now), entries: page.items, next: page.next }
@@ -113,7 +114,8 @@ fn undo(caller: SignedIn<Text>, request: Request, id: Str, number: Int) -> Respo
     }
 
     var settings = owner.settings(state)
-    settings.undo(EditId { session: id, number }, changes) catch Conflicts(found) {
+    edit_id = EditId { session: id, number, turn: entry.turn }
+    settings.undo(edit_id, changes) catch Conflicts(found) {
       reply = ConflictsReply {
         error: "changed_since",
         message: "undoing that edit would erase later changes",

@@ -239,3 +239,102 @@ test "a record that's made in a kept one's place isn't taken for it" {
     expect after_undo(desk, 2) == `{"vpn":{}}`
   })
 }
+
+// Edit 3 removes Ann's user from /vpn/proxy, which undoing 1 has kept. Edit 2 set a port there.
+fn desk_without_user(settings: Str) -> Desk {
+  desk = desk_with(settings)
+  _ = desk.put("/vpn/proxy/host", `"p1"`)
+  _ = desk.ann.put("/settings/vpn/proxy/user", `"ann"`)
+  _ = after_undo(desk, 1)
+  _ = desk.put("/vpn/proxy/port", "8080")
+  _ = desk.delete("/vpn/proxy/user")
+  desk
+}
+
+const with_user = `{"vpn":{"proxy":{"user":"ann"}}}`
+
+test "an undo brings back the kept records that another undo removed, even after a restart" {
+  with_server(() => {
+    settings = each(`{"vpn":{}}`, `{}`)
+    desk = desk_without_user(settings)
+    expect after_undo(desk, 2) == settings
+
+    kill()
+    start([])
+    expect desk.receipt().json_at("entries.2.conflicts") == "[]"
+    expect after_undo(desk, 3) == with_user
+  })
+}
+
+test "records that came back count as kept" {
+  with_server(() => {
+    desk = desk_with(`{}`)
+    _ = desk.put("/vpn/proxy/host", `"p1"`)
+    _ = desk.put("/vpn/proxy/user", `"ann"`)
+    _ = desk.put("/vpn/proxy/port", "8080")
+    _ = desk.delete("/vpn/proxy/user")
+    _ = after_undo(desk, 1)
+    expect after_undo(desk, 3) == `{}`
+    expect after_undo(desk, 4) == with_user
+    expect after_undo(desk, 2) == `{}`
+  })
+}
+
+test "a record doesn't come back over the employee's later change, at its path or above" {
+  with_server(() => {
+    desk = desk_without_user(`{"vpn":{}}`)
+    _ = after_undo(desk, 2)
+    match each(0..3) {
+      0 => _ = desk.ann.delete("/settings/vpn")
+      1 => _ = (desk.ann.delete("/settings/vpn"), desk.ann.put("/settings/vpn", `{}`))
+      else => _ = (desk.ann.put("/settings/vpn/proxy", "1"), desk.ann.put("/settings/vpn", `{}`))
+    }
+
+    refused = desk.undo(3)
+    expect refused.status() == 409 and refused.json_at("conflicts") == `[{"path":"/vpn/proxy"}]`
+  })
+}
+
+test "a technician's later change keeps a record away until it's undone" {
+  with_server(() => {
+    desk = desk_without_user(`{"vpn":{}}`)
+    _ = after_undo(desk, 2)
+    _ = desk.delete("/vpn")
+    _ = desk.put("/vpn", `{}`)
+    for number in [5, 4] {
+      expect desk.undo(3).json_at("conflicts") == `[{"path":"/vpn/proxy"}]`
+      _ = after_undo(desk, number)
+    }
+
+    expect after_undo(desk, 3) == with_user
+  })
+}
+
+test "a record that someone removed doesn't come back because a later one there was kept" {
+  with_server(() => {
+    desk = desk_with(with_user)
+    _ = desk.delete("/vpn/proxy/user")
+    _ = if each(false, true) {
+      desk.ann.delete("/settings/vpn/proxy")
+    } else {
+      desk.delete("/vpn/proxy")
+    }
+
+    first = desk.put("/vpn/proxy/host", `"p1"`).int_at("entry")
+    _ = desk.put("/vpn/proxy/port", "8080")
+    _ = after_undo(desk, first)
+    expect after_undo(desk, first + 1) == `{"vpn":{}}`
+    expect desk.undo(1).text_at("conflicts.0.path") == "/vpn/proxy"
+  })
+}
+
+test "a record that was never kept doesn't come back" {
+  with_server(() => {
+    desk = desk_with(`{"vpn":{}}`)
+    _ = desk.put("/vpn/proxy", `{}`)
+    _ = desk.ann.put("/settings/vpn/proxy/user", `"ann"`)
+    _ = desk.delete("/vpn/proxy/user")
+    expect after_undo(desk, 1) == `{"vpn":{}}`
+    expect desk.undo(2).json_at("conflicts") == `[{"path":"/vpn/proxy"}]`
+  })
+}
