@@ -8,6 +8,7 @@ import server/members { Member }
 import server/private_rows { Private, Reader }
 import server/saved_state { Tx }
 import ./receipts { Entry }
+import ./secrets { Secrets }
 import ./sessions { Reason, Session }
 import ./setting_tree { Settings }
 import ./state { State }
@@ -141,6 +142,12 @@ pub fn Owner.settings(self, state: State) -> Settings { state.settings_for(@read
 
 pub fn Owner.save_settings(self, edit state: State, take settings: Settings) {
   state.save_settings(@reader, settings)
+}
+
+pub fn Owner.secrets(self, state: State) -> Secrets { state.secrets_for(@reader) }
+
+pub fn Owner.save_secrets(self, edit state: State, take secrets: Secrets) {
+  state.secrets.put(@reader.owner, Private(@reader.owner, secrets))
 }
 
 // A session, for something that only its employee may do.

@@ -15,6 +15,7 @@ import ./loans
 import ./routes/account_routes
 import ./routes/loan_routes
 import ./routes/receipt_routes
+import ./routes/secret_routes
 import ./routes/session_routes
 import ./routes/setting_routes
 import ./routes/ticket_routes
@@ -32,6 +33,7 @@ claim never uses private_rows.read_as except [
 // A technician's Reader opens settings only in the two calls that add to the receipt.
 claim never uses private_rows.Private.read except [
   access.Owner.entry,
+  access.Owner.secrets,
   access.Owner.settings,
   loans.Loan.read,
   loans.Loan.replace,
@@ -42,6 +44,7 @@ fn add_routes(edit router: http.Router<Text>) {
   account_routes.add_routes(edit router)
   loan_routes.add_routes(edit router)
   receipt_routes.add_routes(edit router)
+  secret_routes.add_routes(edit router)
   session_routes.add_routes(edit router)
   setting_routes.add_routes(edit router)
   ticket_routes.add_routes(edit router)

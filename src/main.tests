@@ -17,6 +17,7 @@ fn set_up_customer(name: Str) -> Customer {
   _ = owner.put("/settings", settings)
   _ = owner.put("/settings/mail", `{"signature":"NAME"}`.replace("NAME", name))
   _ = owner.get("/settings/mail")
+  _ = scenes.set_secrets(owner, ["/{name}_password", "/mail/password"])
 
   technician = hire("{name}_technician")
   ticket = file_ticket(owner)

@@ -42,6 +42,10 @@ pub fn open_session(by: TestClient, ticket: Str, technician: Str, branches: List
   by.post("/tickets/{ticket}/sessions", body.finish())
 }
 
+pub fn set_secrets(employee: TestClient, paths: List<Text>) -> Reply {
+  employee.put("/secrets", json.object().put("paths", paths).finish())
+}
+
 // Ann, her ticket, and a session on it for Tess. `session` is that session's address.
 pub data Desk { ann: TestClient, tess: TestClient, ticket: Text, session: Text }
 

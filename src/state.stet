@@ -9,6 +9,7 @@ import ./documents
 import ./grants { Grant }
 import ./pointers { Pointer }
 import ./receipts { Entry }
+import ./secrets { Secrets }
 import ./sessions { Reason, Session }
 import ./setting_tree { Changes, EditId, Settings }
 import ./tickets { Ticket }
@@ -41,6 +42,7 @@ pub SessionIndexes is store.Indexes<Text, Session> {
 
 pub type State {
   pub settings: store.Table<Text, Private<Settings>> = store.Table(),  // by employee
+  pub secrets: store.Table<Text, Private<Secrets>> = store.Table(),    // by employee
   pub tickets: store.Table<Text, Ticket, store.InMemory, TicketIndexes> = store.Table(),
   pub sessions: store.Table<Text, Session, store.InMemory, SessionIndexes> = store.Table(),
   pub receipts: store.Table<(Text, Int), Private<Entry>> = store.Table(),  // by session and number
@@ -66,6 +68,11 @@ pub fn State.save_settings(edit self, reader: Reader, take settings: Settings) {
   @settings.put(reader.owner, Private(reader.owner, settings))
 }
 
+pub fn State.secrets_for(self, reader: Reader) -> Secrets {
+  stored = @secrets.get(reader.owner) else return Secrets {}
+  stored.read(reader) else panic("secrets are stored under their owner's id")
+}
+
 pub fn State.end_session(edit self, id: Str, reason: Reason, now: Moment) {
   if not @sessions.update(id, session => session.end(reason, now)) {
     panic("sessions are never removed")
@@ -78,7 +85,7 @@ pub State is saved_state.Stored {
   // This runs after every change. If a rule is broken, nothing is saved.
   fn rules(before: State, after: State, edit tx: Tx) {
     // A new table won't compile until it's listed here.
-    State { settings, tickets, sessions, receipts, undone_at } = after
+    State { settings, secrets, tickets, sessions, receipts, undone_at } = after
 
     within_grant = settings.all_changes(before.settings, (employee, _, _) => {
       if employee == tx.user_id { return true }
@@ -95,6 +102,10 @@ pub State is saved_state.Stored {
     })
 
     tx.guard_rule("others change settings only within a grant, and on its receipt", within_grant)
+
+    own_secrets = secrets.all_changes(before.secrets, (employee, _, _) => employee == tx.user_id)
+    kept_own_secrets = tx.keeps_rule("only the employee changes their list of secrets", own_secrets)
+    proved require kept_own_secrets
 
     own_tickets =
       tickets.all_new_values(before.tickets, ticket => ticket.employee.id, id => id == tx.user_id)

@@ -211,3 +211,16 @@ test "only the employee undoes an edit, and only once" {
   before.undone_at.put(("s", 1), Moment.epoch())
   expect not is_allowed_from(before, "ann", state => state.undone_at.remove(("s", 1)))
 }
+
+fn mark_secret(edit state: State, take path: Pointer) {
+  state.secrets.put("ann", Private("ann", Secrets { paths: [path] }))
+}
+
+test "only the employee changes their list of secrets" {
+  expect is_allowed("ann", state => mark_secret(edit state, ["vpn"]))
+  expect not is_allowed("tess", state => mark_secret(edit state, ["vpn"]))
+
+  var before = starting_state()
+  mark_secret(edit before, ["vpn"])
+  expect not is_allowed_from(before, "tess", state => state.secrets.remove("ann"))
+}

@@ -1,6 +1,6 @@
 // Fills the built server's memory, which a scene can't. The store refuses employees first and staff
-// later. Between the two, edits have to be refused while views and a small undo work. After both,
-// a session has to end.
+// later. Between the two, edits have to be refused while views, a small undo and marking a secret
+// work. After both, a session has to end.
 import exec
 import tasks
 import web
@@ -91,6 +91,7 @@ fn main() {
 
   var filler = Filler(sign_in("/login", "root"))
   filler.fill_until_refused(:employee)
+  call_when_settled(ann, "PUT", "/secrets", `{"paths":["/mail/password"]}`, 204)
   try_editing(ann, tess, tess_on_mail)
   try_editing(ann, root, root_on_mail)
   call_when_settled(ann, "POST", "{sessions[0]}/receipt/1/undo", "", 204)
