@@ -2,7 +2,8 @@
 // proved for every route and job. They never run, since they'd do each request's work again.
 part of state
 
-// Each new entry on a receipt says what really happened, and that was within its session's grant.
+// Each new entry on a receipt says what really happened, and that was within its session's grant
+// and kept to the employee's secrets.
 spec fn are_entries_true(before: State, after: State) -> Bool {
   every id: EditId {
     if before.entry(id) is none and after.entry(id) is some(entry) {
@@ -10,7 +11,7 @@ spec fn are_entries_true(before: State, after: State) -> Bool {
         and is_what_happened(
           entry,
           id,
-          session.grant,
+          Scope { grant: session.grant, secrets: before.secrets_of(session.employee.id) },
           before.settings_of(session.employee.id),
           after.settings_of(session.employee.id),
         )
@@ -21,15 +22,16 @@ spec fn are_entries_true(before: State, after: State) -> Bool {
 spec fn is_what_happened(
   entry: Entry,
   id: EditId,
-  grant: Grant,
+  scope: Scope,
   was: Settings,
   now: Settings,
 ) -> Bool {
   match entry.action {
-    :read(shown) => if was.view(grant, entry.path) returns nodes {
+    :read(shown) => if was.view(scope, entry.path) returns nodes {
       if documents.render(entry.path, nodes) returns text { shown == text }
     }
-    :edited(changes) => now.keeps_what_is_outside(was, grant)
+    :edited(changes) => now.keeps_what_is_outside(was, scope.grant)
+      and now.keeps_secrets(was, scope)
       and now.differs_just_by(was, changes, EditId { ..id, turn: entry.turn })
       and entry.turn > was.turn
     :refused(_) => true
@@ -82,6 +84,11 @@ spec fn is_newly_undone(before: State, after: State, id: EditId) -> Bool {
 spec fn State.settings_of(self, employee: Str) -> Settings {
   stored = @settings.row(employee) else return Settings.empty()
   stored.read(private_rows.read_as(stored.owner)) else Settings.empty()
+}
+
+spec fn State.secrets_of(self, employee: Str) -> Secrets {
+  stored = @secrets.row(employee) else return Secrets {}
+  stored.read(private_rows.read_as(stored.owner)) else Secrets {}
 }
 
 spec fn State.entry(self, id: EditId) -> Entry? {

@@ -1,13 +1,18 @@
 // The part of an employee's settings that someone may act within.
 import ./pointers { Pointer, is_within }
+import ./secrets { Secrets }
 
 pub data Grant { branches: List<Pointer> }
 
-// What an employee has of their own settings.
-pub fn Grant.everything() -> Grant {
-  claim every path: Pointer { result.covers(path) }
+// A grant, less the employee's secrets as they are at the moment.
+pub data Scope { grant: Grant, secrets: Secrets }
 
-  Grant { branches: [[]] }
+// What an employee has of their own settings.
+pub fn Scope.everything() -> Scope {
+  claim every path: Pointer { result.grant.covers(path) }
+  claim result.secrets.paths.is_empty()
+
+  Scope { grant: Grant { branches: [[]] }, secrets: Secrets {} }
 }
 
 // Returns whether `path` is in a granted branch.

@@ -5,6 +5,7 @@ import server/private_rows { Private, Reader }
 import server/saved_state { Tx }
 import ./access
 import ./documents
+import ./grants { Scope }
 import ./pointers { Pointer }
 import ./receipts { Action, Entry }
 import ./sessions { Session }
@@ -58,17 +59,18 @@ pub fn Loan.read(self, edit state: State, top: Pointer) -> Action {
   claim @is_on_receipt(state, top, result)
   claim identical(state.settings, (old state).settings)
 
-  // It's the view that this session's grant gives of its employee's settings.
-  claim if @session.grant.reaches(top) {
-    result is :read(shown)
-      and shown
-        == documents.render(top, (old state).settings_for(@reader).view(@session.grant, top))
+  // It's the view that this session's grant gives of its employee's settings, less their secrets.
+  spec was = (old state).settings_for(@reader)
+  spec within = @scope(old state)
+  claim if @session.grant.reaches(top) and not was.hides(within.secrets, top) {
+    result is :read(shown) and shown == documents.render(top, was.view(within, top))
   } else {
     result is :refused(:outside_grant)
   }
 
-  action: Action = if @session.grant.reaches(top) {
-    :read(documents.render(top, state.settings_for(@reader).view(@session.grant, top)))
+  (settings, scope) = (state.settings_for(@reader), @scope(state))
+  action: Action = if settings.is_open_to(scope, top) {
+    :read(documents.render(top, settings.view(scope, top)))
   } else {
     :refused(:outside_grant)
   }
@@ -85,23 +87,24 @@ pub fn Loan.replace(self, edit state: State, top: Pointer, wanted: Document) -> 
 
   // An edit is within this session's grant, and its changes are stamped with its own entry.
   spec was = (old state).settings_for(@reader)
+  spec within = @scope(old state)
   claim match result {
     :edited(changes) => {
       now = state.settings_for(@reader)
       now.keeps_what_is_outside(was, @session.grant)
-        and now.has_what_was_asked(@session.grant, top, wanted)
+        and now.keeps_secrets(was, within)
+        and now.has_what_was_asked(was, within, top, wanted)
         and now.differs_just_by(was, changes, @next_edit(was))
     }
     :refused(reason) => identical(state.settings, (old state).settings)
-      and (was.objection(@session.grant, top, wanted) == reason
-        or reason is :too_large | :too_many_paths)
+      and (was.objection(within, top, wanted) == reason or reason is :too_large | :too_many_paths)
       and Settings.replace failed _
     :read(_) => false
   }
 
   var settings = state.settings_for(@reader)
   by = @next_edit(settings)
-  changes = settings.replace(@session.grant, top, wanted, by) catch Refusal(refusal) {
+  changes = settings.replace(@scope(state), top, wanted, by) catch Refusal(refusal) {
     @record(edit state, Entry(@now, top, :refused(refusal)))
     return :refused(refusal)
   }
@@ -109,6 +112,11 @@ pub fn Loan.replace(self, edit state: State, top: Pointer, wanted: Document) -> 
   state.save_settings(@reader, settings)
   @record(edit state, Entry(@now, top, :edited(changes), by.turn))
   :edited(changes)
+}
+
+// The list is read each time, so a change to it takes effect at once.
+fn Loan.scope(self, state: State) -> Scope {
+  Scope { grant: @session.grant, secrets: state.secrets_for(@reader) }
 }
 
 fn Loan.next_edit(self, settings: Settings) -> EditId {

@@ -4,13 +4,14 @@ import json
 import random
 import server/scenarios { kill, start }
 import ./documents
-import ./grants { Grant }
+import ./grants { Grant, Scope }
+import ./secrets { Secrets }
 import ./scenes { Desk, assign, file_ticket, hire, open_session, sign_up, with_server }
 import ./setting_tree { Changes, Conflicts, Document, EditId, Nodes, Settings }
 
-// With two names and two values, random steps often meet.
+// With two names and three values, random steps often meet.
 type Name = a | b
-type Shape = absent | one | two | record(Shape, Shape)
+type Shape = absent | one | two | list | record(Shape, Shape)
 type Place = List<Name> where it.size <= 3
 
 fn Shape.child(self, name: Name) -> Shape {
@@ -22,7 +23,7 @@ fn Shape.at(self, place: [Name]) -> Shape {
   if place.first() is some(name) { @child(name).at(place[1..]) } else { self }
 }
 
-fn Shape.is_value(self) -> Bool { self is :one | :two }
+fn Shape.is_value(self) -> Bool { self is :one | :two | :list }
 
 // What's at a place, without what it holds.
 fn Shape.outline(self) -> Shape {
@@ -47,41 +48,70 @@ fn is_on_the_way(branches: [Place], place: [Name]) -> Bool {
   branches.any(it => begins_with(it, place))
 }
 
-// The JSON that someone with these branches sees of a shape.
-fn seen(shape: Shape, here: [Name], branches: [Place]) -> Text? {
-  if shape is :absent { return none }
-  if not is_granted(branches, here) and (shape.is_value() or not is_on_the_way(branches, here)) {
-    return `{"$masked":true}`
-  }
+// The secrets, with any list that's on the way to one in its place.
+fn hidden_places(whole_shape: Shape, secrets: [Place]) -> List<Place> {
+  secrets.map(
+    secret => copy way_to(secret).first_where(it => whole_shape.at(it) is :list) else copy secret
+  )
+}
 
-  if shape.is_value() {
-    return if shape is :one { "1" } else { "2" }
+// The JSON that someone with these branches sees of a shape.
+fn seen(shape: Shape, here: [Name], branches: [Place], hidden: [Place] = []) -> Text? {
+  if shape is :absent { return none }
+
+  is_outside =
+    not is_granted(branches, here) and (shape.is_value() or not is_on_the_way(branches, here))
+  if is_outside or is_granted(hidden, here) { return `{"$masked":true}` }
+
+  match shape {
+    :one => return "1"
+    :two => return `"2"`
+    :list => return "[]"
+    else => {}
   }
 
   members = Name.all.filter_map(name => {
-    "\"{name.name}\":{try seen(shape.child(name), below(here, name), branches)}"
+    "\"{name.name}\":{try seen(shape.child(name), below(here, name), branches, hidden)}"
   })
 
   "\{{members.join(",")}}"
 }
 
+// What someone has been lent, and what's kept back from them.
+data Terms { branches: List<Place>, secrets: List<Place>, hidden: List<Place> }
+
+fn Terms.allow(self, top: [Name]) -> Bool {
+  (is_granted(@branches, top) or is_on_the_way(@branches, top)) and not is_granted(@hidden, top)
+}
+
 // What `current` becomes when `wanted` is written at `top`, or none if that's refused.
-fn written(current: Shape, here: [Name], top: [Name], wanted: Shape, branches: [Place]) -> Shape? {
-  is_above = here.size < top.size
-  if not is_above and is_granted(branches, here) { return wanted }
-  if wanted is :absent and current is not :record(_, _) { return current }
-  if current.is_value() { return none }
-  if not is_above and (wanted.is_value() or not is_on_the_way(branches, here)) {
+fn written(current: Shape, here: [Name], top: [Name], wanted: Shape, terms: Terms) -> Shape? {
+  (is_above, branches) = (here.size < top.size, terms.branches)
+  if is_granted(terms.hidden, here) {
     return if wanted is :absent { current } else { none }
+  }
+
+  if not is_above and is_granted(branches, here) {
+    if wanted is :list and is_on_the_way(terms.secrets, here) { return none }
+
+    has_secret = current.places(here).any(place => is_granted(terms.hidden, place))
+    if has_secret and wanted.is_value() { return none }
+    if not has_secret and wanted is not :record(_, _) { return wanted }
+  } else {
+    if wanted is :absent and current is not :record(_, _) { return current }
+    if current.is_value() { return none }
+    if not is_above and (wanted.is_value() or not is_on_the_way(branches, here)) {
+      return if wanted is :absent { current } else { none }
+    }
   }
 
   var children = List<Shape>()
   for name in Name.all {
     (child, place) = (current.child(name), below(here, name))
     if not is_above {
-      children.push(try written(child, place, top, wanted.child(name), branches))
+      children.push(try written(child, place, top, wanted.child(name), terms))
     } else if name == top[here.size] {
-      children.push(try written(child, place, top, wanted, branches))
+      children.push(try written(child, place, top, wanted, terms))
     } else {
       children.push(child)
     }
@@ -164,11 +194,19 @@ fn edit_id(number: Int) -> EditId {
   EditId { session: "s{number % 2}", number, turn: number + 1 }
 }
 
-fn grant_of(branches: [Place]) -> Grant { Grant { branches: branches.map(it => pointer(it)) } }
+fn Terms.scope(self) -> Scope {
+  Scope {
+    grant: Grant { branches: @branches.map(it => pointer(it)) },
+    secrets: Secrets { paths: @secrets.map(it => pointer(it)) },
+  }
+}
 
 fn shape_of(tree: json.Tree) -> Shape {
-  if tree.as_int() is some(number) {
-    return if number == 1 { :one } else { :two }
+  match tree {
+    :number(_) => return :one
+    :text(_) => return :two
+    :list(_) => return :list
+    else => {}
   }
 
   parts = Name.all.map(name => if tree.get(name.name) is some(part) {
@@ -185,10 +223,26 @@ fn document_for(top: [Name], wanted: Shape) -> Document {
   documents.parse(pointer(top), json.parse(text).tree())
 }
 
-type World { settings: Settings = Settings.empty(), history: List<Event> = [] }
+type World {
+  settings: Settings = Settings.empty(),
+  history: List<Event> = [],
+  secrets: List<Place> = [],
+}
+
+// Returns whether the list was accepted.
+fn World.set_secrets(edit self, secrets: List<Place>) -> Bool {
+  is_bad = secrets.any(it => it.is_empty() or secrets.count(other => begins_with(it, other)) > 1)
+  if not is_bad { @secrets = secrets }
+  not is_bad
+}
+
+fn World.terms(self, branches: [Place], is_in_session: Bool) -> Terms {
+  secrets: List<Place> = if is_in_session { @secrets } else { [] }
+  Terms { branches, secrets, hidden: hidden_places(@shape(), secrets) }
+}
 
 fn World.shape(self) -> Shape {
-  nodes = @settings.view(Grant.everything(), [])
+  nodes = @settings.view(Scope.everything(), [])
   expect nodes.all(
     (path, _) => path.size == 1 or nodes.get(copy path[..path.size - 1]) is some(:record)
   )
@@ -203,12 +257,12 @@ fn World.write(edit self, branches: [Place], top: Place, wanted: Shape, is_edit:
     return
   }
 
-  before = @shape()
-  reaches = is_granted(branches, top) or is_on_the_way(branches, top)
-  expected: Shape? = if reaches { written(before, [], top, wanted, branches) } else { none }
+  (before, terms) = (@shape(), @terms(branches, is_edit))
+  expect @settings.is_open_to(terms.scope(), pointer(top)) == terms.allow(top)
+  expected: Shape? = if terms.allow(top) { written(before, [], top, wanted, terms) } else { none }
   document = document_for(top, wanted)
   by: EditId? = if is_edit { edit_id(@history.size) } else { none }
-  changes = @settings.replace(grant_of(branches), pointer(top), document, by) catch _ {
+  changes = @settings.replace(terms.scope(), pointer(top), document, by) catch _ {
     expect expected is none and @shape() == before
     return
   }
@@ -226,10 +280,8 @@ fn World.write(edit self, branches: [Place], top: Place, wanted: Shape, is_edit:
 
   @history.push(Event { before, places, changes: if is_edit { changes } else { none }, emptied })
 
-  if reaches {
-    view = documents.render(pointer(top), @settings.view(grant_of(branches), pointer(top)))
-    expect view == seen(after.at(top), top, branches)
-  }
+  view = documents.render(pointer(top), @settings.view(terms.scope(), pointer(top)))
+  expect view == seen(after.at(top), top, branches, terms.hidden)
 }
 
 // Returns whether the edit with this number was undone.
@@ -301,7 +353,12 @@ fn World.undo(edit self, number: Int) -> Bool {
 }
 
 type Branches = List<Place> where 1 <= it.size <= 2
-type Step = employee(Place, Shape) | technician(Branches, Place, Shape) | undo(u8)
+
+type Step =
+  | employee(Place, Shape)
+  | technician(Branches, Place, Shape)
+  | undo(u8)
+  | secrets(Branches)
 
 test "writes, views and undos agree with the model" (steps: List<Step>) {
   var world = World {}
@@ -310,6 +367,7 @@ test "writes, views and undos agree with the model" (steps: List<Step>) {
       :employee(top, wanted) => world.write(whole, top, wanted, is_edit: false)
       :technician(branches, top, wanted) => world.write(branches, top, wanted, is_edit: true)
       :undo(n) => if not world.history.is_empty() { _ = world.undo(Int(n) % world.history.size) }
+      :secrets(places) => _ = world.set_secrets(places)
     }
   }
 }
@@ -330,6 +388,25 @@ test "undoing every edit from the last puts the settings back" (
 
 const nested_places: List<Place> = [[:a], [:a, :a], [:a, :b], [:a, :a, :a], [:a, :a, :b]]
 const small_shapes: List<Shape> = [:absent, :absent, :one, :two, :record(:absent, :absent)]
+
+// Generated steps seldom put a secret, a branch and a write on one path.
+test "secrets are kept back as in the model" (seed: u32) {
+  set_time_limit(120s)
+  shapes = small_shapes + [:list, :record(:list, :one), :record(:record(:two, :one), :two)]
+  var world = World {}, rng = random.new(seed)
+  for _ in 0..100 {
+    places = List.filled_by(3, _ => nested_places[rng.below(nested_places.size)])
+    wanted = shapes[rng.below(shapes.size)]
+    match rng.below(12) {
+      0 => _ = world.set_secrets(copy places[..rng.below(3)])
+      1..=3 => world.write(whole, places[0], wanted, is_edit: false)
+      4..=10 => world.write(places[1..], places[0], wanted, is_edit: true)
+      else => if rng.choice(world.standing().last_items(3)) is some(number) {
+        _ = world.undo(number)
+      }
+    }
+  }
+}
 
 // The numbers of the edits that haven't been undone.
 fn World.standing(self) -> List<Int> {
@@ -396,7 +473,7 @@ test "edits that were saved without a turn bring a record back, if they're known
   var edits = List<(EditId, Changes)>()
   for number, (session, top, wanted) in writes {
     (id, document) = (EditId { session, number }, document_for(top, wanted))
-    edits.push((id, settings.replace(Grant.everything(), pointer(top), document, id)))
+    edits.push((id, settings.replace(Scope.everything(), pointer(top), document, id)))
   }
 
   for number in [1, 3] { settings.undo(edits[number].0, edits[number].1) }
@@ -414,7 +491,7 @@ fn undo_in_every_order(settings: Settings, standing: Map<EditId, Changes>, origi
   }
 }
 
-fn all_of(settings: Settings) -> Nodes { settings.view(Grant.everything(), []) }
+fn all_of(settings: Settings) -> Nodes { settings.view(Scope.everything(), []) }
 
 // Undos come between the edits too, so that edits fill, empty, remove and remake what those kept.
 test "undoing every edit, in any order that's accepted, puts the settings back" (seed: u32) {
@@ -423,7 +500,7 @@ test "undoing every edit, in any order that's accepted, puts the settings back" 
   for initial in [Shape.absent, :one, :record(:absent, :absent), :record(:one, :two)] {
     for _ in 0..10 {
       var settings = Settings.empty(), standing = Map<EditId, Changes>()
-      _ = settings.replace(Grant.everything(), ["a"], document_for([:a], initial), by: none)
+      _ = settings.replace(Scope.everything(), ["a"], document_for([:a], initial), by: none)
       original = all_of(settings)
       for number in 0..16 {
         if standing.size == 5 or (not standing.is_empty() and rng.below(3) == 0) {
@@ -434,7 +511,7 @@ test "undoing every edit, in any order that's accepted, puts the settings back" 
           (id, top) = (edit_id(number), nested_places[rng.below(nested_places.size)])
           document = document_for(top, small_shapes[rng.below(small_shapes.size)])
           before = all_of(settings)
-          changes = settings.replace(Grant.everything(), pointer(top), document, id) catch _ {
+          changes = settings.replace(Scope.everything(), pointer(top), document, id) catch _ {
             continue
           }
 
@@ -532,8 +609,10 @@ fn Office.write(edit self, by: Int?, top: Place, wanted: Shape) {
 fn Office.look(self, by: Int, top: Place) {
   (desk, branches) = (@desks[by], lent[by])
   reply = desk.look(address(top))
-  if is_granted(branches, top) or is_on_the_way(branches, top) {
-    (number, shown) = (reply.int_at("entry"), seen(@world.shape().at(top), top, branches))
+  terms = @world.terms(branches, is_in_session: true)
+  if terms.allow(top) {
+    (number, shown) =
+      (reply.int_at("entry"), seen(@world.shape().at(top), top, branches, terms.hidden))
     expect reply.body == json_of([("entry", "{number}"), ("value", shown)])
     if shown is some(text) {
       expect desk.receipt().json_at("entries.{number - 1}.shown") == text
@@ -541,6 +620,11 @@ fn Office.look(self, by: Int, top: Place) {
   } else {
     expect reply.text_at("error") == "outside_grant"
   }
+}
+
+fn Office.set_secrets(edit self, secrets: List<Place>) {
+  reply = scenes.set_secrets(@desks[0].ann, secrets.map(it => address(it)))
+  expect reply.status() == if @world.set_secrets(secrets) { 204 } else { 400 }
 }
 
 fn Office.undo(edit self, number: Int) {
@@ -596,6 +680,7 @@ test "the server's views, receipts and undos agree with the model" (seed: u32) w
     :absent,
     :one,
     :two,
+    :list,
     :record(:absent, :absent),
     :record(:one, :absent),
     :record(:record(:two, :one), :two),
@@ -605,13 +690,15 @@ test "the server's views, receipts and undos agree with the model" (seed: u32) w
     for _ in 0..40 {
       (desk, top) = (rng.below(lent.size), places[rng.below(places.size)])
       wanted = shapes[rng.below(shapes.size)]
-      match rng.below(20) {
+      match rng.below(22) {
         0..=2 => office.write(none, top, wanted)
         3..=10 => office.write(desk, top, wanted)
         11..=13 => office.look(desk, top)
         14..=18 => if rng.choice(office.entries.keys().last_items(4)) is some(edit_number) {
           office.undo(edit_number)
         }
+        19..=20 =>
+          office.set_secrets(List.filled_by(rng.below(3), _ => places[rng.below(places.size)]))
         else => {
           kill()
           start([])

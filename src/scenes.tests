@@ -46,6 +46,9 @@ pub fn set_secrets(employee: TestClient, paths: List<Text>) -> Reply {
   employee.put("/secrets", json.object().put("paths", paths).finish())
 }
 
+// Writes the placeholder for a hidden value as MASK.
+pub fn masked(text: Str) -> Text { text.replace("MASK", `{"$masked":true}`) }
+
 // Ann, her ticket, and a session on it for Tess. `session` is that session's address.
 pub data Desk { ann: TestClient, tess: TestClient, ticket: Text, session: Text }
 

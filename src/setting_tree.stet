@@ -1,10 +1,11 @@
 // One employee's settings. They're kept flat, with a node for each record and each value, so that a
 // change can be worked out, checked and recorded one path at a time.
-part gone, kept, undo, proofs/hiding, proofs/sizing, proofs/undoing
+part gone, held_back, kept, undo, proofs/hiding, proofs/sizing, proofs/undoing
 
 import server/store
-import ./grants { Grant }
+import ./grants { Grant, Scope }
 import ./pointers { Pointer, is_within }
+import ./secrets { Secrets }
 
 // A value is any JSON but an object, as text. So a list is one value, whatever it holds.
 pub type Node = record | value(Text)
@@ -121,38 +122,63 @@ fn Settings.has_record(self, path: Pointer) -> Bool {
   path.is_empty() or @node(path) is some(:record)
 }
 
-// Returns whether someone with this grant may see or write such a node. A record on the way to a
-// branch counts, since the node says nothing of what the record holds.
-fn is_allowed(grant: Grant, path: Pointer, node: Node) -> Bool {
+// A record on the way to a branch counts, since the node says nothing of what the record holds.
+fn is_granted(grant: Grant, path: Pointer, node: Node) -> Bool {
   grant.covers(path) or (node is :record and grant.leads_through(path))
 }
 
-// What someone with this grant may know of a path. Something that's hidden has its mask if it's
-// directly in a record on the way to a branch, and anywhere deeper there's no sign of it.
-pub spec fn Settings.seen(self, grant: Grant, path: Pointer) -> Node? {
-  node = @node(path) else return none
-  if grant.covers(path) or (node is :record and grant.leads_through(path)) { return node }
-  if grant.leads_through(pointers.parent(path)) { :value(mask) } else { none }
+// Returns whether someone with this scope may see or write such a node.
+fn is_allowed(scope: Scope, path: Pointer, node: Node) -> Bool {
+  is_granted(scope.grant, path, node) and not is_secret(scope.secrets, path, node)
 }
 
-// Returns the nodes at `top` and below it, as they look to someone with this grant. Where a record
+// What someone with this scope may know of a path. Something that's hidden has its mask if it's
+// directly in a record that they can see, and anywhere deeper there's no sign of it.
+pub spec fn Settings.seen(self, scope: Scope, path: Pointer) -> Node? {
+  node = @node(path) else return none
+  if is_allowed(scope, path, node) { return node }
+
+  parent = pointers.parent(path)
+  if scope.grant.reaches(parent) and not scope.secrets.covers(parent) { :value(mask) } else { none }
+}
+
+// Returns whether someone with this scope may ask for a view of `top`.
+pub fn Settings.is_open_to(self, scope: Scope, top: Pointer) -> Bool {
+  claim result == (scope.grant.reaches(top) and not @hides(scope.secrets, top))
+
+  scope.grant.reaches(top) and not @held_back(scope.secrets).hides(top)
+}
+
+// Returns the nodes at `top` and below it, as they look to someone with this scope. Where a record
 // that they can see has something hidden, they get its name and the mask.
-pub fn Settings.view(self, grant: Grant, top: Pointer) -> Nodes {
+pub fn Settings.view(self, scope: Scope, top: Pointer) -> Nodes {
   claim every path: Pointer {
-    result.get(path) == if is_within(path, top) { @seen(grant, path) } else { none }
+    result.get(path) == if is_within(path, top) { @seen(scope, path) } else { none }
   }
 
   // No value from outside the grant is shown.
   claim every path, node in result {
-    grant.covers(path) or node is :record or node == :value(mask)
+    scope.grant.covers(path) or node is :record or node == :value(mask)
   }
 
   // Nor is any name that's in a hidden record.
-  claim every path, _ in result { grant.reaches(pointers.parent(path)) }
+  claim every path, _ in result { scope.grant.reaches(pointers.parent(path)) }
 
-  // All that's granted is shown as it is.
+  // Whatever is granted, a secret shows at most a mask, and so does a value that could hold it.
+  claim every secret in scope.secrets.paths {
+    every path, node in result {
+      is_a_list = @node(path) is some(:value(text)) and text.starts_with("[")
+      if is_within(path, secret) or (is_a_list and is_within(secret, path)) {
+        node == :value(mask) and path.size <= secret.size
+      }
+    }
+  }
+
+  // All else that's granted is shown as it is.
   claim every path: Pointer {
-    if is_within(path, top) and grant.covers(path) { result.get(path) == @nodes.get(path) }
+    if is_within(path, top) and scope.grant.covers(path) and not @hides(scope.secrets, path) {
+      result.get(path) == @nodes.get(path)
+    }
   }
 
   claim is_branch(result, top)
@@ -160,9 +186,11 @@ pub fn Settings.view(self, grant: Grant, top: Pointer) -> Nodes {
   var shown = Nodes()
   for path, node in @nodes {
     if not is_within(path, top) { continue }
-    if is_allowed(grant, path, node) {
+
+    parent = pointers.parent(path)
+    if is_allowed(scope, path, node) {
       shown[path] = node
-    } else if grant.leads_through(pointers.parent(path)) {
+    } else if scope.grant.reaches(parent) and not scope.secrets.covers(parent) {
       shown[path] = :value(mask)
     }
   }
@@ -182,12 +210,13 @@ pub spec fn Settings.keeps_what_is_outside(self, before: Settings, grant: Grant)
 
 pub spec fn Settings.has_what_was_asked(
   self,
-  grant: Grant,
+  before: Settings,
+  scope: Scope,
   top: Pointer,
   wanted: Document,
 ) -> Bool {
   every path: Pointer {
-    if is_within(path, top) and grant.covers(path) { @node(path) == wanted.nodes.get(path) }
+    if before.is_replaced(scope, top, path) { @node(path) == wanted.nodes.get(path) }
   }
 }
 
@@ -212,18 +241,19 @@ pub spec fn Settings.differs_just_by(
 }
 
 // Makes the granted part of the branch at `top` hold just what's `wanted`, and returns what
-// changed. An empty document removes that part. `by` is none for the employee's own changes.
+// changed. An empty document removes that part. Secrets stay, with the records that hold them. `by`
+// is none for the employee's own changes.
 pub fn Settings.replace(
   edit self,
-  grant: Grant,
+  scope: Scope,
   top: Pointer,
   wanted: Document,
   by: EditId?,
 ) -> Changes {
   claim if fails { identical(self, old self) }
 
-  claim @keeps_what_is_outside(old self, grant)
-  claim if succeeds { @has_what_was_asked(grant, top, wanted) }
+  claim @keeps_what_is_outside(old self, scope.grant) and @keeps_secrets(old self, scope)
+  claim if succeeds { @has_what_was_asked(old self, scope, top, wanted) }
   claim if succeeds {
     @differs_just_by(old self, result, by) and is_from_a_tree(result)
   }
@@ -253,26 +283,26 @@ pub fn Settings.replace(
 
   // A write is refused only for an objection, or for a limit.
   claim if fails Refusal(reason) {
-    (old self).objection(grant, top, wanted) == reason or reason is :too_large | :too_many_paths
+    (old self).objection(scope, top, wanted) == reason or reason is :too_large | :too_many_paths
   }
 
-  claim if (old self).objection(grant, top, wanted) is some(reason) {
+  claim if (old self).objection(scope, top, wanted) is some(reason) {
     fails Refusal(given) and given == reason
   }
 
-  claim if (old self).plan(grant, top, wanted) returns changes {
-    if not (old self).has_room_for(grant, changes) {
+  claim if (old self).plan(scope, top, wanted) returns changes {
+    if not (old self).has_room_for(scope, changes) {
       fails Refusal.too_large
-    } else if by is not none and not (old self).has_room_to_stamp(grant, changes) {
+    } else if by is not none and not (old self).has_room_to_stamp(scope, changes) {
       fails Refusal.too_many_paths
     } else {
       succeeds and identical(result, changes)
     }
   }
 
-  changes = @plan(grant, top, wanted)
-  if not @has_room_for(grant, changes) { fail Refusal.too_large }
-  if by is not none and not @has_room_to_stamp(grant, changes) { fail Refusal.too_many_paths }
+  changes = @plan(scope, top, wanted)
+  if not @has_room_for(scope, changes) { fail Refusal.too_large }
+  if by is not none and not @has_room_to_stamp(scope, changes) { fail Refusal.too_many_paths }
 
   for path, change in changes {
     invariant every other: Pointer {
@@ -294,59 +324,74 @@ pub fn Settings.replace(
 }
 
 // Whether a write at `top` may overwrite or remove what's at `path`.
-spec fn is_replaced(grant: Grant, top: Pointer, path: Pointer) -> Bool {
-  is_within(path, top) and grant.covers(path)
+spec fn Settings.is_replaced(self, scope: Scope, top: Pointer, path: Pointer) -> Bool {
+  is_within(path, top)
+    and scope.grant.covers(path)
+    and not @hides(scope.secrets, path)
+    and not @holds_secret(scope.secrets, path)
+}
+
+spec fn Settings.can_take(self, scope: Scope, path: Pointer, node: Node) -> Bool {
+  is_allowed(scope, path, node)
+    and not @hides(scope.secrets, path)
+    and (node is :record or not @holds_secret(scope.secrets, path))
 }
 
 // Why a write is refused, whatever its size.
-pub spec fn Settings.objection(self, grant: Grant, top: Pointer, wanted: Document) -> Refusal? {
-  is_outside = not grant.reaches(top)
-    or any path, node in wanted.nodes { not is_allowed(grant, path, node) }
+pub spec fn Settings.objection(self, scope: Scope, top: Pointer, wanted: Document) -> Refusal? {
+  is_outside = not scope.grant.reaches(top)
+    or @hides(scope.secrets, top)
+    or any path, node in wanted.nodes { not @can_take(scope, path, node) }
   if is_outside { return :outside_grant }
 
-  is_stale = any path in wanted.masked { @is_unmasked(grant, path) }
+  is_stale = any path in wanted.masked { @is_unmasked(scope, path) }
   if is_stale { return :stale_mask }
 
   is_in_the_way = any path, node in wanted.nodes {
-    @node(path) is some(stored) and stored != node and not is_replaced(grant, top, path)
+    @node(path) is some(stored) and stored != node and not @is_replaced(scope, top, path)
   }
 
   if is_in_the_way { :value_in_the_way } else { none }
 }
 
-spec fn Settings.is_unmasked(self, grant: Grant, path: Pointer) -> Bool {
-  grant.covers(path) or (grant.leads_through(path) and is_record_in(@nodes, path))
+spec fn Settings.is_unmasked(self, scope: Scope, path: Pointer) -> Bool {
+  not @hides(scope.secrets, path)
+    and (scope.grant.covers(path)
+      or (scope.grant.leads_through(path) and is_record_in(@nodes, path)))
 }
 
 // What a write that's accepted does at `path`.
 spec fn Settings.change_at(
   self,
-  grant: Grant,
+  scope: Scope,
   top: Pointer,
   wanted: Document,
   path: Pointer,
 ) -> Change? {
   after = wanted.nodes.get(path)
-  if after == @node(path) or (after is none and not is_replaced(grant, top, path)) { return none }
+  if after == @node(path) or (after is none and not @is_replaced(scope, top, path)) { return none }
   Change { before: @node(path), after, stamp_before: @stamp(path) }
 }
 
-fn Settings.plan(self, grant: Grant, top: Pointer, wanted: Document) -> Changes {
+fn Settings.plan(self, scope: Scope, top: Pointer, wanted: Document) -> Changes {
   claim if succeeds {
-    every path: Pointer { result.get(path) == @change_at(grant, top, wanted, path) }
+    every path: Pointer { result.get(path) == @change_at(scope, top, wanted, path) }
   }
 
-  claim succeeds == (@objection(grant, top, wanted) is none)
-  claim if fails Refusal(reason) { @objection(grant, top, wanted) == reason }
+  claim succeeds == (@objection(scope, top, wanted) is none)
+  claim if fails Refusal(reason) { @objection(scope, top, wanted) == reason }
 
-  // This comes before any look at what's stored, so that a right guess at a hidden value is refused
-  // just as a wrong one is.
-  if not grant.reaches(top) or not wanted.nodes.all((path, node) => is_allowed(grant, path, node)) {
-    fail Refusal.outside_grant
-  }
+  // This comes before any comparison with what's stored, so that a right guess at a hidden value is
+  // refused just as a wrong one is.
+  (grant, held) = (scope.grant, @held_back(scope.secrets))
+  is_inside = grant.reaches(top)
+    and not held.hides(top)
+    and wanted.nodes.all((path, node) => held.can_take(scope, path, node))
+  if not is_inside { fail Refusal.outside_grant }
 
   // A mask over what the writer can now see is from an older view, and would erase what it hid.
   for path in wanted.masked {
+    if held.hides(path) { continue }
     if grant.covers(path) or (grant.leads_through(path) and @has_record(path)) {
       fail Refusal.stale_mask
     }
@@ -357,7 +402,7 @@ fn Settings.plan(self, grant: Grant, top: Pointer, wanted: Document) -> Changes 
     invariant every other: Pointer {
       changes.get(other)
         == if wanted.nodes.has(other) and not _rest.has(other) {
-          @change_at(grant, top, wanted, other)
+          @change_at(scope, top, wanted, other)
         } else {
           none
         }
@@ -367,12 +412,12 @@ fn Settings.plan(self, grant: Grant, top: Pointer, wanted: Document) -> Changes 
       _rest.has(other)
         or @node(other) is none
         or @node(other) == given
-        or is_replaced(grant, top, other)
+        or @is_replaced(scope, top, other)
     }
 
     before = @node(path)
     if before == node { continue }
-    if before is not none and not (is_within(path, top) and grant.covers(path)) {
+    if before is not none and not held.is_replaced(scope, top, path) {
       fail Refusal.value_in_the_way
     }
 
@@ -383,13 +428,13 @@ fn Settings.plan(self, grant: Grant, top: Pointer, wanted: Document) -> Changes 
     invariant every other: Pointer {
       changes.get(other)
         == if wanted.nodes.has(other) or not _rest.has(other) {
-          @change_at(grant, top, wanted, other)
+          @change_at(scope, top, wanted, other)
         } else {
           none
         }
     }
 
-    if is_within(path, top) and grant.covers(path) and not wanted.nodes.has(path) {
+    if held.is_replaced(scope, top, path) and not wanted.nodes.has(path) {
       changes[path] = Change { before: node, after: none, stamp_before: @stamp(path) }
     }
   }
@@ -397,10 +442,10 @@ fn Settings.plan(self, grant: Grant, top: Pointer, wanted: Document) -> Changes 
   changes
 }
 
-// The size of all that someone with this grant sees unmasked, which is all that they can write.
-spec fn size_seen(grant: Grant, nodes: SpecMap<Pointer, Node>) -> Int {
+// The size of all that someone with this scope sees unmasked, which is all that they can write.
+spec fn size_seen(scope: Scope, nodes: SpecMap<Pointer, Node>) -> Int {
   nodes.entry_list()
-    .sum(it => if is_allowed(grant, it.key, it.value) { exact_size(it.key, it.value) } else { 0 })
+    .sum(it => if is_allowed(scope, it.key, it.value) { exact_size(it.key, it.value) } else { 0 })
 }
 
 // How much some changes add to that.
@@ -410,8 +455,13 @@ spec fn size_added(changes: SpecMap<Pointer, Change>) -> Int {
 }
 
 // What the stamps within a grant count toward `max_stamps_size`, and how much some changes add.
-spec fn stamps_within(grant: Grant, stamps: SpecMap<Pointer, EditId>) -> Int {
-  stamps.entry_list().sum(it => if grant.covers(it.key) { exact_size(it.key, :record) } else { 0 })
+spec fn Settings.stamps_within(self, scope: Scope, stamps: SpecMap<Pointer, EditId>) -> Int {
+  stamps.entry_list().sum(it => @stamp_size(scope, it.key))
+}
+
+spec fn Settings.stamp_size(self, scope: Scope, path: Pointer) -> Int {
+  is_counted = scope.grant.covers(path) and not @hides(scope.secrets, path)
+  if is_counted { exact_size(path, :record) } else { 0 }
 }
 
 spec fn stamps_added(changes: SpecMap<Pointer, Change>) -> Int {
@@ -421,16 +471,16 @@ spec fn stamps_added(changes: SpecMap<Pointer, Change>) -> Int {
 
 // What's hidden doesn't count. Otherwise a technician could learn the size of what's hidden, by
 // padding a value until it was refused.
-fn Settings.has_room_for(self, grant: Grant, changes: Changes) -> Bool {
-  spec used = size_seen(grant, SpecMap.of(@nodes))
+fn Settings.has_room_for(self, scope: Scope, changes: Changes) -> Bool {
+  spec used = size_seen(scope, SpecMap.of(@nodes))
   spec added = size_added(SpecMap.of(changes))
   claim result == (added <= 0 or used + added <= 256 * 1_024)
 
   var size = 0, growth = 0
   for path, node in @nodes {
-    invariant size + size_seen(grant, _rest) == used
+    invariant size + size_seen(scope, _rest) == used
 
-    if is_allowed(grant, path, node) { size += size_of(path, node) }
+    if is_allowed(scope, path, node) { size += size_of(path, node) }
   }
 
   for path, change in changes {
@@ -442,16 +492,17 @@ fn Settings.has_room_for(self, grant: Grant, changes: Changes) -> Bool {
   growth <= 0 or size + growth <= max_size
 }
 
-fn Settings.has_room_to_stamp(self, grant: Grant, changes: Changes) -> Bool {
-  spec used = stamps_within(grant, SpecMap.of(@stamps))
+fn Settings.has_room_to_stamp(self, scope: Scope, changes: Changes) -> Bool {
+  spec used = @stamps_within(scope, SpecMap.of(@stamps))
   spec added = stamps_added(SpecMap.of(changes))
   claim result == (added == 0 or used + added <= 1_024 * 1_024)
 
+  held = @held_back(scope.secrets)
   var size = 0, growth = 0
   for path, _ in @stamps {
-    invariant size + stamps_within(grant, _rest) == used
+    invariant size + @stamps_within(scope, _rest) == used
 
-    if grant.covers(path) { size += size_of(path, :record) }
+    if scope.grant.covers(path) and not held.hides(path) { size += size_of(path, :record) }
   }
 
   for path, change in changes {
@@ -467,5 +518,5 @@ fn Settings.has_room_to_stamp(self, grant: Grant, changes: Changes) -> Bool {
 // way to a branch. It's a second opinion on `replace`, for the store's rules.
 pub fn Settings.differs_only_within(self, before: Settings, grant: Grant) -> Bool {
   before.nodes.all((path, node) => @node(path) == node or grant.covers(path))
-    and @nodes.all((path, node) => before.nodes.has(path) or is_allowed(grant, path, node))
+    and @nodes.all((path, node) => before.nodes.has(path) or is_granted(grant, path, node))
 }

@@ -6,7 +6,7 @@ import server/saved_state { Tx }
 import server/store
 import ./access
 import ./documents
-import ./grants { Grant }
+import ./grants { Scope }
 import ./pointers { Pointer }
 import ./receipts { Entry }
 import ./secrets { Secrets }

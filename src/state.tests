@@ -181,7 +181,7 @@ test "only a live session's technician adds to its receipt, and nobody takes fro
 fn set_value(edit state: State, name: Str) {
   var settings = Settings.empty(), wanted = Document.empty()
   wanted.add([copy name], :value("1"))
-  _ = settings.replace(Grant.everything(), [], wanted, by: none) catch _ { panic("it's small") }
+  _ = settings.replace(Scope.everything(), [], wanted, by: none) catch _ { panic("it's small") }
   state.settings.put("ann", Private("ann", settings))
 }
 

@@ -1,17 +1,22 @@
 // A technician can't tell two employees' settings apart by what's hidden in them.
 part of setting_tree
 
-// Outside the grant, `a` and `b` may have any values, and anything at all below a mask.
-pub spec fn look_alike(a: Settings, b: Settings, grant: Grant) -> Bool {
+// Outside the grant and in secrets, `a` and `b` may have any values, and anything at all below a
+// mask. But where a list is on the way to both a secret and a branch, they both have one.
+pub spec fn look_alike(a: Settings, b: Settings, scope: Scope) -> Bool {
   every path: Pointer {
-    a.seen(grant, path) == b.seen(grant, path)
-      and (not grant.reaches(path) or a.stamp(path) == b.stamp(path))
+    a.seen(scope, path) == b.seen(scope, path)
+      and if scope.grant.reaches(path) and not scope.secrets.covers(path) {
+        a.stamp(path) == b.stamp(path)
+          and a.has_secret_at(scope.secrets, path) == b.has_secret_at(scope.secrets, path)
+      }
   }
 }
 
-pub proof fn a_view_tells_nothing_hidden(a: Settings, b: Settings, grant: Grant, top: Pointer) {
-  require look_alike(a, b, grant)
-  claim a.view(grant, top) == b.view(grant, top)
+pub proof fn a_view_tells_nothing_hidden(a: Settings, b: Settings, scope: Scope, top: Pointer) {
+  require look_alike(a, b, scope)
+  claim a.is_open_to(scope, top) == b.is_open_to(scope, top)
+  claim a.view(scope, top) == b.view(scope, top)
 }
 
 type Outcome = accepted(Changes) | refused(Refusal)
@@ -20,55 +25,51 @@ type Outcome = accepted(Changes) | refused(Refusal)
 // and views tells them apart either.
 pub fn a_write_tells_nothing_hidden(a: Settings, b: Settings, write: Write) -> ProofOnly<Bool>
     fails nothing {
-  proved require look_alike(a, b, write.grant)
+  proved require look_alike(a, b, write.scope)
   claim result
 
-  Write { grant, top, wanted, .. } = write
-  prove a.objection(grant, top, wanted) == b.objection(grant, top, wanted)
+  Write { scope, top, wanted, .. } = write
+  prove a.objection(scope, top, wanted) == b.objection(scope, top, wanted)
   if (plan_or_none(a, write), plan_or_none(b, write)) is (some(in_a), some(in_b)) {
-    proof same_room(a, b, grant, in_a, in_b)
-    same_size = a.has_room_for(grant, in_a) == b.has_room_for(grant, in_b)
-    same_stamps = a.has_room_to_stamp(grant, in_a) == b.has_room_to_stamp(grant, in_b)
+    proof same_room(a, b, scope, in_a, in_b)
+    same_size = a.has_room_for(scope, in_a) == b.has_room_for(scope, in_b)
+    same_stamps = a.has_room_to_stamp(scope, in_a) == b.has_room_to_stamp(scope, in_b)
     prove same_size and same_stamps
   }
 
   var after_a = copy a, after_b = copy b
   outcomes = (attempt(edit after_a, write), attempt(edit after_b, write))
   prove outcomes.0 == outcomes.1
-  prove look_alike(after_a, after_b, grant)
-  proof_only(outcomes.0 == outcomes.1 and look_alike(after_a, after_b, grant))
+  prove look_alike(after_a, after_b, scope)
+  proof_only(outcomes.0 == outcomes.1 and look_alike(after_a, after_b, scope))
 }
 
 fn plan_or_none(settings: Settings, write: Write) -> Changes? {
-  settings.plan(write.grant, write.top, write.wanted) catch _ { return none }
+  settings.plan(write.scope, write.top, write.wanted) catch _ { return none }
 }
 
 fn attempt(edit settings: Settings, write: Write) -> Outcome {
-  changes = settings.replace(write.grant, write.top, write.wanted, write.by) catch Refusal(reason) {
+  changes = settings.replace(write.scope, write.top, write.wanted, write.by) catch Refusal(reason) {
     return :refused(reason)
   }
 
   :accepted(changes)
 }
 
-proof fn same_room(a: Settings, b: Settings, grant: Grant, in_a: Changes, in_b: Changes) {
-  require look_alike(a, b, grant), in_a == in_b
-  claim size_seen(grant, SpecMap.of(a.nodes)) == size_seen(grant, SpecMap.of(b.nodes))
-  claim stamps_within(grant, SpecMap.of(a.stamps)) == stamps_within(grant, SpecMap.of(b.stamps))
+proof fn same_room(a: Settings, b: Settings, scope: Scope, in_a: Changes, in_b: Changes) {
+  require look_alike(a, b, scope), in_a == in_b
+  claim size_seen(scope, SpecMap.of(a.nodes)) == size_seen(scope, SpecMap.of(b.nodes))
+  claim a.stamps_within(scope, SpecMap.of(a.stamps)) == b.stamps_within(scope, SpecMap.of(b.stamps))
   claim size_added(SpecMap.of(in_a)) == size_added(SpecMap.of(in_b))
   claim stamps_added(SpecMap.of(in_a)) == stamps_added(SpecMap.of(in_b))
 
-  same_sum(SpecMap.of(a.nodes), SpecMap.of(b.nodes), it => if is_allowed(grant, it.key, it.value) {
+  same_sum(SpecMap.of(a.nodes), SpecMap.of(b.nodes), it => if is_allowed(scope, it.key, it.value) {
     exact_size(it.key, it.value)
   } else {
     0
   })
 
-  same_sum(SpecMap.of(a.stamps), SpecMap.of(b.stamps), it => if grant.covers(it.key) {
-    exact_size(it.key, :record)
-  } else {
-    0
-  })
+  same_sum(SpecMap.of(a.stamps), SpecMap.of(b.stamps), it => a.stamp_size(scope, it.key))
 
   same_sum(
     SpecMap.of(in_a),

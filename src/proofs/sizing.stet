@@ -6,17 +6,17 @@ pub fn no_write_grows_past_the_limit(before: Settings, write: Write) -> ProofOnl
     fails nothing {
   claim result
 
-  Write { grant, top, wanted, by } = write
+  Write { scope, top, wanted, by } = write
   var after = copy before
-  changes = after.replace(grant, top, wanted, by) catch _ { return proof_only(true) }
+  changes = after.replace(scope, top, wanted, by) catch _ { return proof_only(true) }
 
   spec (was, now) = (SpecMap.of(before.nodes), SpecMap.of(after.nodes))
-  proof changes_add_up(grant, was, now, SpecMap.of(changes))
-  proof_only(size_seen(grant, now) <= max(size_seen(grant, was), 256 * 1_024))
+  proof changes_add_up(scope, was, now, SpecMap.of(changes))
+  proof_only(size_seen(scope, now) <= max(size_seen(scope, was), 256 * 1_024))
 }
 
 proof fn changes_add_up(
-  grant: Grant,
+  scope: Scope,
   was: SpecMap<Pointer, Node>,
   now: SpecMap<Pointer, Node>,
   changes: SpecMap<Pointer, Change>,
@@ -25,25 +25,25 @@ proof fn changes_add_up(
     if changes.get(path) is some(change) {
       change.before == was.get(path)
         and change.after == now.get(path)
-        and (change.before is not some(node) or is_allowed(grant, path, node))
-        and (change.after is not some(node) or is_allowed(grant, path, node))
+        and (change.before is not some(node) or is_allowed(scope, path, node))
+        and (change.after is not some(node) or is_allowed(scope, path, node))
     } else {
       was.get(path) == now.get(path)
     }
   }
 
-  claim size_seen(grant, now) == size_seen(grant, was) + size_added(changes)
+  claim size_seen(scope, now) == size_seen(scope, was) + size_added(changes)
   decreases changes.size()
 
   if changes.entry_list().first() is some(entry) {
     changes_add_up(
-      grant,
+      scope,
       was.without(entry.key),
       now.without(entry.key),
       changes.without(entry.key),
     )
   } else {
-    same_sum(was, now, it => if is_allowed(grant, it.key, it.value) {
+    same_sum(was, now, it => if is_allowed(scope, it.key, it.value) {
       exact_size(it.key, it.value)
     } else {
       0

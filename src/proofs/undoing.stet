@@ -2,7 +2,7 @@
 // true for every input.
 part of setting_tree
 
-pub data Write { grant: Grant, top: Pointer, wanted: Document, by: EditId? }
+pub data Write { scope: Scope, top: Pointer, wanted: Document, by: EditId? }
 
 // An undo has `changes` only for an edit from before the run. The run remembers those of its own.
 pub type Step = write(Write) | undo(id: EditId, changes: Changes)
@@ -23,7 +23,7 @@ pub fn no_undo_erases_a_later_change(
 
   claim result
 
-  changed = settings.replace(later.grant, later.top, later.wanted, later.by) catch _ { return true }
+  changed = settings.replace(later.scope, later.top, later.wanted, later.by) catch _ { return true }
   if not changed.has(path) { return true }
 
   var newer = Map<EditId, Changes>(), was_kept = false
@@ -52,7 +52,7 @@ pub fn no_undo_erases_a_later_change(
 
     match step {
       :write(write) => {
-        changes = settings.replace(write.grant, write.top, write.wanted, write.by) catch _ {
+        changes = settings.replace(write.scope, write.top, write.wanted, write.by) catch _ {
           continue
         }
 
@@ -100,7 +100,7 @@ pub fn the_latest_edit_can_be_undone(before: Settings, write: Write, id: EditId)
   claim result
 
   var settings = copy before
-  changes = settings.replace(write.grant, write.top, write.wanted, id) catch _ {
+  changes = settings.replace(write.scope, write.top, write.wanted, id) catch _ {
     return proof_only(true)
   }
 

@@ -1,11 +1,10 @@
 import server/scenarios
-import /src/scenes { admin, anns_settings, assign, hire, open_session, set_up_desk, with_server }
+import /src/scenes {
+  admin, anns_settings, assign, hire, masked, open_session, set_up_desk, with_server,
+}
 import /src/sessions { Reason }
 
 with scenarios
-
-// Writes the placeholder for a hidden value as MASK.
-fn masked(text: Str) -> Text { text.replace("MASK", `{"$masked":true}`) }
 
 test "a technician sees the granted branches, and only the names of what's beside them" {
   with_server(() => {

@@ -1,5 +1,7 @@
-import server/scenarios { kill, start }
-import /src/scenes { anns_settings, set_secrets, set_up_desk, sign_up, with_server }
+import server/scenarios { Reply, kill, start }
+import /src/scenes {
+  Desk, anns_settings, masked, open_session, set_secrets, set_up_desk, sign_up, with_server,
+}
 
 with scenarios
 
@@ -50,5 +52,162 @@ test "a list can have 64 of the longest paths" {
     paths = List.filled_by(64, i => "/{i.zero_pad(2)}{"~0".repeat(1_022)}")
     expect set_secrets(ann, paths).status() == 204
     expect ann.get("/secrets").json_at("paths") == json.encode(paths)
+  })
+}
+
+const with_secrets =
+  `{"mail":{"imap":{"host":"old","password":"hunter2"},"signature":"Ann"},"vpn":{"keys":{"a":"K"}}}`
+
+// Ann keeps back /mail/imap/password and /vpn/keys, and lends these branches to Tess.
+fn desk_with_secrets(branches: List<Text> = ["/mail", "/vpn"]) -> Desk {
+  first = set_up_desk()
+  first.end_session(:ended_by_employee)
+  expect first.ann.put("/settings", with_secrets).status() == 204
+  expect set_secrets(first.ann, ["/mail/imap/password", "/vpn/keys"]).status() == 204
+  id = open_session(first.ann, first.ticket, "tess", branches).text_at("id")
+  Desk { ..first, session: "/sessions/{id}" }
+}
+
+fn approve(desk: Desk, branches: List<Text>) {
+  body = json.object().put("branches", branches).put("reason", "Why").finish()
+  number = desk.tess.post("{desk.session}/requests", body).int_at("number")
+  answer = desk.ann.post("{desk.session}/requests/{number}/answer", `{"approved":true}`)
+  expect answer.status() == 200
+}
+
+// Returns whether Tess's latest call was refused as outside the grant, and is on the receipt.
+fn is_refused(desk: Desk, reply: Reply) -> Bool {
+  receipt = desk.receipt()
+  reply.status() == 403
+    and reply.text_at("error") == "outside_grant"
+    and receipt.text_at("entries.{receipt.int_at("entries.size") - 1}.error") == "outside_grant"
+}
+
+test "a view shows a secret as one mask, whatever is approved" {
+  with_server(() => {
+    desk = desk_with_secrets()
+    shown = masked(
+      `{"mail":{"imap":{"host":"old","password":MASK},"signature":"Ann"},"vpn":{"keys":MASK}}`
+    )
+    for round in 0..2 {
+      expect desk.look("").json_at("value") == shown
+      expect desk.receipt().json_at("entries.{round * 5}.shown") == shown
+      for path in ["/mail/imap/password", "/vpn/keys/a", "/vpn/keys/zz"] {
+        expect is_refused(desk, desk.look(path))
+      }
+
+      expect is_refused(desk, desk.put("/vpn/keys/a", `"x"`))
+      approve(desk, ["/vpn/keys/a"])
+      kill()
+      start([])
+    }
+
+    expect desk.stored("") == with_secrets
+  })
+}
+
+test "a write above a secret leaves it, and anything but its mask there is refused" {
+  with_server(() => {
+    desk = desk_with_secrets()
+    expect desk.put("/mail/imap", masked(`{"host":"new","password":MASK}`)).status() == 200
+    expect desk.receipt().json_at("entries.0.changes")
+      == `[{"path":"/mail/imap/host","before":"old","after":"new"}]`
+    attempts = [
+      ("/mail/imap", `{"host":"x","password":"hunter2"}`),
+      ("/mail/imap", `"off"`),
+      ("/mail", `{"imap":null}`),
+      ("/mail/imap/password", `"n3w"`),
+      ("/mail/imap/password", "MASK"),
+      ("/vpn", `{"keys":{}}`),
+      ("/vpn", `{"keys":{"a":MASK}}`),
+    ]
+    for (path, body) in attempts { expect is_refused(desk, desk.put(path, masked(body))) }
+    for path in ["/vpn/keys", "/vpn/keys/a", "/vpn/keys/zz"] {
+      expect is_refused(desk, desk.delete(path))
+    }
+
+    number = desk.delete("/mail").int_at("entry")
+    expect desk.stored("/mail") == `{"imap":{"password":"hunter2"}}`
+    expect desk.undo(number).status() == 204
+    expect desk.stored("") == with_secrets.replace("old", "new")
+  })
+}
+
+test "a secret that isn't there can't be made, and doesn't hold its records" {
+  with_server(() => {
+    desk = desk_with_secrets()
+    expect desk.ann.delete("/settings/mail/imap/password").status() == 204
+    expect desk.ann.get("/secrets").body == `{"paths":["/mail/imap/password","/vpn/keys"]}`
+    expect desk.look("/mail/imap").json_at("value") == `{"host":"old"}`
+    expect is_refused(desk, desk.look("/mail/imap/password"))
+    expect is_refused(desk, desk.put("/mail/imap", `{"password":"mine"}`))
+    expect is_refused(desk, desk.put("/mail/imap", ` []`))
+    expect desk.put("/mail/imap", masked(`{"password":MASK}`)).status() == 200
+    if each(false, true) { expect desk.put("/mail/imap", `"off"`).status() == 200 }
+    expect desk.delete("/mail").status() == 200
+    expect desk.stored("") == `{"vpn":{"keys":{"a":"K"}}}`
+  })
+}
+
+test "a change to the list takes effect at once, and stops no undo" {
+  with_server(() => {
+    desk = desk_with_secrets()
+    _ = desk.put("/mail/signature", `"Ann Lee"`)
+    entries = desk.receipt().json_at("entries")
+    _ = set_secrets(desk.ann, ["/mail/imap/password", "/vpn/keys", "/mail/signature"])
+    expect desk.receipt().json_at("entries") == entries
+    expect desk.look("/mail").json_at("value")
+      == masked(`{"imap":{"host":"old","password":MASK},"signature":MASK}`)
+    expect desk.undo(1).status() == 204 and desk.stored("/mail/signature") == `"Ann"`
+
+    _ = set_secrets(desk.ann, [])
+    expect desk.look("/mail/imap/password").json_at("value") == `"hunter2"`
+    stale = desk.put("/mail/imap", masked(`{"host":"old","password":MASK}`))
+    expect stale.status() == 409 and stale.text_at("error") == "stale_mask"
+  })
+}
+
+test "a list on the way to a secret is hidden whole" {
+  with_server(() => {
+    desk = desk_with_secrets()
+    _ = desk.ann.put("/settings/mail/accounts", ` [{"password":"p"}]`)
+    _ = set_secrets(desk.ann, ["/mail/imap/password", "/vpn/keys", "/mail/accounts/0/password"])
+    shown = desk.look("/mail")
+    expect shown.json_at("value.accounts") == masked("MASK")
+    expect desk.put("/mail", shown.json_at("value")).status() == 200
+    for path in ["/mail/accounts", "/mail/accounts/1"] {
+      expect is_refused(desk, desk.look(path))
+      expect is_refused(desk, desk.delete(path))
+      for body in [`[]`, `{}`, `"x"`] { expect is_refused(desk, desk.put(path, body)) }
+    }
+
+    expect desk.put("/mail", `{}`).status() == 200
+    expect desk.stored("/mail") == `{"accounts":[{"password":"p"}],"imap":{"password":"hunter2"}}`
+  })
+}
+
+test "secrets don't count toward the limit on size" {
+  with_server(() => {
+    desk = desk_with_secrets()
+    large = "\"{"x".repeat(200_000)}\""
+    expect desk.ann.put("/settings/vpn/keys/b", large).status() == 204
+    expect desk.put("/vpn/a", large).status() == 200
+    expect desk.put("/vpn/b", large).status() == 413
+  })
+}
+
+// A record of 220 long names that no other round has. Four rounds fit in the limit on paths.
+fn long_names(round: Int) -> Text {
+  json.encode(Map.of(List.filled_by(220, i => i), i => ("{round}.{i}".pad_end(1_000, 'x'), 1)))
+}
+
+test "secrets don't count toward the limit on changed paths" {
+  with_server(() => {
+    desk = desk_with_secrets()
+    for round in 0..4 { expect desk.put("/vpn/a", long_names(round)).status() == 200 }
+    expect desk.put("/vpn/a", `{}`).status() == 200
+    expect desk.put("/vpn/b", long_names(4)).text_at("error") == "too_many_paths"
+    _ = set_secrets(desk.ann, ["/vpn/a"])
+    expect desk.put("/vpn/b", long_names(4)).status() == 200
   })
 }

@@ -5,7 +5,7 @@ import server/http { Request, Response, Rest, SignedIn }
 import server/verbs { Verbs }
 import /src/access
 import /src/documents
-import /src/grants { Grant }
+import /src/grants { Scope }
 import /src/pointers { Pointer }
 import /src/setting_tree { Document, Refusal }
 import /src/state { database }
@@ -31,7 +31,7 @@ pub fn add_routes(edit router: http.Router<Text>) {
 fn show(caller: SignedIn<Text>, request: Request, top: Pointer) -> Response {
   body = database.read(request, state => {
     settings = access.owner_for(caller).settings(state)
-    documents.render(top, settings.view(Grant.everything(), top))
+    documents.render(top, settings.view(Scope.everything(), top))
   })
 
   http.json(200, error.found(body))
@@ -54,7 +54,7 @@ fn save(caller: SignedIn<Text>, request: Request, top: Pointer, document: Docume
   database.write(request, caller, (state, tx) => {
     owner = access.owner_in(tx)
     var settings = owner.settings(state)
-    _ = settings.replace(Grant.everything(), top, document, by: none) catch Refusal(refusal) {
+    _ = settings.replace(Scope.everything(), top, document, by: none) catch Refusal(refusal) {
       fail inputs.error_for(refusal)
     }
 
