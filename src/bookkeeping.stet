@@ -31,7 +31,7 @@ spec fn is_what_happened(
       if documents.render(entry.path, nodes) returns text { shown == text }
     }
     :edited(changes) => now.keeps_what_is_outside(was, scope.grant)
-      and now.keeps_secrets(was, scope)
+      and now.keeps_secrets(was, scope, entry.path)
       and now.differs_just_by(was, changes, EditId { ..id, turn: entry.turn })
       and entry.turn > was.turn
     :refused(_) => true

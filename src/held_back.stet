@@ -3,10 +3,28 @@ part of setting_tree
 
 fn Node.is_list(self) -> Bool { self is :value(text) and text.starts_with("[") }
 
+// The bytes in a text, however it's escaped, or none if this is anything else.
+fn Node.text_size(self) -> Int? {
+  :value(text) = self else return none
+  json.try_decode<Text>(text)?.size
+}
+
 // A list is one value, so one that's on the way to a secret counts as the secret.
 pub fn is_secret(secrets: Secrets, path: Pointer, node: Node?) -> Bool {
   given = node else return false
   secrets.covers(path) or (given.is_list() and secrets.leads_through(path))
+}
+
+const max_reset_size = 4_096
+
+// Whether `node` is a text for a secret's own path, which is itself a granted branch.
+pub fn is_reset(scope: Scope, top: Pointer, node: Node?) -> Bool {
+  given = node else return false
+  scope.secrets.paths.has(top) and scope.grant.branches.has(top) and given.text_size() is not none
+}
+
+fn is_too_long_to_reset(node: Node?) -> Bool {
+  node is some(given) and given.text_size() is some(size) and size > max_reset_size
 }
 
 // Whether a stored secret begins at `path`.
@@ -32,8 +50,10 @@ fn HeldBack.hides(self, path: Pointer) -> Bool { @listed.covers(path) or @stored
 
 fn HeldBack.holds_secret(self, path: Pointer) -> Bool { @stored.leads_through(path) }
 
-fn HeldBack.is_replaced(self, scope: Scope, top: Pointer, path: Pointer) -> Bool {
-  is_within(path, top) and scope.grant.covers(path) and not @hides(path) and not @holds_secret(path)
+fn HeldBack.is_replaced(self, scope: Scope, top: Pointer, resets: Bool, path: Pointer) -> Bool {
+  is_within(path, top)
+    and scope.grant.covers(path)
+    and (resets or not (@hides(path) or @holds_secret(path)))
 }
 
 fn HeldBack.can_take(self, scope: Scope, path: Pointer, node: Node) -> Bool {
@@ -54,10 +74,17 @@ fn Settings.held_back(self, secrets: Secrets) -> HeldBack {
   HeldBack { listed: secrets, stored: Secrets { paths } }
 }
 
-// No secret is changed, removed or made.
-pub spec fn Settings.keeps_secrets(self, before: Settings, scope: Scope) -> Bool {
+// No secret is changed, removed or made, unless `top` is exactly a secret and a granted branch, and
+// now has a text of up to 4,096 bytes.
+pub spec fn Settings.keeps_secrets(self, before: Settings, scope: Scope, top: Pointer) -> Bool {
+  was_reset = scope.secrets.paths.has(top)
+    and scope.grant.branches.has(top)
+    and @node(top) is some(node)
+    and node.text_size() is some(size)
+    and size <= 4_096
   every path: Pointer {
     @node(path) == before.node(path)
+      or (was_reset and is_within(path, top))
       or not (is_secret(scope.secrets, path, before.node(path))
         or is_secret(scope.secrets, path, @node(path)))
   }

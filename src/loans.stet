@@ -9,7 +9,7 @@ import ./grants { Scope }
 import ./pointers { Pointer }
 import ./receipts { Action, Entry }
 import ./sessions { Session }
-import ./setting_tree { Document, EditId, Refusal, Settings }
+import ./setting_tree { Document, EditId, Node, Refusal, Settings, is_reset }
 import ./state { State }
 
 // Permission to do one thing, which will be the receipt's entry with this number.
@@ -92,7 +92,7 @@ pub fn Loan.replace(self, edit state: State, top: Pointer, wanted: Document) -> 
     :edited(changes) => {
       now = state.settings_for(@reader)
       now.keeps_what_is_outside(was, @session.grant)
-        and now.keeps_secrets(was, within)
+        and now.keeps_secrets(was, within, top)
         and now.has_what_was_asked(was, within, top, wanted)
         and now.differs_just_by(was, changes, @next_edit(was))
     }
@@ -103,14 +103,16 @@ pub fn Loan.replace(self, edit state: State, top: Pointer, wanted: Document) -> 
   }
 
   var settings = state.settings_for(@reader)
-  by = @next_edit(settings)
-  changes = settings.replace(@scope(state), top, wanted, by) catch Refusal(refusal) {
+  (scope, by) = (@scope(state), @next_edit(settings))
+  changes = settings.replace(scope, top, wanted, by) catch Refusal(refusal) {
     @record(edit state, Entry(@now, top, :refused(refusal)))
     return :refused(refusal)
   }
 
   state.save_settings(@reader, settings)
-  @record(edit state, Entry(@now, top, :edited(changes), by.turn))
+  sent = wanted.nodes.get(top)
+  reset_to: Node? = if is_reset(scope, top, sent) { sent } else { none }
+  @record(edit state, Entry(@now, top, :edited(changes), by.turn), reset_to)
   :edited(changes)
 }
 
@@ -131,8 +133,8 @@ spec fn Loan.is_on_receipt(self, state: State, path: Pointer, action: Action) ->
     and identical(entry.action, action)
 }
 
-fn Loan.record(self, edit state: State, take entry: Entry) {
-  size = entry.size()
+fn Loan.record(self, edit state: State, take entry: Entry, reset_to: Node? = none) {
+  size = entry.size(reset_to)
   state.receipts.insert((@id, @number), Private(@reader.owner, entry))
   if not state.sessions.update(@id, session => session.receipt_size += size) {
     panic("sessions are never removed")

@@ -84,6 +84,30 @@ test "nobody else can tell what's outside the grant" {
   })
 }
 
+test "a technician can't tell what a secret holds, even by resetting it" {
+  set_time_limit(5m)
+  two_worlds.run(with_server, worlds => {
+    desk = set_up_desk()
+    _ = scenes.set_secrets(desk.ann, ["/vpn/key"])
+    _ = worlds.secretly_either(
+      owner: desk.ann,
+      outsiders: [desk.tess],
+      () => desk.ann.put("/settings/vpn/key", `{"a":"K","b":[1]}`),
+      () => desk.ann.put("/settings/vpn/key", `"guess"`),
+    )
+
+    _ = desk.tess.post("{desk.session}/requests", `{"branches":["/vpn/key"],"reason":"Why"}`)
+    _ = desk.ann.post("{desk.session}/requests/1/answer", `{"approved":true}`)
+    for path in ["/vpn/key/a", "/vpn", "/vpn/key"] {
+      _ = desk.look(path)
+      _ = desk.delete(path)
+      for guess in [`{"key":"guess"}`, `{"$masked":true}`, `"guess"`] { _ = desk.put(path, guess) }
+    }
+
+    _ = desk.look("")
+  })
+}
+
 // With `only: []` there are no faults, and just the order of the server's tasks changes.
 test "an undo that races with a change never erases it" {
   with_server(() => {
@@ -95,6 +119,24 @@ test "an undo that races with a change never erases it" {
 
     expect statuses is [204, 409, 204] | [409, 204, 204] | [409, 409, 204]
     expect desk.stored("/vpn/port") == "3"
+  })
+}
+
+test "a view or an edit that races with marking a secret comes wholly before or after it" {
+  with_server(() => {
+    desk = set_up_desk()
+    replies = simulate(only: [], () => tasks.map_index(3, i => {
+      if i == 0 { return desk.put("/vpn/host", `"new"`) }
+      if i == 1 { return desk.look("/vpn/host") }
+      expect scenes.set_secrets(desk.ann, ["/vpn/host"]).status() == 204
+      desk.look("/vpn/host")
+    }))
+
+    statuses = replies.map(reply => reply.status())
+    expect statuses is [200 | 403, 200 | 403, 403]
+    expect desk.stored("/vpn/host") == if statuses[0] == 200 { `"new"` } else { `"old"` }
+    kinds = List.filled_by(3, i => desk.receipt().text_at("entries.{i}.kind"))
+    expect kinds.map(kind => kind == "refused") == statuses.sorted().map(status => status == 403)
   })
 }
 

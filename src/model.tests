@@ -84,9 +84,14 @@ fn Terms.allow(self, top: [Name]) -> Bool {
   (is_granted(@branches, top) or is_on_the_way(@branches, top)) and not is_granted(@hidden, top)
 }
 
+fn Terms.is_reset(self, top: Place, wanted: Shape) -> Bool {
+  wanted is :two and @secrets.has(top) and @hidden.has(top) and @branches.has(top)
+}
+
 // What `current` becomes when `wanted` is written at `top`, or none if that's refused.
 fn written(current: Shape, here: [Name], top: [Name], wanted: Shape, terms: Terms) -> Shape? {
   (is_above, branches) = (here.size < top.size, terms.branches)
+  if here == top and terms.is_reset(copy top, wanted) { return wanted }
   if is_granted(terms.hidden, here) {
     return if wanted is :absent { current } else { none }
   }
@@ -259,7 +264,8 @@ fn World.write(edit self, branches: [Place], top: Place, wanted: Shape, is_edit:
 
   (before, terms) = (@shape(), @terms(branches, is_edit))
   expect @settings.is_open_to(terms.scope(), pointer(top)) == terms.allow(top)
-  expected: Shape? = if terms.allow(top) { written(before, [], top, wanted, terms) } else { none }
+  is_let_in = terms.allow(top) or terms.is_reset(top, wanted)
+  expected: Shape? = if is_let_in { written(before, [], top, wanted, terms) } else { none }
   document = document_for(top, wanted)
   by: EditId? = if is_edit { edit_id(@history.size) } else { none }
   changes = @settings.replace(terms.scope(), pointer(top), document, by) catch _ {

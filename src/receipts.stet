@@ -1,7 +1,7 @@
 // The entries on a session's receipt. There's one for each thing that the technician did.
 import server/store
-import ./pointers { Pointer }
-import ./setting_tree { Changes, Refusal, is_from_a_tree, size_of }
+import ./pointers { Pointer, is_within }
+import ./setting_tree { Changes, Node, Refusal, is_from_a_tree, size_of }
 
 pub type Action =
   | read(Text?)  // The JSON that they were sent, or none if nothing was there.
@@ -28,13 +28,20 @@ pub fn Entry.new(at: Moment, take path: Pointer, take action: Action, turn: Int 
 // Once a receipt's entries add up to this, its session can do no more.
 pub const max_size = 8 << 20
 
-// Roughly the bytes that the entry takes to store.
-pub fn Entry.size(self) -> Int {
+// Roughly the bytes that the entry takes to store. A reset counts by the text that it was
+// `reset_to`, which is kept again when the next one replaces it. If what the secret held counted, a
+// technician could learn its size, or test a guess, by seeing when the receipt filled.
+pub fn Entry.size(self, reset_to: Node?) -> Int {
   action_size = match @action {
     :read(shown) => shown?.size else 0
-    :edited(changes) => changes
-      .map((path, change) => size_of(path, change.before) + size_of(path, change.after))
-      .sum()
+    :edited(changes) => {
+      sizes = changes.map((path, change) => {
+        if reset_to is not none and is_within(path, @path) { return 0 }
+        size_of(path, change.before) + size_of(path, change.after)
+      })
+
+      sizes.sum() + 2 * size_of(@path, reset_to)
+    }
     :refused(_) => 0
   }
 

@@ -2,6 +2,7 @@
 // change can be worked out, checked and recorded one path at a time.
 part gone, held_back, kept, undo, proofs/hiding, proofs/sizing, proofs/undoing
 
+import json
 import server/store
 import ./grants { Grant, Scope }
 import ./pointers { Pointer, is_within }
@@ -216,7 +217,7 @@ pub spec fn Settings.has_what_was_asked(
   wanted: Document,
 ) -> Bool {
   every path: Pointer {
-    if before.is_replaced(scope, top, path) { @node(path) == wanted.nodes.get(path) }
+    if before.is_replaced(scope, top, wanted, path) { @node(path) == wanted.nodes.get(path) }
   }
 }
 
@@ -241,8 +242,8 @@ pub spec fn Settings.differs_just_by(
 }
 
 // Makes the granted part of the branch at `top` hold just what's `wanted`, and returns what
-// changed. An empty document removes that part. Secrets stay, with the records that hold them. `by`
-// is none for the employee's own changes.
+// changed. An empty document removes that part. Secrets stay, with the records that hold them,
+// unless the write is a reset. `by` is none for the employee's own changes.
 pub fn Settings.replace(
   edit self,
   scope: Scope,
@@ -252,7 +253,7 @@ pub fn Settings.replace(
 ) -> Changes {
   claim if fails { identical(self, old self) }
 
-  claim @keeps_what_is_outside(old self, scope.grant) and @keeps_secrets(old self, scope)
+  claim @keeps_what_is_outside(old self, scope.grant) and @keeps_secrets(old self, scope, top)
   claim if succeeds { @has_what_was_asked(old self, scope, top, wanted) }
   claim if succeeds {
     @differs_just_by(old self, result, by) and is_from_a_tree(result)
@@ -324,11 +325,17 @@ pub fn Settings.replace(
 }
 
 // Whether a write at `top` may overwrite or remove what's at `path`.
-spec fn Settings.is_replaced(self, scope: Scope, top: Pointer, path: Pointer) -> Bool {
+spec fn Settings.is_replaced(
+  self,
+  scope: Scope,
+  top: Pointer,
+  wanted: Document,
+  path: Pointer,
+) -> Bool {
   is_within(path, top)
     and scope.grant.covers(path)
-    and not @hides(scope.secrets, path)
-    and not @holds_secret(scope.secrets, path)
+    and (is_reset(scope, top, wanted.nodes.get(top))
+      or not (@hides(scope.secrets, path) or @holds_secret(scope.secrets, path)))
 }
 
 spec fn Settings.can_take(self, scope: Scope, path: Pointer, node: Node) -> Bool {
@@ -337,18 +344,23 @@ spec fn Settings.can_take(self, scope: Scope, path: Pointer, node: Node) -> Bool
     and (node is :record or not @holds_secret(scope.secrets, path))
 }
 
-// Why a write is refused, whatever its size.
+// Why a write is refused, whatever room the grant has.
 pub spec fn Settings.objection(self, scope: Scope, top: Pointer, wanted: Document) -> Refusal? {
+  resets = is_reset(scope, top, wanted.nodes.get(top))
   is_outside = not scope.grant.reaches(top)
-    or @hides(scope.secrets, top)
-    or any path, node in wanted.nodes { not @can_take(scope, path, node) }
+    or (@hides(scope.secrets, top) and not resets)
+    or any path, node in wanted.nodes {
+      not (@can_take(scope, path, node) or (resets and path == top))
+    }
+
   if is_outside { return :outside_grant }
+  if resets and is_too_long_to_reset(wanted.nodes.get(top)) { return :too_large }
 
   is_stale = any path in wanted.masked { @is_unmasked(scope, path) }
   if is_stale { return :stale_mask }
 
   is_in_the_way = any path, node in wanted.nodes {
-    @node(path) is some(stored) and stored != node and not @is_replaced(scope, top, path)
+    @node(path) is some(stored) and stored != node and not @is_replaced(scope, top, wanted, path)
   }
 
   if is_in_the_way { :value_in_the_way } else { none }
@@ -369,7 +381,10 @@ spec fn Settings.change_at(
   path: Pointer,
 ) -> Change? {
   after = wanted.nodes.get(path)
-  if after == @node(path) or (after is none and not @is_replaced(scope, top, path)) { return none }
+  if after == @node(path) or (after is none and not @is_replaced(scope, top, wanted, path)) {
+    return none
+  }
+
   Change { before: @node(path), after, stamp_before: @stamp(path) }
 }
 
@@ -384,10 +399,14 @@ fn Settings.plan(self, scope: Scope, top: Pointer, wanted: Document) -> Changes 
   // This comes before any comparison with what's stored, so that a right guess at a hidden value is
   // refused just as a wrong one is.
   (grant, held) = (scope.grant, @held_back(scope.secrets))
+  resets = is_reset(scope, top, wanted.nodes.get(top))
   is_inside = grant.reaches(top)
-    and not held.hides(top)
-    and wanted.nodes.all((path, node) => held.can_take(scope, path, node))
+    and (resets or not held.hides(top))
+    and wanted.nodes.all(
+      (path, node) => held.can_take(scope, path, node) or (resets and path == top)
+    )
   if not is_inside { fail Refusal.outside_grant }
+  if resets and is_too_long_to_reset(wanted.nodes.get(top)) { fail Refusal.too_large }
 
   // A mask over what the writer can now see is from an older view, and would erase what it hid.
   for path in wanted.masked {
@@ -412,12 +431,12 @@ fn Settings.plan(self, scope: Scope, top: Pointer, wanted: Document) -> Changes 
       _rest.has(other)
         or @node(other) is none
         or @node(other) == given
-        or @is_replaced(scope, top, other)
+        or @is_replaced(scope, top, wanted, other)
     }
 
     before = @node(path)
     if before == node { continue }
-    if before is not none and not held.is_replaced(scope, top, path) {
+    if before is not none and not held.is_replaced(scope, top, resets, path) {
       fail Refusal.value_in_the_way
     }
 
@@ -434,7 +453,7 @@ fn Settings.plan(self, scope: Scope, top: Pointer, wanted: Document) -> Changes 
         }
     }
 
-    if held.is_replaced(scope, top, path) and not wanted.nodes.has(path) {
+    if held.is_replaced(scope, top, resets, path) and not wanted.nodes.has(path) {
       changes[path] = Change { before: node, after: none, stamp_before: @stamp(path) }
     }
   }
@@ -449,9 +468,13 @@ spec fn size_seen(scope: Scope, nodes: SpecMap<Pointer, Node>) -> Int {
 }
 
 // How much some changes add to that.
-spec fn size_added(changes: SpecMap<Pointer, Change>) -> Int {
-  changes.entry_list()
-    .sum(it => exact_size(it.key, it.value.after) - exact_size(it.key, it.value.before))
+spec fn size_added(scope: Scope, changes: SpecMap<Pointer, Change>) -> Int {
+  changes.entry_list().sum(it => size_added_at(scope, it.key, it.value))
+}
+
+spec fn size_added_at(scope: Scope, path: Pointer, change: Change) -> Int {
+  if scope.secrets.covers(path) { return 0 }
+  exact_size(path, change.after) - exact_size(path, change.before)
 }
 
 // What the stamps within a grant count toward `max_stamps_size`, and how much some changes add.
@@ -464,16 +487,20 @@ spec fn Settings.stamp_size(self, scope: Scope, path: Pointer) -> Int {
   if is_counted { exact_size(path, :record) } else { 0 }
 }
 
-spec fn stamps_added(changes: SpecMap<Pointer, Change>) -> Int {
-  changes.entry_list()
-    .sum(it => if it.value.stamp_before is none { exact_size(it.key, :record) } else { 0 })
+spec fn stamps_added(scope: Scope, changes: SpecMap<Pointer, Change>) -> Int {
+  changes.entry_list().sum(it => stamp_added_at(scope, it.key, it.value))
+}
+
+spec fn stamp_added_at(scope: Scope, path: Pointer, change: Change) -> Int {
+  is_counted = change.stamp_before is none and not scope.secrets.covers(path)
+  if is_counted { exact_size(path, :record) } else { 0 }
 }
 
 // What's hidden doesn't count. Otherwise a technician could learn the size of what's hidden, by
 // padding a value until it was refused.
 fn Settings.has_room_for(self, scope: Scope, changes: Changes) -> Bool {
   spec used = size_seen(scope, SpecMap.of(@nodes))
-  spec added = size_added(SpecMap.of(changes))
+  spec added = size_added(scope, SpecMap.of(changes))
   claim result == (added <= 0 or used + added <= 256 * 1_024)
 
   var size = 0, growth = 0
@@ -484,8 +511,9 @@ fn Settings.has_room_for(self, scope: Scope, changes: Changes) -> Bool {
   }
 
   for path, change in changes {
-    invariant growth + size_added(_rest) == added
+    invariant growth + size_added(scope, _rest) == added
 
+    if scope.secrets.covers(path) { continue }
     growth += size_of(path, change.after) - size_of(path, change.before)
   }
 
@@ -494,7 +522,7 @@ fn Settings.has_room_for(self, scope: Scope, changes: Changes) -> Bool {
 
 fn Settings.has_room_to_stamp(self, scope: Scope, changes: Changes) -> Bool {
   spec used = @stamps_within(scope, SpecMap.of(@stamps))
-  spec added = stamps_added(SpecMap.of(changes))
+  spec added = stamps_added(scope, SpecMap.of(changes))
   claim result == (added == 0 or used + added <= 1_024 * 1_024)
 
   held = @held_back(scope.secrets)
@@ -506,8 +534,9 @@ fn Settings.has_room_to_stamp(self, scope: Scope, changes: Changes) -> Bool {
   }
 
   for path, change in changes {
-    invariant growth + stamps_added(_rest) == added
+    invariant growth + stamps_added(scope, _rest) == added
 
+    if scope.secrets.covers(path) { continue }
     if change.stamp_before is none { growth += size_of(path, :record) }
   }
 

@@ -21,8 +21,21 @@ pub proof fn a_view_tells_nothing_hidden(a: Settings, b: Settings, scope: Scope,
 
 type Outcome = accepted(Changes) | refused(Refusal)
 
-// A write gets the same answer from both, and leaves them looking alike. So no series of writes
-// and views tells them apart either.
+// Both are refused for the same reason, or both make the same changes outside the secrets.
+spec fn are_alike(a: Outcome, b: Outcome, secrets: Secrets) -> Bool {
+  match (a, b) {
+    (:accepted(in_a), :accepted(in_b)) => agree_outside(in_a, in_b, secrets)
+    (:refused(for_a), :refused(for_b)) => for_a == for_b
+    else => false
+  }
+}
+
+spec fn agree_outside(a: Changes, b: Changes, secrets: Secrets) -> Bool {
+  every path: Pointer { secrets.covers(path) or a.get(path) == b.get(path) }
+}
+
+// A write, even a reset, gets the same answer from both, and leaves them looking alike. So no
+// series of writes and views tells them apart either.
 pub fn a_write_tells_nothing_hidden(a: Settings, b: Settings, write: Write) -> ProofOnly<Bool>
     fails nothing {
   proved require look_alike(a, b, write.scope)
@@ -39,9 +52,11 @@ pub fn a_write_tells_nothing_hidden(a: Settings, b: Settings, write: Write) -> P
 
   var after_a = copy a, after_b = copy b
   outcomes = (attempt(edit after_a, write), attempt(edit after_b, write))
-  prove outcomes.0 == outcomes.1
+  prove are_alike(outcomes.0, outcomes.1, scope.secrets)
   prove look_alike(after_a, after_b, scope)
-  proof_only(outcomes.0 == outcomes.1 and look_alike(after_a, after_b, scope))
+  proof_only(
+    are_alike(outcomes.0, outcomes.1, scope.secrets) and look_alike(after_a, after_b, scope)
+  )
 }
 
 fn plan_or_none(settings: Settings, write: Write) -> Changes? {
@@ -57,11 +72,11 @@ fn attempt(edit settings: Settings, write: Write) -> Outcome {
 }
 
 proof fn same_room(a: Settings, b: Settings, scope: Scope, in_a: Changes, in_b: Changes) {
-  require look_alike(a, b, scope), in_a == in_b
+  require look_alike(a, b, scope), agree_outside(in_a, in_b, scope.secrets)
   claim size_seen(scope, SpecMap.of(a.nodes)) == size_seen(scope, SpecMap.of(b.nodes))
   claim a.stamps_within(scope, SpecMap.of(a.stamps)) == b.stamps_within(scope, SpecMap.of(b.stamps))
-  claim size_added(SpecMap.of(in_a)) == size_added(SpecMap.of(in_b))
-  claim stamps_added(SpecMap.of(in_a)) == stamps_added(SpecMap.of(in_b))
+  claim size_added(scope, SpecMap.of(in_a)) == size_added(scope, SpecMap.of(in_b))
+  claim stamps_added(scope, SpecMap.of(in_a)) == stamps_added(scope, SpecMap.of(in_b))
 
   same_sum(SpecMap.of(a.nodes), SpecMap.of(b.nodes), it => if is_allowed(scope, it.key, it.value) {
     exact_size(it.key, it.value)
@@ -71,16 +86,8 @@ proof fn same_room(a: Settings, b: Settings, scope: Scope, in_a: Changes, in_b: 
 
   same_sum(SpecMap.of(a.stamps), SpecMap.of(b.stamps), it => a.stamp_size(scope, it.key))
 
-  same_sum(
-    SpecMap.of(in_a),
-    SpecMap.of(in_b),
-    it => exact_size(it.key, it.value.after) - exact_size(it.key, it.value.before),
-  )
-  same_sum(SpecMap.of(in_a), SpecMap.of(in_b), it => if it.value.stamp_before is none {
-    exact_size(it.key, :record)
-  } else {
-    0
-  })
+  same_sum(SpecMap.of(in_a), SpecMap.of(in_b), it => size_added_at(scope, it.key, it.value))
+  same_sum(SpecMap.of(in_a), SpecMap.of(in_b), it => stamp_added_at(scope, it.key, it.value))
 }
 
 // Two maps have the same sum if each path adds the same to both, in whatever order they're kept.

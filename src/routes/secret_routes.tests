@@ -211,3 +211,92 @@ test "secrets don't count toward the limit on changed paths" {
     expect desk.put("/vpn/b", long_names(4)).status() == 200
   })
 }
+
+test "a secret can be reset to a text where its exact path is lent, and that can be undone" {
+  with_server(() => {
+    exact: List<Text> = ["/mail/imap/password", "/vpn/keys"]
+    is_requested = each(false, true)
+    desk = if is_requested { desk_with_secrets() } else { desk_with_secrets(exact) }
+    if is_requested { approve(desk, exact) }
+    for i, path in exact {
+      expect desk.put(path, `"n3w"`).body == "\{\"entry\":{i + 1}}"
+    }
+
+    expect desk.receipt().json_at("entries.0.changes")
+      == `[{"path":"/mail/imap/password","before":"hunter2","after":"n3w"}]`
+    expect desk.stored("/vpn") == `{"keys":"n3w"}`
+
+    path = exact[0]
+    expect is_refused(desk, desk.look(path))
+    expect is_refused(desk, desk.delete(path))
+    expect is_refused(desk, desk.put("/mail/imap", `{"password":"x"}`))
+    expect is_refused(desk, desk.put("/vpn/keys/a", `"x"`))
+    for body in ["7", "null", "true", `["x"]`, `{}`, `{"a":"x"}`, "MASK"] {
+      expect is_refused(desk, desk.put(path, masked(body)))
+    }
+
+    too_long = desk.put(path, json.quote("x".repeat(4_097)))
+    expect too_long.status() == 413 and too_long.text_at("error") == "too_large"
+    expect desk.receipt().text_at("entries.13.error") == "too_large"
+
+    expect desk.undo(1).status() == 204 and desk.undo(2).status() == 204
+    expect desk.stored("") == with_secrets
+  })
+}
+
+test "a reset's text is measured in bytes, however it's escaped" {
+  with_server(() => {
+    desk = desk_with_secrets(["/vpn/keys"])
+    (piece, most) = each(("x", 4_096), ("é", 2_048), (`\u0001`, 4_096), (`\"`, 4_096))
+    expect desk.put("/vpn/keys", "\"{piece.repeat(most)}\"").status() == 200
+    expect desk.put("/vpn/keys", "\"{piece.repeat(most)}x\"").status() == 413
+    expect desk.put("/vpn/keys", `""`).status() == 200
+    expect is_refused(desk, desk.put("/mail/imap/password", "\"{piece.repeat(most)}x\""))
+  })
+}
+
+test "a reset makes the way to its secret, but never over a value or a list" {
+  with_server(() => {
+    desk = desk_with_secrets(["/mail", "/mail/imap", "/mail/imap/password"])
+    _ = desk.ann.put("/settings/mail/imap", `["hunter2"]`)
+    for path in ["/mail/imap", "/mail/imap/password"] {
+      expect is_refused(desk, desk.put(path, `"n3w"`))
+    }
+
+    _ = desk.ann.put("/settings/mail/imap", `"off"`)
+    expect desk.put("/mail/imap/password", `"n3w"`).text_at("error") == "value_in_the_way"
+    _ = desk.ann.delete("/settings/mail")
+    expect desk.put("/mail/imap/password", `"n3w"`).status() == 200
+    expect desk.stored("/mail") == `{"imap":{"password":"n3w"}}`
+  })
+}
+
+test "a reset works at both of the grant's limits" {
+  with_server(() => {
+    desk = desk_with_secrets(["/vpn", "/vpn/keys"])
+    for round in 0..4 { expect desk.put("/vpn/a", long_names(round)).status() == 200 }
+    _ = desk.ann.put("/settings/vpn/keys", `{"a":1}`)
+    expect desk.put("/vpn/b", json.quote("x".repeat(28_000))).status() == 200
+    expect desk.put("/vpn/c", json.quote("x".repeat(4_096))).status() == 413
+    expect desk.put("/vpn/keys", json.quote("x".repeat(4_096))).status() == 200
+
+    for name in ["a", "b"] { _ = desk.ann.delete("/settings/vpn/{name}") }
+    expect desk.put("/vpn/a", long_names(4)).status() == 200
+    expect desk.put("/vpn/a", `{}`).status() == 200
+    expect desk.ann.put("/settings/vpn/keys", long_names(5)).status() == 204
+    expect desk.put("/vpn/keys", `"n3w"`).status() == 200
+  })
+}
+
+test "when the receipt fills says nothing of what a reset replaced" {
+  with_server(() => {
+    desk = desk_with_secrets(["/mail", "/vpn/keys"])
+    guess = json.quote("g".repeat(4_000))
+    held = each(copy guess, "1", json.quote("x".repeat(10_000)))
+    expect desk.ann.put("/settings/vpn/keys", held).status() == 204
+    expect desk.ann.put("/settings/mail/a", json.quote("x".repeat(245_000))).status() == 204
+    for _ in 0..34 { expect desk.look("/mail/a").status() == 200 }
+    for _ in 0..6 { expect desk.put("/vpn/keys", guess).status() == 200 }
+    expect desk.put("/vpn/keys", guess).text_at("error") == "receipt_full"
+  })
+}
