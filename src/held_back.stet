@@ -89,3 +89,22 @@ pub spec fn Settings.keeps_secrets(self, before: Settings, scope: Scope, top: Po
         or is_secret(scope.secrets, path, @node(path)))
   }
 }
+
+// Returns whether each secret is as it was `before`, or has been reset. It's a second opinion on
+// `replace`, for the store's rules.
+pub fn Settings.leaves_secrets(self, before: Settings, scope: Scope) -> Bool {
+  reset = Secrets {
+    paths: scope.secrets.paths.filter(path => {
+      is_reset(scope, path, @node(path)) and not is_too_long_to_reset(@node(path))
+    }),
+  }
+
+  @has_secrets_of(before, scope.secrets, reset)
+    and before.has_secrets_of(self, scope.secrets, reset)
+}
+
+fn Settings.has_secrets_of(self, other: Settings, secrets: Secrets, except_for: Secrets) -> Bool {
+  other.nodes.all((path, node) => {
+    not is_secret(secrets, path, node) or except_for.covers(path) or @node(path) == node
+  })
+}

@@ -98,6 +98,10 @@ pub State is saved_state.Stored {
           and session.is_live(tx.now)
           and receipts.count_under(id) > before.receipts.count_under(id)
           and now.differs_only_within(was, session.grant)
+          and now.leaves_secrets(was, Scope {
+            grant: session.grant,
+            secrets: before.secrets_for(reader),
+          })
       })
     })
 

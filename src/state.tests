@@ -178,9 +178,9 @@ test "only a live session's technician adds to its receipt, and nobody takes fro
 }
 
 // Gives Ann settings that hold just this one value.
-fn set_value(edit state: State, name: Str) {
+fn set_value(edit state: State, name: Str, value: Str = "1") {
   var settings = Settings.empty(), wanted = Document.empty()
-  wanted.add([copy name], :value("1"))
+  wanted.add([copy name], :value(value))
   _ = settings.replace(Scope.everything(), [], wanted, by: none) catch _ { panic("it's small") }
   state.settings.put("ann", Private("ann", settings))
 }
@@ -223,4 +223,31 @@ test "only the employee changes their list of secrets" {
   var before = starting_state()
   mark_secret(edit before, ["vpn"])
   expect not is_allowed_from(before, "tess", state => state.secrets.remove("ann"))
+}
+
+// Whether Tess, who has /vpn, may take it from one value to another. None is no value.
+fn may_change_vpn(take secret: Pointer, was: Str?, now: Str?) -> Bool {
+  var before = starting_state()
+  mark_secret(edit before, secret)
+  if was is some(value) { set_value(edit before, "vpn", value) }
+  is_allowed_from(before, "tess", state => {
+    if now is some(value) {
+      set_value(edit state, "vpn", value)
+    } else {
+      state.settings.remove("ann")
+    }
+
+    add_entry(edit state, 1)
+  })
+}
+
+test "others change a secret only by a reset" {
+  expect may_change_vpn(["vpn"], "1", `"new"`)
+  expect may_change_vpn(["vpn", "key"], "1", "2")
+  expect not may_change_vpn(["vpn"], "1", "2")
+  expect not may_change_vpn(["vpn"], "1", none)
+  expect not may_change_vpn(["vpn"], none, "1")
+  expect not may_change_vpn(["vpn"], "1", "\"{"x".repeat(4_097)}\"")
+  expect not may_change_vpn(["vpn", "key"], "[]", `"new"`)
+  expect not may_change_vpn(["vpn", "key"], "1", "[]")
 }

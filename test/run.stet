@@ -61,12 +61,39 @@ fn try_bringing_back(ann: web.Client, root: web.Client, records: Str) {
   }
 }
 
+// The longest list of the deepest secrets, each of which is a record, is kept back and reset.
+fn try_secrets(ann: web.Client, root: web.Client) {
+  way = "/d".repeat(30)
+  secrets = List.filled_by(64, i => "{way}/{i}")
+  _ = call(ann, "PUT", "/secrets", json.object().put("paths", secrets).finish(), 204)
+  deepest = `{"d":`.repeat(30) + record(0, 64).replace(":1", ":" + record(0, 9)) + "}".repeat(30)
+  _ = call(ann, "PUT", "/settings", deepest, 204)
+  original = call(ann, "GET", "/settings", "", 200).json()
+
+  session = open_session(ann, root, ["/d", secrets[63]])
+  shown = call(root, "POST", "{session}/view", `{}`, 200).at("value").json()
+  if shown.count("$masked") != 64 or shown.contains(":1") { panic("a secret was shown") }
+
+  filled = `{"d":`.repeat(29) + record(64, 680) + "}".repeat(29)
+  _ = call(root, "PUT", "{session}/settings/d", filled, 200)
+  _ = call(root, "DELETE", "{session}/settings/d", "", 200)
+  if call(ann, "GET", "/settings", "", 200).json() != original { panic("a secret was changed") }
+
+  reset: Url = "{session}/settings/d/d/d/d/d/d/d/d/d/d/d/d/d/d/d/d/d/d/d/d/d/d/d/d/d/d/d/d/d/d/63"
+  _ = call(root, "PUT", reset, json.quote("x".repeat(4_096)), 200)
+  _ = call(ann, "POST", "{session}/receipt/4/undo", "", 204)
+  if call(ann, "GET", "/settings", "", 200).json() != original { panic("the undo left a trace") }
+}
+
 fn main() {
   var server = start()
   (ann, root) = (sign_in("/join", "ann"), sign_in("/login", "root"))
   _ = call(ann, "PUT", "/settings/w", wide_record(0), 204)
   original = call(ann, "GET", "/settings", "", 200).json()
 
+  // A full list of secrets has to be searched for every path.
+  secrets = List.filled_by(64, i => "/w/secret{i}")
+  _ = call(ann, "PUT", "/secrets", json.object().put("paths", secrets).finish(), 204)
   session = open_session(ann, root, branches(0))
 
   // The branch that matters comes last, where it takes longest to find.
@@ -123,5 +150,6 @@ fn main() {
   try_kept(ann, root, opening + `{}` + closing, opening + record(0, 680) + closing)
   try_bringing_back(ann, root, record(0, 1_400))
   try_bringing_back(ann, root, `{"d":`.repeat(29) + record(0, 220) + "}".repeat(29))
+  try_secrets(ann, root)
   if exec.stop(server, :term, 10s) is not :exited(0) { panic("the server didn't stop cleanly") }
 }
