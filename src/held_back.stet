@@ -3,6 +3,8 @@ part of setting_tree
 
 fn Node.is_list(self) -> Bool { self is :value(text) and text.starts_with("[") }
 
+fn Node.is_text(self) -> Bool { self is :value(text) and text.starts_with("\"") }
+
 // The bytes in a text, however it's escaped, or none if this is anything else.
 fn Node.text_size(self) -> Int? {
   :value(text) = self else return none
@@ -18,28 +20,38 @@ pub fn is_secret(secrets: Secrets, path: Pointer, node: Node?) -> Bool {
 const max_reset_size = 4_096
 
 // Whether `node` is a text for a secret's own path, which is itself a granted branch.
-pub fn is_reset(scope: Scope, top: Pointer, node: Node?) -> Bool {
+fn is_reset(scope: Scope, top: Pointer, node: Node?) -> Bool {
   given = node else return false
-  scope.secrets.paths.has(top) and scope.grant.branches.has(top) and given.text_size() is not none
+  scope.secrets.paths.has(top) and scope.grant.branches.has(top) and given.is_text()
 }
 
-fn is_too_long_to_reset(node: Node?) -> Bool {
-  node is some(given) and given.text_size() is some(size) and size > max_reset_size
+// The text that a write at `top` resets a secret to, or none if it isn't a reset.
+pub fn Document.reset_to(self, scope: Scope, top: Pointer) -> Node? {
+  if is_reset(scope, top, @nodes.get(top)) { @nodes.get(top) } else { none }
 }
 
-// Whether a stored secret begins at `path`.
-fn Settings.has_secret_at(self, secrets: Secrets, path: Pointer) -> Bool {
-  secrets.leads_through(path) and is_secret(secrets, path, @node(path))
+fn fits_a_reset(node: Node?) -> Bool {
+  node is some(given) and given.text_size() is some(size) and size <= max_reset_size
+}
+
+fn begins_secret(secrets: Secrets, path: Pointer, node: Node?) -> Bool {
+  is_secret(secrets, path, node) and not secrets.covers(pointers.parent(path))
+}
+
+spec fn Settings.has_secret_at(self, secrets: Secrets, path: Pointer) -> Bool {
+  begins_secret(secrets, path, @node(path))
 }
 
 // Whether `path` is at or inside a secret, or a list that counts as one.
 pub spec fn Settings.hides(self, secrets: Secrets, path: Pointer) -> Bool {
+  opaque
   secrets.covers(path)
     or any top, _ in @nodes { @has_secret_at(secrets, top) and is_within(path, top) }
 }
 
 // Whether a secret is stored at `path`, or somewhere below it.
 spec fn Settings.holds_secret(self, secrets: Secrets, path: Pointer) -> Bool {
+  opaque
   any top, _ in @nodes { @has_secret_at(secrets, top) and is_within(top, path) }
 }
 
@@ -67,21 +79,21 @@ fn Settings.held_back(self, secrets: Secrets) -> HeldBack {
   claim every path: Pointer { result.holds_secret(path) == @holds_secret(secrets, path) }
 
   var paths = List<Pointer>()
-  for path, _ in @nodes {
-    if @has_secret_at(secrets, path) { paths.push(path) }
+  for path, node in @nodes {
+    if begins_secret(secrets, path, node) { paths.push(path) }
   }
 
   HeldBack { listed: secrets, stored: Secrets { paths } }
 }
 
 // No secret is changed, removed or made, unless `top` is exactly a secret and a granted branch, and
-// now has a text of up to 4,096 bytes.
+// now has a text.
 pub spec fn Settings.keeps_secrets(self, before: Settings, scope: Scope, top: Pointer) -> Bool {
+  opaque
   was_reset = scope.secrets.paths.has(top)
     and scope.grant.branches.has(top)
-    and @node(top) is some(node)
-    and node.text_size() is some(size)
-    and size <= 4_096
+    and @node(top) is some(:value(text))
+    and text.starts_with("\"")
   every path: Pointer {
     @node(path) == before.node(path)
       or (was_reset and is_within(path, top))
@@ -95,7 +107,7 @@ pub spec fn Settings.keeps_secrets(self, before: Settings, scope: Scope, top: Po
 pub fn Settings.leaves_secrets(self, before: Settings, scope: Scope) -> Bool {
   reset = Secrets {
     paths: scope.secrets.paths.filter(path => {
-      is_reset(scope, path, @node(path)) and not is_too_long_to_reset(@node(path))
+      is_reset(scope, path, @node(path)) and fits_a_reset(@node(path))
     }),
   }
 

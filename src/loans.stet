@@ -9,7 +9,7 @@ import ./grants { Scope }
 import ./pointers { Pointer }
 import ./receipts { Action, Entry }
 import ./sessions { Session }
-import ./setting_tree { Document, EditId, Node, Refusal, Settings, is_reset }
+import ./setting_tree { Document, EditId, Node, Refusal, Settings }
 import ./state { State }
 
 // Permission to do one thing, which will be the receipt's entry with this number.
@@ -110,8 +110,7 @@ pub fn Loan.replace(self, edit state: State, top: Pointer, wanted: Document) -> 
   }
 
   state.save_settings(@reader, settings)
-  sent = wanted.nodes.get(top)
-  reset_to: Node? = if is_reset(scope, top, sent) { sent } else { none }
+  reset_to = wanted.reset_to(scope, top)
   @record(edit state, Entry(@now, top, :edited(changes), by.turn), reset_to)
   :edited(changes)
 }

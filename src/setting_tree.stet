@@ -1,6 +1,14 @@
 // One employee's settings. They're kept flat, with a node for each record and each value, so that a
 // change can be worked out, checked and recorded one path at a time.
-part gone, held_back, kept, undo, proofs/hiding, proofs/sizing, proofs/undoing
+part gone
+part held_back
+part kept
+part undo
+part proofs/hiding
+part proofs/returning
+part proofs/sizing
+part proofs/undoing
+part proofs/writing
 
 import json
 import server/store
@@ -216,6 +224,7 @@ pub spec fn Settings.has_what_was_asked(
   top: Pointer,
   wanted: Document,
 ) -> Bool {
+  opaque
   every path: Pointer {
     if before.is_replaced(scope, top, wanted, path) { @node(path) == wanted.nodes.get(path) }
   }
@@ -282,6 +291,14 @@ pub fn Settings.replace(
     }
   }
 
+  // It notes what an earlier edit's undo has to know of it.
+  claim if succeeds { @notes_turn(old self, result, by) }
+
+  // Each change is a reset's, or else is one that the writer may see on both sides.
+  claim if succeeds {
+    every path, change in result { is_in_scope(scope, top, wanted, path, change) }
+  }
+
   // A write is refused only for an objection, or for a limit.
   claim if fails Refusal(reason) {
     (old self).objection(scope, top, wanted) == reason or reason is :too_large | :too_many_paths
@@ -305,6 +322,12 @@ pub fn Settings.replace(
   if not @has_room_for(scope, changes) { fail Refusal.too_large }
   if by is not none and not @has_room_to_stamp(scope, changes) { fail Refusal.too_many_paths }
 
+  prove @is_plan(scope, top, wanted, changes)
+  proof a_plan_leaves_a_tree(self, scope, top, wanted, changes)
+  prove every path, change in changes { is_in_scope(scope, top, wanted, path, change) } by {
+    a_plan_stays_in_scope(self, scope, top, wanted, changes, path)
+  }
+
   for path, change in changes {
     invariant every other: Pointer {
       if changes.get(other) is some(done) and not _rest.has(other) {
@@ -319,6 +342,7 @@ pub fn Settings.replace(
     put_or_remove(edit @stamps, path, by)
   }
 
+  prove every path: Pointer { @nodes.get(path) == (old self).node_after(changes, path) }
   @note_write(changes, by)
   @note_turn(changes, by)
   changes
@@ -344,8 +368,25 @@ spec fn Settings.can_take(self, scope: Scope, path: Pointer, node: Node) -> Bool
     and (node is :record or not @holds_secret(scope.secrets, path))
 }
 
+spec fn is_in_scope(
+  scope: Scope,
+  top: Pointer,
+  wanted: Document,
+  path: Pointer,
+  change: Change,
+) -> Bool {
+  opaque
+  if is_reset(scope, top, wanted.nodes.get(top)) and is_within(path, top) {
+    return scope.secrets.covers(path) and scope.grant.covers(path)
+  }
+
+  (change.before is not some(node) or (scope.grant.covers(path) and is_allowed(scope, path, node)))
+    and (change.after is not some(node) or is_allowed(scope, path, node))
+}
+
 // Why a write is refused, whatever room the grant has.
 pub spec fn Settings.objection(self, scope: Scope, top: Pointer, wanted: Document) -> Refusal? {
+  opaque
   resets = is_reset(scope, top, wanted.nodes.get(top))
   is_outside = not scope.grant.reaches(top)
     or (@hides(scope.secrets, top) and not resets)
@@ -354,7 +395,7 @@ pub spec fn Settings.objection(self, scope: Scope, top: Pointer, wanted: Documen
     }
 
   if is_outside { return :outside_grant }
-  if resets and is_too_long_to_reset(wanted.nodes.get(top)) { return :too_large }
+  if resets and not fits_a_reset(wanted.nodes.get(top)) { return :too_large }
 
   is_stale = any path in wanted.masked { @is_unmasked(scope, path) }
   if is_stale { return :stale_mask }
@@ -406,7 +447,7 @@ fn Settings.plan(self, scope: Scope, top: Pointer, wanted: Document) -> Changes 
       (path, node) => held.can_take(scope, path, node) or (resets and path == top)
     )
   if not is_inside { fail Refusal.outside_grant }
-  if resets and is_too_long_to_reset(wanted.nodes.get(top)) { fail Refusal.too_large }
+  if resets and not fits_a_reset(wanted.nodes.get(top)) { fail Refusal.too_large }
 
   // A mask over what the writer can now see is from an older view, and would erase what it hid.
   for path in wanted.masked {

@@ -57,7 +57,8 @@ pub fn State.settings_for(self, reader: Reader) -> Settings {
   claim if @settings.row(reader.owner) is some(stored) {
     stored.read(reader) is some(found) and identical(result, found)
   } else {
-    every path: Pointer { result.node(path) is none and result.stamp(path) is none }
+    result.turn == 0
+      and every path: Pointer { result.node(path) is none and result.stamp(path) is none }
   }
 
   stored = @settings.get(reader.owner) else return Settings.empty()

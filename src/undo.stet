@@ -101,7 +101,9 @@ pub fn Settings.undo(edit self, id: EditId, changes: Changes) {
 
   claim if succeeds { @is_undo_of(old self, id, changes) and @is_tidy() }
 
-  // A record counts as kept just if an undo kept it.
+  claim @keeps_turns(old self)
+
+  // A record counts as kept just if an undo kept it or brought it back.
   claim if succeeds {
     every path, _ in @nodes {
       @is_kept(path) == (old self).is_kept_after(id, changes, path)
@@ -132,6 +134,16 @@ pub fn Settings.undo(edit self, id: EditId, changes: Changes) {
   if not conflicts.is_empty() {
     prove @is_conflict(id, changes, conflicts.keys()[0])
     fail Conflicts { paths: conflicts.keys() }
+  }
+
+  prove every path: Pointer { @can_be_made(id, changes, path) } by {
+    needed_records_can_be_made(self, id, changes, path)
+  }
+
+  prove every path, _ in changes {
+    if @lacks_holder(changes, path) { @is_needed_by(changes, pointers.parent(path)) }
+  } by {
+    a_missing_holder_is_needed(self, id, changes, path)
   }
 
   additions = @additions_to(changes)

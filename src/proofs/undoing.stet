@@ -61,13 +61,22 @@ pub fn no_undo_erases_a_later_change(
         spec is_cleared = is_cleared or (changes.has(path) and write.by is none)
       }
       :undo(id, changes) => if newer.get(id) is some(own) {
+        comes_back = settings.records_needed(own).has(path)
+        spec was = settings
         settings.undo(id, own) catch _ { continue }
+        proof undone_at(was, settings, id, own, path)
+        if comes_back { was_kept = true }
         if own.get(path) is some(change) and change.before is none { was_kept = true }
       } else if id != later.by {
+        // `no_undo_brings_a_record_back_over_a_later_change` shows that such an undo is refused.
+        if settings.records_needed(changes).has(path) { continue }
+
         before = settings.node(path)
         may_go =
           was_kept and before is some(:record) and not (is_put and settings.stamp(path) == later.by)
-        settings.undo(id, changes) catch _ {}
+        spec was = settings
+        settings.undo(id, changes) catch _ { continue }
+        proof undone_at(was, settings, id, changes, path)
         if settings.node(path) != before and not (may_go and settings.node(path) is none) {
           return false
         }
@@ -76,6 +85,33 @@ pub fn no_undo_erases_a_later_change(
   }
 
   true
+}
+
+// What an undo does at one path.
+proof fn undone_at(before: Settings, after: Settings, id: EditId, changes: Changes, path: Pointer) {
+  require after.is_undo_of(before, id, changes), is_from_a_tree(changes)
+  claim if changes.get(path) is some(change) {
+    before.stamp(path) == id
+      and after.stamp(path) == change.stamp_before
+      and not before.is_needed_by(changes, path)
+      and (after.node(path) is not none
+        or change.before is none
+        or before.kept.has(KeptRecord { path, stamp: change.stamp_before }))
+  } else {
+    after.stamp(path) == before.stamp(path)
+      and if before.is_needed_by(changes, path) {
+        before.node(path) is none
+      } else {
+        after.node(path) == before.node(path)
+          or (after.node(path) is none
+            and before.node(path) is some(:record)
+            and before.kept.has(KeptRecord { path, stamp: before.stamp(path) }))
+      }
+  }
+
+  prove if before.is_needed_by(changes, path) {
+    not path.is_empty() and is_within(path, path) and not before.has_changed_since(id, path)
+  }
 }
 
 spec fn is_in_run(stamp: EditId?, later: Write, steps: [Step]) -> Bool {
@@ -104,20 +140,11 @@ pub fn the_latest_edit_can_be_undone(before: Settings, write: Write, id: EditId)
     return proof_only(true)
   }
 
-  prove every path, _ in before.nodes {
-    every holder: Pointer {
-      if is_within(path, holder) and holder != path { is_record_in(before.nodes, holder) }
-    }
-  } by {
-    only_records_hold(before.nodes, path, holder)
-  }
-
-  prove every holder, _ in changes { not settings.holds_others(holder, changes) }
-  prove every path: Pointer { not settings.is_conflict(id, changes, path) }
-
-  prove every path: Pointer { settings.put_back(changes, path) == before.node(path) }
+  proof nothing_is_in_the_way(before, settings, id, changes)
   prove every path: Pointer {
     if settings.is_kept_after(id, changes, path) { before.is_kept(path) }
+  } by {
+    nothing_new_is_kept(before, settings, id, changes, path)
   }
 
   settings.undo(id, changes) catch _ { return proof_only(false) }
@@ -135,6 +162,55 @@ pub fn the_latest_edit_can_be_undone(before: Settings, write: Write, id: EditId)
       settings.node(path) == before.node(path) and settings.stamp(path) == before.stamp(path)
     }
   )
+}
+
+proof fn nothing_is_in_the_way(before: Settings, after: Settings, id: EditId, changes: Changes) {
+  require after.differs_just_by(before, changes, id)
+  claim every path: Pointer { not after.is_conflict(id, changes, path) }
+  claim every path: Pointer { not after.is_needed_by(changes, path) }
+  claim every path: Pointer { after.put_back(changes, path) == before.node(path) }
+
+  prove every path, _ in before.nodes {
+    every holder: Pointer {
+      if is_within(path, holder) and holder != path { is_record_in(before.nodes, holder) }
+    }
+  } by {
+    only_records_hold(before.nodes, path, holder)
+  }
+
+  prove every holder, _ in changes {
+    every path: Pointer { not after.is_addition(changes, holder, path) }
+  } by {
+    prove changes.has(path) or after.node(path) == before.node(path)
+    prove after.node(holder) != before.node(holder)
+  }
+
+  prove every holder, _ in changes { not after.holds_others(holder, changes) }
+  prove every path, _ in changes { not after.lacks_holder(changes, path) }
+  prove every path: Pointer { not after.is_needed_by(changes, path) }
+}
+
+proof fn nothing_new_is_kept(
+  before: Settings,
+  after: Settings,
+  id: EditId,
+  changes: Changes,
+  path: Pointer,
+) {
+  require after.differs_just_by(before, changes, id), not after.is_needed_by(changes, path)
+  require after.put_back(changes, path) == before.node(path)
+  require every _, keeping in before.kept { keeping != :emptied_by(id) }
+  require every record, keeping in after.kept {
+    before.kept.get(record) == keeping
+      or (keeping == :emptied_by(id) and before.kept.get(record) is some(:while_needed))
+  }
+
+  claim if after.is_kept_after(id, changes, path) { before.is_kept(path) }
+
+  record = KeptRecord { path, stamp: before.stamp(path) }
+  prove if after.is_kept_after(id, changes, path) {
+    after.keeping_without(id, record) is some(:while_needed)
+  }
 }
 
 // A kept record could only go after what it holds, and so on down. `left` has what's that deep.

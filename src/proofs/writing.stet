@@ -1,0 +1,103 @@
+// Lemmas about a write that's accepted, which `Settings.replace` needs.
+part of setting_tree
+
+proof fn secrets_are_hidden(settings: Settings, secrets: Secrets, path: Pointer) {
+  claim if secrets.covers(path) or is_secret(secrets, path, settings.node(path)) {
+    settings.hides(secrets, path)
+  }
+
+  prove if settings.has_secret_at(secrets, path) {
+    settings.nodes.has(path) and is_within(path, path)
+  }
+}
+
+// A record is replaced only along with all that it holds.
+proof fn replaced_with_its_record(
+  settings: Settings,
+  scope: Scope,
+  top: Pointer,
+  wanted: Document,
+  path: Pointer,
+) {
+  require settings.nodes.has(path), settings.is_replaced(scope, top, wanted, pointers.parent(path))
+  claim settings.is_replaced(scope, top, wanted, path)
+
+  (secrets, parent) = (scope.secrets, pointers.parent(path))
+  prove if settings.holds_secret(secrets, path) { settings.holds_secret(secrets, parent) }
+  prove if settings.has_secret_at(secrets, path) { settings.holds_secret(secrets, parent) }
+  prove if settings.hides(secrets, path) {
+    settings.hides(secrets, parent) or settings.has_secret_at(secrets, path)
+  }
+}
+
+spec fn Settings.node_after(self, changes: Changes, path: Pointer) -> Node? {
+  if changes.get(path) is some(change) { change.after } else { @node(path) }
+}
+
+// Whether `changes` are just what an accepted write does.
+spec fn Settings.is_plan(
+  self,
+  scope: Scope,
+  top: Pointer,
+  wanted: Document,
+  changes: Changes,
+) -> Bool {
+  opaque
+  @objection(scope, top, wanted) is none
+    and every path: Pointer { changes.get(path) == @change_at(scope, top, wanted, path) }
+}
+
+proof fn a_plan_leaves_a_tree(
+  settings: Settings,
+  scope: Scope,
+  top: Pointer,
+  wanted: Document,
+  changes: Changes,
+) {
+  require settings.is_plan(scope, top, wanted, changes)
+  claim is_from_a_tree(changes)
+  claim every path: Pointer {
+    parent = pointers.parent(path)
+    if settings.node_after(changes, path) is not none {
+      not path.is_empty()
+        and (parent.is_empty() or settings.node_after(changes, parent) is some(:record))
+    }
+  }
+
+  prove every path, _ in settings.nodes {
+    if settings.is_replaced(scope, top, wanted, pointers.parent(path)) {
+      settings.is_replaced(scope, top, wanted, path)
+    }
+  } by {
+    replaced_with_its_record(settings, scope, top, wanted, path)
+  }
+
+  prove every path, node in wanted.nodes {
+    settings.node(path) is none
+      or settings.node(path) == node
+      or settings.is_replaced(scope, top, wanted, path)
+  }
+
+  prove every path: Pointer {
+    settings.node_after(changes, path)
+      == if wanted.nodes.has(path) or settings.is_replaced(scope, top, wanted, path) {
+        wanted.nodes.get(path)
+      } else {
+        settings.node(path)
+      }
+  }
+}
+
+proof fn a_plan_stays_in_scope(
+  settings: Settings,
+  scope: Scope,
+  top: Pointer,
+  wanted: Document,
+  changes: Changes,
+  path: Pointer,
+) {
+  require settings.is_plan(scope, top, wanted, changes)
+  claim if changes.get(path) is some(change) { is_in_scope(scope, top, wanted, path, change) }
+
+  secrets_are_hidden(settings, scope.secrets, path)
+}
