@@ -115,7 +115,8 @@ Limits
   what's hidden.
 - Technicians can have changed up to 1 MiB of different paths within a grant, which is about 20,000.
   A path stops counting when its edits are undone, or the employee changes it.
-- Secrets count toward neither of those two limits.
+- Secrets count toward neither of those two limits. The masks in one write have 256 KiB of their
+  own, by their paths.
 - A session lasts up to 24 hours. It has up to 20 requests, and each list of branches has up to 32.
   It can do no more once its receipt has 8 MiB. A reset counts toward that by the text that was
   sent, and not by what it replaced, so that a full receipt says nothing of a secret.

@@ -4,7 +4,7 @@ import json { RawJson, Tree }
 import ./pointers { Pointer }
 import ./setting_tree { Document, Node, Nodes, is_branch, is_record_in }
 
-type Parser { document: Document = Document.empty(), size: Int = 0 }
+type Parser { document: Document = Document.empty(), size: Int = 0, masks_size: Int = 0 }
 
 // Reads the JSON that's meant for the branch at `top`.
 pub fn parse(top: Pointer, tree: Tree) -> Document {
@@ -27,7 +27,8 @@ fn Parser.add_tree(edit self, path: Pointer, tree: Tree) {
   if not pointers.is_valid(path) { fail bad_path() }
 
   if is_mask(tree) {
-    @count(path, :record)
+    // Masks are counted apart, since what they hide takes none of the grant's room.
+    @masks_size = add_size(@masks_size, path, :record)
     @document.masked.push(path)
   } else if tree is :object(fields) {
     if not path.is_empty() { @add(path, :record) }
@@ -50,14 +51,15 @@ fn is_mask(tree: Tree) -> Bool {
 fn Parser.add(edit self, path: Pointer, node: Node) {
   proved require not path.is_empty() and is_record_in(@document.nodes, pointers.parent(path))
 
-  @count(path, node)
+  @size = add_size(@size, path, node)
   @document.add(path, node)
 }
 
 // Each node repeats its path, so a small body could take a great deal of memory without this limit.
-fn Parser.count(edit self, path: Pointer, node: Node) {
-  @size += setting_tree.size_of(path, node)
-  if @size > setting_tree.max_size { fail too_large() }
+fn add_size(so_far: Int, path: Pointer, node: Node) -> Int {
+  size = so_far + setting_tree.size_of(path, node)
+  if size > setting_tree.max_size { fail too_large() }
+  size
 }
 
 pub fn bad_path() -> error.Error {

@@ -196,6 +196,17 @@ test "secrets don't count toward the limit on size" {
   })
 }
 
+test "nor do their masks, when a view is sent back" {
+  with_server(() => {
+    desk = desk_with_secrets(["/vpn"])
+    name = "k".repeat(1_000)
+    _ = desk.ann.put("/settings/vpn/{name}", "1")
+    _ = set_secrets(desk.ann, ["/vpn/keys", "/vpn/{name}"])
+    expect desk.put("/vpn/a", json.quote("x".repeat(261_500))).status() == 200
+    expect desk.put("/vpn", desk.look("/vpn").json_at("value")).status() == 200
+  })
+}
+
 // A record of 220 long names that no other round has. Four rounds fit in the limit on paths.
 fn long_names(round: Int) -> Text {
   json.encode(Map.of(List.filled_by(220, i => i), i => ("{round}.{i}".pad_end(1_000, 'x'), 1)))
@@ -285,6 +296,23 @@ test "a reset works at both of the grant's limits" {
     expect desk.put("/vpn/a", `{}`).status() == 200
     expect desk.ann.put("/settings/vpn/keys", long_names(5)).status() == 204
     expect desk.put("/vpn/keys", `"n3w"`).status() == 200
+  })
+}
+
+test "a reset gets the same reply whatever the secret held" {
+  with_server(() => {
+    desk = desk_with_secrets(["/vpn/keys"])
+    _ = desk.ann.delete("/settings/vpn/keys")
+    if each(none, some(`"n3w"`), some("7"), some(`[1]`), some(`{}`), some(`{"a":{"b":1}}`))
+        is some(held) {
+      expect desk.ann.put("/settings/vpn/keys", held).status() == 204
+    }
+
+    before = desk.stored("")
+    reply = desk.put("/vpn/keys", `"n3w"`)
+    expect reply.status() == 200 and reply.body == `{"entry":1}`
+    expect desk.stored("/vpn/keys") == `"n3w"`
+    expect desk.undo(1).status() == 204 and desk.stored("") == before
   })
 }
 
