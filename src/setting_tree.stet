@@ -459,6 +459,7 @@ fn Settings.plan(self, scope: Scope, top: Pointer, wanted: Document) -> Changes 
 
   var changes = Changes()
   for path, node in wanted.nodes {
+    // Each wanted node so far has its change.
     invariant every other: Pointer {
       changes.get(other)
         == if wanted.nodes.has(other) and not _rest.has(other) {
@@ -468,6 +469,7 @@ fn Settings.plan(self, scope: Scope, top: Pointer, wanted: Document) -> Changes 
         }
     }
 
+    // None of them found a value in its way.
     invariant every other, given in wanted.nodes {
       _rest.has(other)
         or @node(other) is none

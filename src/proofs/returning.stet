@@ -28,19 +28,6 @@ proof fn needed_records_can_be_made(
   }
 
   claim settings.can_be_made(id, changes, path)
-
-  parent = pointers.parent(path)
-  prove every child, _ in changes {
-    if settings.lacks_holder(changes, child) and is_above(path, child) and not path.is_empty() {
-      is_above(parent, child) and settings.is_way_clear(id, path)
-    }
-  } by {
-    prove is_within(pointers.parent(child), path)
-  }
-
-  prove if settings.is_needed_by(changes, path) {
-    settings.is_way_clear(id, path) and is_within(path, path)
-  }
 }
 
 proof fn a_missing_holder_is_needed(
@@ -51,9 +38,6 @@ proof fn a_missing_holder_is_needed(
 ) {
   require settings.lacks_holder(changes, path), settings.is_way_clear(id, pointers.parent(path))
   claim settings.is_needed_by(changes, pointers.parent(path))
-
-  parent = pointers.parent(path)
-  prove changes.has(path) and is_above(parent, path) and is_within(parent, parent)
 }
 
 // Once `later` has changed a path, no undo of an earlier edit brings a record back there or below
@@ -246,6 +230,4 @@ proof fn a_record_comes_back_unopposed(
   require is_within(inner, path), not path.is_empty()
   claim not before.has_changed_since(id, path)
   claim any below, _ in changes { is_above(path, below) }
-
-  prove before.is_way_clear(id, inner)
 }

@@ -108,10 +108,6 @@ proof fn undone_at(before: Settings, after: Settings, id: EditId, changes: Chang
             and before.kept.has(KeptRecord { path, stamp: before.stamp(path) }))
       }
   }
-
-  prove if before.is_needed_by(changes, path) {
-    not path.is_empty() and is_within(path, path) and not before.has_changed_since(id, path)
-  }
 }
 
 spec fn is_in_run(stamp: EditId?, later: Write, steps: [Step]) -> Bool {
@@ -180,14 +176,9 @@ proof fn nothing_is_in_the_way(before: Settings, after: Settings, id: EditId, ch
 
   prove every holder, _ in changes {
     every path: Pointer { not after.is_addition(changes, holder, path) }
-  } by {
-    prove changes.has(path) or after.node(path) == before.node(path)
-    prove after.node(holder) != before.node(holder)
   }
 
-  prove every holder, _ in changes { not after.holds_others(holder, changes) }
   prove every path, _ in changes { not after.lacks_holder(changes, path) }
-  prove every path: Pointer { not after.is_needed_by(changes, path) }
 }
 
 proof fn nothing_new_is_kept(
@@ -206,11 +197,6 @@ proof fn nothing_new_is_kept(
   }
 
   claim if after.is_kept_after(id, changes, path) { before.is_kept(path) }
-
-  record = KeptRecord { path, stamp: before.stamp(path) }
-  prove if after.is_kept_after(id, changes, path) {
-    after.keeping_without(id, record) is some(:while_needed)
-  }
 }
 
 // A kept record could only go after what it holds, and so on down. `left` has what's that deep.

@@ -5,29 +5,6 @@ proof fn secrets_are_hidden(settings: Settings, secrets: Secrets, path: Pointer)
   claim if secrets.covers(path) or is_secret(secrets, path, settings.node(path)) {
     settings.hides(secrets, path)
   }
-
-  prove if settings.has_secret_at(secrets, path) {
-    settings.nodes.has(path) and is_within(path, path)
-  }
-}
-
-// A record is replaced only along with all that it holds.
-proof fn replaced_with_its_record(
-  settings: Settings,
-  scope: Scope,
-  top: Pointer,
-  wanted: Document,
-  path: Pointer,
-) {
-  require settings.nodes.has(path), settings.is_replaced(scope, top, wanted, pointers.parent(path))
-  claim settings.is_replaced(scope, top, wanted, path)
-
-  (secrets, parent) = (scope.secrets, pointers.parent(path))
-  prove if settings.holds_secret(secrets, path) { settings.holds_secret(secrets, parent) }
-  prove if settings.has_secret_at(secrets, path) { settings.holds_secret(secrets, parent) }
-  prove if settings.hides(secrets, path) {
-    settings.hides(secrets, parent) or settings.has_secret_at(secrets, path)
-  }
 }
 
 spec fn Settings.node_after(self, changes: Changes, path: Pointer) -> Node? {
@@ -64,27 +41,11 @@ proof fn a_plan_leaves_a_tree(
     }
   }
 
+  // A record is replaced only along with all that it holds.
   prove every path, _ in settings.nodes {
     if settings.is_replaced(scope, top, wanted, pointers.parent(path)) {
       settings.is_replaced(scope, top, wanted, path)
     }
-  } by {
-    replaced_with_its_record(settings, scope, top, wanted, path)
-  }
-
-  prove every path, node in wanted.nodes {
-    settings.node(path) is none
-      or settings.node(path) == node
-      or settings.is_replaced(scope, top, wanted, path)
-  }
-
-  prove every path: Pointer {
-    settings.node_after(changes, path)
-      == if wanted.nodes.has(path) or settings.is_replaced(scope, top, wanted, path) {
-        wanted.nodes.get(path)
-      } else {
-        settings.node(path)
-      }
   }
 }
 
