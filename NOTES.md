@@ -1,13 +1,11 @@
 # Notes
 
 ## Open questions
-- **Should an undo also bring back a record that was never kept?** Here it doesn't, since only kept
-  ones were asked for. Say that Tess makes /vpn/proxy (1), Ann puts a value in it, and Tess removes
-  that value (2). Undoing 1 removes the record outright, and undoing 2 then gets 409, though nobody
-  changed anything later. The value is still on the receipt.
-- **May a technician learn that a value they weren't lent is a list?** Here they can, if it's on the
-  way to both a secret and one of their branches. A list there is refused as the secret is, while
-  any other value shows as a mask, and gets a write 409. They learn nothing of what the list holds.
+- **Should a record that holds a secret be movable?** The ticket for moves doesn't mention secrets,
+  and as written it would let a technician carry one to a path where they could read it. Rules 9 and
+  10 outrank it, so here that move is refused, and so is one that would make a secret. The
+  technician can move what's beside the secret, and the employee has to move the secret and list its
+  new path.
 
 ## Rules that must always hold
 1. A technician never reads a value outside the branches that I granted.
@@ -26,6 +24,8 @@
 10. No technician changes or removes a secret, even by replacing a parent, except by a reset that I
     allowed by its exact path.
 11. A reset gets the same reply whatever the secret held.
+12. A move never overwrites anything, and one that's refused changes no setting.
+13. Undoing a move that nothing has followed gives exactly the settings from before.
 
 ## Other rules
 Members and roles
@@ -62,6 +62,22 @@ Sessions
 - A mask that's sent over something the writer can see is refused.
 - Reads and edits in a session ignore `idempotency-key`, so each repeat is a new entry.
 
+Moves
+- A move makes any missing records on the way to `to`. The record that held `from` stays, even if
+  it's now empty.
+- A path that can't be a branch, or two where one is at or inside the other, get 400 `bad_path`, and
+  no entry. These refusals are on the receipt, with both paths, and the first that applies is given:
+  1. 403 `outside_grant`, unless each path is at or inside a lent branch, and not at or inside a
+     secret.
+  2. 409 `nothing_to_move`, if nothing is at `from`.
+  3. 409 `already_there`, if something is at `to`.
+  4. 409 `value_in_the_way`, if a value is on the way to `to`.
+  5. 403 `outside_grant`, if anything that would move is a secret, or would become one.
+  6. 413 `too_large`, if something would end up at a path that's too long or too deep.
+  7. The limits on any edit's size and paths, below. Both places count toward them.
+- A move is never a reset. A secret's path that has nothing at it doesn't stop the record above it
+  from being moved, and the list goes on naming the old path.
+
 Secrets
 - The list has up to 64 paths, which needn't exist, and none is at or inside another. It comes back
   sorted by each path's text. Only its employee's `PUT /secrets` changes it.
@@ -72,7 +88,8 @@ Secrets
 - While something is at a secret's path, the records on the way to it stay when the rest of them is
   removed, and no technician can put a value in their place.
 - A list on the way to a secret is hidden as if it were the secret, and no technician can write one
-  there. Neither it nor a secret inside it can be reset.
+  there. Neither it nor a secret inside it can be reset. If it's also on the way to a lent branch,
+  the technician can tell that it's a list, but nothing of what it holds.
 - A reset is a PUT of a text at a secret's path, in a session that has exactly that branch. The text
   has up to 4,096 bytes of UTF-8, however it's escaped. A longer one gets 413 `too_large`.
 - A reset makes any missing records on its way, as other writes do. One that puts the text that's
@@ -96,6 +113,8 @@ Receipts and undo
 - An undo brings back a kept record that another undo has emptied and removed since its edit, with
   any above it that went the same way, and they count as kept. It doesn't if a change at that path
   or above it came after its edit and still stands. The conflict then names the missing record.
+- A record that was never kept, but was removed outright by undoing the edit that made it, doesn't
+  come back. An undo that needs it gets 409, though nobody changed anything later.
 - The undo that empties a kept record removes it, and any kept record above it that this empties.
   Kept records aside, an undo touches only its own edit's paths. While a kept record is there, it
   stops an undo that would put a value in the place of a record above it.
