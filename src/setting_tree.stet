@@ -319,14 +319,20 @@ pub fn Settings.replace(
   }
 
   changes = @plan(scope, top, wanted)
-  if not @has_room_for(scope, changes) { fail Refusal.too_large }
-  if by is not none and not @has_room_to_stamp(scope, changes) { fail Refusal.too_many_paths }
-
   prove @is_plan(scope, top, wanted, changes)
   proof a_plan_leaves_a_tree(self, scope, top, wanted, changes)
   prove every path, change in changes { is_in_scope(scope, top, wanted, path, change) } by {
     a_plan_stays_in_scope(self, scope, top, wanted, changes, path)
   }
+
+  @apply(scope, changes, by)
+  changes
+}
+
+// Makes the changes that were planned for a write, if they're within the grant's limits.
+fn Settings.apply(edit self, scope: Scope, changes: Changes, by: EditId?) {
+  if not @has_room_for(scope, changes) { fail Refusal.too_large }
+  if by is not none and not @has_room_to_stamp(scope, changes) { fail Refusal.too_many_paths }
 
   for path, change in changes {
     invariant every other: Pointer {
@@ -345,7 +351,6 @@ pub fn Settings.replace(
   prove every path: Pointer { @nodes.get(path) == (old self).node_after(changes, path) }
   @note_write(changes, by)
   @note_turn(changes, by)
-  changes
 }
 
 // Whether a write at `top` may overwrite or remove what's at `path`.
