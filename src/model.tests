@@ -7,7 +7,7 @@ import ./documents
 import ./grants { Grant, Scope }
 import ./secrets { Secrets }
 import ./scenes { Desk, assign, file_ticket, hire, open_session, sign_up, with_server }
-import ./setting_tree { Changes, Conflicts, Document, EditId, Nodes, Settings }
+import ./setting_tree { Changes, Conflicts, Document, EditId, Move, Nodes, Refusal, Settings }
 
 // With two names and three values, random steps often meet.
 type Name = a | b
@@ -123,6 +123,35 @@ fn written(current: Shape, here: [Name], top: [Name], wanted: Shape, terms: Term
   }
 
   :record(children[0], children[1])
+}
+
+// The shape with `part` at a place, and with any missing records on the way there.
+fn Shape.with_part(self, place: [Name], part: Shape) -> Shape {
+  first = place.first() else return part
+  (left, right, inner) = (@child(:a), @child(:b), @child(first).with_part(place[1..], part))
+  if first is :a { :record(inner, right) } else { :record(left, inner) }
+}
+
+fn moved(current: Shape, from: Place, to: Place) -> Shape {
+  current.with_part(from, :absent).with_part(to, current.at(from))
+}
+
+// The error that a move gets, or none if it's accepted.
+fn move_error(current: Shape, from: Place, to: Place, terms: Terms) -> Text? {
+  if from.is_empty() or to.is_empty() or begins_with(from, to) or begins_with(to, from) {
+    return "bad_path"
+  }
+
+  is_lent = [from, to].all(it => is_granted(terms.branches, it) and terms.allow(it))
+  if not is_lent { return "outside_grant" }
+  if current.at(from) is :absent { return "nothing_to_move" }
+  if current.at(to) is not :absent { return "already_there" }
+  if way_to(to).any(place => current.at(place).is_value()) { return "value_in_the_way" }
+
+  after = moved(current, from, to)
+  hidden = terms.hidden + hidden_places(after, terms.secrets)
+  if hidden.any(place => after.at(place) != current.at(place)) { return "outside_grant" }
+  if after.places([]).any(place => place.size > 32) { "too_large" } else { none }
 }
 
 // One write or undo, and the places that it changed. An edit and its undo both stop standing.
@@ -276,6 +305,37 @@ fn World.write(edit self, branches: [Place], top: Place, wanted: Shape, is_edit:
   after = @shape()
   expect expected is some(shape)
     and after == if shape is :absent { before.outline() } else { shape }
+  @add_event(before, after, changes, is_edit)
+
+  view = documents.render(pointer(top), @settings.view(terms.scope(), pointer(top)))
+  expect view == seen(after.at(top), top, branches, terms.hidden)
+}
+
+// Returns the move's error, or none if it was accepted.
+fn World.move(edit self, branches: [Place], from: Place, to: Place) -> Text? {
+  (before, terms) = (@shape(), @terms(branches, is_in_session: true))
+  expected = move_error(before, from, to, terms)
+  move = Move.of(pointer(from), pointer(to)) else {
+    expect expected == "bad_path"
+    return expected
+  }
+
+  changes = @settings.move(terms.scope(), move, edit_id(@history.size)) catch Refusal(refusal) {
+    expect expected == refusal.name and @shape() == before
+    return expected
+  }
+
+  after = @shape()
+  expect expected is none and after == moved(before, from, to)
+  @add_event(before, after, changes, is_edit: true)
+
+  // Nothing has followed the move, so its undo is exact.
+  var undone = copy self
+  expect undone.undo(@history.size - 1) and undone.shape() == before
+  none
+}
+
+fn World.add_event(edit self, before: Shape, after: Shape, changes: Changes, is_edit: Bool) {
   places = differences(before, after)
   expect Set.of(changes.keys()) == pointers_to(places)
   emptied = after.places([]).filter(place => {
@@ -285,9 +345,6 @@ fn World.write(edit self, branches: [Place], top: Place, wanted: Shape, is_edit:
   })
 
   @history.push(Event { before, places, changes: if is_edit { changes } else { none }, emptied })
-
-  view = documents.render(pointer(top), @settings.view(terms.scope(), pointer(top)))
-  expect view == seen(after.at(top), top, branches, terms.hidden)
 }
 
 // Returns whether the edit with this number was undone.
@@ -363,6 +420,7 @@ type Branches = List<Place> where 1 <= it.size <= 2
 type Step =
   | employee(Place, Shape)
   | technician(Branches, Place, Shape)
+  | move(Branches, Place, Place)
   | undo(u8)
   | secrets(Branches)
 
@@ -372,6 +430,7 @@ test "writes, views and undos agree with the model" (steps: List<Step>) {
     match step {
       :employee(top, wanted) => world.write(whole, top, wanted, is_edit: false)
       :technician(branches, top, wanted) => world.write(branches, top, wanted, is_edit: true)
+      :move(branches, from, to) => _ = world.move(branches, from, to)
       :undo(n) => if not world.history.is_empty() { _ = world.undo(Int(n) % world.history.size) }
       :secrets(places) => _ = world.set_secrets(places)
     }
@@ -433,6 +492,28 @@ test "kept records come and go as in the model" (seed: u32) {
       0 => world.write(whole, top, wanted, is_edit: false)
       1..=4 => world.write(whole, top, wanted, is_edit: true)
       else => if rng.choice(standing.last_items(5)) is some(number) { _ = world.undo(number) }
+    }
+  }
+}
+
+// Generated steps seldom have something to move, and a free place for it.
+test "moves, among writes, undos and secrets, go as in the model" (seed: u32) {
+  set_time_limit(120s)
+  places = nested_places + [[:b], [:b, :a], [:b, :a, :b]]
+  shapes = small_shapes + [:list, :record(:list, :one), :record(:record(:two, :one), :two)]
+  var world = World {}, rng = random.new(seed)
+  for _ in 0..100 {
+    drawn = List.filled_by(4, _ => places[rng.below(places.size)])
+    wanted = shapes[rng.below(shapes.size)]
+    match rng.below(16) {
+      0 => _ = world.set_secrets(copy drawn[..rng.below(3)])
+      1 => world.write(whole, drawn[0], wanted, is_edit: false)
+      2..=4 => world.write(whole, drawn[0], wanted, is_edit: true)
+      5..=6 => _ = world.move(drawn[2..], drawn[0], drawn[1])
+      7..=12 => _ = world.move(whole, drawn[0], drawn[1])
+      else => if rng.choice(world.standing().last_items(4)) is some(number) {
+        _ = world.undo(number)
+      }
     }
   }
 }
@@ -523,6 +604,41 @@ test "undoing every edit, in any order that's accepted, puts the settings back" 
 
           // Nothing has followed this edit, so its undo is exact.
           undo_in_every_order(settings, Map.of_pairs([(id, changes)]), before)
+          if not changes.is_empty() { standing[id] = changes }
+        }
+
+        undo_in_every_order(settings, standing, original)
+      }
+    }
+  }
+}
+
+test "undoing every move and write, in any order that's accepted, puts the settings back" (
+  seed: u32,
+) {
+  set_time_limit(120s)
+  places = nested_places + [[:b], [:b, :a], [:b, :b]]
+  var rng = random.new(seed)
+  for initial in [Shape.absent, :one, :record(:record(:one, :two), :two)] {
+    for _ in 0..5 {
+      var settings = Settings.empty(), standing = Map<EditId, Changes>()
+      _ = settings.replace(Scope.everything(), ["a"], document_for([:a], initial), by: none)
+      original = all_of(settings)
+      for number in 0..24 {
+        (id, place) = (edit_id(number), places[rng.below(places.size)])
+        if standing.size == 5 or (not standing.is_empty() and rng.below(4) == 0) {
+          undone = copy standing.key_at(rng.below(standing.size))
+          settings.undo(undone, standing[undone]) catch _ { continue }
+          _ = standing.swap_remove(undone)
+        } else if rng.below(3) > 0 and rng.choice(all_of(settings).keys()) is some(from) {
+          move = Move.of(from, pointer(place)) else continue
+          standing[id] = settings.move(Scope.everything(), move, id) catch _ { continue }
+        } else {
+          document = document_for(place, small_shapes[rng.below(small_shapes.size)])
+          changes = settings.replace(Scope.everything(), pointer(place), document, id) catch _ {
+            continue
+          }
+
           if not changes.is_empty() { standing[id] = changes }
         }
 

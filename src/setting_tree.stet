@@ -3,6 +3,7 @@
 part gone
 part held_back
 part kept
+part moves
 part undo
 part proofs/hiding
 part proofs/returning
@@ -89,7 +90,14 @@ pub spec fn is_from_a_tree(changes: Changes) -> Bool {
   }
 }
 
-pub type Refusal = outside_grant | value_in_the_way | stale_mask | too_large | too_many_paths
+pub type Refusal =
+  | outside_grant
+  | value_in_the_way
+  | stale_mask
+  | too_large
+  | too_many_paths
+  | nothing_to_move
+  | already_there
 
 // A view shows this in place of a hidden value or record. It's an object, so no value is like it.
 pub const mask = `{"$masked":true}`

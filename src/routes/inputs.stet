@@ -39,6 +39,8 @@ pub fn error_for(refusal: Refusal) -> error.Error {
     :too_many_paths =>
       error.conflict("technicians have changed too many paths here", code: "too_many_paths")
     :too_large => documents.too_large()
+    :nothing_to_move => error.conflict("there's nothing to move", code: "nothing_to_move")
+    :already_there => error.conflict("something is already there", code: "already_there")
   }
 }
 
