@@ -9,7 +9,7 @@ import ./grants { Scope }
 import ./pointers { Pointer }
 import ./receipts { Action, Entry }
 import ./sessions { Session }
-import ./setting_tree { Document, EditId, Node, Refusal, Settings }
+import ./setting_tree { Document, EditId, Move, Node, Refusal, Settings }
 import ./state { State }
 
 // Permission to do one thing, which will be the receipt's entry with this number.
@@ -112,6 +112,20 @@ pub fn Loan.replace(self, edit state: State, top: Pointer, wanted: Document) -> 
   state.save_settings(@reader, settings)
   reset_to = wanted.reset_to(scope, top)
   @record(edit state, Entry(@now, top, :edited(changes), by.turn), reset_to)
+  :edited(changes)
+}
+
+// Moves a value or a record within the grant, and returns what was put on the receipt.
+pub fn Loan.move(self, edit state: State, move: Move) -> Action {
+  var settings = state.settings_for(@reader)
+  (scope, by) = (@scope(state), @next_edit(settings))
+  changes = settings.move(scope, move, by) catch Refusal(refusal) {
+    @record(edit state, Entry(@now, move.from, :refused(refusal), to: move.to))
+    return :refused(refusal)
+  }
+
+  state.save_settings(@reader, settings)
+  @record(edit state, Entry(@now, move.from, :edited(changes), by.turn, move.to))
   :edited(changes)
 }
 

@@ -30,11 +30,12 @@ claim never uses private_rows.read_as except [
   state.State.rules,
 ]
 
-// A technician's Reader opens settings only in the two calls that add to the receipt.
+// A technician's Reader opens settings only in the three calls that add to the receipt.
 claim never uses private_rows.Private.read except [
   access.Owner.entry,
   access.Owner.secrets,
   access.Owner.settings,
+  loans.Loan.move,
   loans.Loan.read,
   loans.Loan.replace,
   state.State.rules,

@@ -28,6 +28,7 @@ fn set_up_customer(name: Str) -> Customer {
   _ = technician.put("/sessions/{id}/settings/vpn", `{"host":"NAME"}`.replace("NAME", name))
   _ = technician.delete("/sessions/{id}/settings/mail")
   _ = owner.post("/sessions/{id}/receipt/4/undo", "")
+  _ = technician.post("/sessions/{id}/move", `{"from":"/vpn/host","to":"/vpn/server"}`)
   for _ in 0..2 {
     _ = technician.post("/sessions/{id}/requests", `{"branches":["/a","/b"],"reason":"Why"}`)
   }
@@ -38,7 +39,7 @@ fn set_up_customer(name: Str) -> Customer {
     staff: [admin(), technician],
     staff_only: [
       "/queue", "/tickets/:id/assign", "/members/*", "/sessions/:id/view", "/sessions/:id/requests",
-      "/sessions/:id/settings/*",
+      "/sessions/:id/settings/*", "/sessions/:id/move",
     ],
     leavers: [(spare, spare.new_request("POST", "/logout", ""))],
   }

@@ -12,17 +12,24 @@ pub type Entry {
   pub readonly at: Moment,
   pub readonly path: Pointer,
   pub readonly action: Action,
-  pub readonly turn: Int = 0,  // An edit's, as in its EditId.
+  pub readonly turn: Int = 0,        // An edit's, as in its EditId.
+  pub readonly to: Pointer? = none,  // Only a move has this, and its `path` is where it was from.
 }
   // An undo relies on this to leave every setting in a record.
   claim @action is not :edited(changes) or is_from_a_tree(changes)
 
 pub Entry is store.Row, Equal
 
-pub fn Entry.new(at: Moment, take path: Pointer, take action: Action, turn: Int = 0) -> Entry {
+pub fn Entry.new(
+  at: Moment,
+  take path: Pointer,
+  take action: Action,
+  turn: Int = 0,
+  take to: Pointer? = none,
+) -> Entry {
   proved require action is not :edited(changes) or is_from_a_tree(changes)
 
-  Entry { at, path, action, turn }
+  Entry { at, path, action, turn, to }
 }
 
 // Once a receipt's entries add up to this, its session can do no more.
@@ -45,5 +52,6 @@ pub fn Entry.size(self, reset_to: Node?) -> Int {
     :refused(_) => 0
   }
 
-  200 + size_of(@path, :record) + action_size
+  to_size = if @to is some(to) { size_of(to, :record) } else { 0 }
+  200 + size_of(@path, :record) + to_size + action_size
 }

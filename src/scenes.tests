@@ -90,6 +90,10 @@ pub fn Desk.put(self, path: Str, body: Str) -> Reply {
 
 pub fn Desk.delete(self, path: Str) -> Reply { @tess.delete("{@session}/settings{path}") }
 
+pub fn Desk.move(self, from: Str, to: Str) -> Reply {
+  @tess.post("{@session}/move", json.object().put("from", from).put("to", to).finish())
+}
+
 // What Ann has at `path`.
 pub fn Desk.stored(self, path: Str) -> Text { @ann.get("/settings{path}").body }
 

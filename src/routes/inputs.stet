@@ -22,12 +22,12 @@ pub fn pointer_in(rest: http.Rest) -> Pointer {
 
 pub type Branches = List<Text> where 1 <= it.size <= 32
 
+pub fn parse_branches(branches: [Text]) -> List<Pointer> { branches.map(it => parse_branch(it)) }
+
 // A branch can't be the top, so a blank that's sent by mistake doesn't grant the whole account.
-pub fn parse_branches(branches: [Text]) -> List<Pointer> {
-  branches.map(text => {
-    if text.is_empty() { fail documents.bad_path() }
-    pointers.parse(text) else fail documents.bad_path()
-  })
+pub fn parse_branch(text: Str) -> Pointer {
+  if text.is_empty() { fail documents.bad_path() }
+  pointers.parse(text) else fail documents.bad_path()
 }
 
 pub fn error_for(refusal: Refusal) -> error.Error {

@@ -8,12 +8,12 @@ import server/config
 import server/http { Response, Rest, Staff }
 import server/verbs { Verbs }
 import /src/documents
-import /src/loans
+import /src/loans { Loan }
 import /src/pointers { Pointer }
 import /src/receipts { Action }
-import /src/setting_tree { Document }
-import /src/state { database }
-import ./inputs { pointer_in }
+import /src/setting_tree { Document, Move }
+import /src/state { State, database }
+import ./inputs { parse_branch, pointer_in }
 
 pub fn add_routes(edit router: http.Router<Text>) {
   // This is a POST because it adds to the receipt.
@@ -25,6 +25,7 @@ pub fn add_routes(edit router: http.Router<Text>) {
   })
 
   router.write("DELETE /sessions/:id/settings/*", delete)
+  router.write("POST /sessions/:id/move", move)
 }
 
 data ViewRequest is Json { path: Text = "" }
@@ -53,6 +54,19 @@ fn delete(caller: Staff<Text>, id: Str, rest: Rest) -> Response {
 }
 
 fn save(caller: Staff<Text>, id: Str, top: Pointer, document: Document) -> Response {
+  make_edit(caller, id, (loan, state) => loan.replace(edit state, top, document))
+}
+
+data MoveRequest is Json { from: Text, to: Text }
+
+fn move(caller: Staff<Text>, id: Str, wanted: MoveRequest) -> Response {
+  paths = Move.of(parse_branch(wanted.from), parse_branch(wanted.to))
+    else fail error.bad_request("one path is at or inside the other", code: "bad_path")
+
+  make_edit(caller, id, (loan, state) => loan.move(edit state, paths))
+}
+
+fn make_edit(caller: Staff<Text>, id: Str, act: fn(Loan, edit State) -> Action) -> Response {
   // The store would let staff go on editing after the employee's undo no longer fits. This turns
   // false a little before it refuses employees.
   has_room = config.has_memory_for_growth()
@@ -62,7 +76,7 @@ fn save(caller: Staff<Text>, id: Str, top: Pointer, document: Document) -> Respo
       fail error.new(507, "memory is too short for an edit", code: "memory")
     }
 
-    (loan.number, loan.replace(edit state, top, document))
+    (loan.number, act(loan, edit state))
   })
 
   respond(number, action)

@@ -48,6 +48,7 @@ test "nothing can be read or changed once the session is over, even by repeating
     expect tess.post("{desk.session}/view", `{}`).text_at("error") == "session_ended"
     expect desk.put("/vpn/port", "2").text_at("error") == "session_ended"
     expect desk.delete("/vpn").text_at("error") == "session_ended"
+    expect desk.move("/vpn/port", "/vpn/new").text_at("error") == "session_ended"
     expect desk.stored("") == anns_settings
   })
 }

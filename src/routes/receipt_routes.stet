@@ -41,12 +41,13 @@ fn conflict_replies(settings: Settings, paths: [Pointer]) -> List<ConflictReply>
 }
 
 data ReadReply { number: Int, at: Moment, path: Text, shown: RawJson? }
-data RefusalReply { number: Int, at: Moment, path: Text, error: Text }
+data RefusalReply { number: Int, at: Moment, path: Text, to: Text?, error: Text }
 
 data EditReply {
   number: Int,
   at: Moment,
   path: Text,
+  to: Text?,
   changes: List<ChangeReply>,
   conflicts: List<ConflictReply>,
   undone_at: Moment?,
@@ -57,6 +58,7 @@ EntryReply is Json { tag = :member("kind") }
 
 fn EntryReply.new(state: State, settings: Settings, id: EditId, entry: Entry) -> EntryReply {
   (number, at, path) = (id.number, entry.at, pointers.format(entry.path))
+  to = entry.to.map(it => pointers.format(it))
   match entry.action {
     :read(shown) =>
       :read(ReadReply { number, at, path, shown: shown.map(text => documents.raw(text)) })
@@ -73,12 +75,13 @@ fn EntryReply.new(state: State, settings: Settings, id: EditId, entry: Entry) ->
         number,
         at,
         path,
+        to,
         changes: change_replies(changes),
         conflicts,
         undone_at,
       })
     }
-    :refused(refusal) => :refused(RefusalReply { number, at, path, error: refusal.name })
+    :refused(refusal) => :refused(RefusalReply { number, at, path, to, error: refusal.name })
   }
 }
 

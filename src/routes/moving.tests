@@ -1,0 +1,167 @@
+// A technician's moves, through the whole server.
+import server/scenarios { Reply, kill, start }
+import /src/scenes { Desk, admin, hire, open_session, set_up_desk, with_server }
+
+with scenarios
+
+const original =
+  `{"mail":{"imap":{"host":"old","port":143},"signature":"Ann"},"pay":{"iban":"DE89"}}`
+
+// Ann has the `original` settings, and lends these branches to Tess.
+fn desk_for_moves(branches: List<Text> = ["/mail", "/archive"]) -> Desk {
+  first = set_up_desk()
+  first.end_session(:ended_by_employee)
+  expect first.ann.put("/settings", original).status() == 204
+  id = open_session(first.ann, first.ticket, "tess", branches).text_at("id")
+  Desk { ..first, session: "/sessions/{id}" }
+}
+
+fn outcome(reply: Reply) -> Text { "{reply.status()} {reply.text_at("error")}" }
+
+// Has Tess try a move that has to be refused, go on the receipt and change nothing. Returns the
+// status and the error.
+fn refusal(desk: Desk, from: Str, to: Str) -> Text {
+  (before, at) = (desk.stored(""), desk.receipt().int_at("entries.size"))
+  reply = desk.move(from, to)
+  entry = ["kind", "path", "to", "error"].map(it => desk.receipt().text_at("entries.{at}.{it}"))
+  expect entry == ["refused", copy from, copy to, reply.text_at("error")]
+  expect desk.stored("") == before
+  outcome(reply)
+}
+
+test "a move is one edit on the receipt, and one undo takes it back" {
+  with_server(() => {
+    desk = desk_for_moves()
+    reply = desk.move("/mail/imap", "/mail/incoming")
+    expect reply.status() == 200 and reply.body == `{"entry":1}`
+    expect desk.stored("/mail") == `{"incoming":{"host":"old","port":143},"signature":"Ann"}`
+
+    kill()
+    start([])
+    receipt = desk.receipt()
+    expect receipt.int_at("entries.size") == 1
+    expect ["kind", "path", "to"].map(it => receipt.text_at("entries.0.{it}"))
+      == ["edited", "/mail/imap", "/mail/incoming"]
+    changes = [
+      `{"path":"/mail/imap","before":{}}`,
+      `{"path":"/mail/imap/host","before":"old"}`,
+      `{"path":"/mail/imap/port","before":143}`,
+      `{"path":"/mail/incoming","after":{}}`,
+      `{"path":"/mail/incoming/host","after":"old"}`,
+      `{"path":"/mail/incoming/port","after":143}`,
+    ]
+    expect receipt.json_at("entries.0.changes") == "[{changes.join(",")}]"
+    expect desk.undo(1).status() == 204 and desk.stored("") == original
+  })
+}
+
+test "only a move's entry has a second path" {
+  with_server(() => {
+    desk = desk_for_moves()
+    expect desk.put("/mail/signature", "1").status() == 200 and desk.delete("/pay").status() == 403
+    expect not desk.receipt().body.contains(`"to"`)
+  })
+}
+
+test "a move makes the records on its way, and its undo removes them" {
+  with_server(() => {
+    desk = desk_for_moves()
+    expect desk.move("/mail/signature", "/archive/2026/signature").status() == 200
+    expect desk.stored("/archive") == `{"2026":{"signature":"Ann"}}`
+    expect desk.stored("/mail") == `{"imap":{"host":"old","port":143}}`
+    expect desk.undo(1).status() == 204 and desk.stored("") == original
+  })
+}
+
+test "the record that a move empties stays" {
+  with_server(() => {
+    desk = desk_for_moves()
+    expect desk.move("/mail/imap/host", "/mail/host").status() == 200
+    expect desk.move("/mail/imap/port", "/mail/port").status() == 200
+    expect desk.stored("/mail") == `{"host":"old","imap":{},"port":143,"signature":"Ann"}`
+    expect desk.undo(1).status() == 204
+    expect desk.stored("/mail") == `{"imap":{"host":"old"},"port":143,"signature":"Ann"}`
+  })
+}
+
+test "a move gets the first refusal that applies, which is on the receipt with both paths" {
+  with_server(() => {
+    desk = desk_for_moves()
+    expect refusal(desk, "/pay/iban", "/mail/iban") == "403 outside_grant"
+    expect refusal(desk, "/pay/none", "/mail/iban") == "403 outside_grant"
+    expect refusal(desk, "/mail/signature", "/pay/iban") == "403 outside_grant"
+    expect refusal(desk, "/mail/none", "/mail/signature") == "409 nothing_to_move"
+    expect refusal(desk, "/mail/imap", "/mail/signature") == "409 already_there"
+    expect refusal(desk, "/mail/imap", "/mail/signature/x") == "409 value_in_the_way"
+    expect desk.stored("") == original and desk.receipt().int_at("entries.size") == 6
+  })
+}
+
+test "a record that's only on the way to a branch isn't moved or moved to, but may be made" {
+  with_server(() => {
+    desk = desk_for_moves(["/mail/imap", "/old/mail/imap", "/pay/iban/x"])
+    expect refusal(desk, "/mail", "/old/mail/imap") == "403 outside_grant"
+    expect refusal(desk, "/mail/imap", "/old/mail") == "403 outside_grant"
+    expect refusal(desk, "/mail/imap", "/pay/iban/x") == "409 value_in_the_way"
+    expect desk.move("/mail/imap", "/old/mail/imap").status() == 200
+    expect desk.stored("/old") == `{"mail":{"imap":{"host":"old","port":143}}}`
+    expect desk.undo(4).status() == 204 and desk.stored("") == original
+  })
+}
+
+test "bad paths, other callers and an ended session leave no entry" {
+  with_server(() => {
+    desk = desk_for_moves()
+    attempts: List<(Text, Text)> = [
+      ("/mail", "/mail/old"),
+      ("/mail/imap", "/mail"),
+      ("/mail", "/mail"),
+      ("", "/archive"),
+      ("/mail", ""),
+      ("mail", "/archive"),
+      ("/mail", "/archive/$masked"),
+      ("/mail", "/archive".repeat(33)),
+    ]
+    for (from, to) in attempts { expect outcome(desk.move(from, to)) == "400 bad_path" }
+    expect desk.tess.post("{desk.session}/move", `{"from":"/mail"}`).status() == 400
+    for (caller, status) in [(copy desk.ann, 403), (hire("tom"), 404), (admin(), 404)] {
+      expect Desk { ..desk, tess: caller }.move("/mail", "/archive").status() == status
+    }
+
+    desk.end_session(:ticket_closed)
+    expect outcome(desk.move("/mail/imap", "/mail/incoming")) == "403 session_ended"
+    expect desk.stored("") == original and desk.receipt().int_at("entries.size") == 0
+  })
+}
+
+test "a later change to what was moved stops the undo" {
+  with_server(() => {
+    desk = desk_for_moves()
+    _ = desk.move("/mail/imap", "/mail/incoming")
+    _ = desk.ann.put("/settings/mail/incoming/port", "993")
+    reply = desk.undo(1)
+    expect reply.status() == 409
+    expect reply.json_at("conflicts") == `[{"path":"/mail/incoming/port","now":993}]`
+    expect desk.stored("/mail") == `{"incoming":{"host":"old","port":993},"signature":"Ann"}`
+  })
+}
+
+test "nothing is moved to a path that's too deep or too long" {
+  with_server(() => {
+    desk = desk_for_moves()
+    to = each("/archive{"/a".repeat(31)}", "/archive/{"a".repeat(1_014)}")
+    expect refusal(desk, "/mail/imap", to) == "413 too_large"
+    expect desk.ann.get("/settings/archive").status() == 404
+    expect desk.move("/mail/signature", to).status() == 200
+  })
+}
+
+test "a move can't grow the grant past its limit, since each path counts in full" {
+  with_server(() => {
+    desk = desk_for_moves()
+    names = List.filled_by(300, i => "\"{i}\":1")
+    expect desk.put("/mail/rules", "\{{names.join(",")}}").status() == 200
+    expect refusal(desk, "/mail/rules", "/archive/{"a".repeat(900)}") == "413 too_large"
+    expect desk.move("/mail/rules", "/archive/{"a".repeat(700)}").status() == 200
+  })
+}
