@@ -77,6 +77,8 @@ test "nobody else can tell what's outside the grant" {
       for path in [copy hidden, "{hidden}/iban", "{hidden}/bonus", "/vpn", "/mail"] {
         _ = trying.look(path)
         for guess in ["7", `"FR14"`, `{"$masked":true}`] { _ = trying.put(path, guess) }
+        _ = trying.move(path, "/vpn/taken")
+        _ = trying.move("/mail/signature", path)
         _ = trying.delete(path)
       }
 
@@ -101,6 +103,10 @@ test "a technician can't tell what a secret holds, even by resetting it" {
     _ = desk.ann.post("{desk.session}/requests/1/answer", `{"approved":true}`)
     for path in ["/vpn/key/a", "/vpn", "/vpn/key"] {
       _ = desk.look(path)
+      _ = desk.move("/mail/signature", path)
+      _ = desk.delete("/mail/signature")
+      for depth in [0, 29] { _ = desk.move(path, "/mail/signature{"/a".repeat(depth)}") }
+      _ = desk.put("/mail/signature", "1")
       _ = desk.delete(path)
       for guess in [`{"key":"guess"}`, `{"$masked":true}`, `"guess"`] { _ = desk.put(path, guess) }
     }

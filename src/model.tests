@@ -713,19 +713,34 @@ fn Office.write(edit self, by: Int?, top: Place, wanted: Shape) {
   if @world.history.size == number {
     expect reply.text_at("error") is "outside_grant" | "value_in_the_way"
   } else if by is some(i) {
-    @entries[number] = (i, reply.int_at("entry"))
-    changes = places_in_order(@world.history[number].places).map(place => {
-      json_of([
-        ("path", json.quote(address(place))),
-        ("before", node_at(@world.history[number].before, place)),
-        ("after", node_at(@world.shape(), place)),
-      ])
-    })
-
-    expect @on_receipt(number, "changes") == "[{changes.join(",")}]"
+    @add_entry(i, reply.int_at("entry"))
   } else {
     expect reply.status() == 204
   }
+}
+
+fn Office.move(edit self, by: Int, from: Place, to: Place) {
+  reply = @desks[by].move(address(from), address(to))
+  if @world.move(lent[by], from, to) is some(code) {
+    expect reply.text_at("error") == code
+  } else {
+    @add_entry(by, reply.int_at("entry"))
+  }
+}
+
+// Notes which entry the latest edit is, and checks its changes on the receipt.
+fn Office.add_entry(edit self, by: Int, entry: Int) {
+  number = @world.history.size - 1
+  @entries[number] = (by, entry)
+  changes = places_in_order(@world.history[number].places).map(place => {
+    json_of([
+      ("path", json.quote(address(place))),
+      ("before", node_at(@world.history[number].before, place)),
+      ("after", node_at(@world.shape(), place)),
+    ])
+  })
+
+  expect @on_receipt(number, "changes") == "[{changes.join(",")}]"
 }
 
 fn Office.look(self, by: Int, top: Place) {
@@ -809,10 +824,10 @@ test "the server's views, receipts and undos agree with the model" (seed: u32) w
   ]
   with_server(() => {
     var office = Office(), rng = random.new(seed)
-    for _ in 0..40 {
+    for _ in 0..50 {
       (desk, top) = (rng.below(lent.size), places[rng.below(places.size)])
       wanted = shapes[rng.below(shapes.size)]
-      match rng.below(22) {
+      match rng.below(28) {
         0..=2 => office.write(none, top, wanted)
         3..=10 => office.write(desk, top, wanted)
         11..=13 => office.look(desk, top)
@@ -821,6 +836,10 @@ test "the server's views, receipts and undos agree with the model" (seed: u32) w
         }
         19..=20 =>
           office.set_secrets(List.filled_by(rng.below(3), _ => places[rng.below(places.size)]))
+        21..=26 => {
+          stored = places.filter(place => office.world.shape().at(place) is not :absent)
+          if rng.choice(stored) is some(from) { office.move(desk, from, top) }
+        }
         else => {
           kill()
           start([])

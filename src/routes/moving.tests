@@ -1,6 +1,7 @@
 // A technician's moves, through the whole server.
+import tasks
 import server/scenarios { Reply, kill, start }
-import /src/scenes { Desk, admin, hire, open_session, set_up_desk, with_server }
+import /src/scenes { Desk, admin, hire, open_session, set_secrets, set_up_desk, with_server }
 
 with scenarios
 
@@ -163,5 +164,80 @@ test "a move can't grow the grant past its limit, since each path counts in full
     expect desk.put("/mail/rules", "\{{names.join(",")}}").status() == 200
     expect refusal(desk, "/mail/rules", "/archive/{"a".repeat(900)}") == "413 too_large"
     expect desk.move("/mail/rules", "/archive/{"a".repeat(700)}").status() == 200
+  })
+}
+
+test "no move reads, removes or makes a secret, even if its exact path is lent" {
+  with_server(() => {
+    desk = desk_for_moves(["/mail", "/archive", "/mail/imap/host", "/archive/key"])
+    _ = desk.put("/mail/spare", `{"key":"K"}`)
+    expect set_secrets(desk.ann, ["/mail/imap/host", "/archive/key"]).status() == 204
+    attempts: List<(Text, Text)> = [
+      ("/mail/imap/host", "/mail/host"),
+      ("/mail/imap/host/none", "/mail/host"),
+      ("/mail/imap", "/mail/incoming"),
+      ("/mail/imap", "/archive{"/a".repeat(31)}"),
+      ("/archive/key", "/mail/key"),
+      ("/mail/signature", "/mail/imap/host"),
+      ("/mail/signature", "/mail/imap/host/x"),
+      ("/mail/signature", "/archive/key"),
+      ("/mail/spare", "/archive"),
+    ]
+    for (from, to) in attempts { expect refusal(desk, from, to) == "403 outside_grant" }
+
+    // These give nothing away, so they're refused as they would be without the secret.
+    expect refusal(desk, "/mail/imap", "/mail/signature") == "409 already_there"
+    expect refusal(desk, "/mail/spare", "/mail/imap") == "409 already_there"
+    expect desk.move("/mail/imap/port", "/archive/port").status() == 200
+  })
+}
+
+test "a list on the way to a secret isn't moved, and none is moved there" {
+  with_server(() => {
+    desk = desk_for_moves()
+    _ = desk.put("/mail", `{"rules":{"all":[{"key":"K"}]},"spare":{"all":[]}}`)
+    _ = set_secrets(desk.ann, ["/mail/rules/all/0/key", "/archive/all/0"])
+    attempts: List<(Text, Text)> = [
+      ("/mail/rules/all", "/mail/all"),
+      ("/mail/rules", "/mail/new"),
+      ("/mail/spare", "/mail/rules/all/x"),
+      ("/mail/spare/all", "/archive"),
+      ("/mail/spare", "/archive"),
+    ]
+    for (from, to) in attempts { expect refusal(desk, from, to) == "403 outside_grant" }
+  })
+}
+
+test "a secret that isn't there doesn't stop a move from above it, or to above it" {
+  with_server(() => {
+    desk = desk_for_moves()
+    _ = set_secrets(desk.ann, ["/mail/imap/password", "/archive/password"])
+    expect desk.move("/mail/imap", "/archive").status() == 200
+    expect desk.stored("/archive") == `{"host":"old","port":143}`
+  })
+}
+
+test "of two moves that race for one place, one is refused, and nothing is overwritten" {
+  with_server(() => {
+    desk = desk_for_moves()
+    names = ["host", "port"]
+    statuses = simulate(only: [], () => tasks.map_index(2, i => {
+      desk.move("/mail/imap/{names[i]}", "/archive").status()
+    }))
+
+    expect statuses is [200, 409] | [409, 200]
+    expect [desk.stored("/archive"), desk.stored("/mail/imap")]
+      == if statuses[0] == 200 { [`"old"`, `{"port":143}`] } else { ["143", `{"host":"old"}`] }
+  })
+}
+
+test "whatever fails, a move is whole and on the receipt, or else didn't happen" {
+  with_server(() => {
+    desk = desk_for_moves()
+    reply = simulate(() => desk.move("/mail/imap", "/mail/incoming"))
+    is_recorded = desk.receipt().body.contains(`"kind":"edited"`)
+    expect desk.stored("")
+      == original.replace("imap", if is_recorded { "incoming" } else { "imap" })
+    if reply.end is :status(200) { expect is_recorded }
   })
 }
