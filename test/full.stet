@@ -51,6 +51,7 @@ fn try_editing(ann: web.Client, technician: web.Client, session: Url) {
   _ = call(technician, "DELETE", "{session}/settings/mail/rules", "", 507)
   _ = call(technician, "PUT", "{session}/settings/mail/rules", "1", 507)
   _ = call(technician, "PUT", "{session}/settings", `{"mail":{}}`, 507)
+  _ = call(technician, "POST", "{session}/move", `{"from":"/mail/rules","to":"/mail/r"}`, 507)
   if call(ann, "GET", "/settings", "", 200).json() != before { panic("an edit got through") }
 
   call_when_settled(technician, "POST", "{session}/view", `{"path":"/mail"}`, 200)

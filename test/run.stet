@@ -85,6 +85,40 @@ fn try_secrets(ann: web.Client, root: web.Client) {
   if call(ann, "GET", "/settings", "", 200).json() != original { panic("the undo left a trace") }
 }
 
+fn move(root: web.Client, session: Url, from: Str, to: Str, status: Int) -> json.Doc {
+  paths = json.object().put("from", from).put("to", to).finish()
+  call(root, "POST", "{session}/move", paths, status)
+}
+
+// Moves the largest `branch` about beside a full list of secrets, until it meets each limit.
+// `longer` is a path that it doesn't fit at, and a receipt holds `moves` moves of it.
+fn try_moving(ann: web.Client, root: web.Client, branch: Str, longer: Str, moves: Int) {
+  secrets = List.filled_by(64, i => "/{i % 5}/secret{i}")
+  _ = call(ann, "PUT", "/secrets", json.object().put("paths", secrets).finish(), 204)
+  _ = call(ann, "PUT", "/settings", `{}`, 204)
+  _ = call(ann, "PUT", "/settings/0", branch, 204)
+  original = call(ann, "GET", "/settings", "", 200).json()
+
+  session = open_session(ann, root, branches(0)[..27] + ["/0", "/1", "/2", "/3", "/4"])
+  _ = move(root, session, "/0", longer, 413)
+  for i in 0..3 { _ = move(root, session, "/{i}", "/{i + 1}", 200) }
+  if move(root, session, "/3", "/4", 409).at("error").text() != "too_many_paths" {
+    panic("the limit on paths wasn't reached")
+  }
+
+  for i in 3..moves { _ = move(root, session, "/{i % 4}", "/{(i + 1) % 4}", 200) }
+  if move(root, session, "/{moves % 4}", "/4", 409).at("error").text() != "receipt_full" {
+    panic("the receipt didn't fill")
+  }
+
+  for number in reverse 2..=moves + 2 {
+    status = if number == 5 { 409 } else { 204 }
+    _ = call(ann, "POST", "{session}/receipt/{number}/undo", "", status)
+  }
+
+  if call(ann, "GET", "/settings", "", 200).json() != original { panic("a move left a trace") }
+}
+
 fn main() {
   var server = start()
   (ann, root) = (sign_in("/join", "ann"), sign_in("/login", "root"))
@@ -151,5 +185,13 @@ fn main() {
   try_bringing_back(ann, root, record(0, 1_400))
   try_bringing_back(ann, root, `{"d":`.repeat(29) + record(0, 220) + "}".repeat(29))
   try_secrets(ann, root)
+  try_moving(ann, root, wide_record(0), longer: "/1{"/{"x".repeat(33)}".repeat(30)}", moves: 18)
+  try_moving(
+    ann,
+    root,
+    opening + record(0, 680) + closing,
+    longer: "/1/{"x".repeat(900)}",
+    moves: 19,
+  )
   if exec.stop(server, :term, 10s) is not :exited(0) { panic("the server didn't stop cleanly") }
 }
