@@ -38,6 +38,20 @@ spec fn is_what_happened(
   }
 }
 
+// A new edit that has a `to` moved just what was at its path to there, and overwrote nothing.
+spec fn are_moves_true(before: State, after: State) -> Bool {
+  every id: EditId {
+    if before.entry(id) is none
+        and after.entry(id) is some(entry)
+        and entry.action is :edited(_)
+        and entry.to is some(to) {
+      before.sessions.row(id.session)?.employee is some(employee)
+        and after.settings_of(employee.id)
+          .has_moved(before.settings_of(employee.id), entry.path, to)
+    }
+  }
+}
+
 // Only its employee marks an edit as undone, and just that edit is then put back.
 spec fn are_undos_true(before: State, after: State, user_id: Str) -> Bool {
   every id: EditId {

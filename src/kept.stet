@@ -78,6 +78,24 @@ spec fn Settings.keeping_after_write(
   @kept.get(record)
 }
 
+// No write makes a record a kept one, and one that the employee changes or empties is their own.
+spec fn Settings.notes_kept(self, before: Settings, changes: Changes, by: EditId?) -> Bool {
+  opaque
+  (not before.is_tidy() or @is_tidy()) and every record, keeping in @kept {
+    is_as_it_was = before.kept.get(record) == keeping
+    if by is some(id) {
+      is_as_it_was
+        or (keeping == :emptied_by(id) and before.kept.get(record) is some(:while_needed))
+    } else {
+      is_as_it_was
+        and not changes.has(record.path)
+        and (@node(record.path) is not some(:record)
+          or @holds_anything(record.path)
+          or not before.holds_anything(record.path))
+    }
+  }
+}
+
 // Follows a write. What the employee changes or empties is their own from then on.
 fn Settings.note_write(edit self, changes: Changes, by: EditId?) {
   claim identical(@nodes, old @nodes) and identical(@stamps, old @stamps)

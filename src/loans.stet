@@ -56,7 +56,7 @@ pub fn borrow(state: State, tx: Tx, id: Str) -> Loan {
 
 // Reads the masked view of the branch at `top`, and returns what was put on the receipt.
 pub fn Loan.read(self, edit state: State, top: Pointer) -> Action {
-  claim @is_on_receipt(state, top, result)
+  claim @is_on_receipt(state, top, result, to: none)
   claim identical(state.settings, (old state).settings)
 
   // It's the view that this session's grant gives of its employee's settings, less their secrets.
@@ -81,7 +81,7 @@ pub fn Loan.read(self, edit state: State, top: Pointer) -> Action {
 
 // Replaces the granted part of the branch at `top`, and returns what was put on the receipt.
 pub fn Loan.replace(self, edit state: State, top: Pointer, wanted: Document) -> Action {
-  claim @is_on_receipt(state, top, result)
+  claim @is_on_receipt(state, top, result, to: none)
   claim state.settings.differs_only_at((old state).settings, @reader.owner)
     or identical(state.settings, (old state).settings)
 
@@ -117,6 +117,30 @@ pub fn Loan.replace(self, edit state: State, top: Pointer, wanted: Document) -> 
 
 // Moves a value or a record within the grant, and returns what was put on the receipt.
 pub fn Loan.move(self, edit state: State, move: Move) -> Action {
+  claim @is_on_receipt(state, move.from, result, move.to)
+  claim state.receipts.differs_only_at((old state).receipts, (@id, @number))
+  claim state.settings.differs_only_at((old state).settings, @reader.owner)
+    or identical(state.settings, (old state).settings)
+
+  // It's the move that was asked for, within this session's grant, and stamped with its own entry.
+  spec was = (old state).settings_for(@reader)
+  spec within = @scope(old state)
+  claim match result {
+    :edited(changes) => {
+      now = state.settings_for(@reader)
+      now.keeps_what_is_outside(was, @session.grant)
+        and now.keeps_secrets(was, within, move.from)
+        and now.has_moved(was, move.from, move.to)
+        and state.receipts.row((@id, @number)) is some(stored)
+        and stored.read(@reader)?.turn == was.turn + 1
+        and now.differs_just_by(was, changes, @next_edit(was))
+    }
+    :refused(reason) => identical(state.settings, (old state).settings)
+      and (was.objection_to(within, move) == reason or reason is :too_large | :too_many_paths)
+      and Settings.move failed _
+    :read(_) => false
+  }
+
   var settings = state.settings_for(@reader)
   (scope, by) = (@scope(state), @next_edit(settings))
   changes = settings.move(scope, move, by) catch Refusal(refusal) {
@@ -124,8 +148,13 @@ pub fn Loan.move(self, edit state: State, move: Move) -> Action {
     return :refused(refusal)
   }
 
+  spec moved = settings
+  prove identical(scope, within) and by == @next_edit(was)
+  prove moved.keeps_secrets(was, within, move.from) and moved.has_moved(was, move.from, move.to)
+  prove moved.differs_just_by(was, changes, by) and moved.keeps_what_is_outside(was, @session.grant)
   state.save_settings(@reader, settings)
   @record(edit state, Entry(@now, move.from, :edited(changes), by.turn, move.to))
+  prove identical(state.settings_for(@reader), moved)
   :edited(changes)
 }
 
@@ -138,11 +167,18 @@ fn Loan.next_edit(self, settings: Settings) -> EditId {
   EditId { session: @id, number: @number, turn: settings.turn + 1 }
 }
 
-spec fn Loan.is_on_receipt(self, state: State, path: Pointer, action: Action) -> Bool {
+spec fn Loan.is_on_receipt(
+  self,
+  state: State,
+  path: Pointer,
+  action: Action,
+  to: Pointer?,
+) -> Bool {
   state.receipts.row((@id, @number)) is some(stored)
     and stored.read(@reader) is some(entry)
     and entry.at == @now
     and entry.path == path
+    and entry.to == to
     and identical(entry.action, action)
 }
 

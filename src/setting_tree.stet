@@ -6,6 +6,7 @@ part kept
 part moves
 part undo
 part proofs/hiding
+part proofs/moving
 part proofs/returning
 part proofs/sizing
 part proofs/undoing
@@ -281,26 +282,10 @@ pub fn Settings.replace(
     every path, _ in result { is_within(path, top) or wanted.nodes.has(path) }
   }
 
-  // No write makes a record a kept one, and one that the employee changes or empties is their own.
-  claim if (old self).is_tidy() { @is_tidy() }
-  claim every record, keeping in @kept {
-    (old @kept).get(record) == keeping
-      or (by is some(id)
-        and keeping == :emptied_by(id)
-        and (old @kept).get(record) is some(:while_needed))
-  }
-
-  claim if succeeds and by is none {
-    every record, _ in @kept {
-      not result.has(record.path)
-        and (@node(record.path) is not some(:record)
-          or @holds_anything(record.path)
-          or not (old self).holds_anything(record.path))
-    }
-  }
-
   // It notes what an earlier edit's undo has to know of it.
-  claim if succeeds { @notes_turn(old self, result, by) }
+  claim if succeeds {
+    @notes_kept(old self, result, by) and @notes_turn(old self, result, by)
+  }
 
   // Each change is a reset's, or else is one that the writer may see on both sides.
   claim if succeeds {
@@ -339,6 +324,22 @@ pub fn Settings.replace(
 
 // Makes the changes that were planned for a write, if they're within the grant's limits.
 fn Settings.apply(edit self, scope: Scope, changes: Changes, by: EditId?) {
+  proved require @can_apply(changes)
+  claim if fails { identical(self, old self) }
+  claim if succeeds {
+    @differs_just_by(old self, changes, by)
+      and @notes_kept(old self, changes, by)
+      and @notes_turn(old self, changes, by)
+  }
+
+  claim if not (old self).has_room_for(scope, changes) {
+    fails Refusal.too_large
+  } else if by is not none and not (old self).has_room_to_stamp(scope, changes) {
+    fails Refusal.too_many_paths
+  } else {
+    succeeds
+  }
+
   if not @has_room_for(scope, changes) { fail Refusal.too_large }
   if by is not none and not @has_room_to_stamp(scope, changes) { fail Refusal.too_many_paths }
 

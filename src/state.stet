@@ -229,6 +229,7 @@ pub State is saved_state.Stored {
     if not tx.skips_proof {
       proved require if before.are_sessions_current() { after.are_sessions_current() }
       proved require are_entries_true(before, after)
+      proved require are_moves_true(before, after)
       proved require are_undos_true(before, after, tx.user_id)
       proved require are_changes_stamped(before, after, tx.user_id)
     }

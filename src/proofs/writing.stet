@@ -11,6 +11,20 @@ spec fn Settings.node_after(self, changes: Changes, path: Pointer) -> Node? {
   if changes.get(path) is some(change) { change.after } else { @node(path) }
 }
 
+// Whether each of these is a real change to what's stored, and together they leave a tree.
+spec fn Settings.can_apply(self, changes: Changes) -> Bool {
+  every path: Pointer {
+    parent = pointers.parent(path)
+    (changes.get(path) is not some(change)
+        or (change.before == @node(path)
+          and change.after != change.before
+          and change.stamp_before == @stamp(path)))
+      and if @node_after(changes, path) is not none {
+        not path.is_empty() and (parent.is_empty() or @node_after(changes, parent) is some(:record))
+      }
+  }
+}
+
 // Whether `changes` are just what an accepted write does.
 spec fn Settings.is_plan(
   self,
@@ -32,14 +46,7 @@ proof fn a_plan_leaves_a_tree(
   changes: Changes,
 ) {
   require settings.is_plan(scope, top, wanted, changes)
-  claim is_from_a_tree(changes)
-  claim every path: Pointer {
-    parent = pointers.parent(path)
-    if settings.node_after(changes, path) is not none {
-      not path.is_empty()
-        and (parent.is_empty() or settings.node_after(changes, parent) is some(:record))
-    }
-  }
+  claim is_from_a_tree(changes) and settings.can_apply(changes)
 
   // A record is replaced only along with all that it holds.
   prove every path, _ in settings.nodes {
