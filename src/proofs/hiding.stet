@@ -105,6 +105,8 @@ proof fn same_change(
   claim a.change_at(scope, top, wanted, path) == b.change_at(scope, top, wanted, path)
 }
 
+pub data Write { scope: Scope, top: Pointer, wanted: Document, by: EditId? }
+
 // Whether a write that was accepted took the settings from `before` to these.
 spec fn Settings.is_written(self, before: Settings, write: Write, changes: Changes) -> Bool {
   opaque

@@ -44,7 +44,7 @@ proof fn a_missing_holder_is_needed(
 // it, whatever writes and undos come between. Only undoing `later` itself lifts that.
 pub fn no_undo_brings_a_record_back_over_a_later_change(
   edit settings: Settings,
-  later: Write,
+  later: Act,
   path: Pointer,
   inner: Pointer,
   steps: [Step],
@@ -61,7 +61,7 @@ pub fn no_undo_brings_a_record_back_over_a_later_change(
   claim result
 
   start = settings.turn
-  changed = settings.replace(later.scope, later.top, later.wanted, later.by) catch _ { return true }
+  changed = settings.act(later) catch _ { return true }
   if not changed.has(path) { return true }
 
   // `fresh` has the edits since the settings forgot that the employee changed the path.
@@ -90,9 +90,7 @@ pub fn no_undo_brings_a_record_back_over_a_later_change(
     spec was = settings
     match step {
       :write(write) => {
-        changes = settings.replace(write.scope, write.top, write.wanted, write.by) catch _ {
-          continue
-        }
+        changes = settings.act(write) catch _ { continue }
 
         prove settings.turn >= start
           and settings.remembers(

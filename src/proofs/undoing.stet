@@ -2,17 +2,37 @@
 // true for every input.
 part of setting_tree
 
-pub data Write { scope: Scope, top: Pointer, wanted: Document, by: EditId? }
+// A write of either kind.
+pub data Act { scope: Scope, kind: ActKind, by: EditId? }
+pub type ActKind = replace(top: Pointer, wanted: Document) | move(Move)
+
+fn Settings.act(edit self, act: Act) -> Changes {
+  claim if fails { identical(self, old self) }
+  claim if succeeds {
+    @differs_just_by(old self, result, act.by)
+      and is_from_a_tree(result)
+      and @notes_kept(old self, result, act.by)
+      and @notes_turn(old self, result, act.by)
+  }
+
+  match act.kind {
+    :replace(top, wanted) => @replace(act.scope, top, wanted, act.by)
+    :move(move) => {
+      id = act.by else fail Refusal.outside_grant  // Only technicians move things.
+      @move(act.scope, move, id)
+    }
+  }
+}
 
 // An undo has `changes` only for an edit from before the run. The run remembers those of its own.
-pub type Step = write(Write) | undo(id: EditId, changes: Changes)
+pub type Step = write(Act) | undo(id: EditId, changes: Changes)
 
 // Once `later` has changed a path, no undo of an earlier edit touches that path, whatever writes
 // and undos come between. Only undoing `later` itself lifts that. The exception is a record that a
 // still later edit made there and its undo kept, which may go, and is never what `later` put there.
 pub fn no_undo_erases_a_later_change(
   edit settings: Settings,
-  later: Write,
+  later: Act,
   path: Pointer,
   steps: [Step],
 ) -> Bool fails nothing {
@@ -23,7 +43,7 @@ pub fn no_undo_erases_a_later_change(
 
   claim result
 
-  changed = settings.replace(later.scope, later.top, later.wanted, later.by) catch _ { return true }
+  changed = settings.act(later) catch _ { return true }
   if not changed.has(path) { return true }
 
   var newer = Map<EditId, Changes>(), was_kept = false
@@ -52,9 +72,7 @@ pub fn no_undo_erases_a_later_change(
 
     match step {
       :write(write) => {
-        changes = settings.replace(write.scope, write.top, write.wanted, write.by) catch _ {
-          continue
-        }
+        changes = settings.act(write) catch _ { continue }
 
         if write.by is some(id) { newer[id] = changes }
         if changes.has(path) and write.by == later.by { is_put = false }
@@ -110,14 +128,14 @@ proof fn undone_at(before: Settings, after: Settings, id: EditId, changes: Chang
   }
 }
 
-spec fn is_in_run(stamp: EditId?, later: Write, steps: [Step]) -> Bool {
+spec fn is_in_run(stamp: EditId?, later: Act, steps: [Step]) -> Bool {
   stamp == later.by or any step in steps { step is :write(write) and write.by == stamp }
 }
 
 // Whether a stamp is the employee's, or is that of `later` or of an edit after it.
 spec fn is_recent(
   stamp: EditId?,
-  later: Write,
+  later: Act,
   newer: Map<EditId, Changes>,
   is_cleared: Bool,
 ) -> Bool {
@@ -125,16 +143,14 @@ spec fn is_recent(
 }
 
 // If nothing has happened since an edit, its undo is accepted, and leaves no trace of it.
-pub fn the_latest_edit_can_be_undone(before: Settings, write: Write, id: EditId) -> ProofOnly<Bool>
+pub fn the_latest_edit_can_be_undone(before: Settings, write: Act, id: EditId) -> ProofOnly<Bool>
     fails nothing {
   proved require before.is_tidy()
   proved require every _, keeping in before.kept { keeping != :emptied_by(id) }  // The id is new.
   claim result
 
   var settings = copy before
-  changes = settings.replace(write.scope, write.top, write.wanted, id) catch _ {
-    return proof_only(true)
-  }
+  changes = settings.act(Act { ..write, by: id }) catch _ { return proof_only(true) }
 
   proof nothing_is_in_the_way(before, settings, id, changes)
   prove every path: Pointer {
