@@ -6,6 +6,7 @@ part kept
 part moves
 part undo
 part proofs/hiding
+part proofs/hiding_moves
 part proofs/moving
 part proofs/returning
 part proofs/sizing

@@ -1,0 +1,200 @@
+// Nor can a technician tell what's hidden by trying to move things.
+part of setting_tree
+
+// A move gets the same answer from both, and leaves them looking alike.
+pub fn a_move_tells_nothing_hidden(
+  a: Settings,
+  b: Settings,
+  scope: Scope,
+  move: Move,
+  by: EditId,
+) -> ProofOnly<Bool> fails nothing {
+  proved require look_alike(a, b, scope)
+  claim result
+
+  prove every path: Pointer { is_alike_at(a, b, scope, path) } by { alike_at(a, b, scope, path) }
+  proof same_objection_to(a, b, scope, move)
+
+  var after_a = copy a, after_b = copy b
+  (plan_a, outcome_a) = attempt_move(edit after_a, scope, move, by)
+  (plan_b, outcome_b) = attempt_move(edit after_b, scope, move, by)
+  if (plan_a, plan_b) is (some(in_a), some(in_b)) {
+    prove every path: Pointer { in_a.get(path) == in_b.get(path) } by {
+      same_move_at(a, b, scope, move, in_a, in_b, path)
+    }
+
+    proof same_room(a, b, scope, in_a, in_b)
+    if outcome_a is :accepted(_) {
+      proof alike_after_same_changes(a, b, after_a, after_b, scope, in_a, in_b, by)
+    }
+  }
+
+  proof_only(are_alike(outcome_a, outcome_b, scope.secrets) and look_alike(after_a, after_b, scope))
+}
+
+// Makes a move. Unless there's an objection, this also returns what it would have changed.
+fn attempt_move(
+  edit settings: Settings,
+  scope: Scope,
+  move: Move,
+  by: EditId,
+) -> (Changes?, Outcome) {
+  spec was = old settings
+  spec objection = was.objection_to(scope, move)
+  claim if result.0 is some(planned) {
+    was.is_move_plan(scope, move, planned) and objection is none
+  } else {
+    objection is not none
+  }
+
+  claim match result.1 {
+    :accepted(changes) => result.0 is some(planned)
+      and identical(changes, planned)
+      and was.limit_passed(scope, by, planned) is none
+      and settings.differs_just_by(was, planned, by)
+    :refused(reason) => identical(settings, was)
+      and (if result.0 is some(planned) { was.limit_passed(scope, by, planned) } else { objection })
+        == reason
+  }
+
+  plan = move_plan_or_none(settings, scope, move)
+  if plan is some(planned) {
+    _ = (settings.has_room_for(scope, planned), settings.has_room_to_stamp(scope, planned))
+  }
+
+  changes = settings.move(scope, move, by) catch Refusal(reason) { return (plan, :refused(reason)) }
+  (plan, :accepted(changes))
+}
+
+fn move_plan_or_none(settings: Settings, scope: Scope, move: Move) -> Changes? {
+  settings.plan_move(scope, move) catch _ { return none }
+}
+
+// Whether all of the branch at `top` is granted, and none of it is held back.
+spec fn Settings.shows_all_of(self, scope: Scope, top: Pointer) -> Bool {
+  scope.grant.covers(top)
+    and not @hides(scope.secrets, top)
+    and not @holds_secret(scope.secrets, top)
+}
+
+proof fn same_inside(a: Settings, b: Settings, scope: Scope, top: Pointer, path: Pointer) {
+  require look_alike(a, b, scope), a.shows_all_of(scope, top), b.shows_all_of(scope, top)
+  claim if is_within(path, top) { a.node(path) == b.node(path) }
+
+  if is_within(path, top) {
+    a_secret_is_held(a, scope.secrets, top, path)
+    a_secret_is_held(b, scope.secrets, top, path)
+    prove scope.grant.covers(path) and a.seen(scope, path) == b.seen(scope, path)
+  }
+}
+
+proof fn same_on_way(a: Settings, b: Settings, scope: Scope, to: Pointer, path: Pointer) {
+  require is_alike_at(a, b, scope, path), scope.grant.covers(to), not a.hides(scope.secrets, to)
+  claim if is_within(to, path) {
+    (a.node(path) is none) == (b.node(path) is none)
+      and (a.node(path) is some(:record)) == (b.node(path) is some(:record))
+      and a.stamp(path) == b.stamp(path)
+  }
+
+  prove if is_within(to, path) {
+    scope.grant.reaches(path) and not a.hides(scope.secrets, path)
+  }
+}
+
+proof fn same_objection_to(a: Settings, b: Settings, scope: Scope, move: Move) {
+  require look_alike(a, b, scope), are_alike_everywhere(a, b, scope)
+  claim a.objection_to(scope, move) == b.objection_to(scope, move)
+
+  (from, to, secrets) = (move.from, move.to, scope.secrets)
+  prove is_alike_at(a, b, scope, from) and is_alike_at(a, b, scope, to)
+  if scope.grant.covers(to) and not a.hides(secrets, to) { same_way(a, b, scope, to) }
+  if a.shows_all_of(scope, from) {
+    prove every path: Pointer {
+      if is_within(path, from) { a.node(path) == b.node(path) }
+    } by {
+      same_inside(a, b, scope, from, path)
+    }
+
+    same_once_moved(a, b, secrets, move)
+  }
+}
+
+proof fn same_way(a: Settings, b: Settings, scope: Scope, to: Pointer) {
+  require are_alike_everywhere(a, b, scope), scope.grant.covers(to), not a.hides(scope.secrets, to)
+  claim a.has_value_on_way(to) == b.has_value_on_way(to)
+
+  prove every path: Pointer {
+    if is_within(to, path) {
+      (a.node(path) is some(:value(_))) == (b.node(path) is some(:value(_)))
+    }
+  } by {
+    same_on_way(a, b, scope, to, path)
+  }
+}
+
+proof fn same_once_moved(a: Settings, b: Settings, secrets: Secrets, move: Move) {
+  require every path: Pointer {
+    if is_within(path, move.from) { a.node(path) == b.node(path) }
+  }
+
+  claim a.would_make_secret(secrets, move) == b.would_make_secret(secrets, move)
+  claim a.would_be_too_long(move) == b.would_be_too_long(move)
+}
+
+proof fn same_move_at(
+  a: Settings,
+  b: Settings,
+  scope: Scope,
+  move: Move,
+  in_a: Changes,
+  in_b: Changes,
+  path: Pointer,
+) {
+  require look_alike(a, b, scope), is_alike_at(a, b, scope, path)
+  require a.is_move_plan(scope, move, in_a), b.is_move_plan(scope, move, in_b)
+  claim in_a.get(path) == in_b.get(path)
+
+  (from, to, secrets) = (move.from, move.to, scope.secrets)
+  prove a.shows_all_of(scope, from) and b.shows_all_of(scope, from)
+  prove scope.grant.covers(to) and not a.hides(secrets, to)
+  prove in_a.get(path) == a.move_at(move, path) and in_b.get(path) == b.move_at(move, path)
+  if is_within(path, from) {
+    same_inside(a, b, scope, from, path)
+    a_secret_is_held(a, secrets, from, path)
+    prove scope.grant.covers(path)
+  } else if is_within(path, to) {
+    nothing_is_below(a, to)
+    nothing_is_below(b, to)
+    prove a.node(path) is none and b.node(path) is none and scope.grant.covers(path)
+    if rebased(path, to, from) is some(source) {
+      rebasing_goes_back(from, to)
+      prove goes_back(path, to, from)
+      same_inside(a, b, scope, from, source)
+      prove not a.would_make_secret(secrets, move)
+      prove a.node(source) is none or not secrets.covers(path)
+    }
+  } else {
+    same_on_way(a, b, scope, to, path)
+    prove not a.has_value_on_way(to)
+  }
+}
+
+proof fn alike_after_same_changes(
+  a: Settings,
+  b: Settings,
+  after_a: Settings,
+  after_b: Settings,
+  scope: Scope,
+  in_a: Changes,
+  in_b: Changes,
+  by: EditId,
+) {
+  require look_alike(a, b, scope), every path: Pointer { in_a.get(path) == in_b.get(path) }
+  require after_a.differs_just_by(a, in_a, by), after_b.differs_just_by(b, in_b, by)
+  claim look_alike(after_a, after_b, scope)
+
+  prove every path: Pointer {
+    after_a.node(path) == after_b.node(path)
+      or (after_a.node(path) == a.node(path) and after_b.node(path) == b.node(path))
+  }
+}
