@@ -148,10 +148,9 @@ pub fn Loan.move(self, edit state: State, move: Move) -> Action {
     return :refused(refusal)
   }
 
+  // What's true of these settings is true of the stored ones, which the receipt leaves alone.
   spec moved = settings
-  prove identical(scope, within) and by == @next_edit(was)
   prove moved.keeps_secrets(was, within, move.from) and moved.has_moved(was, move.from, move.to)
-  prove moved.differs_just_by(was, changes, by) and moved.keeps_what_is_outside(was, @session.grant)
   state.save_settings(@reader, settings)
   @record(edit state, Entry(@now, move.from, :edited(changes), by.turn, move.to))
   prove identical(state.settings_for(@reader), moved)

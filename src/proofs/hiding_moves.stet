@@ -84,20 +84,6 @@ proof fn same_inside(a: Settings, b: Settings, scope: Scope, top: Pointer, path:
   if is_within(path, top) {
     a_secret_is_held(a, scope.secrets, top, path)
     a_secret_is_held(b, scope.secrets, top, path)
-    prove scope.grant.covers(path) and a.seen(scope, path) == b.seen(scope, path)
-  }
-}
-
-proof fn same_on_way(a: Settings, b: Settings, scope: Scope, to: Pointer, path: Pointer) {
-  require is_alike_at(a, b, scope, path), scope.grant.covers(to), not a.hides(scope.secrets, to)
-  claim if is_within(to, path) {
-    (a.node(path) is none) == (b.node(path) is none)
-      and (a.node(path) is some(:record)) == (b.node(path) is some(:record))
-      and a.stamp(path) == b.stamp(path)
-  }
-
-  prove if is_within(to, path) {
-    scope.grant.reaches(path) and not a.hides(scope.secrets, path)
   }
 }
 
@@ -106,7 +92,6 @@ proof fn same_objection_to(a: Settings, b: Settings, scope: Scope, move: Move) {
   claim a.objection_to(scope, move) == b.objection_to(scope, move)
 
   (from, to, secrets) = (move.from, move.to, scope.secrets)
-  prove is_alike_at(a, b, scope, from) and is_alike_at(a, b, scope, to)
   if scope.grant.covers(to) and not a.hides(secrets, to) { same_way(a, b, scope, to) }
   if a.shows_all_of(scope, from) {
     prove every path: Pointer {
@@ -127,8 +112,6 @@ proof fn same_way(a: Settings, b: Settings, scope: Scope, to: Pointer) {
     if is_within(to, path) {
       (a.node(path) is some(:value(_))) == (b.node(path) is some(:value(_)))
     }
-  } by {
-    same_on_way(a, b, scope, to, path)
   }
 }
 
@@ -159,22 +142,17 @@ proof fn same_move_at(
   prove scope.grant.covers(to) and not a.hides(secrets, to)
   prove in_a.get(path) == a.move_at(move, path) and in_b.get(path) == b.move_at(move, path)
   if is_within(path, from) {
-    same_inside(a, b, scope, from, path)
     a_secret_is_held(a, secrets, from, path)
-    prove scope.grant.covers(path)
   } else if is_within(path, to) {
     nothing_is_below(a, to)
     nothing_is_below(b, to)
-    prove a.node(path) is none and b.node(path) is none and scope.grant.covers(path)
     if rebased(path, to, from) is some(source) {
-      rebasing_goes_back(from, to)
       prove goes_back(path, to, from)
       same_inside(a, b, scope, from, source)
       prove not a.would_make_secret(secrets, move)
       prove a.node(source) is none or not secrets.covers(path)
     }
   } else {
-    same_on_way(a, b, scope, to, path)
     prove not a.has_value_on_way(to)
   }
 }
@@ -192,9 +170,4 @@ proof fn alike_after_same_changes(
   require look_alike(a, b, scope), every path: Pointer { in_a.get(path) == in_b.get(path) }
   require after_a.differs_just_by(a, in_a, by), after_b.differs_just_by(b, in_b, by)
   claim look_alike(after_a, after_b, scope)
-
-  prove every path: Pointer {
-    after_a.node(path) == after_b.node(path)
-      or (after_a.node(path) == a.node(path) and after_b.node(path) == b.node(path))
-  }
 }

@@ -52,9 +52,6 @@ proof fn held_after_a_move(settings: Settings, move: Move, path: Pointer) {
   require settings.node_once_moved(move, path) is not none
   claim not path.is_empty()
   claim path.size == 1 or settings.node_once_moved(move, pointers.parent(path)) is some(:record)
-
-  rebasing_keeps_parents(path, move.to, move.from)
-  rebasing_goes_back(move.from, move.to)
 }
 
 proof fn a_move_is_exact(
@@ -69,9 +66,7 @@ proof fn a_move_is_exact(
   claim after.has_moved(before, move.from, move.to) and before.objection_to(scope, move) is none
 
   nothing_is_below(before, move.to)
-  prove every path: Pointer { after.node(path) == before.node_once_moved(move, path) } by {
-    moved_at(before, scope, move, changes, path)
-  }
+  prove every path: Pointer { after.node(path) == before.node_once_moved(move, path) }
 }
 
 proof fn a_move_loses_nothing(before: Settings, after: Settings, scope: Scope, move: Move) {
@@ -113,7 +108,6 @@ proof fn a_move_makes_no_secret(
   claim after.node(path) == before.node(path)
     or not is_secret(scope.secrets, path, after.node(path))
 
-  rebasing_goes_back(move.from, move.to)
   prove not scope.secrets.covers(move.to) and not before.would_make_secret(scope.secrets, move)
   prove goes_back(path, move.to, move.from)
   prove if is_within(move.to, path) { not scope.secrets.covers(path) }

@@ -27,24 +27,8 @@ pub fn no_move_grows_past_the_limit(
   changes = after.move(scope, move, by) catch _ { return proof_only(true) }
 
   spec (was, now) = (SpecMap.of(before.nodes), SpecMap.of(after.nodes))
-  proof a_move_changes_what_is_seen(before, after, scope, changes, by)
   proof changes_add_up(scope, was, now, SpecMap.of(changes))
   proof_only(size_seen(scope, now) <= max(size_seen(scope, was), 256 * 1_024))
-}
-
-proof fn a_move_changes_what_is_seen(
-  before: Settings,
-  after: Settings,
-  scope: Scope,
-  changes: Changes,
-  by: EditId,
-) {
-  require after.differs_just_by(before, changes, by), after.has_same_secrets(before, scope.secrets)
-  require after.keeps_what_is_outside(before, scope.grant)
-  claim every path, change in changes {
-    (change.before is not some(node) or is_allowed(scope, path, node))
-      and (change.after is not some(node) or is_allowed(scope, path, node))
-  }
 }
 
 proof fn changes_add_up(

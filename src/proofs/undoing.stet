@@ -153,6 +153,8 @@ pub fn the_latest_edit_can_be_undone(before: Settings, write: Act, id: EditId) -
   changes = settings.act(Act { ..write, by: id }) catch _ { return proof_only(true) }
 
   proof nothing_is_in_the_way(before, settings, id, changes)
+
+  // The undo could only tidy away records that were already kept, and none of those was empty.
   prove every path: Pointer {
     if settings.is_kept_after(id, changes, path) { before.is_kept(path) }
   } by {
