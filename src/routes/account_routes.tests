@@ -1,5 +1,6 @@
+import random
 import tasks
-import server/scenarios { Reply, TestClient, start }
+import server/scenarios { Reply, TestClient, kill, start, stored_rows, wait }
 import /src/access { Role }
 import /src/scenes {
   Desk, admin, assign, file_ticket, hire, open_session, set_up_desk, sign_up, with_server,
@@ -125,6 +126,66 @@ test "whatever races with an admin's removal, they're left with no session" {
     expect desk.tess.get("/queue").status() == 403
     for id in [desk.ticket, ticket] {
       expect not desk.ann.get("/tickets/{id}/sessions").body.contains(`"ended":null`)
+    }
+  })
+}
+
+// Returns the size of the rows that `act` adds to the store or rewrites there.
+fn bytes_written(act: fn()) -> Int {
+  before = stored_rows()
+  act()
+  stored_rows().filter(row => not before.has(row)).sum(row => row.key.size + row.value.size)
+}
+
+// A new session for Tess, on a new ticket.
+fn another_desk(desk: Desk) -> Desk {
+  ticket = file_ticket(desk.ann)
+  _ = assign(desk.tess, ticket, "tess")
+  id = open_session(desk.ann, ticket, "tess", ["/vpn"]).text_at("id")
+  Desk { ..desk, ticket, session: "/sessions/{id}" }
+}
+
+// The store refuses a change that's too large, and any but a small one when memory is short.
+test "whatever someone has done, their removal is a small change that ends it all" (seed: u32) {
+  set_time_limit(120s)
+  with_server(() => {
+    (first, root) = (set_up_desk(), admin())
+    long = "x".repeat(1_000)
+    asked = `{"branches":["/LONG"],"reason":"LONG"}`.replace("LONG", long)
+    var rng = random.new(seed), desks: List<Desk> = [first], endings = Map<Text, Text>()
+    for _ in 0..3 {
+      expect give(root, "tess", if rng.below(2) == 0 { :technician } else { :admin }).status()
+        == 204
+      for _ in 0..12 {
+        desk = copy desks[rng.below(desks.size)]
+        match rng.below(10) {
+          0..=2 => desks.push(another_desk(first))
+          3..=4 => _ = desk.tess.post("{desk.session}/requests", asked)
+          5 => _ = desk.put("/vpn/host", "\"{long}\"")
+          6 => _ = desk.tess.post("{desk.session}/end", "")
+          7 => _ = desk.tess.post("/tickets/{desk.ticket}/close", "")
+          8 => _ = assign(desk.tess, desk.ticket, "root")
+          else => wait(16m)
+        }
+      }
+
+      // Since the last removal, no session has come back or changed how it ended.
+      for desk in desks {
+        ending = desk.ann.get(desk.session).json_at("ended")
+        if endings.get(desk.session) is some(first_ending) { expect ending == first_ending }
+        expect desk.look("/vpn").status() == if ending == "null" { 200 } else { 403 }
+      }
+
+      expect bytes_written(() => expect give(root, "tess", :employee).status() == 204) < 1_000
+      if rng.below(2) == 0 {
+        kill()
+        start([])
+      }
+
+      for desk in desks {
+        endings[desk.session] = desk.ann.get(desk.session).json_at("ended")
+        expect endings[desk.session] != "null" and desk.look("/vpn").status() == 403
+      }
     }
   })
 }
