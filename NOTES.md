@@ -16,7 +16,7 @@
 5. Everything that a technician read or changed is on my receipt, and stays there.
 6. Undoing an edit never erases a later change.
 7. Someone who's taken off the help desk has no way left into anyone's settings, whatever their role
-   was.
+   was. Taking them off works whatever they've done, and none of their sessions ever comes back.
 8. If I undo all of the technicians' edits, in any order that's accepted, and have changed nothing
    myself, my settings are exactly as they were before.
 9. While a path is on my list of secrets, no technician reads what's there, or anything inside it,
@@ -36,6 +36,7 @@ Members and roles
   head admin.
 - The head admin may give any other member any role. Other admins give roles only to employees and
   technicians. Any other attempt by an admin gets 403 `outranked`, so nobody lowers the head admin.
+- When memory is short, making someone an employee ignores `idempotency-key`.
 - Making an admin an employee ends their live sessions, as it does a technician's. Making them a
   technician doesn't.
 

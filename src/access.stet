@@ -112,8 +112,8 @@ pub fn check_technician(found: Session, tx: Tx) {
   }
 }
 
-pub fn check_live(found: Session, tx: Tx) {
-  if not found.is_live(tx.now) {
+pub fn check_live(state: State, found: Session, tx: Tx) {
+  if not state.is_live(found, tx.now) {
     fail error.forbidden("the session has ended", code: "session_ended")
   }
 }

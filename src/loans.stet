@@ -21,6 +21,7 @@ pub fn borrow(state: State, tx: Tx, id: Str) -> Loan {
       and stored.technician.id == tx.user_id
       and stored.ending is none
       and tx.now < stored.expires_at
+      and state.departures.row((stored.technician.id, stored.stint)) is none
       and result.id == id
       and result.session.grant == stored.grant
       and result.reader.owner == stored.employee.id
@@ -31,14 +32,14 @@ pub fn borrow(state: State, tx: Tx, id: Str) -> Loan {
   claim if state.sessions.row(id) is some(stored)
       and stored.technician.id == tx.user_id
       and tx.role >= access.Role.technician.rank
-      and stored.is_live(tx.now)
+      and state.is_live(stored, tx.now)
       and stored.receipt_size < 8 * 1_024 * 1_024 {
     succeeds
   }
 
   session = access.session(state, tx.user_id, tx.role, id)
   access.check_technician(session, tx)
-  access.check_live(session, tx)
+  access.check_live(state, session, tx)
 
   // This doesn't depend on what's being done, or a refusal would tell of the settings unrecorded.
   if session.receipt_size >= receipts.max_size {

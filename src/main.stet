@@ -73,6 +73,7 @@ pub fn main() {
   http_config.validate(host)
   with saved_state.Store = database.open(), settings.Given = settings.give(head_admin) {
     members.add_admin_from_env("ADMIN_NAME", "ADMIN_PASSWORD", database, Role.admin.rank)
+    account_routes.reserve_departures()
     cores.each(config.core_count(port), _ => {
       http.serve(
         host,

@@ -33,26 +33,10 @@ pub data Session {
   grant: Grant,
   opened_at: Moment,
   expires_at: Moment,
-  ending: Ending? = none,  // An expiry is saved a little late, so ask `ending_by`.
+  ending: Ending? = none,  // An expiry or a departure is saved here late: ask `State.ending_of`.
   requests: List<AccessRequest> = [],
   receipt_size: Int = 0,
-}
-
-// Returns how the session ended, or none if it's still live.
-pub fn Session.ending_by(self, now: Moment) -> Ending? {
-  if @ending is none and now >= @expires_at { return Ending { at: @expires_at, reason: :expired } }
-  @ending
-}
-
-pub fn Session.is_live(self, now: Moment) -> Bool {
-  claim result == (@ending is none and now < @expires_at)
-
-  @ending_by(now) is none
-}
-
-// A session that's already over keeps the reason that came first.
-pub fn Session.end(edit self, reason: Reason, now: Moment) {
-  @ending = @ending_by(now) else Ending { at: now, reason }
+  stint: Int = 0,  // The technician's when it was opened, as in `State.stint_of`.
 }
 
 // Returns whether each request that the session had `before` is still there, for the same branches.

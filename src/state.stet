@@ -10,7 +10,7 @@ import ./grants { Scope }
 import ./pointers { Pointer }
 import ./receipts { Entry }
 import ./secrets { Secrets }
-import ./sessions { Reason, Session }
+import ./sessions { Ending, Reason, Session }
 import ./setting_tree { Changes, EditId, Settings }
 import ./tickets { Ticket }
 
@@ -26,7 +26,7 @@ pub TicketIndexes is store.Indexes<Text, Ticket> {
 
 pub data SessionIndexes {
   ticket: store.Index<Text>,
-  unended_by_technician: store.Index<Text>,
+  unended_by_stint: store.Index<(Text, Int)>,
   expires: store.Due,
 }
 
@@ -34,7 +34,7 @@ pub SessionIndexes is store.Indexes<Text, Session> {
   fn add_keys(edit self, _id: Text, session: Session) {
     @ticket.add(session.ticket)
     if session.ending is none {
-      @unended_by_technician.add(session.technician.id)
+      @unended_by_stint.add((copy session.technician.id, session.stint))
       @expires.add(session.expires_at)
     }
   }
@@ -47,6 +47,8 @@ pub type State {
   pub sessions: store.Table<Text, Session, store.InMemory, SessionIndexes> = store.Table(),
   pub receipts: store.Table<(Text, Int), Private<Entry>> = store.Table(),  // by session and number
   pub undone_at: store.Table<(Text, Int), Moment> = store.Table(),         // by the same key
+  pub departures: store.Table<(Text, Int), Moment> = store.Table(),        // by member and stint
+  pub reserves: store.Table<Text, Text> = store.Table(),                   // by technician
 }
 
 pub State is store.Tables
@@ -74,10 +76,55 @@ pub fn State.secrets_for(self, reader: Reader) -> Secrets {
   stored.read(reader) else panic("secrets are stored under their owner's id")
 }
 
-pub fn State.end_session(edit self, id: Str, reason: Reason, now: Moment) {
-  if not @sessions.update(id, session => session.end(reason, now)) {
-    panic("sessions are never removed")
+// A stint is one spell on the help desk. This numbers a member's current one, or else their next.
+pub fn State.stint_of(self, member_id: Str) -> Int { @departures.count_under(member_id) }
+
+// Ends every session of a member's stint. It's one small row, since the member chooses how many
+// sessions they have and how large those are, and could make a change to them all fail.
+pub fn State.end_stint(edit self, member_id: Str, now: Moment) {
+  if not @has_sessions(member_id) { return }
+
+  @reserves.remove(member_id)
+  @departures.insert((member_id, @stint_of(member_id)), now)
+}
+
+// Returns whether a member's current stint has a session whose ending hasn't been saved.
+pub fn State.has_sessions(self, member_id: Str) -> Bool {
+  @sessions.count_by(it => it.unended_by_stint, (member_id, @stint_of(member_id))) > 0
+}
+
+// Once memory is full, the store refuses any change that adds more than it removes. So whoever has
+// a session also has a row of padding, which is larger than the departure that will replace it.
+pub fn State.reserve_departure(edit self, member_id: Str) {
+  @reserves.put(member_id, " ".repeat(256))
+}
+
+// Returns how the session ended, or none if it's still live.
+pub fn State.ending_of(self, session: Session, now: Moment) -> Ending? {
+  if session.ending is not none { return session.ending }
+
+  expiry = Ending { at: session.expires_at, reason: :expired }
+  if @departures.get((session.technician.id, session.stint)) is some(at) {
+    return if at < expiry.at { Ending { at, reason: :technician_left } } else { expiry }
   }
+
+  if now < expiry.at { none } else { expiry }
+}
+
+pub fn State.is_live(self, session: Session, now: Moment) -> Bool {
+  claim result
+    == (session.ending is none
+      and now < session.expires_at
+      and @departures.row((session.technician.id, session.stint)) is none)
+
+  @ending_of(session, now) is none
+}
+
+// A session that's already over keeps the reason that came first.
+pub fn State.end_session(edit self, id: Str, reason: Reason, now: Moment) {
+  var session = @sessions.get(id) else panic("sessions are never removed")
+  session.ending = @ending_of(session, now) else Ending { at: now, reason }
+  @sessions.put(id, session)
 }
 
 pub State is saved_state.Stored {
@@ -86,17 +133,19 @@ pub State is saved_state.Stored {
   // This runs after every change. If a rule is broken, nothing is saved.
   fn rules(before: State, after: State, edit tx: Tx) {
     // A new table won't compile until it's listed here.
-    State { settings, secrets, tickets, sessions, receipts, undone_at } = after
+    State { settings, secrets, tickets, sessions, receipts, undone_at, departures, reserves } =
+      after
 
     within_grant = settings.all_changes(before.settings, (employee, _, _) => {
       if employee == tx.user_id { return true }
 
       reader = private_rows.read_as(employee)
       (was, now) = (before.settings_for(reader), after.settings_for(reader))
-      before.sessions.all_with_key(it => it.unended_by_technician, tx.user_id).any(row => {
+      stint = (copy tx.user_id, before.stint_of(tx.user_id))
+      before.sessions.all_with_key(it => it.unended_by_stint, stint).any(row => {
         (id, session) = (row.key(), row.value())
         session.employee.id == employee
-          and session.is_live(tx.now)
+          and before.is_live(session, tx.now)
           and receipts.count_under(id) > before.receipts.count_under(id)
           and now.differs_only_within(was, session.grant)
           and now.leaves_secrets(was, Scope {
@@ -135,11 +184,29 @@ pub State is saved_state.Stored {
     proved require kept_ends_with_ticket
 
     ends_with_role = tx.members.new_roles().all(given => {
-      access.is_staff(given.role)
-        or sessions.count_by(it => it.unended_by_technician, given.id) == 0
+      access.is_staff(given.role) or not after.has_sessions(given.id)
     })
 
     tx.guard_rule("leaving the help desk ends a member's sessions", ends_with_role)
+
+    // These two leave no session in a stint that's neither over nor the current one.
+    stints_in_turn = departures.all_changes(before.departures, ((member, stint), old_time, _) => {
+      old_time is none and stint == before.stint_of(member)
+    })
+
+    kept_stints_in_turn = tx.keeps_rule("stints end in turn, and for good", stints_in_turn)
+    proved require kept_stints_in_turn
+
+    opened_in_stint = sessions.all_changes(before.sessions, (_, old_session, new_session) => {
+      session = new_session else return true
+      old_session is not none
+        or (session.stint == before.stint_of(session.technician.id)
+          and reserves.has(session.technician.id))
+    })
+
+    kept_opened_in_stint =
+      tx.keeps_rule("a session is opened in a stint that has room to end", opened_in_stint)
+    proved require kept_opened_in_stint
 
     opened_on_ticket = sessions.all_changes(before.sessions, (id, old_session, new_session) => {
       session = new_session else return true
@@ -175,6 +242,7 @@ pub State is saved_state.Stored {
       now.ticket == was.ticket
         and now.employee == was.employee
         and now.technician == was.technician
+        and now.stint == was.stint
         and now.expires_at == was.expires_at
         and (was.ending is none or now.ending == was.ending)
     })
@@ -189,7 +257,7 @@ pub State is saved_state.Stored {
     only_while_live = receipts.all_changes(before.receipts, ((id, _), _, new_entry) => {
       entry = new_entry else return true
       session = before.sessions.get(id) else return false
-      session.is_live(tx.now)
+      before.is_live(session, tx.now)
         and session.technician.id == tx.user_id
         and session.employee.id == entry.owner
     })

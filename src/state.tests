@@ -25,6 +25,7 @@ fn add_session(edit state: State, id: Str) {
     expires_at: Moment.epoch() + 1h,
   }
 
+  state.reserve_departure("tess")
   state.sessions.put(id, session)
   change_ticket(edit state, ticket => ticket.session = id)
 }
@@ -98,15 +99,42 @@ test "closing or reassigning a ticket ends its session" {
 }
 
 test "leaving the help desk ends a member's sessions" {
-  (role, has_ended) = (each(Role.all), each(false, true))
+  (role, has_ended, has_left) = (each(Role.all), each(false, true), each(false, true))
   var tx = saved_state.fake_tx("root", Moment.epoch())
   tess = members.add_account(edit tx, "tess", members.no_password(), database)
-  var state = if has_ended { ended_state() } else { starting_state() }
-  change_session(edit state, session => session.technician.id = tess.id)
+  var before = if has_ended { ended_state() } else { starting_state() }
+  change_session(edit before, session => session.technician.id = tess.id)
 
+  var after = copy before
+  if has_left { after.end_stint(tess.id, Moment.epoch()) }
   members.set_role(edit tx, tess.id, role.rank, members.allowed_by_app(), database)
-  saved_state.run_rules(state, state, edit tx)
-  expect (tx.broken_rule is none) == (has_ended or role is not :employee)
+  saved_state.run_rules(before, after, edit tx)
+  expect (tx.broken_rule is none) == (has_ended or has_left or role is not :employee)
+}
+
+test "a stint ends for good, and no session is in any but the current one" {
+  var left = starting_state()
+  left.end_stint("tess", Moment.epoch())
+  expect not is_allowed_from(left, "tess", state => add_entry(edit state, 1))
+  expect not is_allowed_from(left, "root", state => state.departures.remove(("tess", 0)))
+  expect not is_allowed_from(left, "ann", state => change_session(edit state, it => it.stint = 1))
+
+  left.end_session("s", :expired, Moment.epoch())
+  stint = each(0..3)
+  expect (stint == 1) == is_allowed_from(
+    left,
+    "root",
+    state => state.departures.put(("tess", stint), Moment.epoch() + 1s),
+  )
+  expect (stint == 1) == is_allowed_from(left, "ann", state => {
+    add_session(edit state, "s2")
+    expect state.sessions.update("s2", session => session.stint = stint)
+  })
+
+  expect not is_allowed_from(ended_state(), "ann", state => {
+    add_session(edit state, "s2")
+    state.reserves.remove("tess")
+  })
 }
 
 test "only the employee opens or widens a session, for the ticket's technician" {

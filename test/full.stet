@@ -77,6 +77,13 @@ fn try_ending(ann: web.Client, root: web.Client, session: Url, ending: Ending) {
   }
 }
 
+// The same client, whose writes have their responses stored.
+fn with_key(api: web.Client, key: Str) -> web.Client {
+  var keyed = copy api
+  keyed.headers.push(("idempotency-key", key))
+  keyed
+}
+
 fn main() {
   server = start([exec.EnvVar { name: "STET_MEMORY", value: "200M" }])
   (ann, tess) = (sign_in("/join", "ann"), sign_in("/join", "tess"))
@@ -89,6 +96,13 @@ fn main() {
   root_on_mail = open_session(ann, root, ["/mail"])
   original = call(ann, "GET", "/settings", "", 200).json()
   _ = call(tess, "DELETE", "{sessions[0]}/settings/vpn", "", 200)
+
+  // Tom has no session. Both he and Tess have stored responses, which a removal may withhold.
+  tom = sign_in("/join", "tom")
+  _ = call(root, "PUT", "/members/tom/role", `{"role":"admin"}`, 204)
+  for member in [copy tess, tom] {
+    _ = call(with_key(member, "k"), "PUT", "/settings/a", "1", 204)
+  }
 
   var filler = Filler(sign_in("/login", "root"))
   filler.fill_until_refused(:employee)
@@ -104,6 +118,9 @@ fn main() {
 
   filler.fill_until_refused(:staff)
   for i, ending in Ending.all { try_ending(ann, root, sessions[i], ending) }
+  _ = call(with_key(root, "k"), "PUT", "/members/tom/role", `{"role":"employee"}`, 204)
+  _ = call(root, "PUT", "/members/tess/role", `{"role":"technician"}`, 204)
+  _ = call(tess, "POST", "{sessions[3]}/view", `{}`, 403)
 
   if exec.stop(server, :term, 10s) is not :exited(0) { panic("the server didn't stop cleanly") }
 }

@@ -1,8 +1,10 @@
 // Signing up, logging in and out, and roles.
 import error
 import json { Json }
+import server/config
 import server/http { Anyone, NoLimit, Request, Response, SignedIn, Staff }
 import server/members
+import server/rules
 import server/verbs { Verbs }
 import /src/access { Role }
 import /src/state { database }
@@ -35,17 +37,39 @@ data NewRole is Json { role: Role }
 
 fn set_role(caller: Staff<Text>, request: Request, name: Str, new: NewRole) -> Response {
   access.check_admin(caller)
-  database.write(request, caller, (state, tx) => {
+
+  // A removal has to work when memory is short, so it then saves nothing about idempotency keys.
+  // The library still withholds a member's stored responses for as long as their role is lower.
+  is_removal = not access.is_staff(new.role.rank)
+  keeps_keys = not is_removal or config.has_memory_for_growth()
+  by = if keeps_keys { rules.staff(caller) } else { rules.staff(caller).ignore_idempotency_key() }
+  database.write(request, by, (state, tx) => {
     member = error.found(access.member_named(tx, name))
     permission = access.permission_to_set_role(caller, tx, member)
     members.set_role(edit tx, member.id, new.role.rank, permission, database)
-    if not access.is_staff(new.role.rank) {
-      tx.withhold_stored_responses(member.id)
-      for id in state.sessions.all_with_key(it => it.unended_by_technician, member.id).keys() {
-        state.end_session(id, :technician_left, tx.now)
-      }
+    if is_removal {
+      tx.allow_when_full()
+      if keeps_keys { tx.withhold_stored_responses(member.id) }
+      state.end_stint(member.id, tx.now)
     }
 
     http.empty(204)
   })
+}
+
+// Earlier releases opened sessions without reserving room for their technician's departure.
+pub fn reserve_departures() {
+  saved = database.state()
+  lacking = database.members().list().items.filter(member => {
+    saved.has_sessions(member.id) and not saved.reserves.has(member.id)
+  })
+
+  for member in lacking {
+    database.change(
+      rules.no_caller(),
+      (state, _) => state.reserve_departure(member.id),
+    ) catch error.Error { status: 507, .. } {
+      Log.line("there's no room to reserve a departure, so start once with a higher STET_MEMORY")
+    }
+  }
 }

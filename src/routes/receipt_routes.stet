@@ -99,7 +99,11 @@ fn show(caller: SignedIn<Text>, request: Request, id: Str, paging: Paging) -> Re
       EntryReply(state, settings, EditId { session: id, number, turn: entry.turn }, entry)
     })
 
-    ReceiptReply { session: SessionReply(id, session, now), entries: page.items, next: page.next }
+    ReceiptReply {
+      session: SessionReply(state, id, session, now),
+      entries: page.items,
+      next: page.next,
+    }
   })
 }
 

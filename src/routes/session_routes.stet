@@ -8,7 +8,7 @@ import /src/access
 import /src/grants { Grant }
 import /src/pointers
 import /src/sessions { AccessRequest, Answer, Ending, Session }
-import /src/state { database }
+import /src/state { State, database }
 import /src/tickets { Remark }
 import ./inputs { Branches, Paging }
 
@@ -64,7 +64,7 @@ pub data SessionReply {
 
 pub SessionReply is Json { writes_null = true }
 
-pub fn SessionReply.new(id: Str, session: Session, now: Moment) -> SessionReply {
+pub fn SessionReply.new(state: State, id: Str, session: Session, now: Moment) -> SessionReply {
   SessionReply {
     id,
     ticket: session.ticket,
@@ -73,7 +73,7 @@ pub fn SessionReply.new(id: Str, session: Session, now: Moment) -> SessionReply 
     branches: session.grant.branches.map(branch => pointers.format(branch)),
     opened_at: session.opened_at,
     expires_at: session.expires_at,
-    ended: session.ending_by(now),
+    ended: state.ending_of(session, now),
     requests: List.filled_by(session.requests.size, i => RequestReply(i + 1, session.requests[i])),
   }
 }
@@ -98,7 +98,7 @@ fn open(caller: SignedIn<Text>, request: Request, id: Str, new: NewSession) -> R
     }
 
     if ticket.session is some(previous) {
-      if state.sessions.get(previous) is some(session) and session.is_live(tx.now) {
+      if state.sessions.get(previous) is some(session) and state.is_live(session, tx.now) {
         fail error.conflict("the ticket already has a live session", code: "session_live")
       }
 
@@ -109,16 +109,18 @@ fn open(caller: SignedIn<Text>, request: Request, id: Str, new: NewSession) -> R
     session = Session {
       ticket: id,
       employee: ticket.employee,
+      stint: state.stint_of(technician.id),
       technician,
       grant,
       opened_at: tx.now,
       expires_at: tx.now + 1m * new.minutes,
     }
 
+    state.reserve_departure(technician.id)
     state.sessions.insert(session_id, session)
     ticket.session = session_id
     state.tickets.put(id, ticket)
-    Created(SessionReply(session_id, session, tx.now)).respond()
+    Created(SessionReply(state, session_id, session, tx.now)).respond()
   })
 }
 
@@ -129,7 +131,7 @@ fn list(caller: SignedIn<Text>, request: Request, id: Str, paging: Paging) -> Se
     rows = state.sessions.all_with_key(it => it.ticket, id).reversed()
     page = rows.page(paging.from, paging.limit, (session_id, session) => {
       if not access.is_party_to(session, caller.id, caller.role) { return none }
-      SessionReply(session_id, session, now)
+      SessionReply(state, session_id, session, now)
     })
 
     SessionsReply { sessions: page.items, next: page.next }
@@ -137,17 +139,21 @@ fn list(caller: SignedIn<Text>, request: Request, id: Str, paging: Paging) -> Se
 }
 
 fn show(caller: SignedIn<Text>, request: Request, id: Str) -> SessionReply {
-  session = database.read(request, state => access.session(state, caller.id, caller.role, id))
-  SessionReply(id, session, Clock.now())
+  now = Clock.now()
+  database.read(request, state => {
+    SessionReply(state, id, access.session(state, caller.id, caller.role, id), now)
+  })
 }
 
 fn end(caller: SignedIn<Text>, request: Request, id: Str) -> Response {
   database.write(request, caller, (state, tx) => {
     tx.allow_when_full()
-    var session = access.session(state, tx.user_id, tx.role, id)
-    session.end(access.reason_for_ending(session, tx), tx.now)
-    state.sessions.put(id, session)
-    http.json_of(200, SessionReply(id, session, tx.now))
+    reason = access.reason_for_ending(access.session(state, tx.user_id, tx.role, id), tx)
+    state.end_session(id, reason, tx.now)
+    http.json_of(
+      200,
+      SessionReply(state, id, access.session(state, tx.user_id, tx.role, id), tx.now),
+    )
   })
 }
 
@@ -158,7 +164,7 @@ fn ask(caller: Staff<Text>, request: Request, id: Str, new: NewRequest) -> Respo
   database.write(request, caller, (state, tx) => {
     var session = access.session(state, tx.user_id, tx.role, id)
     access.check_technician(session, tx)
-    access.check_live(session, tx)
+    access.check_live(state, session, tx)
     if session.requests.size >= sessions.max_requests {
       fail error.conflict("this session has too many requests", code: "too_many_requests")
     }
@@ -182,7 +188,7 @@ fn answer(
 ) -> Response {
   database.write(request, caller, (state, tx) => {
     var session = access.owner_in(tx).session(state, tx.role, id)
-    access.check_live(session, tx)
+    access.check_live(state, session, tx)
     if not (1 <= number <= session.requests.size) { fail error.not_found() }
 
     edit asked = session.requests[number - 1]
@@ -193,6 +199,6 @@ fn answer(
     asked.answer = Answer { at: tx.now, approved: new.approved }
     if new.approved { session.grant.branches.extend(asked.branches) }
     state.sessions.put(id, session)
-    http.json_of(200, SessionReply(id, session, tx.now))
+    http.json_of(200, SessionReply(state, id, session, tx.now))
   })
 }
