@@ -48,6 +48,13 @@ pub fn sign_in(path: Url, name: Str) -> web.Client {
   api
 }
 
+// As many branches as a list may have, each as deep and as long as a path may be.
+pub fn largest_branches() -> List<Text> { List.filled_by(32, i => "/{i.zero_pad(32)}".repeat(32)) }
+
+pub fn largest_request() -> Text {
+  json.object().put("branches", largest_branches()).put("reason", "r".repeat(1_000)).finish()
+}
+
 // Returns the address of a new session, on a new ticket.
 pub fn open_session(
   ann: web.Client,

@@ -4,7 +4,7 @@
 import exec
 import tasks
 import web
-import ./driver { call, open_session, send, sign_in, start }
+import ./driver { call, largest_request, open_session, send, sign_in, start }
 
 // Each read in one of Bo's sessions adds 250 KB to its receipt.
 type Filler { bo: web.Client, root: web.Client, sessions: List<Url>, reads: Int = 0 }
@@ -91,6 +91,13 @@ fn main() {
   _ = call(root, "PUT", "/members/tess/role", `{"role":"technician"}`, 204)
   _ = call(ann, "PUT", "/settings/vpn", "\"{"v".repeat(1_000)}\"", 204)
   sessions = Ending.all.map(_ => open_session(ann, root, ["/vpn"], technician: "tess"))
+  crowded = List.filled_by(3, _ => open_session(ann, root, ["/vpn"], technician: "tess"))
+  for session in crowded {
+    for _ in 0..20 {
+      _ = call(tess, "POST", "{session}/requests", largest_request(), 201)
+    }
+  }
+
   _ = call(ann, "PUT", "/settings/mail/rules", "\"{"r".repeat(20_000)}\"", 204)
   tess_on_mail = open_session(ann, root, ["/mail"], technician: "tess")
   root_on_mail = open_session(ann, root, ["/mail"])
@@ -115,6 +122,9 @@ fn main() {
   // A session can be ended, and an edit in it is then refused for that.
   try_ending(ann, root, tess_on_mail, :end_session)
   _ = call(tess, "DELETE", "{tess_on_mail}/settings/mail/rules", "", 403)
+
+  // So can one that its technician has made as large as she can.
+  for i, session in crowded { try_ending(ann, root, session, Ending.all[i]) }
 
   filler.fill_until_refused(:staff)
   for i, ending in Ending.all { try_ending(ann, root, sessions[i], ending) }

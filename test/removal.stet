@@ -3,10 +3,7 @@
 import exec
 import json
 import web
-import ./driver { call, open_session, send, sign_in, start }
-
-// As many branches as a list may have, each as deep and as long as a path may be.
-fn largest_branches() -> List<Text> { List.filled_by(32, i => "/{i.zero_pad(32)}".repeat(32)) }
+import ./driver { call, largest_branches, largest_request, open_session, send, sign_in, start }
 
 // `second` is an account that Tess has signed up, to file tickets for herself.
 data Siege { ann: web.Client, tess: web.Client, root: web.Client, second: web.Client }
@@ -36,7 +33,7 @@ fn Siege.open_large(self, count: Int) -> List<Url> {
 
 // Fills each session with requests. Returns false if memory runs short first.
 fn Siege.fill(self, sessions: [Url]) -> Bool {
-  asked = json.object().put("branches", largest_branches()).put("reason", "Why").finish()
+  asked = largest_request()
   for session in sessions {
     for _ in 0..20 {
       status = send(@tess, "POST", "{session}/requests", asked).status
