@@ -130,11 +130,11 @@ test "whatever races with an admin's removal, they're left with no session" {
   })
 }
 
-// Returns the size of the rows that `act` adds to the store or rewrites there.
-fn bytes_written(act: fn()) -> Int {
+// Whether the rows that `act` adds to the store or rewrites there come to under 1,000 bytes.
+fn is_small(act: fn()) -> Bool {
   before = stored_rows()
   act()
-  stored_rows().filter(row => not before.has(row)).sum(row => row.key.size + row.value.size)
+  stored_rows().filter(row => not before.has(row)).sum(row => row.key.size + row.value.size) < 1_000
 }
 
 // A new session for Tess, on a new ticket.
@@ -146,7 +146,9 @@ fn another_desk(desk: Desk) -> Desk {
 }
 
 // The store refuses a change that's too large, and any but a small one when memory is short.
-test "whatever someone has done, their removal is a small change that ends it all" (seed: u32) {
+test "whatever a technician has done, ending their access is a small change, and lasts" (
+  seed: u32,
+) {
   set_time_limit(120s)
   with_server(() => {
     (first, root) = (set_up_desk(), admin())
@@ -162,9 +164,9 @@ test "whatever someone has done, their removal is a small change that ends it al
           0..=2 => desks.push(another_desk(first))
           3..=4 => _ = desk.tess.post("{desk.session}/requests", asked)
           5 => _ = desk.put("/vpn/host", "\"{long}\"")
-          6 => _ = desk.tess.post("{desk.session}/end", "")
-          7 => _ = desk.tess.post("/tickets/{desk.ticket}/close", "")
-          8 => _ = assign(desk.tess, desk.ticket, "root")
+          6 => expect is_small(() => _ = desk.ann.post("{desk.session}/end", ""))
+          7 => expect is_small(() => _ = desk.ann.post("/tickets/{desk.ticket}/close", ""))
+          8 => expect is_small(() => _ = assign(root, desk.ticket, "root"))
           else => wait(16m)
         }
       }
@@ -176,7 +178,7 @@ test "whatever someone has done, their removal is a small change that ends it al
         expect desk.look("/vpn").status() == if ending == "null" { 200 } else { 403 }
       }
 
-      expect bytes_written(() => expect give(root, "tess", :employee).status() == 204) < 1_000
+      expect is_small(() => expect give(root, "tess", :employee).status() == 204)
       if rng.below(2) == 0 {
         kill()
         start([])
