@@ -34,7 +34,7 @@ pub data Session {
   opened_at: Moment,
   expires_at: Moment,
   ending: Ending? = none,  // An expiry or a departure is saved here late: ask `State.ending_of`.
-  requests: List<AccessRequest> = [],
+  requests: List<AccessRequest> = [],  // Only earlier releases put any here: ask `State.request`.
   receipt_size: Int = 0,
   stint: Int = 0,  // The technician's when it was opened, as in `State.stint_of`.
 }

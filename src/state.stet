@@ -10,7 +10,7 @@ import ./grants { Scope }
 import ./pointers { Pointer }
 import ./receipts { Entry }
 import ./secrets { Secrets }
-import ./sessions { Ending, Reason, Session }
+import ./sessions { AccessRequest, Ending, Reason, Session }
 import ./setting_tree { Changes, EditId, Settings }
 import ./tickets { Ticket }
 
@@ -47,6 +47,7 @@ pub type State {
   pub sessions: store.Table<Text, Session, store.InMemory, SessionIndexes> = store.Table(),
   pub receipts: store.Table<(Text, Int), Private<Entry>> = store.Table(),  // by session and number
   pub undone_at: store.Table<(Text, Int), Moment> = store.Table(),         // by the same key
+  pub requests: store.Table<(Text, Int), AccessRequest> = store.Table(),   // by session and number
   pub departures: store.Table<(Text, Int), Moment> = store.Table(),        // by member and stint
   pub reserves: store.Table<Text, Text> = store.Table(),                   // by technician
 }
@@ -74,6 +75,19 @@ pub fn State.save_settings(edit self, reader: Reader, take settings: Settings) {
 pub fn State.secrets_for(self, reader: Reader) -> Secrets {
   stored = @secrets.get(reader.owner) else return Secrets {}
   stored.read(reader) else panic("secrets are stored under their owner's id")
+}
+
+// Requests have their own rows, or a technician could make a session's too large to end.
+pub fn State.request(self, id: Str, session: Session, number: Int) -> AccessRequest? {
+  if number < 1 { return none }
+  @requests.get((id, number)) else session.requests.get(number - 1)
+}
+
+// A session has a request for each number from 1 to this.
+pub fn State.request_count(self, id: Str, session: Session) -> Int {
+  var count = session.requests.size
+  while @requests.has((id, count + 1)) { count += 1 }
+  count
 }
 
 // A stint is one spell on the help desk. This numbers a member's current one, or else their next.
@@ -133,8 +147,17 @@ pub State is saved_state.Stored {
   // This runs after every change. If a rule is broken, nothing is saved.
   fn rules(before: State, after: State, edit tx: Tx) {
     // A new table won't compile until it's listed here.
-    State { settings, secrets, tickets, sessions, receipts, undone_at, departures, reserves } =
-      after
+    State {
+      settings,
+      secrets,
+      tickets,
+      sessions,
+      receipts,
+      undone_at,
+      requests,
+      departures,
+      reserves,
+    } = after
 
     within_grant = settings.all_changes(before.settings, (employee, _, _) => {
       if employee == tx.user_id { return true }
@@ -232,6 +255,12 @@ pub State is saved_state.Stored {
       now = new_session else return true
       now.keeps_requests_of(was)
     })
+      and requests.all_changes(before.requests, ((id, number), _, new_request) => {
+        now = new_request else return false
+        session = before.sessions.get(id) else return false
+        was = before.request(id, session, number) else return true
+        now.branches == was.branches
+      })
 
     kept_requests_stay = tx.keeps_rule("a request's branches never change", requests_stay)
     proved require kept_requests_stay

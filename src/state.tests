@@ -172,6 +172,23 @@ test "a request's branches never change" {
   )
 }
 
+test "nor do they in a row of their own, wherever the request was before" {
+  asked = sessions.AccessRequest { branches: [["mail"]], reason: "Why", asked_at: Moment.epoch() }
+  var before = starting_state()
+  if each(false, true) {
+    change_session(edit before, session => session.requests.push(asked))
+  } else {
+    before.requests.put(("s", 1), asked)
+    expect not is_allowed_from(before, "tess", state => state.requests.remove(("s", 1)))
+  }
+
+  session = before.sessions.get("s") else panic("it's there")
+  expect before.request_count("s", session) == 1 and before.request("s", session, 1) == asked
+  swapped = sessions.AccessRequest { ..asked, branches: [["pay"]] }
+  expect is_allowed_from(before, "tess", state => state.requests.put(("s", 2), swapped))
+  expect not is_allowed_from(before, "tess", state => state.requests.put(("s", 1), swapped))
+}
+
 test "a session isn't extended, handed on or reopened" {
   expect not is_allowed("ann", state => change_session(edit state, it => it.expires_at += 1s))
   expect not is_allowed("ann", state => change_session(edit state, it => it.technician.id = "tom"))

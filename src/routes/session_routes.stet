@@ -74,7 +74,9 @@ pub fn SessionReply.new(state: State, id: Str, session: Session, now: Moment) ->
     opened_at: session.opened_at,
     expires_at: session.expires_at,
     ended: state.ending_of(session, now),
-    requests: List.filled_by(session.requests.size, i => RequestReply(i + 1, session.requests[i])),
+    requests: List.filled_by(state.request_count(id, session), i => {
+      RequestReply(i + 1, state.request(id, session, i + 1) else panic("it was counted"))
+    }),
   }
 }
 
@@ -162,17 +164,17 @@ data NewRequest is Json { branches: Branches, reason: Remark }
 fn ask(caller: Staff<Text>, request: Request, id: Str, new: NewRequest) -> Response {
   branches = inputs.parse_branches(new.branches)
   database.write(request, caller, (state, tx) => {
-    var session = access.session(state, tx.user_id, tx.role, id)
+    session = access.session(state, tx.user_id, tx.role, id)
     access.check_technician(session, tx)
     access.check_live(state, session, tx)
-    if session.requests.size >= sessions.max_requests {
+    number = state.request_count(id, session) + 1
+    if number > sessions.max_requests {
       fail error.conflict("this session has too many requests", code: "too_many_requests")
     }
 
     asked = AccessRequest { branches, reason: new.reason, asked_at: tx.now }
-    session.requests.push(asked)
-    state.sessions.put(id, session)
-    Created(RequestReply(session.requests.size, asked)).respond()
+    state.requests.insert((id, number), asked)
+    Created(RequestReply(number, asked)).respond()
   })
 }
 
@@ -189,15 +191,14 @@ fn answer(
   database.write(request, caller, (state, tx) => {
     var session = access.owner_in(tx).session(state, tx.role, id)
     access.check_live(state, session, tx)
-    if not (1 <= number <= session.requests.size) { fail error.not_found() }
-
-    edit asked = session.requests[number - 1]
+    var asked = error.found(state.request(id, session, number))
     if asked.answer is not none {
       fail error.conflict("that request was already answered", code: "already_answered")
     }
 
     asked.answer = Answer { at: tx.now, approved: new.approved }
     if new.approved { session.grant.branches.extend(asked.branches) }
+    state.requests.put((id, number), asked)
     state.sessions.put(id, session)
     http.json_of(200, SessionReply(state, id, session, tx.now))
   })
