@@ -64,6 +64,15 @@ pub fn set_up_desk() -> Desk {
   Desk { ann, tess, ticket, session: "/sessions/{id}" }
 }
 
+// Sets up a Desk where Ann has these settings, and lends these branches.
+pub fn desk_lending(settings: Str, branches: List<Text> = ["/mail", "/archive"]) -> Desk {
+  first = set_up_desk()
+  first.end_session(:ended_by_employee)
+  expect first.ann.put("/settings", settings).status() == 204
+  id = open_session(first.ann, first.ticket, "tess", branches).text_at("id")
+  Desk { ..first, session: "/sessions/{id}" }
+}
+
 // Does what should end the session for this reason.
 pub fn Desk.end_session(self, reason: Reason) {
   reply = match reason {

@@ -1,7 +1,7 @@
 // A technician's moves, through the whole server.
 import tasks
 import server/scenarios { Reply, kill, start }
-import /src/scenes { Desk, admin, hire, open_session, set_secrets, set_up_desk, with_server }
+import /src/scenes { Desk, admin, desk_lending, hire, set_secrets, with_server }
 
 with scenarios
 
@@ -10,11 +10,7 @@ const original =
 
 // Ann has the `original` settings, and lends these branches to Tess.
 fn desk_for_moves(branches: List<Text> = ["/mail", "/archive"]) -> Desk {
-  first = set_up_desk()
-  first.end_session(:ended_by_employee)
-  expect first.ann.put("/settings", original).status() == 204
-  id = open_session(first.ann, first.ticket, "tess", branches).text_at("id")
-  Desk { ..first, session: "/sessions/{id}" }
+  desk_lending(original, branches)
 }
 
 fn outcome(reply: Reply) -> Text { "{reply.status()} {reply.text_at("error")}" }

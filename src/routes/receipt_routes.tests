@@ -1,5 +1,7 @@
 import server/scenarios { kill, start }
-import /src/scenes { Desk, admin, anns_settings, open_session, set_up_desk, with_server }
+import /src/scenes {
+  Desk, admin, anns_settings, desk_lending, open_session, set_up_desk, with_server,
+}
 
 with scenarios
 
@@ -328,13 +330,43 @@ test "a record that someone removed doesn't come back because a later one there 
   })
 }
 
-test "a record that was never kept doesn't come back" {
+test "a record that was never kept comes back too" {
   with_server(() => {
     desk = desk_with(`{"vpn":{}}`)
     _ = desk.put("/vpn/proxy", `{}`)
     _ = desk.ann.put("/settings/vpn/proxy/user", `"ann"`)
     _ = desk.delete("/vpn/proxy/user")
     expect after_undo(desk, 1) == `{"vpn":{}}`
-    expect desk.undo(2).json_at("conflicts") == `[{"path":"/vpn/proxy"}]`
+    expect after_undo(desk, 2) == with_user
+  })
+}
+
+test "undoing the move that made a record doesn't strand the edits that need it" {
+  with_server(() => {
+    original = `{"mail":{"imap":{"host":"old","port":143},"signature":"Ann"}}`
+    desk = desk_lending(original)
+    _ = desk.move("/mail/signature", "/archive/2026/signature")
+    _ = desk.move("/mail/imap", "/archive/2026/imap")
+    _ = desk.delete("/archive/2026/imap")
+    expect after_undo(desk, 1) == `{"mail":{"signature":"Ann"}}`
+
+    kill()
+    start([])
+    _ = after_undo(desk, 3)
+    expect desk.stored("/archive") == `{"2026":{"imap":{"host":"old","port":143}}}`
+    expect after_undo(desk, 2) == original
+  })
+}
+
+test "a record comes back where an earlier edit had removed another" {
+  with_server(() => {
+    original = `{"mail":{"a":{"a":1}}}`
+    desk = desk_lending(original)
+    _ = desk.delete("/mail/a")
+    _ = desk.put("/mail/a/b", "2")
+    _ = desk.put("/mail/a/a", `{}`)
+    _ = desk.delete("/mail/a/a")
+    for number in [2, 4, 3] { _ = after_undo(desk, number) }
+    expect after_undo(desk, 1) == original
   })
 }
