@@ -111,20 +111,19 @@ Receipts and undo
 - An undo keeps a record that the edit made, if something else has since been put in it. It's
   refused if the record that it would restore into is gone, until there's a record at that path
   again, unless it can bring that record back.
-- An undo brings back a kept record that another undo has emptied and removed since its edit, with
-  any above it that went the same way, and they count as kept. It doesn't if a change at that path
-  or above it came after its edit and still stands. The conflict then names the missing record.
-- A record that was never kept, but was removed outright by undoing the edit that made it, doesn't
-  come back. An undo that needs it gets 409, though nobody changed anything later.
+- An undo brings back any record that it needs and that another undo has removed since its edit, and
+  that record then counts as kept. It doesn't if a change at that path or above it came after its
+  edit and still stands. The conflict then names the missing record.
 - The undo that empties a kept record removes it, and any kept record above it that this empties.
   Kept records aside, an undo touches only its own edit's paths. While a kept record is there, it
   stops an undo that would put a value in the place of a record above it.
 - A record that the employee made or emptied stays. A kept record that a technician's edit emptied
   stays until that edit is undone, so an edit that nothing has followed is always undone exactly.
 - A record that was kept by a release that didn't yet remember them counts as the employee's own.
-- A record that went under a release that didn't yet bring them back stays gone. Such a release
-  didn't save the order of changes either. So of two of its edits in different sessions, each stops
-  the other from bringing a record back, and the employee's changes from then stop none.
+- A record that went under a release that wouldn't have brought it back stays gone.
+- The earliest releases didn't save the order of changes. So of two of their edits in different
+  sessions, each stops the other from bringing a record back, and the employee's changes from then
+  stop none.
 
 Limits
 - A path has up to 32 names and 1,024 bytes of them, and a list nests up to 32 deep.

@@ -1,5 +1,5 @@
-// An undo brings back a kept record that another undo emptied and removed, if it has something to
-// put there. It mustn't if anyone has changed that path since its own edit, or a path above it.
+// An undo brings back a record that another undo removed, if it has something to put there. It
+// mustn't if anyone has changed that path since its own edit, or a path above it.
 part of setting_tree
 
 // Edits that were saved without a turn can only be put in order within a session.
@@ -137,6 +137,15 @@ fn Settings.bring_back(edit self, changes: Changes) {
 
     @nodes[path] = :record
     @kept[KeptRecord { path, stamp: @stamps.get(path) }] = :while_needed
+  }
+}
+
+// Follows an undo, and notes which of the records that its edit made have gone.
+fn Settings.note_gone(edit self, changes: Changes) {
+  claim identical(self, Settings { ..old self, gone: @gone })
+
+  for path, change in changes {
+    if change.after is some(:record) and not @has_record(path) { @gone[path] = @turn }
   }
 }
 

@@ -156,7 +156,7 @@ fn move_error(current: Shape, from: Place, to: Place, terms: Terms) -> Text? {
 
 // One write or undo, and the places that it changed. An edit and its undo both stop standing.
 // An undo lists the records that it `kept`. A write lists those that it `emptied`, and a
-// technician's only the kept ones. An undo also lists the kept records that it `removed`.
+// technician's only the kept ones. An undo also lists the records that it `removed`.
 data Event {
   before: Shape,
   places: List<List<Name>>,
@@ -188,8 +188,8 @@ fn way_to(place: [Name]) -> List<List<Name>> {
   List.filled_by(place.size, i => copy place[..i + 1])
 }
 
-// Whether the `later` events took a record away only by emptying kept ones, and none that stands
-// has changed its place or one above it.
+// Whether the `later` events include an undo that took a record away, and none that stands has
+// changed its place or one above it.
 fn can_come_back(later: [Event], record: [Name], now: Shape) -> Bool {
   way_to(record).all(place => {
     is_gone = now.at(place) is :absent and later.any(it => it.removed.has(place))
@@ -401,7 +401,9 @@ fn World.undo(edit self, number: Int) -> Bool {
     is_emptied = expected == empty_record and after.at(place).places(place).size <= 1
     is_removed = is_emptied and is_kept(@history, place)
     expect after.at(place).outline() == if is_removed { Shape.absent } else { expected }
-    if is_removed { @history[@history.size - 1].removed.push(place) }
+    if before.at(place) is :record(_, _) and after.at(place) is not :record(_, _) {
+      @history[@history.size - 1].removed.push(place)
+    }
   }
 
   // Whatever the rule is, a place is as it was, or else as the last change there left it.

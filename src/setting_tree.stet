@@ -53,7 +53,7 @@ pub type Settings {
   stamps: Map<Pointer, EditId> = Map(),
   kept: Map<KeptRecord, Keeping> = Map(),
   pub readonly turn: Int = 0,                   // That of the latest edit.
-  gone: Map<Pointer, Int> = Map(),              // The turn when an undo removed a kept record.
+  gone: Map<Pointer, Int> = Map(),              // The turn when an undo removed a record.
   employee_changed: Map<Pointer, Int> = Map(),  // The turn when the employee last changed a path.
 }
   claim is_tree(@nodes)

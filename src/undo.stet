@@ -167,6 +167,7 @@ pub fn Settings.undo(edit self, id: EditId, changes: Changes) {
     put_or_remove(edit @stamps, path, change.stamp_before)
   }
 
+  @note_gone(changes)
   prove every path: Pointer { @node(path) == (old self).put_back(changes, path) }
   @note_undo(id, changes)
   prove every path: Pointer {
