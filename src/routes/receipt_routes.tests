@@ -370,3 +370,67 @@ test "a record comes back where an earlier edit had removed another" {
     expect after_undo(desk, 1) == original
   })
 }
+
+// The undo has to be refused and change nothing, with one conflict, which the receipt shows too.
+fn check_blocked(desk: Desk, number: Int, path: Str, by_entry: Int) {
+  (before, refused) = (desk.stored(""), desk.undo(number))
+  expect refused.status() == 409 and refused.text_at("error") == "changed_since"
+  expect refused.int_at("conflicts.size") == 1 and refused.text_at("conflicts.0.path") == path
+  expect refused.int_at("conflicts.0.entry") == by_entry
+  expect desk.receipt().json_at("entries.{number - 1}.conflicts") == refused.json_at("conflicts")
+  expect desk.stored("") == before
+}
+
+test "an undo doesn't put a value in the place of a record that a later edit's undo needs" {
+  with_server(() => {
+    original = `{"mail":{"imap":"off","port":143}}`
+    desk = desk_lending(original)
+    _ = desk.put("/mail/imap", `{}`)
+    _ = desk.move("/mail/port", "/mail/imap/port")
+    _ = desk.delete("/mail/imap/port")
+    check_blocked(desk, 1, "/mail/imap/port", by_entry: 3)
+    for number in [3, 2] { _ = after_undo(desk, number) }
+    expect after_undo(desk, 1) == original
+  })
+}
+
+test "an undo doesn't put anything in a record that a later edit put in a value's place" {
+  with_server(() => {
+    desk = desk_lending(`{}`)
+    _ = desk.put("/mail/b", `{"b":2}`)
+    _ = desk.delete("/mail/b")
+    _ = desk.put("/mail", "1")
+    _ = desk.put("/mail", `{"a":1}`)
+    check_blocked(desk, 2, "/mail", by_entry: 4)
+    for number in [4, 3, 2] { _ = after_undo(desk, number) }
+    expect after_undo(desk, 1) == `{}`
+  })
+}
+
+test "a record that was removed and made again stops an undo only if a value came between" {
+  with_server(() => {
+    (desk, has_value) = (desk_lending(`{"mail":{"b":2}}`), each(false, true))
+    _ = desk.delete("/mail/b")
+    if has_value { _ = desk.put("/mail", "1") }
+    for _ in 0..2 { _ = (desk.delete("/mail"), desk.put("/mail", `{}`)) }
+    if has_value {
+      check_blocked(desk, 1, "/mail", by_entry: 6)
+    } else {
+      expect after_undo(desk, 1) == `{"mail":{"b":2}}`
+    }
+  })
+}
+
+test "the employee's own changes between a value and a record strand nothing, and stop no undo" {
+  with_server(() => {
+    desk = desk_lending(`{"archive":"off","mail":{"b":2}}`)
+    _ = (
+      desk.put("/archive", `{}`),
+      desk.put("/archive/a", "1"),
+      desk.ann.delete("/settings/archive/a"),
+    )
+    _ = (desk.delete("/mail/b"), desk.put("/mail", "1"), desk.ann.put("/settings/mail", `{}`))
+    _ = after_undo(desk, 1)
+    expect after_undo(desk, 3) == `{"archive":"off","mail":{"b":2}}`
+  })
+}
