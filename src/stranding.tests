@@ -95,3 +95,12 @@ test "no undo strands another, as records come and go" (seed: u32) {
     Kind { paths: ["/v", "/a/v", "/a/w", "/a/a/v", "/a/a/w"], bodies: ["", "", "1", "2"] },
   ])
 }
+
+test "no undo strands another, as values and records change places" (seed: u32) {
+  set_time_limit(120s)
+  bodies: List<Text> = ["", "", "1", `{}`, `{"a":2}`]
+  try_runs(seed, [
+    Kind { paths: ["/a", "/a/a"], bodies },
+    Kind { paths: ["/a", "/a/a", "/a/v", "/a/a/a", "/a/a/v", "/v"], bodies },
+  ])
+}
