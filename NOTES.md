@@ -26,6 +26,8 @@
 11. A reset gets the same reply whatever the secret held.
 12. A move never overwrites anything, and one that's refused changes no setting.
 13. Undoing a move that nothing has followed gives exactly the settings from before.
+14. If I've changed neither my settings nor my secrets, then whichever undos were accepted, I can
+    undo the rest newest first, memory allowing, and have exactly the settings from before.
 
 ## Other rules
 Members and roles
@@ -114,6 +116,14 @@ Receipts and undo
 - An undo brings back any record that it needs and that another undo has removed since its edit, and
   that record then counts as kept. It doesn't if a change at that path or above it came after its
   edit and still stands. The conflict then names the missing record.
+- Where a value and a record have changed places, an undo gets 409 `changed_since` if it would leave
+  a technician's later edit no way to be undone. An edit doesn't count at a path that the employee
+  has since changed. These conflicts are named only once the undo has no others:
+  - It would put a value where a record is or could come back, and a later edit that stands has
+    changed a path below. The conflict is at that path.
+  - It would put something back in a record, at any depth, and a later edit that stands removed or
+    replaced a value at that record's path. The conflict is at the record, and names the last edit
+    there.
 - The undo that empties a kept record removes it, and any kept record above it that this empties.
   Kept records aside, an undo touches only its own edit's paths. While a kept record is there, it
   stops an undo that would put a value in the place of a record above it.

@@ -7,10 +7,11 @@ import server/http
 import server/members { Member }
 import server/private_rows { Private, Reader }
 import server/saved_state { Tx }
+import ./pointers { Pointer }
 import ./receipts { Entry }
 import ./secrets { Secrets }
 import ./sessions { Reason, Session }
-import ./setting_tree { Settings }
+import ./setting_tree { Change, EditId, Settings }
 import ./state { State }
 import ./tickets { Person, Ticket }
 
@@ -158,6 +159,14 @@ pub fn Owner.session(self, state: State, rank: Int, id: Str) -> Session {
 }
 
 // An entry on the receipt of one of their sessions.
-pub fn Owner.entry(self, stored: Private<Entry>) -> Entry {
+pub fn Owner.entry(self, stored: Private<Entry>) -> read Entry {
   stored.read(@reader) else panic("a receipt belongs to its session's employee")
+}
+
+// What an edit of their settings did at one of its paths. This doesn't copy the rest of its entry.
+pub fn Owner.change_by(self, state: State, id: EditId, path: Pointer) -> Change {
+  state.receipts.read((id.session, id.number), stored => {
+    :edited(changes) = @entry(stored).action else panic("only an edit leaves a stamp")
+    copy changes[path]
+  }) else panic("an edit stays on its receipt")
 }

@@ -7,7 +7,9 @@ import ./documents
 import ./grants { Grant, Scope }
 import ./secrets { Secrets }
 import ./scenes { Desk, assign, file_ticket, hire, open_session, sign_up, with_server }
-import ./setting_tree { Changes, Conflicts, Document, EditId, Move, Nodes, Refusal, Settings }
+import ./setting_tree {
+  Changes, Conflicts, Document, EditId, Move, Nodes, Refusal, Settings, Swaps,
+}
 
 // With two names and three values, random steps often meet.
 type Name = a | b
@@ -200,6 +202,32 @@ fn can_come_back(later: [Event], record: [Name], now: Shape) -> Bool {
 
 // The places that stop the edit with this number from being undone, if the settings are as `now`.
 fn conflicts_of(history: [Event], number: Int, now: Shape) -> List<List<Name>> {
+  obstacles = obstacles_to(history, number, now)
+  if obstacles.is_empty() { stranded_by(history, number) } else { obstacles }
+}
+
+// The places where this edit's undo would leave a later edit none, since one of the two has a value
+// to put back where the other needs a record. An edit that the employee has overwritten has none.
+fn stranded_by(history: [Event], number: Int) -> List<List<Name>> {
+  event = history[number]
+  var found = List<List<Name>>()
+  for at, later in history {
+    if at <= number or not later.stands { continue }
+    found.extend(later.places.filter(place => {
+      is_overwritten =
+        history[at..].any(it => it.stands and it.changes is none and it.places.has(place))
+      not is_overwritten and event.places.any(own => {
+        was = event.before.at(own)
+        (was.is_value() and begins_with(place, own))
+          or (was is not :absent and begins_with(own, place) and later.before.at(place).is_value())
+      })
+    }))
+  }
+
+  found
+}
+
+fn obstacles_to(history: [Event], number: Int, now: Shape) -> List<List<Name>> {
   event = history[number]
   event.places.flat_map(place => {
     (was, holder) = (event.before.at(place), copy place[..place.size - 1])
@@ -357,8 +385,13 @@ fn World.undo(edit self, number: Int) -> Bool {
   later = copy @history[number + 1..]
   id = edit_id(number)
   conflicts = conflicts_of(@history, number, before)
-  expect @settings.conflicts(id, changes) == pointers_to(conflicts)
-  @settings.undo(id, changes) catch Conflicts(found) {
+  var swaps = Swaps()
+  @settings.trace_swaps(edit swaps, id, changes, (by, path) => {
+    copy (@history[by.number].changes else panic("it's an edit"))[path]
+  })
+
+  expect @settings.conflicts(id, changes, swaps) == pointers_to(conflicts)
+  @settings.undo(id, changes, swaps) catch Conflicts(found) {
     expect not conflicts.is_empty() and Set.of(found.paths) == pointers_to(conflicts)
 
     // Whatever the rule is, each place that's named was changed after the edit.
@@ -559,23 +592,30 @@ test "edits that were saved without a turn bring a record back, if they're known
     ("s", [:a, :a, :b], :two),
     ("s", [:a, :a, :a], :absent),
   ]
-  var edits = List<(EditId, Changes)>()
+  var edits = Map<EditId, Changes>()
   for number, (session, top, wanted) in writes {
     (id, document) = (EditId { session, number }, document_for(top, wanted))
-    edits.push((id, settings.replace(Scope.everything(), pointer(top), document, id)))
+    edits[id] = settings.replace(Scope.everything(), pointer(top), document, id)
   }
 
-  for number in [1, 3] { settings.undo(edits[number].0, edits[number].1) }
+  for number in [1, 3] { undo_among(edit settings, edits.key_at(number), edits) }
   expect all_of(settings).size == 1
-  expect settings.conflicts(edits[4].0, edits[4].1).is_empty() == (maker == "s")
+  expect settings.conflicts(edits.key_at(4), edits[edits.key_at(4)], Swaps()).is_empty()
+    == (maker == "s")
+}
+
+fn undo_among(edit settings: Settings, id: EditId, standing: Map<EditId, Changes>) {
+  var swaps = Swaps()
+  settings.trace_swaps(edit swaps, id, standing[id], (by, path) => copy standing[by][path])
+  settings.undo(id, standing[id], swaps)
 }
 
 // Tries each edit that stands, and goes on from every undo that's accepted.
 fn undo_in_every_order(settings: Settings, standing: Map<EditId, Changes>, original: Nodes) {
   if standing.is_empty() { expect all_of(settings) == original }
-  for id, changes in standing {
+  for id, _ in standing {
     var after = copy settings
-    after.undo(id, changes) catch _ { continue }
+    undo_among(edit after, id, standing) catch _ { continue }
     undo_in_every_order(after, standing.filter((other, _) => other != id), original)
   }
 }
@@ -594,7 +634,7 @@ test "undoing every edit, in any order that's accepted, puts the settings back" 
       for number in 0..16 {
         if standing.size == 5 or (not standing.is_empty() and rng.below(3) == 0) {
           id = copy standing.key_at(rng.below(standing.size))
-          settings.undo(id, standing[id]) catch _ { continue }
+          undo_among(edit settings, id, standing) catch _ { continue }
           _ = standing.swap_remove(id)
         } else {
           (id, top) = (edit_id(number), nested_places[rng.below(nested_places.size)])
@@ -630,7 +670,7 @@ test "undoing every move and write, in any order that's accepted, puts the setti
         (id, place) = (edit_id(number), places[rng.below(places.size)])
         if standing.size == 5 or (not standing.is_empty() and rng.below(4) == 0) {
           undone = copy standing.key_at(rng.below(standing.size))
-          settings.undo(undone, standing[undone]) catch _ { continue }
+          undo_among(edit settings, undone, standing) catch _ { continue }
           _ = standing.swap_remove(undone)
         } else if rng.below(3) > 0 and rng.choice(all_of(settings).keys()) is some(from) {
           move = Move.of(from, pointer(place)) else continue

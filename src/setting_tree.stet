@@ -4,6 +4,7 @@ part gone
 part held_back
 part kept
 part moves
+part swaps
 part undo
 part proofs/hiding
 part proofs/hiding_moves

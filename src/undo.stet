@@ -1,7 +1,7 @@
 // Undoing one of a technician's edits, whatever has happened since.
 part of setting_tree
 
-// The paths whose later changes an undo would erase.
+// The paths whose later changes an undo would erase or strand.
 pub data Conflicts { paths: List<Pointer> }
 
 // Whether `found` is a reason not to put back what the edit `id` changed at `path`.
@@ -15,22 +15,45 @@ spec fn Settings.blocks(self, id: EditId, changes: Changes, path: Pointer, found
   change.before is some(:value(_)) and @is_addition(changes, path, found)
 }
 
-pub spec fn Settings.is_conflict(self, id: EditId, changes: Changes, found: Pointer) -> Bool {
+spec fn Settings.is_obstacle(self, id: EditId, changes: Changes, found: Pointer) -> Bool {
   any path, _ in changes { @blocks(id, changes, path, found) }
 }
 
-// Returns the paths of the later changes that stop the edit `id` from being undone.
-pub fn Settings.conflicts(self, id: EditId, changes: Changes) -> Set<Pointer> {
-  claim every path: Pointer { result.has(path) == @is_conflict(id, changes, path) }
+// What an undo would strand only matters once nothing else is in its way.
+pub spec fn Settings.is_conflict(
+  self,
+  id: EditId,
+  changes: Changes,
+  swaps: Swaps,
+  found: Pointer,
+) -> Bool {
+  @is_obstacle(id, changes, found)
+    or (@strands(id, changes, swaps, found)
+      and every path: Pointer { not @is_obstacle(id, changes, path) })
+}
 
-  // What `undo` needs from that.
-  claim if result.is_empty() {
-    every path, change in changes {
-      @stamp(path) == id
-        and (not @lacks_holder(changes, path) or @is_way_clear(id, pointers.parent(path)))
-        and not (change.before is some(:value(_)) and @holds_others(path, changes))
-    }
+// Returns the paths of the later changes that stop the edit `id` from being undone. `swaps` has to
+// have been traced for it.
+pub fn Settings.conflicts(self, id: EditId, changes: Changes, swaps: Swaps) -> Set<Pointer> {
+  claim every path: Pointer { result.has(path) == @is_conflict(id, changes, swaps, path) }
+  claim if result.is_empty() { @can_put_back(id, changes) }
+
+  obstacles = @obstacles(id, changes)
+  if obstacles.is_empty() { @stranded(id, changes, swaps) } else { obstacles }
+}
+
+// What `undo` needs, when there's no obstacle.
+spec fn Settings.can_put_back(self, id: EditId, changes: Changes) -> Bool {
+  every path, change in changes {
+    @stamp(path) == id
+      and (not @lacks_holder(changes, path) or @is_way_clear(id, pointers.parent(path)))
+      and not (change.before is some(:value(_)) and @holds_others(path, changes))
   }
+}
+
+fn Settings.obstacles(self, id: EditId, changes: Changes) -> Set<Pointer> {
+  claim every path: Pointer { result.has(path) == @is_obstacle(id, changes, path) }
+  claim if result.is_empty() { @can_put_back(id, changes) }
 
   additions = @additions_to(changes)
   var found = Set<Pointer>()
@@ -87,15 +110,15 @@ pub spec fn Settings.is_kept_after(self, id: EditId, changes: Changes, path: Poi
 }
 
 // Puts back what the edit `id` changed, or changes nothing if there's a conflict.
-pub fn Settings.undo(edit self, id: EditId, changes: Changes) {
+pub fn Settings.undo(edit self, id: EditId, changes: Changes, swaps: Swaps) {
   proved require is_from_a_tree(changes)
   claim if fails { identical(self, old self) }
 
   // It's refused just if there's a conflict, and the refusal names each one.
-  claim succeeds == every path: Pointer { not (old self).is_conflict(id, changes, path) }
+  claim succeeds == every path: Pointer { not (old self).is_conflict(id, changes, swaps, path) }
   claim if fails Conflicts(refusal) {
     every path: Pointer {
-      refusal.paths.has(path) == (old self).is_conflict(id, changes, path)
+      refusal.paths.has(path) == (old self).is_conflict(id, changes, swaps, path)
     }
   }
 
@@ -130,9 +153,9 @@ pub fn Settings.undo(edit self, id: EditId, changes: Changes) {
     }
   }
 
-  conflicts = @conflicts(id, changes)
+  conflicts = @conflicts(id, changes, swaps)
   if not conflicts.is_empty() {
-    prove @is_conflict(id, changes, conflicts.keys()[0])
+    prove @is_conflict(id, changes, swaps, conflicts.keys()[0])
     fail Conflicts { paths: conflicts.keys() }
   }
 

@@ -50,7 +50,7 @@ pub fn no_undo_brings_a_record_back_over_a_later_change(
   steps: [Step],
 ) -> Bool fails nothing {
   proved require is_within(inner, path)
-  proved require every step in steps { step is not :undo(_, changes) or is_from_a_tree(changes) }
+  proved require every step in steps { step is not :undo(_, changes, _) or is_from_a_tree(changes) }
 
   // Each new edit has a later turn than those from before the run.
   proved require comes_after(later.by, settings.turn)
@@ -116,13 +116,13 @@ pub fn no_undo_brings_a_record_back_over_a_later_change(
           if changes.has(path) { is_cleared = true }
         }
       }
-      :undo(id, given) => {
+      :undo(id, given, swaps) => {
         is_earlier = not newer.has(id)
         if is_earlier and id.turn > start { continue }
 
         changes = newer.get(id) else given
         comes_back = settings.records_needed(changes).has(inner)
-        settings.undo(id, changes) catch _ { continue }
+        settings.undo(id, changes, swaps) catch _ { continue }
         proof undone_at(was, settings, id, changes, path)
         prove settings.remembers(path, was.employee_changed.get(path))
         if is_forgotten {

@@ -25,7 +25,7 @@ fn Settings.act(edit self, act: Act) -> Changes {
 }
 
 // An undo has `changes` only for an edit from before the run. The run remembers those of its own.
-pub type Step = write(Act) | undo(id: EditId, changes: Changes)
+pub type Step = write(Act) | undo(id: EditId, changes: Changes, swaps: Swaps)
 
 // Once `later` has changed a path, no undo of an earlier edit touches that path, whatever writes
 // and undos come between. Only undoing `later` itself lifts that. The exception is a record that a
@@ -36,7 +36,7 @@ pub fn no_undo_erases_a_later_change(
   path: Pointer,
   steps: [Step],
 ) -> Bool fails nothing {
-  proved require every step in steps { step is not :undo(_, changes) or is_from_a_tree(changes) }
+  proved require every step in steps { step is not :undo(_, changes, _) or is_from_a_tree(changes) }
   proved require every record, _ in settings.kept {
     record.stamp is none or not is_in_run(record.stamp, later, steps)  // Each edit has a new id.
   }
@@ -78,10 +78,10 @@ pub fn no_undo_erases_a_later_change(
         if changes.has(path) and write.by == later.by { is_put = false }
         spec is_cleared = is_cleared or (changes.has(path) and write.by is none)
       }
-      :undo(id, changes) => if newer.get(id) is some(own) {
+      :undo(id, changes, swaps) => if newer.get(id) is some(own) {
         comes_back = settings.records_needed(own).has(path)
         spec was = settings
-        settings.undo(id, own) catch _ { continue }
+        settings.undo(id, own, swaps) catch _ { continue }
         proof undone_at(was, settings, id, own, path)
         if comes_back { was_kept = true }
         if own.get(path) is some(change) and change.before is none { was_kept = true }
@@ -93,7 +93,7 @@ pub fn no_undo_erases_a_later_change(
         may_go =
           was_kept and before is some(:record) and not (is_put and settings.stamp(path) == later.by)
         spec was = settings
-        settings.undo(id, changes) catch _ { continue }
+        settings.undo(id, changes, swaps) catch _ { continue }
         proof undone_at(was, settings, id, changes, path)
         if settings.node(path) != before and not (may_go and settings.node(path) is none) {
           return false
@@ -143,16 +143,22 @@ spec fn is_recent(
 }
 
 // If nothing has happened since an edit, its undo is accepted, and leaves no trace of it.
-pub fn the_latest_edit_can_be_undone(before: Settings, write: Act, id: EditId) -> ProofOnly<Bool>
-    fails nothing {
+pub fn the_latest_edit_can_be_undone(
+  before: Settings,
+  write: Act,
+  id: EditId,
+  swaps: Swaps,
+) -> ProofOnly<Bool> fails nothing {
   proved require before.is_tidy()
   proved require every _, keeping in before.kept { keeping != :emptied_by(id) }  // The id is new.
+  proved require every _, stamp in before.stamps { not id.is_before(stamp) }
   claim result
 
   var settings = copy before
   changes = settings.act(Act { ..write, by: id }) catch _ { return proof_only(true) }
 
   proof nothing_is_in_the_way(before, settings, id, changes)
+  prove every path: Pointer { not settings.strands(id, changes, swaps, path) }
 
   // The undo could only tidy away records that were already kept, and none of those was empty.
   prove every path: Pointer {
@@ -161,7 +167,7 @@ pub fn the_latest_edit_can_be_undone(before: Settings, write: Act, id: EditId) -
     nothing_new_is_kept(before, settings, id, changes, path)
   }
 
-  settings.undo(id, changes) catch _ { return proof_only(false) }
+  settings.undo(id, changes, swaps) catch _ { return proof_only(false) }
   prove every path: Pointer {
     settings.node(path) == before.node(path)
       or (settings.node(path) is none and before.is_kept(path))
@@ -180,7 +186,7 @@ pub fn the_latest_edit_can_be_undone(before: Settings, write: Act, id: EditId) -
 
 proof fn nothing_is_in_the_way(before: Settings, after: Settings, id: EditId, changes: Changes) {
   require after.differs_just_by(before, changes, id)
-  claim every path: Pointer { not after.is_conflict(id, changes, path) }
+  claim every path: Pointer { not after.is_obstacle(id, changes, path) }
   claim every path: Pointer { not after.is_needed_by(changes, path) }
   claim every path: Pointer { after.put_back(changes, path) == before.node(path) }
 

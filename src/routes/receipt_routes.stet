@@ -3,11 +3,11 @@ import error
 import json { Json, RawJson }
 import server/http { Request, Response, SignedIn }
 import server/verbs { Verbs }
-import /src/access
+import /src/access { Owner }
 import /src/documents
 import /src/pointers { Pointer }
 import /src/receipts { Entry }
-import /src/setting_tree { Changes, Conflicts, EditId, Settings }
+import /src/setting_tree { Changes, Conflicts, EditId, Settings, Swaps }
 import /src/state { State, database }
 import ./inputs { Paging }
 import ./session_routes { SessionReply }
@@ -56,7 +56,14 @@ data EditReply {
 type EntryReply = read(ReadReply) | edited(EditReply) | refused(RefusalReply)
 EntryReply is Json { tag = :member("kind") }
 
-fn EntryReply.new(state: State, settings: Settings, id: EditId, entry: Entry) -> EntryReply {
+fn EntryReply.new(
+  state: State,
+  owner: Owner,
+  settings: Settings,
+  edit swaps: Swaps,
+  id: EditId,
+  entry: Entry,
+) -> EntryReply {
   (number, at, path) = (id.number, entry.at, pointers.format(entry.path))
   to = entry.to.map(it => pointers.format(it))
   match entry.action {
@@ -65,7 +72,13 @@ fn EntryReply.new(state: State, settings: Settings, id: EditId, entry: Entry) ->
     :edited(changes) => {
       undone_at = state.undone_at.get((id.session, number))
       paths: List<Pointer> = if undone_at is none {
-        settings.conflicts(id, changes).keys()
+        settings.trace_swaps(
+          edit swaps,
+          id,
+          changes,
+          (by, at_path) => owner.change_by(state, by, at_path),
+        )
+        settings.conflicts(id, changes, swaps).keys()
       } else {
         []
       }
@@ -94,9 +107,17 @@ fn show(caller: SignedIn<Text>, request: Request, id: Str, paging: Paging) -> Re
     owner = access.owner_for(caller)
     session = owner.session(state, caller.role, id)
     settings = owner.settings(state)
+    var swaps = Swaps()
     page = state.receipts.all().under(id).page(paging.from, paging.limit, ((_, number), stored) => {
       entry = owner.entry(stored)
-      EntryReply(state, settings, EditId { session: id, number, turn: entry.turn }, entry)
+      EntryReply(
+        state,
+        owner,
+        settings,
+        edit swaps,
+        EditId { session: id, number, turn: entry.turn },
+        entry,
+      )
     })
 
     ReceiptReply {
@@ -120,9 +141,15 @@ fn undo(caller: SignedIn<Text>, request: Request, id: Str, number: Int) -> Respo
       fail error.conflict("that edit was already undone", code: "already_undone")
     }
 
-    var settings = owner.settings(state)
+    var settings = owner.settings(state), swaps = Swaps()
     edit_id = EditId { session: id, number, turn: entry.turn }
-    settings.undo(edit_id, changes) catch Conflicts(found) {
+    settings.trace_swaps(
+      edit swaps,
+      edit_id,
+      changes,
+      (by, path) => owner.change_by(state, by, path),
+    )
+    settings.undo(edit_id, changes, swaps) catch Conflicts(found) {
       reply = ConflictsReply {
         error: "changed_since",
         message: "undoing that edit would erase later changes",
