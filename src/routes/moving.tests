@@ -1,7 +1,7 @@
 // A technician's moves, through the whole server.
 import tasks
 import server/scenarios { Reply, kill, start }
-import /src/scenes { Desk, admin, desk_lending, hire, set_secrets, with_server }
+import /src/scenes { Desk, admin, desk_lending, hire, masked, set_secrets, with_server }
 
 with scenarios
 
@@ -210,6 +210,46 @@ test "a secret that isn't there doesn't stop a move from above it, or to above i
     _ = set_secrets(desk.ann, ["/mail/imap/password", "/archive/password"])
     expect desk.move("/mail/imap", "/archive").status() == 200
     expect desk.stored("/archive") == `{"host":"old","port":143}`
+  })
+}
+
+test "the undo of a move doesn't carry a secret out, until its old place is marked too" {
+  with_server(() => {
+    desk = desk_lending(`{"mail":{"password":"hunter2"}}`)
+    _ = desk.move("/mail/password", "/mail/p")
+    _ = set_secrets(desk.ann, ["/mail/p"])
+    expect outcome(desk.undo(1)) == "409 would_reveal_secret"
+    expect desk.look("/mail").json_at("value") == masked(`{"p":MASK}`)
+
+    _ = set_secrets(desk.ann, ["/mail/p", "/mail/password"])
+    expect desk.undo(1).status() == 204
+    expect desk.look("/mail").json_at("value") == masked(`{"password":MASK}`)
+  })
+}
+
+test "that holds after the session, for any part of what moved, and after any conflict" {
+  with_server(() => {
+    desk = desk_lending(`{"mail":{"imap":{"keys":["K"],"port":143}}}`)
+    _ = (desk.move("/mail/imap", "/archive/imap"), desk.put("/archive/imap/port", "993"))
+    desk.end_session(:ticket_closed)
+    secret = each("/archive", "/archive/imap", "/archive/imap/port", "/archive/imap/keys/0")
+    _ = set_secrets(desk.ann, [copy secret, "/mail/imap/other"])
+    expect outcome(desk.undo(1)) == "409 changed_since" and desk.undo(2).status() == 204
+
+    before = desk.stored("")
+    expect outcome(desk.undo(1)) == "409 would_reveal_secret" and desk.stored("") == before
+    _ = set_secrets(desk.ann, [])
+    expect desk.undo(1).status() == 204
+  })
+}
+
+test "a secret that the move didn't carry doesn't stop its undo, and stays where it is" {
+  with_server(() => {
+    desk = desk_for_moves()
+    _ = desk.move("/mail/imap", "/archive")
+    _ = set_secrets(desk.ann, ["/archive/password", "/mail/imap/host"])
+    _ = desk.ann.put("/settings/archive/password", `"hunter2"`)
+    expect desk.undo(1).status() == 204 and desk.stored("/archive") == `{"password":"hunter2"}`
   })
 }
 
