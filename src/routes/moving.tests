@@ -1,4 +1,5 @@
 // A technician's moves, through the whole server.
+import random
 import tasks
 import server/scenarios { Reply, kill, start }
 import /src/scenes { Desk, admin, desk_lending, hire, masked, set_secrets, with_server }
@@ -250,6 +251,33 @@ test "a secret that the move didn't carry doesn't stop its undo, and stays where
     _ = set_secrets(desk.ann, ["/archive/password", "/mail/imap/host"])
     _ = desk.ann.put("/settings/archive/password", `"hunter2"`)
     expect desk.undo(1).status() == 204 and desk.stored("/archive") == `{"password":"hunter2"}`
+  })
+}
+
+// The parts that this looks for are each in the settings once, wherever they've been moved to.
+test "whatever was moved and marked, no undo shows a technician what was hidden" (seed: u32) {
+  set_time_limit(120s)
+  places: List<Text> = ["/mail/a", "/mail/a/N1", "/mail/b", "/mail/b/N1", "/mail/c", "/archive"]
+  with_server(() => {
+    desk = desk_lending(`{"mail":{"a":{"N1":"V1","N2":{"N3":["V2"]}},"b":"V3"}}`)
+    var rng = random.new(seed), moves = List<Int>()
+    for _ in 0..8 {
+      _ = set_secrets(desk.ann, [])
+      for _ in 0..4 {
+        reply = desk.move(places[rng.below(places.size)], places[rng.below(places.size)])
+        if reply.status() == 200 { moves.push(reply.int_at("entry")) }
+      }
+
+      inner = ["", "", "/N2", "/N2/N3/0"][rng.below(4)]
+      _ = set_secrets(desk.ann, List.filled_by(2, _ => places[rng.below(places.size)] + inner))
+      number = rng.choice(moves.last_items(2)) else continue
+      before = desk.look("").body
+      _ = desk.undo(number)
+      after = desk.look("").body
+      for part in ["V1", "V2", "V3", "N2", "N3"] {
+        expect before.contains(part) or not after.contains(part)
+      }
+    }
   })
 }
 
