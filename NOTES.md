@@ -1,11 +1,7 @@
 # Notes
 
 ## Open questions
-- **Should a record that holds a secret be movable?** The ticket for moves doesn't mention secrets,
-  and as written it would let a technician carry one to a path where they could read it. Rules 9 and
-  10 outrank it, so here that move is refused, and so is one that would make a secret. The
-  technician can move what's beside the secret, and the employee has to move the secret and list its
-  new path.
+None.
 
 ## Rules that must always hold
 1. A technician never reads a value outside the branches that I granted.
@@ -25,9 +21,11 @@
     allowed by its exact path.
 11. A reset gets the same reply whatever the secret held.
 12. A move never overwrites anything, and one that's refused changes no setting.
-13. Undoing a move that nothing has followed gives exactly the settings from before.
+13. Undoing a move that nothing has followed gives exactly the settings from before, unless rule 15
+    stops it.
 14. If I've changed neither my settings nor my secrets, then whichever undos were accepted, I can
     undo the rest newest first, memory allowing, and have exactly the settings from before.
+15. Undoing a move never carries a secret to a path that isn't secret.
 
 ## Other rules
 Members and roles
@@ -80,6 +78,9 @@ Moves
   7. The limits on any edit's size and paths, below. Both places count toward them.
 - A move is never a reset. A secret's path that has nothing at it doesn't stop the record above it
   from being moved, and the list goes on naming the old path.
+- The undo of a move gets 409 `would_reveal_secret` if anything that it takes back is now a secret,
+  and wouldn't be one where it returns. That holds with no session live too, and `changed_since`
+  comes first. The receipt doesn't show it as a conflict.
 
 Secrets
 - The list has up to 64 paths, which needn't exist, and none is at or inside another. It comes back

@@ -62,6 +62,18 @@ spec fn are_undos_true(before: State, after: State, user_id: Str) -> Bool {
   }
 }
 
+// No undo of a move carries anything from a secret to a path that isn't one.
+spec fn are_undos_discreet(before: State, after: State, user_id: Str) -> Bool {
+  every id: EditId {
+    if is_newly_undone(before, after, id)
+        and before.entry(id) is some(entry)
+        and entry.action is :edited(changes)
+        and entry.to is some(to) {
+      setting_tree.returns_secrets_safely(entry.path, to, changes, before.secrets_of(user_id))
+    }
+  }
+}
+
 // Whoever changes a path replaces its stamp, or an undo could erase that change. The employee
 // clears it, a technician puts their new entry's there, and an undo takes its own edit's away.
 // An undo may also remove a record that an undo kept, which isn't any standing edit's, or bring

@@ -716,8 +716,14 @@ test "any three changes along one path can be undone in any order, or are refuse
 }
 
 // The same model beside the whole server, where two technicians have sessions that overlap.
-// For each edit in the history, `entries` has its desk and its number on that desk's receipt.
-type Office { desks: List<Desk>, world: World = World {}, entries: Map<Int, (Int, Int)> = Map() }
+// For each edit in the history, `entries` has its desk and its number on that desk's receipt, and
+// `moves` has any move's two places.
+type Office {
+  desks: List<Desk>,
+  world: World = World {},
+  entries: Map<Int, (Int, Int)> = Map(),
+  moves: Map<Int, (Place, Place)> = Map(),
+}
 
 // Each desk's branches.
 const lent: List<List<Place>> = [[[:a]], [[:a, :a], [:b, :a]]]
@@ -766,6 +772,7 @@ fn Office.move(edit self, by: Int, from: Place, to: Place) {
   if @world.move(lent[by], from, to) is some(code) {
     expect reply.text_at("error") == code
   } else {
+    @moves[@world.history.size - 1] = (copy from, copy to)
     @add_entry(by, reply.int_at("entry"))
   }
 }
@@ -828,11 +835,24 @@ fn Office.undo(edit self, number: Int) {
   expected = "[{conflicts.join(",")}]"
   expect @on_receipt(number, "conflicts") == expected
   reply = @desks[by].undo(entry)
-  if @world.undo(number) {
+  if conflicts.is_empty() and @would_reveal(number) {
+    expect reply.status() == 409 and reply.text_at("error") == "would_reveal_secret"
+  } else if @world.undo(number) {
     expect reply.status() == 204
   } else {
     expect reply.status() == 409 and reply.json_at("conflicts") == expected
   }
+}
+
+// Whether a move took anything to a place that's now hidden, from one where it wouldn't be.
+fn Office.would_reveal(self, number: Int) -> Bool {
+  (from, to) = @moves.get(number) else return false
+  before = @world.history[number].before
+  (hidden_there, hidden_back) =
+    (hidden_places(moved(before, from, to), @world.secrets), hidden_places(before, @world.secrets))
+  before.at(from).places([]).any(inner => {
+    is_granted(hidden_there, copy to + inner) and not is_granted(hidden_back, copy from + inner)
+  })
 }
 
 fn Office.on_receipt(self, number: Int, field: Str) -> Text {

@@ -106,6 +106,33 @@ pub fn Settings.move(edit self, scope: Scope, move: Move, by: EditId) -> Changes
   changes
 }
 
+// Whether undoing a move with these changes takes each part of a secret to where it's still one.
+pub spec fn returns_secrets_safely(
+  from: Pointer,
+  to: Pointer,
+  changes: Changes,
+  secrets: Secrets,
+) -> Bool {
+  opaque
+  every path, change in changes {
+    if rebased(path, from, to) is some(moved) and is_secret(secrets, moved, change.before) {
+      is_secret(secrets, path, change.before)
+    }
+  }
+}
+
+// Returns whether undoing this move, which made these changes, would carry anything out of a
+// secret.
+pub fn Move.undo_reveals(self, changes: Changes, secrets: Secrets) -> Bool {
+  claim result == not returns_secrets_safely(@from, @to, changes, secrets)
+
+  changes.any((path, change) => {
+    is_within(path, @from)
+      and is_secret(secrets, @destination(path), change.before)
+      and not is_secret(secrets, path, change.before)
+  })
+}
+
 // Why a move is refused, whatever room the grant has.
 pub spec fn Settings.objection_to(self, scope: Scope, move: Move) -> Refusal? {
   opaque

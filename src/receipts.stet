@@ -1,7 +1,7 @@
 // The entries on a session's receipt. There's one for each thing that the technician did.
 import server/store
 import ./pointers { Pointer, is_within }
-import ./setting_tree { Changes, Node, Refusal, is_from_a_tree, size_of }
+import ./setting_tree { Changes, Move, Node, Refusal, is_from_a_tree, size_of }
 
 pub type Action =
   | read(Text?)  // The JSON that they were sent, or none if nothing was there.
@@ -30,6 +30,12 @@ pub fn Entry.new(
   proved require action is not :edited(changes) or is_from_a_tree(changes)
 
   Entry { at, path, action, turn, to }
+}
+
+// Returns none unless this is a move's entry.
+pub fn Entry.move(self) -> Move? {
+  to = try @to
+  Move.of(@path, to) else panic("an entry's paths are those of a Move")
 }
 
 // Once a receipt's entries add up to this, its session can do no more.

@@ -328,6 +328,7 @@ pub State is saved_state.Stored {
       proved require are_entries_true(before, after)
       proved require are_moves_true(before, after)
       proved require are_undos_true(before, after, tx.user_id)
+      proved require are_undos_discreet(before, after, tx.user_id)
       proved require are_changes_stamped(before, after, tx.user_id)
     }
   }

@@ -159,6 +159,14 @@ fn undo(caller: SignedIn<Text>, request: Request, id: Str, number: Int) -> Respo
       return http.json(409, json.encode(reply))
     }
 
+    // This comes after any conflict. The undo hasn't been saved yet.
+    if entry.move() is some(move) and move.undo_reveals(changes, owner.secrets(state)) {
+      fail error.conflict(
+        "undoing that move would carry a secret to a path that isn't one",
+        code: "would_reveal_secret",
+      )
+    }
+
     tx.allow_when_full()  // This only helps a small undo.
     owner.save_settings(edit state, settings)
     state.undone_at.insert((id, number), tx.now)
