@@ -1,5 +1,5 @@
 import server/scenarios { kill, start }
-import /src/scenes { sign_up, with_server }
+import /src/scenes { desk_lending, sign_up, with_server }
 
 with scenarios
 
@@ -46,5 +46,31 @@ test "what can't be kept is refused" {
     expect ann.put("/settings/a", half).status() == 204
     expect ann.put("/settings/b", half).status() == 413
     expect ann.get("/settings/b").status() == 404
+  })
+}
+
+fn letters(count: Int) -> Text { "\"{"x".repeat(count)}\"" }
+
+test "what a technician has put in an account doesn't count toward its employee's limit" {
+  with_server(() => {
+    desk = desk_lending(`{"mail":{"password":"hunter2"}}`, ["/archive"])
+    expect desk.put("/archive", letters(262_000)).status() == 200
+    expect desk.ann.put("/settings/mail/password", `"hunter22"`).status() == 204
+    expect desk.ann.put("/settings/notes/a", letters(200_000)).status() == 204
+    refused = desk.ann.put("/settings/notes/b", letters(100_000))
+    expect refused.status() == 413 and refused.text_at("error") == "too_large"
+    expect desk.undo(1).status() == 204 and desk.ann.get("/settings/archive").status() == 404
+  })
+}
+
+test "it counts once they change it, though a write that adds nothing is always accepted" {
+  with_server(() => {
+    desk = desk_lending(`{}`)
+    _ = desk.put("/archive", letters(200_000))
+    expect desk.ann.put("/settings/notes", letters(100_000)).status() == 204
+    expect desk.ann.put("/settings", desk.stored("")).status() == 413  // It's too much at once.
+    expect desk.ann.put("/settings/archive", letters(200_001)).status() == 413
+    expect desk.ann.put("/settings/archive", letters(199_999)).status() == 204
+    expect desk.ann.put("/settings/more", "1").status() == 413
   })
 }
