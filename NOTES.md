@@ -138,9 +138,11 @@ Receipts and undo
 
 Limits
 - A path has up to 32 names and 1,024 bytes of them, and a list nests up to 32 deep.
-- A write can't grow what its writer can see past 256 KiB, counting each entry's whole path and
-  about 50 bytes more. The records on the way to a branch count, and hidden settings don't. An undo
-  may pass this limit.
+- An edit can't grow what its technician can see past 256 KiB, counting each entry's whole path and
+  about 50 bytes more. The records on the way to a branch count, and hidden settings don't.
+- The employee's limit, which README.md gives, is counted in the same way. A value or record that an
+  edit wrote or moved is left out, and so is a kept record. Writing what's already there doesn't
+  make it the employee's. An undo may pass either limit.
 - An account has no total limit on size. Each grant has its own, so that a refusal says nothing of
   what's hidden.
 - Technicians can have changed up to 1 MiB of different paths within a grant, which is about 20,000.

@@ -304,7 +304,7 @@ pub fn Settings.replace(
   }
 
   claim if (old self).plan(scope, top, wanted) returns changes {
-    if not (old self).has_room_for(scope, changes) {
+    if not (old self).fits(scope, changes, by) {
       fails Refusal.too_large
     } else if by is not none and not (old self).has_room_to_stamp(scope, changes) {
       fails Refusal.too_many_paths
@@ -324,7 +324,7 @@ pub fn Settings.replace(
   changes
 }
 
-// Makes the changes that were planned for a write, if they're within the grant's limits.
+// Makes the changes that were planned for a write, if they're within the writer's limits.
 fn Settings.apply(edit self, scope: Scope, changes: Changes, by: EditId?) {
   proved require @can_apply(changes)
   claim if fails { identical(self, old self) }
@@ -334,7 +334,7 @@ fn Settings.apply(edit self, scope: Scope, changes: Changes, by: EditId?) {
       and @notes_turn(old self, changes, by)
   }
 
-  claim if not (old self).has_room_for(scope, changes) {
+  claim if not (old self).fits(scope, changes, by) {
     fails Refusal.too_large
   } else if by is not none and not (old self).has_room_to_stamp(scope, changes) {
     fails Refusal.too_many_paths
@@ -342,7 +342,7 @@ fn Settings.apply(edit self, scope: Scope, changes: Changes, by: EditId?) {
     succeeds
   }
 
-  if not @has_room_for(scope, changes) { fail Refusal.too_large }
+  if not @fits(scope, changes, by) { fail Refusal.too_large }
   if by is not none and not @has_room_to_stamp(scope, changes) { fail Refusal.too_many_paths }
 
   for path, change in changes {
@@ -553,6 +553,48 @@ spec fn stamps_added(scope: Scope, changes: SpecMap<Pointer, Change>) -> Int {
 spec fn stamp_added_at(scope: Scope, path: Pointer, change: Change) -> Int {
   is_counted = change.stamp_before is none and not scope.secrets.covers(path)
   if is_counted { exact_size(path, :record) } else { 0 }
+}
+
+// The employee's write also fits if it would but for what technicians have put there.
+fn Settings.fits(self, scope: Scope, changes: Changes, by: EditId?) -> Bool {
+  @has_room_for(scope, changes) or (by is none and @has_own_room_for(changes))
+}
+
+// Whether what's at `path` is the employee's, and not an edit's or a record that's left from one.
+fn Settings.is_own(self, path: Pointer) -> Bool {
+  @stamp(path) is none and not @kept.has(KeptRecord { path, stamp: none })
+}
+
+// The size of what's the employee's own, apart from the paths that they're changing.
+spec fn Settings.own_size_beside(self, changes: Changes, nodes: SpecMap<Pointer, Node>) -> Int {
+  nodes.entry_list().sum(it => {
+    if @is_own(it.key) and not changes.has(it.key) { exact_size(it.key, it.value) } else { 0 }
+  })
+}
+
+spec fn size_written(changes: SpecMap<Pointer, Change>) -> Int {
+  changes.entry_list().sum(it => exact_size(it.key, it.value.after))
+}
+
+fn Settings.has_own_room_for(self, changes: Changes) -> Bool {
+  spec left = @own_size_beside(changes, SpecMap.of(@nodes))
+  spec written = size_written(SpecMap.of(changes))
+  claim result == (left + written <= 256 * 1_024)
+
+  var size = 0
+  for path, node in @nodes {
+    invariant size + @own_size_beside(changes, _rest) == left
+
+    if @is_own(path) and not changes.has(path) { size += size_of(path, node) }
+  }
+
+  for path, change in changes {
+    invariant size + size_written(_rest) == left + written
+
+    size += size_of(path, change.after)
+  }
+
+  size <= max_size
 }
 
 // What's hidden doesn't count. Otherwise a technician could learn the size of what's hidden, by

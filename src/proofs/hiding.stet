@@ -178,11 +178,11 @@ spec fn agree_outside(a: Changes, b: Changes, secrets: Secrets) -> Bool {
   every path: Pointer { secrets.covers(path) or a.get(path) == b.get(path) }
 }
 
-// A write, even a reset, gets the same answer from both, and leaves them looking alike. So no
-// series of writes and views tells them apart either.
+// A technician's write, even a reset, gets the same answer from both, and leaves them looking
+// alike. So no series of writes and views tells them apart either.
 pub fn a_write_tells_nothing_hidden(a: Settings, b: Settings, write: Write) -> ProofOnly<Bool>
     fails nothing {
-  proved require look_alike(a, b, write.scope)
+  proved require look_alike(a, b, write.scope) and write.by is not none
   claim result
 
   Write { scope, top, wanted, .. } = write
@@ -219,6 +219,7 @@ spec fn Settings.limit_passed(self, scope: Scope, by: EditId?, changes: Changes)
 
 // Makes a write. Unless there's an objection, this also returns what it would have changed.
 fn attempt(edit settings: Settings, write: Write) -> (Changes?, Outcome) {
+  proved require write.by is not none
   spec was = old settings
   spec objection = was.objection(write.scope, write.top, write.wanted)
   claim if result.0 is some(planned) {

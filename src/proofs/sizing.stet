@@ -1,9 +1,10 @@
-// No writer can fill an employee's settings past the limit.
+// No technician can fill an employee's settings past the limit.
 part of setting_tree
 
 // What the writer sees is within 256 KiB afterward, or else is no larger than it was.
 pub fn no_write_grows_past_the_limit(before: Settings, write: Write) -> ProofOnly<Bool>
     fails nothing {
+  proved require write.by is not none
   claim result
 
   Write { scope, top, wanted, by } = write

@@ -123,9 +123,10 @@ test "the limit on size tells a technician nothing of what's hidden" {
     expect desk.put("/vpn/a", large).status() == 200
     expect desk.put("/vpn/b", large).status() == 413
 
-    // Ann is now over the limit, and can still make changes that add nothing.
+    // The account is now over the limit, but what's Ann's own isn't.
     expect desk.ann.put("/settings/vpn/port", "2").status() == 204
-    expect desk.ann.put("/settings/vpn/port", "22").status() == 413
+    expect desk.ann.put("/settings/vpn/port", "22").status() == 204
+    expect desk.ann.put("/settings/vpn/b", large).status() == 413
   })
 }
 
