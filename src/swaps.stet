@@ -108,10 +108,17 @@ fn Settings.edited_below_displaced(self, id: EditId, changes: Changes) -> Set<Po
           and @is_below_displaced(id, changes, other))
     }
 
-    if id.is_before(stamp) and not records_above(path, records, levels).is_empty() {
-      _ = found.add(path)
-    }
+    if id.is_before(stamp) and is_within_any(path, records, levels) { _ = found.add(path) }
   }
 
   found
+}
+
+fn is_within_any(path: Pointer, records: Set<Pointer>, levels: Set<Int>) -> Bool {
+  proved require every record in records { levels.has(record.size) }
+  claim result == any record in records { is_within(path, record) }
+
+  above = records_above(path, records, levels)
+  prove above.is_empty() or above.has(above[0])
+  not above.is_empty()
 }
