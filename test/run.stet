@@ -61,6 +61,28 @@ fn try_bringing_back(ann: web.Client, root: web.Client, records: Str) {
   }
 }
 
+// A page of edits each remove a value from the deepest record. Another session puts a value at its
+// top, and then removes and remakes the whole way to it, about as often as a receipt has room for.
+fn try_swapping(ann: web.Client, root: web.Client) {
+  (opening, closing) = (`{"d":`.repeat(30), "}".repeat(30))
+  _ = call(ann, "PUT", "/settings", `{}`, 204)
+  _ = call(ann, "PUT", "/settings/d", opening + record(0, 200) + closing, 204)
+  (first, second) = (open_session(ann, root, ["/d"]), open_session(ann, root, ["/d"]))
+  for left in reverse 0..200 {
+    _ = call(root, "PUT", "{first}/settings/d", opening + record(0, left) + closing, 200)
+  }
+
+  _ = call(root, "PUT", "{second}/settings/d", "1", 200)
+  for _ in 0..700 {
+    _ = call(root, "DELETE", "{second}/settings/d", "", 200)
+    _ = call(root, "PUT", "{second}/settings/d", opening + `{}` + closing, 200)
+  }
+
+  page = call(ann, "GET", "{first}/receipt?limit=200", "", 200)
+  if page.json().count(`"entry":1401`) != 200 { panic("an edit doesn't show its conflict") }
+  _ = call(ann, "POST", "{first}/receipt/1/undo", "", 409)
+}
+
 // The longest list of the deepest secrets, each of which is a record, is kept back and reset.
 fn try_secrets(ann: web.Client, root: web.Client) {
   way = "/d".repeat(30)
@@ -184,6 +206,7 @@ fn main() {
   try_kept(ann, root, opening + `{}` + closing, opening + record(0, 680) + closing)
   try_bringing_back(ann, root, record(0, 1_400))
   try_bringing_back(ann, root, `{"d":`.repeat(29) + record(0, 220) + "}".repeat(29))
+  try_swapping(ann, root)
   try_secrets(ann, root)
   try_moving(ann, root, wide_record(0), longer: "/1{"/{"x".repeat(33)}".repeat(30)}", moves: 18)
   try_moving(
