@@ -7,11 +7,10 @@ import server/http
 import server/members { Member }
 import server/private_rows { Private, Reader }
 import server/saved_state { Tx }
-import ./pointers { Pointer }
 import ./receipts { Entry }
 import ./secrets { Secrets }
 import ./sessions { Reason, Session }
-import ./setting_tree { Change, EditId, Settings }
+import ./setting_tree { Changes, EditId, Settings, Swaps }
 import ./state { State }
 import ./tickets { Person, Ticket }
 
@@ -163,10 +162,19 @@ pub fn Owner.entry(self, stored: Private<Entry>) -> read Entry {
   stored.read(@reader) else panic("a receipt belongs to its session's employee")
 }
 
-// What an edit of their settings did at one of its paths. This doesn't copy the rest of its entry.
-pub fn Owner.change_by(self, state: State, id: EditId, path: Pointer) -> Change {
-  state.receipts.read((id.session, id.number), stored => {
-    :edited(changes) = @entry(stored).action else panic("only an edit leaves a stamp")
-    copy changes[path]
-  }) else panic("an edit stays on its receipt")
+// Traces through their receipts what undoing the edit `id` has to know, without copying an entry.
+pub fn Owner.trace_swaps(
+  self,
+  state: State,
+  settings: Settings,
+  edit swaps: Swaps,
+  id: EditId,
+  changes: Changes,
+) {
+  settings.trace_swaps(edit swaps, id, changes, (by, path) => {
+    state.receipts.read((by.session, by.number), stored => {
+      :edited(made) = @entry(stored).action else panic("only an edit leaves a stamp")
+      copy made[path]
+    }) else panic("an edit stays on its receipt")
+  })
 }

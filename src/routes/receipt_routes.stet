@@ -72,12 +72,7 @@ fn EntryReply.new(
     :edited(changes) => {
       undone_at = state.undone_at.get((id.session, number))
       paths: List<Pointer> = if undone_at is none {
-        settings.trace_swaps(
-          edit swaps,
-          id,
-          changes,
-          (by, at_path) => owner.change_by(state, by, at_path),
-        )
+        owner.trace_swaps(state, settings, edit swaps, id, changes)
         settings.conflicts(id, changes, swaps).keys()
       } else {
         []
@@ -143,12 +138,7 @@ fn undo(caller: SignedIn<Text>, request: Request, id: Str, number: Int) -> Respo
 
     var settings = owner.settings(state), swaps = Swaps()
     edit_id = EditId { session: id, number, turn: entry.turn }
-    settings.trace_swaps(
-      edit swaps,
-      edit_id,
-      changes,
-      (by, path) => owner.change_by(state, by, path),
-    )
+    owner.trace_swaps(state, settings, edit swaps, edit_id, changes)
     settings.undo(edit_id, changes, swaps) catch Conflicts(found) {
       reply = ConflictsReply {
         error: "changed_since",

@@ -152,10 +152,8 @@ fn end(caller: SignedIn<Text>, request: Request, id: Str) -> Response {
     tx.allow_when_full()
     reason = access.reason_for_ending(access.session(state, tx.user_id, tx.role, id), tx)
     state.end_session(id, reason, tx.now)
-    http.json_of(
-      200,
-      SessionReply(state, id, access.session(state, tx.user_id, tx.role, id), tx.now),
-    )
+    ended = access.session(state, tx.user_id, tx.role, id)
+    http.json_of(200, SessionReply(state, id, ended, tx.now))
   })
 }
 
