@@ -36,7 +36,8 @@ Members and roles
   head admin.
 - The head admin may give any other member any role. Other admins give roles only to employees and
   technicians. Any other attempt by an admin gets 403 `outranked`, so nobody lowers the head admin.
-- When memory is short, making someone an employee ignores `idempotency-key`.
+- When memory is short, making someone an employee ignores `idempotency-key`. If they're appointed
+  again, a repeat of one of their own earlier writes may then get its first response.
 - Making an admin an employee ends their live sessions, as it does a technician's. Making them a
   technician doesn't.
 
