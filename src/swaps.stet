@@ -118,7 +118,5 @@ fn is_within_any(path: Pointer, records: Set<Pointer>, levels: Set<Int>) -> Bool
   proved require every record in records { levels.has(record.size) }
   claim result == any record in records { is_within(path, record) }
 
-  above = records_above(path, records, levels)
-  prove above.is_empty() or above.has(above[0])
-  not above.is_empty()
+  not records_above(path, records, levels).is_empty()
 }

@@ -158,13 +158,10 @@ pub fn the_latest_edit_can_be_undone(
   changes = settings.act(Act { ..write, by: id }) catch _ { return proof_only(true) }
 
   proof nothing_is_in_the_way(before, settings, id, changes)
-  prove every path: Pointer { not settings.strands(id, changes, swaps, path) }
 
   // The undo could only tidy away records that were already kept, and none of those was empty.
   prove every path: Pointer {
     if settings.is_kept_after(id, changes, path) { before.is_kept(path) }
-  } by {
-    nothing_new_is_kept(before, settings, id, changes, path)
   }
 
   settings.undo(id, changes, swaps) catch _ { return proof_only(false) }
@@ -203,24 +200,6 @@ proof fn nothing_is_in_the_way(before: Settings, after: Settings, id: EditId, ch
   }
 
   prove every path, _ in changes { not after.lacks_holder(changes, path) }
-}
-
-proof fn nothing_new_is_kept(
-  before: Settings,
-  after: Settings,
-  id: EditId,
-  changes: Changes,
-  path: Pointer,
-) {
-  require after.differs_just_by(before, changes, id), not after.is_needed_by(changes, path)
-  require after.put_back(changes, path) == before.node(path)
-  require every _, keeping in before.kept { keeping != :emptied_by(id) }
-  require every record, keeping in after.kept {
-    before.kept.get(record) == keeping
-      or (keeping == :emptied_by(id) and before.kept.get(record) is some(:while_needed))
-  }
-
-  claim if after.is_kept_after(id, changes, path) { before.is_kept(path) }
 }
 
 // A kept record could only go after what it holds, and so on down. `left` has what's that deep.
