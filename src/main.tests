@@ -4,9 +4,7 @@ import server/access_test { Customer }
 import server/request_search
 import server/scenarios
 import server/two_worlds
-import ./scenes {
-  set_up_desk, admin, assign, file_ticket, hire, log_in, open_session, sign_up, with_server,
-}
+import ./scenes { Desk, admin, assign, hire, log_in, set_up_desk, sign_up, with_server }
 import ./sessions { Reason }
 
 with scenarios
@@ -20,20 +18,15 @@ fn set_up_customer(name: Str) -> Customer {
   _ = scenes.set_secrets(owner, ["/{name}_password", "/mail/password"])
 
   technician = hire("{name}_technician")
-  ticket = file_ticket(owner)
-  _ = assign(technician, ticket, technician.name)
-  id = open_session(owner, ticket, technician.name, ["/mail", "/vpn"]).text_at("id")
-  _ = technician.post("/sessions/{id}/view", `{"path":"/mail"}`)
-  _ = technician.put("/sessions/{id}/settings", `{"mail":{},"vpn":{"host":"old"}}`)
-  _ = technician.put("/sessions/{id}/settings/vpn", `{"host":"NAME"}`.replace("NAME", name))
-  _ = technician.delete("/sessions/{id}/settings/mail")
-  _ = owner.post("/sessions/{id}/receipt/4/undo", "")
-  _ = technician.post("/sessions/{id}/move", `{"from":"/vpn/host","to":"/vpn/server"}`)
-  for _ in 0..2 {
-    _ = technician.post("/sessions/{id}/requests", `{"branches":["/a","/b"],"reason":"Why"}`)
-  }
-
-  _ = owner.post("/sessions/{id}/requests/1/answer", `{"approved":true}`)
+  desk = Desk(owner, technician, ["/mail", "/vpn"])
+  _ = desk.look("/mail")
+  _ = desk.put("", `{"mail":{},"vpn":{"host":"old"}}`)
+  _ = desk.put("/vpn", `{"host":"NAME"}`.replace("NAME", name))
+  _ = desk.delete("/mail")
+  _ = desk.undo(4)
+  _ = desk.move("/vpn/host", "/vpn/server")
+  for _ in 0..2 { _ = desk.ask_for(["/a", "/b"]) }
+  _ = desk.answer(1, approved: true)
   Customer {
     people: [owner],
     staff: [admin(), technician],
@@ -70,9 +63,9 @@ test "nobody else can tell what's outside the grant" {
     )
 
     for outsider in [desk.tess, bo] {
-      trying = scenes.Desk { ..desk, tess: outsider }
-      _ = outsider.post("{desk.session}/requests", `{"branches":["/pay/bonus"],"reason":"Why"}`)
-      _ = outsider.post("{desk.session}/requests/1/answer", `{"approved":true}`)
+      trying = Desk { ..desk, ann: outsider, tess: outsider }
+      _ = trying.ask_for(["/pay/bonus"])
+      _ = trying.answer(1, approved: true)
       _ = trying.put("", `{"pay":{"$masked":true}}`)
       for path in [copy hidden, "{hidden}/iban", "{hidden}/bonus", "/vpn", "/mail"] {
         _ = trying.look(path)
@@ -99,8 +92,7 @@ test "a technician can't tell what a secret holds, even by resetting it" {
       () => desk.ann.put("/settings/vpn/key", `"guess"`),
     )
 
-    _ = desk.tess.post("{desk.session}/requests", `{"branches":["/vpn/key"],"reason":"Why"}`)
-    _ = desk.ann.post("{desk.session}/requests/1/answer", `{"approved":true}`)
+    desk.widen(["/vpn/key"])
     for path in ["/vpn/key/a", "/vpn", "/vpn/key"] {
       _ = desk.look(path)
       _ = desk.move("/mail/signature", path)

@@ -3,17 +3,13 @@ import tasks
 import server/scenarios { Reply, TestClient, kill, start, stored_rows, wait }
 import /src/access { Role }
 import /src/scenes {
-  Desk, admin, assign, file_ticket, hire, open_session, set_up_desk, sign_up, with_server,
+  Desk, admin, assign, file_ticket, hire, open_session, refusal, set_up_desk, sign_up, with_server,
 }
 
 with scenarios
 
 fn give(by: TestClient, name: Str, role: Role) -> Reply {
   by.put("/members/{name}/role", `{"role":"ROLE"}`.replace("ROLE", role.name))
-}
-
-fn is_outranked(reply: Reply) -> Bool {
-  reply.status() == 403 and reply.text_at("error") == "outranked"
 }
 
 fn appoint(by: TestClient, name: Str) -> TestClient {
@@ -34,8 +30,8 @@ test "only the head admin lowers an admin, and nobody lowers the head admin" {
     (root, lower) = (admin(), each(Role.employee, :technician))
     ada = appoint(root, "ada")
     bob = appoint(ada, "bob")
-    for name in ["bob", "root", "ada"] { expect is_outranked(give(ada, name, lower)) }
-    for name in ["root", "Root"] { expect is_outranked(give(root, name, lower)) }
+    for name in ["bob", "root", "ada"] { expect refusal(give(ada, name, lower)) == "403 outranked" }
+    for name in ["root", "Root"] { expect refusal(give(root, name, lower)) == "403 outranked" }
 
     expect give(root, "bob", :admin).status() == 204
     expect give(root, "bob", lower).status() == 204
@@ -48,15 +44,14 @@ test "only the head admin lowers an admin, and nobody lowers the head admin" {
 test "an admin who's made an employee has no way back into a session" {
   with_server(() => {
     desk = admins_desk()
-    keyed = desk.tess.with_header("idempotency-key", "k")
-    asked = `{"branches":["/pay"],"reason":"Why"}`
-    expect keyed.post("{desk.session}/requests", asked).status() == 201
+    keyed = Desk { ..desk, tess: desk.tess.with_header("idempotency-key", "k") }
+    expect keyed.ask_for(["/pay"]).status() == 201
     expect give(admin(), "tess", :employee).status() == 204
 
     expect desk.ann.get(desk.session).text_at("ended.reason") == "technician_left"
     expect desk.look("/vpn").status() == 403 and desk.put("/vpn", "1").status() == 403
     expect desk.tess.get("/queue").status() == 403
-    expect keyed.post("{desk.session}/requests", asked).status() == 403
+    expect keyed.ask_for(["/pay"]).status() == 403
     expect desk.tess.get(desk.session).status() == 404
     expect assign(desk.tess, desk.ticket, "root").status() == 403
     expect desk.tess.post("/tickets/{desk.ticket}/close", "").status() == 404
@@ -64,8 +59,7 @@ test "an admin who's made an employee has no way back into a session" {
       == "not_a_technician"
 
     expect give(admin(), "tess", :technician).status() == 204
-    refused = desk.look("/vpn")
-    expect refused.status() == 403 and refused.text_at("error") == "session_ended"
+    expect refusal(desk.look("/vpn")) == "403 session_ended"
   })
 }
 
@@ -90,7 +84,8 @@ test "ADMIN_NAME gives an employee or a technician nothing" {
       for role in Role.all { expect give(named, name, role).status() == 403 }
     }
 
-    expect is_outranked(give(admin(), "ada", :employee)) and ada.get("/queue").status() == 200
+    expect refusal(give(admin(), "ada", :employee)) == "403 outranked"
+    expect ada.get("/queue").status() == 200
   })
 }
 
@@ -99,7 +94,7 @@ test "the head admin is whichever admin ADMIN_NAME now names" {
     _ = appoint(admin(), "ada")
     name = each("ada", "Ada", "newcomer")
     start(["ADMIN_NAME={name}", "ADMIN_PASSWORD={name.lower_ascii()} password"])
-    expect is_outranked(give(admin(), name, :employee))
+    expect refusal(give(admin(), name, :employee)) == "403 outranked"
     expect give(scenes.log_in(name.lower_ascii()), "root", :employee).status() == 204
     expect admin().get("/queue").status() == 403
   })
@@ -137,14 +132,6 @@ fn is_small(act: fn()) -> Bool {
   stored_rows().filter(row => not before.has(row)).sum(row => row.key.size + row.value.size) < 1_000
 }
 
-// A new session for Tess, on a new ticket.
-fn another_desk(desk: Desk) -> Desk {
-  ticket = file_ticket(desk.ann)
-  _ = assign(desk.tess, ticket, "tess")
-  id = open_session(desk.ann, ticket, "tess", ["/vpn"]).text_at("id")
-  Desk { ..desk, ticket, session: "/sessions/{id}" }
-}
-
 // The store refuses a change that's too large, and any but a small one when memory is short.
 test "whatever a technician has done, ending their access is a small change, and lasts" (
   seed: u32,
@@ -153,7 +140,6 @@ test "whatever a technician has done, ending their access is a small change, and
   with_server(() => {
     (first, root) = (set_up_desk(), admin())
     long = "x".repeat(1_000)
-    asked = `{"branches":["/LONG"],"reason":"LONG"}`.replace("LONG", long)
     var rng = random.new(seed), desks: List<Desk> = [first], endings = Map<Text, Text>()
     for _ in 0..3 {
       expect give(root, "tess", if rng.below(2) == 0 { :technician } else { :admin }).status()
@@ -161,8 +147,8 @@ test "whatever a technician has done, ending their access is a small change, and
       for _ in 0..12 {
         desk = copy desks[rng.below(desks.size)]
         match rng.below(10) {
-          0..=2 => desks.push(another_desk(first))
-          3..=4 => _ = desk.tess.post("{desk.session}/requests", asked)
+          0..=2 => desks.push(Desk(first.ann, first.tess, ["/vpn"]))
+          3..=4 => _ = desk.ask_for(["/{long}"], reason: long)
           5 => _ = desk.put("/vpn/host", "\"{long}\"")
           6 => expect is_small(() => _ = desk.ann.post("{desk.session}/end", ""))
           7 => expect is_small(() => _ = desk.ann.post("/tickets/{desk.ticket}/close", ""))

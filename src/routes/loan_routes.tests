@@ -1,6 +1,6 @@
 import server/scenarios
 import /src/scenes {
-  admin, anns_settings, assign, hire, masked, open_session, set_up_desk, with_server,
+  admin, anns_settings, assign, desk_lending, hire, letters, masked, set_up_desk, with_server,
 }
 import /src/sessions { Reason }
 
@@ -118,7 +118,7 @@ test "a view can be edited and sent back, but its mask is never stored" {
 test "the limit on size tells a technician nothing of what's hidden" {
   with_server(() => {
     desk = set_up_desk()
-    large = "\"{"x".repeat(200_000)}\""
+    large = letters(200_000)
     expect desk.ann.put("/settings/pay/note", large).status() == 204
     expect desk.put("/vpn/a", large).status() == 200
     expect desk.put("/vpn/b", large).status() == 413
@@ -132,13 +132,9 @@ test "the limit on size tells a technician nothing of what's hidden" {
 
 test "the records on the way to a branch count toward the limit on size" {
   with_server(() => {
-    first = set_up_desk()
-    first.end_session(:ended_by_employee)
-
     // The way to each branch counts about 36,000 bytes, so seven of them fit.
     ways = List.filled_by(8, i => "/{"x".repeat(989)}{i}{"/a".repeat(30)}")
-    opened = open_session(first.ann, first.ticket, "tess", ways.map(way => "{way}/b"))
-    desk = scenes.Desk { ..first, session: "/sessions/{opened.text_at("id")}" }
+    desk = desk_lending(anns_settings, ways.map(way => "{way}/b"))
     for way in ways[..7] { expect desk.put(way, `{}`).status() == 200 }
     expect desk.put(ways[7], `{}`).status() == 413
   })

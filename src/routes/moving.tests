@@ -2,7 +2,7 @@
 import random
 import tasks
 import server/scenarios { Reply, kill, start }
-import /src/scenes { Desk, admin, desk_lending, hire, masked, set_secrets, with_server }
+import /src/scenes { Desk, admin, desk_lending, hire, masked, refusal, set_secrets, with_server }
 
 with scenarios
 
@@ -14,17 +14,14 @@ fn desk_for_moves(branches: List<Text> = ["/mail", "/archive"]) -> Desk {
   desk_lending(original, branches)
 }
 
-fn outcome(reply: Reply) -> Text { "{reply.status()} {reply.text_at("error")}" }
-
-// Has Tess try a move that has to be refused, go on the receipt and change nothing. Returns the
-// status and the error.
-fn refusal(desk: Desk, from: Str, to: Str) -> Text {
-  (before, at) = (desk.stored(""), desk.receipt().int_at("entries.size"))
+// Has Tess try a move that has to go on the receipt and change nothing, and returns its `refusal`.
+fn refused_move(desk: Desk, from: Str, to: Str) -> Text {
+  (before, entries) = (desk.stored(""), desk.receipt().int_at("entries.size"))
   reply = desk.move(from, to)
-  entry = ["kind", "path", "to", "error"].map(it => desk.receipt().text_at("entries.{at}.{it}"))
-  expect entry == ["refused", copy from, copy to, reply.text_at("error")]
+  expect desk.receipt().int_at("entries.size") == entries + 1
+  expect desk.last_entry("path") == from and desk.last_entry("to") == to
   expect desk.stored("") == before
-  outcome(reply)
+  desk.recorded_refusal(reply)
 }
 
 test "a move is one edit on the receipt, and one undo takes it back" {
@@ -85,12 +82,12 @@ test "the record that a move empties stays" {
 test "a move gets the first refusal that applies, which is on the receipt with both paths" {
   with_server(() => {
     desk = desk_for_moves()
-    expect refusal(desk, "/pay/iban", "/mail/iban") == "403 outside_grant"
-    expect refusal(desk, "/pay/none", "/mail/iban") == "403 outside_grant"
-    expect refusal(desk, "/mail/signature", "/pay/iban") == "403 outside_grant"
-    expect refusal(desk, "/mail/none", "/mail/signature") == "409 nothing_to_move"
-    expect refusal(desk, "/mail/imap", "/mail/signature") == "409 already_there"
-    expect refusal(desk, "/mail/imap", "/mail/signature/x") == "409 value_in_the_way"
+    expect refused_move(desk, "/pay/iban", "/mail/iban") == "403 outside_grant"
+    expect refused_move(desk, "/pay/none", "/mail/iban") == "403 outside_grant"
+    expect refused_move(desk, "/mail/signature", "/pay/iban") == "403 outside_grant"
+    expect refused_move(desk, "/mail/none", "/mail/signature") == "409 nothing_to_move"
+    expect refused_move(desk, "/mail/imap", "/mail/signature") == "409 already_there"
+    expect refused_move(desk, "/mail/imap", "/mail/signature/x") == "409 value_in_the_way"
     expect desk.stored("") == original and desk.receipt().int_at("entries.size") == 6
   })
 }
@@ -98,9 +95,9 @@ test "a move gets the first refusal that applies, which is on the receipt with b
 test "a record that's only on the way to a branch isn't moved or moved to, but may be made" {
   with_server(() => {
     desk = desk_for_moves(["/mail/imap", "/old/mail/imap", "/pay/iban/x"])
-    expect refusal(desk, "/mail", "/old/mail/imap") == "403 outside_grant"
-    expect refusal(desk, "/mail/imap", "/old/mail") == "403 outside_grant"
-    expect refusal(desk, "/mail/imap", "/pay/iban/x") == "409 value_in_the_way"
+    expect refused_move(desk, "/mail", "/old/mail/imap") == "403 outside_grant"
+    expect refused_move(desk, "/mail/imap", "/old/mail") == "403 outside_grant"
+    expect refused_move(desk, "/mail/imap", "/pay/iban/x") == "409 value_in_the_way"
     expect desk.move("/mail/imap", "/old/mail/imap").status() == 200
     expect desk.stored("/old") == `{"mail":{"imap":{"host":"old","port":143}}}`
     expect desk.undo(4).status() == 204 and desk.stored("") == original
@@ -120,14 +117,14 @@ test "bad paths, other callers and an ended session leave no entry" {
       ("/mail", "/archive/$masked"),
       ("/mail", "/archive".repeat(33)),
     ]
-    for (from, to) in attempts { expect outcome(desk.move(from, to)) == "400 bad_path" }
+    for (from, to) in attempts { expect refusal(desk.move(from, to)) == "400 bad_path" }
     expect desk.tess.post("{desk.session}/move", `{"from":"/mail"}`).status() == 400
     for (caller, status) in [(copy desk.ann, 403), (hire("tom"), 404), (admin(), 404)] {
       expect Desk { ..desk, tess: caller }.move("/mail", "/archive").status() == status
     }
 
     desk.end_session(:ticket_closed)
-    expect outcome(desk.move("/mail/imap", "/mail/incoming")) == "403 session_ended"
+    expect refusal(desk.move("/mail/imap", "/mail/incoming")) == "403 session_ended"
     expect desk.stored("") == original and desk.receipt().int_at("entries.size") == 0
   })
 }
@@ -148,7 +145,7 @@ test "nothing is moved to a path that's too deep or too long" {
   with_server(() => {
     desk = desk_for_moves()
     to = each("/archive{"/a".repeat(31)}", "/archive/{"a".repeat(1_014)}")
-    expect refusal(desk, "/mail/imap", to) == "413 too_large"
+    expect refused_move(desk, "/mail/imap", to) == "413 too_large"
     expect desk.ann.get("/settings/archive").status() == 404
     expect desk.move("/mail/signature", to).status() == 200
   })
@@ -159,7 +156,7 @@ test "a move can't grow the grant past its limit, since each path counts in full
     desk = desk_for_moves()
     names = List.filled_by(300, i => "\"{i}\":1")
     expect desk.put("/mail/rules", "\{{names.join(",")}}").status() == 200
-    expect refusal(desk, "/mail/rules", "/archive/{"a".repeat(900)}") == "413 too_large"
+    expect refused_move(desk, "/mail/rules", "/archive/{"a".repeat(900)}") == "413 too_large"
     expect desk.move("/mail/rules", "/archive/{"a".repeat(700)}").status() == 200
   })
 }
@@ -180,11 +177,11 @@ test "no move reads, removes or makes a secret, even if its exact path is lent" 
       ("/mail/signature", "/archive/key"),
       ("/mail/spare", "/archive"),
     ]
-    for (from, to) in attempts { expect refusal(desk, from, to) == "403 outside_grant" }
+    for (from, to) in attempts { expect refused_move(desk, from, to) == "403 outside_grant" }
 
     // These give nothing away, so they're refused as they would be without the secret.
-    expect refusal(desk, "/mail/imap", "/mail/signature") == "409 already_there"
-    expect refusal(desk, "/mail/spare", "/mail/imap") == "409 already_there"
+    expect refused_move(desk, "/mail/imap", "/mail/signature") == "409 already_there"
+    expect refused_move(desk, "/mail/spare", "/mail/imap") == "409 already_there"
     expect desk.move("/mail/imap/port", "/archive/port").status() == 200
   })
 }
@@ -201,7 +198,7 @@ test "a list on the way to a secret isn't moved, and none is moved there" {
       ("/mail/spare/all", "/archive"),
       ("/mail/spare", "/archive"),
     ]
-    for (from, to) in attempts { expect refusal(desk, from, to) == "403 outside_grant" }
+    for (from, to) in attempts { expect refused_move(desk, from, to) == "403 outside_grant" }
   })
 }
 
@@ -219,7 +216,7 @@ test "the undo of a move doesn't carry a secret out, until its old place is mark
     desk = desk_lending(`{"mail":{"password":"hunter2"}}`)
     _ = desk.move("/mail/password", "/mail/p")
     _ = set_secrets(desk.ann, ["/mail/p"])
-    expect outcome(desk.undo(1)) == "409 would_reveal_secret"
+    expect refusal(desk.undo(1)) == "409 would_reveal_secret"
     expect desk.look("/mail").json_at("value") == masked(`{"p":MASK}`)
 
     _ = set_secrets(desk.ann, ["/mail/p", "/mail/password"])
@@ -235,10 +232,10 @@ test "that holds after the session, for any part of what moved, and after any co
     desk.end_session(:ticket_closed)
     secret = each("/archive", "/archive/imap", "/archive/imap/port", "/archive/imap/keys/0")
     _ = set_secrets(desk.ann, [copy secret, "/mail/imap/other"])
-    expect outcome(desk.undo(1)) == "409 changed_since" and desk.undo(2).status() == 204
+    expect refusal(desk.undo(1)) == "409 changed_since" and desk.undo(2).status() == 204
 
     before = desk.stored("")
-    expect outcome(desk.undo(1)) == "409 would_reveal_secret" and desk.stored("") == before
+    expect refusal(desk.undo(1)) == "409 would_reveal_secret" and desk.stored("") == before
     _ = set_secrets(desk.ann, [])
     expect desk.undo(1).status() == 204
   })

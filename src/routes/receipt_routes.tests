@@ -1,6 +1,6 @@
 import server/scenarios { kill, start }
 import /src/scenes {
-  Desk, admin, anns_settings, desk_lending, open_session, set_up_desk, with_server,
+  Desk, admin, anns_settings, desk_lending, letters, refusal, set_up_desk, with_server,
 }
 
 with scenarios
@@ -33,7 +33,7 @@ test "the receipt has what each read showed, and each refusal, for the employee 
 test "a read that doesn't fit on the receipt isn't answered" {
   with_server(() => {
     desk = set_up_desk()
-    expect desk.ann.put("/settings/vpn/key", "\"{"k".repeat(250_000)}\"").status() == 204
+    expect desk.ann.put("/settings/vpn/key", letters(250_000)).status() == 204
     for _ in 0..34 { expect desk.look("/vpn/key").status() == 200 }
     expect desk.look("/vpn/port").text_at("error") == "receipt_full"
   })
@@ -95,12 +95,12 @@ test "edits to one value are undone from the last, across sessions" {
     first = set_up_desk()
     _ = first.put("/vpn/port", "2")
     first.end_session(:expired)
-    id = open_session(first.ann, first.ticket, "tess", ["/vpn"]).text_at("id")
-    second = Desk { ..first, session: "/sessions/{id}" }
+    second = first.next_session(["/vpn"])
     _ = second.put("/vpn/port", "3")
 
     refused = first.undo(1)
-    expect refused.text_at("conflicts.0.session") == id and refused.int_at("conflicts.0.entry") == 1
+    expect refused.text_at("conflicts.0.session") == second.session_id()
+    expect refused.int_at("conflicts.0.entry") == 1
     expect second.undo(1).status() == 204 and first.stored("/vpn/port") == "2"
     expect first.undo(1).status() == 204 and first.stored("") == anns_settings
   })
@@ -136,12 +136,6 @@ test "a record that an undo had to keep stops an earlier undo, until an undo emp
   })
 }
 
-fn desk_with(settings: Str) -> Desk {
-  desk = set_up_desk()
-  expect desk.ann.put("/settings", settings).status() == 204
-  desk
-}
-
 // Undoes an edit, and returns all of Ann's settings.
 fn after_undo(desk: Desk, number: Int) -> Text {
   expect desk.undo(number).status() == 204
@@ -150,7 +144,7 @@ fn after_undo(desk: Desk, number: Int) -> Text {
 
 test "the undo that empties a kept record removes it" {
   with_server(() => {
-    desk = desk_with(`{"vpn":"off"}`)
+    desk = set_up_desk(`{"vpn":"off"}`)
     _ = desk.put("/vpn", `{"mode":"on"}`)
     _ = desk.put("/vpn/proxy/host", `"p1"`)
     _ = desk.put("/vpn/proxy/port", "8080")
@@ -166,7 +160,7 @@ test "the undo that empties a kept record removes it" {
 
 test "kept records above it go too, even after a restart" {
   with_server(() => {
-    desk = desk_with(`{}`)
+    desk = set_up_desk(`{}`)
     _ = desk.put("/vpn/proxy", `{}`)
     _ = desk.put("/vpn/proxy/host", `"p1"`)
     expect after_undo(desk, 1) == `{"vpn":{"proxy":{"host":"p1"}}}`
@@ -179,7 +173,7 @@ test "kept records above it go too, even after a restart" {
 
 test "a record that the employee made stays" {
   with_server(() => {
-    desk = desk_with(`{"vpn":{"proxy":{}}}`)
+    desk = set_up_desk(`{"vpn":{"proxy":{}}}`)
     _ = desk.put("/vpn/proxy/host", `"p1"`)
     _ = desk.put("/vpn/proxy/port", "8080")
     _ = after_undo(desk, 1)
@@ -189,7 +183,7 @@ test "a record that the employee made stays" {
 
 test "a kept record that the employee emptied stays" {
   with_server(() => {
-    desk = desk_with(`{"vpn":{}}`)
+    desk = set_up_desk(`{"vpn":{}}`)
     _ = desk.put("/vpn/proxy/host", `"p1"`)
     _ = desk.ann.put("/settings/vpn/proxy/user", `"ann"`)
     _ = after_undo(desk, 1)
@@ -203,7 +197,7 @@ test "a kept record that the employee emptied stays" {
 
 // Edits 1 and 2 set a host and a port in /vpn/proxy, and undoing 1 keeps that record.
 fn desk_with_kept_proxy() -> Desk {
-  desk = desk_with(`{"vpn":{}}`)
+  desk = set_up_desk(`{"vpn":{}}`)
   _ = desk.put("/vpn/proxy/host", `"p1"`)
   _ = desk.put("/vpn/proxy/port", "8080")
   _ = after_undo(desk, 1)
@@ -244,7 +238,7 @@ test "a record that's made in a kept one's place isn't taken for it" {
 
 // Edit 3 removes Ann's user from /vpn/proxy, which undoing 1 has kept. Edit 2 set a port there.
 fn desk_without_user(settings: Str) -> Desk {
-  desk = desk_with(settings)
+  desk = set_up_desk(settings)
   _ = desk.put("/vpn/proxy/host", `"p1"`)
   _ = desk.ann.put("/settings/vpn/proxy/user", `"ann"`)
   _ = after_undo(desk, 1)
@@ -270,7 +264,7 @@ test "an undo brings back the kept records that another undo removed, even after
 
 test "records that came back count as kept" {
   with_server(() => {
-    desk = desk_with(`{}`)
+    desk = set_up_desk(`{}`)
     _ = desk.put("/vpn/proxy/host", `"p1"`)
     _ = desk.put("/vpn/proxy/user", `"ann"`)
     _ = desk.put("/vpn/proxy/port", "8080")
@@ -314,7 +308,7 @@ test "a technician's later change keeps a record away until it's undone" {
 
 test "a record that someone removed doesn't come back because a later one there was kept" {
   with_server(() => {
-    desk = desk_with(with_user)
+    desk = set_up_desk(with_user)
     _ = desk.delete("/vpn/proxy/user")
     _ = if each(false, true) {
       desk.ann.delete("/settings/vpn/proxy")
@@ -332,7 +326,7 @@ test "a record that someone removed doesn't come back because a later one there 
 
 test "a record that was never kept comes back too" {
   with_server(() => {
-    desk = desk_with(`{"vpn":{}}`)
+    desk = set_up_desk(`{"vpn":{}}`)
     _ = desk.put("/vpn/proxy", `{}`)
     _ = desk.ann.put("/settings/vpn/proxy/user", `"ann"`)
     _ = desk.delete("/vpn/proxy/user")
@@ -374,7 +368,7 @@ test "a record comes back where an earlier edit had removed another" {
 // The undo has to be refused and change nothing, with one conflict, which the receipt shows too.
 fn check_blocked(desk: Desk, number: Int, path: Str, by_entry: Int) {
   (before, refused) = (desk.stored(""), desk.undo(number))
-  expect refused.status() == 409 and refused.text_at("error") == "changed_since"
+  expect refusal(refused) == "409 changed_since"
   expect refused.int_at("conflicts.size") == 1 and refused.text_at("conflicts.0.path") == path
   expect refused.int_at("conflicts.0.entry") == by_entry
   expect desk.receipt().json_at("entries.{number - 1}.conflicts") == refused.json_at("conflicts")

@@ -1,6 +1,7 @@
 import server/scenarios { Reply, kill, start }
 import /src/scenes {
-  Desk, anns_settings, masked, open_session, set_secrets, set_up_desk, sign_up, with_server,
+  Desk, anns_settings, desk_lending, letters, masked, refusal, set_secrets, set_up_desk, sign_up,
+  with_server,
 }
 
 with scenarios
@@ -35,10 +36,7 @@ test "a bad list is refused, and the old one stays" {
       ["a"],
       ["/a/$masked"],
     ]
-    for paths in lists {
-      refused = set_secrets(ann, paths)
-      expect refused.status() == 400 and refused.text_at("error") == "bad_path"
-    }
+    for paths in lists { expect refusal(set_secrets(ann, paths)) == "400 bad_path" }
 
     expect set_secrets(ann, List.filled_by(65, i => "/{i}")).status() == 400
     for body in [`{}`, `{"paths":null}`] { expect ann.put("/secrets", body).status() == 400 }
@@ -60,28 +58,12 @@ const with_secrets =
 
 // Ann keeps back /mail/imap/password and /vpn/keys, and lends these branches to Tess.
 fn desk_with_secrets(branches: List<Text> = ["/mail", "/vpn"]) -> Desk {
-  first = set_up_desk()
-  first.end_session(:ended_by_employee)
-  expect first.ann.put("/settings", with_secrets).status() == 204
-  expect set_secrets(first.ann, ["/mail/imap/password", "/vpn/keys"]).status() == 204
-  id = open_session(first.ann, first.ticket, "tess", branches).text_at("id")
-  Desk { ..first, session: "/sessions/{id}" }
+  desk = desk_lending(with_secrets, branches)
+  expect set_secrets(desk.ann, ["/mail/imap/password", "/vpn/keys"]).status() == 204
+  desk
 }
 
-fn approve(desk: Desk, branches: List<Text>) {
-  body = json.object().put("branches", branches).put("reason", "Why").finish()
-  number = desk.tess.post("{desk.session}/requests", body).int_at("number")
-  answer = desk.ann.post("{desk.session}/requests/{number}/answer", `{"approved":true}`)
-  expect answer.status() == 200
-}
-
-// Returns whether Tess's latest call was refused as outside the grant, and is on the receipt.
-fn is_refused(desk: Desk, reply: Reply) -> Bool {
-  receipt = desk.receipt()
-  reply.status() == 403
-    and reply.text_at("error") == "outside_grant"
-    and receipt.text_at("entries.{receipt.int_at("entries.size") - 1}.error") == "outside_grant"
-}
+const outside_grant = "403 outside_grant"
 
 test "a view shows a secret as one mask, whatever is approved" {
   with_server(() => {
@@ -93,11 +75,11 @@ test "a view shows a secret as one mask, whatever is approved" {
       expect desk.look("").json_at("value") == shown
       expect desk.receipt().json_at("entries.{round * 5}.shown") == shown
       for path in ["/mail/imap/password", "/vpn/keys/a", "/vpn/keys/zz"] {
-        expect is_refused(desk, desk.look(path))
+        expect desk.recorded_refusal(desk.look(path)) == outside_grant
       }
 
-      expect is_refused(desk, desk.put("/vpn/keys/a", `"x"`))
-      approve(desk, ["/vpn/keys/a"])
+      expect desk.recorded_refusal(desk.put("/vpn/keys/a", `"x"`)) == outside_grant
+      desk.widen(["/vpn/keys/a"])
       kill()
       start([])
     }
@@ -121,9 +103,12 @@ test "a write above a secret leaves it, and anything but its mask there is refus
       ("/vpn", `{"keys":{}}`),
       ("/vpn", `{"keys":{"a":MASK}}`),
     ]
-    for (path, body) in attempts { expect is_refused(desk, desk.put(path, masked(body))) }
+    for (path, body) in attempts {
+      expect desk.recorded_refusal(desk.put(path, masked(body))) == outside_grant
+    }
+
     for path in ["/vpn/keys", "/vpn/keys/a", "/vpn/keys/zz"] {
-      expect is_refused(desk, desk.delete(path))
+      expect desk.recorded_refusal(desk.delete(path)) == outside_grant
     }
 
     number = desk.delete("/mail").int_at("entry")
@@ -139,9 +124,9 @@ test "a secret that isn't there can't be made, and doesn't hold its records" {
     expect desk.ann.delete("/settings/mail/imap/password").status() == 204
     expect desk.ann.get("/secrets").body == `{"paths":["/mail/imap/password","/vpn/keys"]}`
     expect desk.look("/mail/imap").json_at("value") == `{"host":"old"}`
-    expect is_refused(desk, desk.look("/mail/imap/password"))
-    expect is_refused(desk, desk.put("/mail/imap", `{"password":"mine"}`))
-    expect is_refused(desk, desk.put("/mail/imap", ` []`))
+    expect desk.recorded_refusal(desk.look("/mail/imap/password")) == outside_grant
+    expect desk.recorded_refusal(desk.put("/mail/imap", `{"password":"mine"}`)) == outside_grant
+    expect desk.recorded_refusal(desk.put("/mail/imap", ` []`)) == outside_grant
     expect desk.put("/mail/imap", masked(`{"password":MASK}`)).status() == 200
     if each(false, true) { expect desk.put("/mail/imap", `"off"`).status() == 200 }
     expect desk.delete("/mail").status() == 200
@@ -162,8 +147,8 @@ test "a change to the list takes effect at once, and stops no undo" {
 
     _ = set_secrets(desk.ann, [])
     expect desk.look("/mail/imap/password").json_at("value") == `"hunter2"`
-    stale = desk.put("/mail/imap", masked(`{"host":"old","password":MASK}`))
-    expect stale.status() == 409 and stale.text_at("error") == "stale_mask"
+    expect refusal(desk.put("/mail/imap", masked(`{"host":"old","password":MASK}`)))
+      == "409 stale_mask"
   })
 }
 
@@ -176,9 +161,11 @@ test "a list on the way to a secret is hidden whole" {
     expect shown.json_at("value.accounts") == masked("MASK")
     expect desk.put("/mail", shown.json_at("value")).status() == 200
     for path in ["/mail/accounts", "/mail/accounts/1"] {
-      expect is_refused(desk, desk.look(path))
-      expect is_refused(desk, desk.delete(path))
-      for body in [`[]`, `{}`, `"x"`] { expect is_refused(desk, desk.put(path, body)) }
+      expect desk.recorded_refusal(desk.look(path)) == outside_grant
+      expect desk.recorded_refusal(desk.delete(path)) == outside_grant
+      for body in [`[]`, `{}`, `"x"`] {
+        expect desk.recorded_refusal(desk.put(path, body)) == outside_grant
+      }
     }
 
     expect desk.put("/mail", `{}`).status() == 200
@@ -189,7 +176,7 @@ test "a list on the way to a secret is hidden whole" {
 test "secrets don't count toward the limit on size" {
   with_server(() => {
     desk = desk_with_secrets()
-    large = "\"{"x".repeat(200_000)}\""
+    large = letters(200_000)
     expect desk.ann.put("/settings/vpn/keys/b", large).status() == 204
     expect desk.put("/vpn/a", large).status() == 200
     expect desk.put("/vpn/b", large).status() == 413
@@ -202,7 +189,7 @@ test "nor do their masks, when a view is sent back" {
     name = "k".repeat(1_000)
     _ = desk.ann.put("/settings/vpn/{name}", "1")
     _ = set_secrets(desk.ann, ["/vpn/keys", "/vpn/{name}"])
-    expect desk.put("/vpn/a", json.quote("x".repeat(261_500))).status() == 200
+    expect desk.put("/vpn/a", letters(261_500)).status() == 200
     expect desk.put("/vpn", desk.look("/vpn").json_at("value")).status() == 200
   })
 }
@@ -228,7 +215,7 @@ test "a secret can be reset to a text where its exact path is lent, and that can
     exact: List<Text> = ["/mail/imap/password", "/vpn/keys"]
     is_requested = each(false, true)
     desk = if is_requested { desk_with_secrets() } else { desk_with_secrets(exact) }
-    if is_requested { approve(desk, exact) }
+    if is_requested { desk.widen(exact) }
     for i, path in exact {
       expect desk.put(path, `"n3w"`).body == "\{\"entry\":{i + 1}}"
     }
@@ -238,16 +225,15 @@ test "a secret can be reset to a text where its exact path is lent, and that can
     expect desk.stored("/vpn") == `{"keys":"n3w"}`
 
     path = exact[0]
-    expect is_refused(desk, desk.look(path))
-    expect is_refused(desk, desk.delete(path))
-    expect is_refused(desk, desk.put("/mail/imap", `{"password":"x"}`))
-    expect is_refused(desk, desk.put("/vpn/keys/a", `"x"`))
+    expect desk.recorded_refusal(desk.look(path)) == outside_grant
+    expect desk.recorded_refusal(desk.delete(path)) == outside_grant
+    expect desk.recorded_refusal(desk.put("/mail/imap", `{"password":"x"}`)) == outside_grant
+    expect desk.recorded_refusal(desk.put("/vpn/keys/a", `"x"`)) == outside_grant
     for body in ["7", "null", "true", `["x"]`, `{}`, `{"a":"x"}`, "MASK"] {
-      expect is_refused(desk, desk.put(path, masked(body)))
+      expect desk.recorded_refusal(desk.put(path, masked(body))) == outside_grant
     }
 
-    too_long = desk.put(path, json.quote("x".repeat(4_097)))
-    expect too_long.status() == 413 and too_long.text_at("error") == "too_large"
+    expect refusal(desk.put(path, letters(4_097))) == "413 too_large"
     expect desk.receipt().text_at("entries.13.error") == "too_large"
 
     expect desk.undo(1).status() == 204 and desk.undo(2).status() == 204
@@ -262,7 +248,8 @@ test "a reset's text is measured in bytes, however it's escaped" {
     expect desk.put("/vpn/keys", "\"{piece.repeat(most)}\"").status() == 200
     expect desk.put("/vpn/keys", "\"{piece.repeat(most)}x\"").status() == 413
     expect desk.put("/vpn/keys", `""`).status() == 200
-    expect is_refused(desk, desk.put("/mail/imap/password", "\"{piece.repeat(most)}x\""))
+    expect desk.recorded_refusal(desk.put("/mail/imap/password", "\"{piece.repeat(most)}x\""))
+      == outside_grant
   })
 }
 
@@ -271,7 +258,7 @@ test "a reset makes the way to its secret, but never over a value or a list" {
     desk = desk_with_secrets(["/mail", "/mail/imap", "/mail/imap/password"])
     _ = desk.ann.put("/settings/mail/imap", `["hunter2"]`)
     for path in ["/mail/imap", "/mail/imap/password"] {
-      expect is_refused(desk, desk.put(path, `"n3w"`))
+      expect desk.recorded_refusal(desk.put(path, `"n3w"`)) == outside_grant
     }
 
     _ = desk.ann.put("/settings/mail/imap", `"off"`)
@@ -287,9 +274,9 @@ test "a reset works at both of the grant's limits" {
     desk = desk_with_secrets(["/vpn", "/vpn/keys"])
     for round in 0..4 { expect desk.put("/vpn/a", long_names(round)).status() == 200 }
     _ = desk.ann.put("/settings/vpn/keys", `{"a":1}`)
-    expect desk.put("/vpn/b", json.quote("x".repeat(28_000))).status() == 200
-    expect desk.put("/vpn/c", json.quote("x".repeat(4_096))).status() == 413
-    expect desk.put("/vpn/keys", json.quote("x".repeat(4_096))).status() == 200
+    expect desk.put("/vpn/b", letters(28_000)).status() == 200
+    expect desk.put("/vpn/c", letters(4_096)).status() == 413
+    expect desk.put("/vpn/keys", letters(4_096)).status() == 200
 
     for name in ["a", "b"] { _ = desk.ann.delete("/settings/vpn/{name}") }
     expect desk.put("/vpn/a", long_names(4)).status() == 200
@@ -320,9 +307,9 @@ test "when the receipt fills says nothing of what a reset replaced" {
   with_server(() => {
     desk = desk_with_secrets(["/mail", "/vpn/keys"])
     guess = json.quote("g".repeat(4_000))
-    held = each(copy guess, "1", json.quote("x".repeat(10_000)))
+    held = each(copy guess, "1", letters(10_000))
     expect desk.ann.put("/settings/vpn/keys", held).status() == 204
-    expect desk.ann.put("/settings/mail/a", json.quote("x".repeat(245_000))).status() == 204
+    expect desk.ann.put("/settings/mail/a", letters(245_000)).status() == 204
     for _ in 0..34 { expect desk.look("/mail/a").status() == 200 }
     for _ in 0..6 { expect desk.put("/vpn/keys", guess).status() == 200 }
     expect desk.put("/vpn/keys", guess).text_at("error") == "receipt_full"

@@ -1,4 +1,4 @@
-import server/scenarios { TestClient, move_clock, wait }
+import server/scenarios { move_clock, wait }
 import /src/scenes { Desk, admin, assign, hire, open_session, set_up_desk, sign_up, with_server }
 import /src/sessions { Reason }
 
@@ -58,19 +58,16 @@ test "a session lasts its whole time, even if the ticket is given to its technic
   })
 }
 
-fn open_for(desk: Desk, minutes: Int) -> scenarios.Reply {
-  terms = `{"technician":"tess","branches":["/vpn"],"minutes":N}`.replace("N", "{minutes}")
-  desk.ann.post("/tickets/{desk.ticket}/sessions", terms)
-}
-
 test "a session lasts the minutes that the employee chose, up to a day" {
   with_server(() => {
     first = set_up_desk()
     first.end_session(:ended_by_employee)
-    for minutes in [-1, 0, 1_441] { expect open_for(first, minutes).status() == 400 }
+    for minutes in [-1, 0, 1_441] {
+      expect open_session(first.ann, first.ticket, "tess", ["/vpn"], minutes).status() == 400
+    }
 
     for minutes in [1, 1_440] {
-      desk = Desk { ..first, session: "/sessions/{open_for(first, minutes).text_at("id")}" }
+      desk = first.next_session(["/vpn"], minutes)
       wait(1m * minutes - 2s)
       expect desk.look("/vpn").status() == 200
       wait(2s)
@@ -88,32 +85,23 @@ test "an expired session stays over if the clock is set back" {
   })
 }
 
-fn ask_for(desk: Desk, branch: Str) -> scenarios.Reply {
-  body = `{"branches":["BRANCH"],"reason":"To check it"}`.replace("BRANCH", branch)
-  desk.tess.post("{desk.session}/requests", body)
-}
-
-fn give_answer(by: TestClient, desk: Desk, number: Int, approved: Bool) -> scenarios.Reply {
-  by.post("{desk.session}/requests/{number}/answer", "\{\"approved\":{approved}}")
-}
-
 test "a technician gets more branches only once the employee approves" {
   with_server(() => {
     desk = set_up_desk()
-    expect ask_for(desk, "/mail/forward").int_at("number") == 1
-    expect ask_for(desk, "/pay").int_at("number") == 2
+    expect desk.ask_for(["/mail/forward"]).int_at("number") == 1
+    expect desk.ask_for(["/pay"]).int_at("number") == 2
     expect desk.ann.get(desk.session).json_at("requests.0.branches") == `["/mail/forward"]`
-    expect give_answer(desk.tess, desk, 1, true).status() == 403
+    expect Desk { ..desk, ann: desk.tess }.answer(1, approved: true).status() == 403
     expect desk.look("/mail/forward").status() == 403
 
     old_view = desk.look("/mail").json_at("value")
-    expect give_answer(desk.ann, desk, 1, true).status() == 200
+    expect desk.answer(1, approved: true).status() == 200
     expect desk.put("/mail", old_view).text_at("error") == "stale_mask"
     expect desk.look("/mail/forward/to").text_at("value") == "home"
 
-    expect give_answer(desk.ann, desk, 2, false).status() == 200
-    expect give_answer(desk.ann, desk, 2, true).text_at("error") == "already_answered"
-    expect give_answer(desk.ann, desk, each(0, 3), true).status() == 404
+    expect desk.answer(2, approved: false).status() == 200
+    expect desk.answer(2, approved: true).text_at("error") == "already_answered"
+    expect desk.answer(each(0, 3), approved: true).status() == 404
     expect desk.look("/pay").status() == 403
     expect desk.ann.get(desk.session).json_at("branches")
       == `["/mail/signature","/vpn","/mail/forward"]`
@@ -124,11 +112,11 @@ test "a technician gets more branches only once the employee approves" {
 test "requests are limited, and end with their session" {
   with_server(() => {
     desk = set_up_desk()
-    for _ in 0..20 { expect ask_for(desk, "/pay").status() == 201 }
-    expect ask_for(desk, "/pay").text_at("error") == "too_many_requests"
+    for _ in 0..20 { expect desk.ask_for(["/pay"]).status() == 201 }
+    expect desk.ask_for(["/pay"]).text_at("error") == "too_many_requests"
 
     desk.end_session(:expired)
-    expect ask_for(desk, "/pay").text_at("error") == "session_ended"
-    expect give_answer(desk.ann, desk, 1, true).text_at("error") == "session_ended"
+    expect desk.ask_for(["/pay"]).text_at("error") == "session_ended"
+    expect desk.answer(1, approved: true).text_at("error") == "session_ended"
   })
 }

@@ -1,5 +1,5 @@
 import server/scenarios { kill, start }
-import /src/scenes { desk_lending, sign_up, with_server }
+import /src/scenes { desk_lending, letters, refusal, sign_up, with_server }
 
 with scenarios
 
@@ -42,14 +42,12 @@ test "what can't be kept is refused" {
     expect ann.put("/settings/a", "[".repeat(500) + "]".repeat(500)).status() == 400
     expect ann.delete("/settings/").status() == 400
 
-    half = "\"{"x".repeat(140_000)}\""
+    half = letters(140_000)
     expect ann.put("/settings/a", half).status() == 204
     expect ann.put("/settings/b", half).status() == 413
     expect ann.get("/settings/b").status() == 404
   })
 }
-
-fn letters(count: Int) -> Text { "\"{"x".repeat(count)}\"" }
 
 test "what a technician has put in an account doesn't count toward its employee's limit" {
   with_server(() => {
@@ -57,8 +55,7 @@ test "what a technician has put in an account doesn't count toward its employee'
     expect desk.put("/archive", letters(262_000)).status() == 200
     expect desk.ann.put("/settings/mail/password", `"hunter22"`).status() == 204
     expect desk.ann.put("/settings/notes/a", letters(200_000)).status() == 204
-    refused = desk.ann.put("/settings/notes/b", letters(100_000))
-    expect refused.status() == 413 and refused.text_at("error") == "too_large"
+    expect refusal(desk.ann.put("/settings/notes/b", letters(100_000))) == "413 too_large"
     expect desk.undo(1).status() == 204 and desk.ann.get("/settings/archive").status() == 404
   })
 }
