@@ -151,7 +151,7 @@ test "only the employee opens or widens a session, for the ticket's technician" 
   })
 }
 
-test "a request's branches never change" {
+test "the branches of a request in a session's row never change" {
   asked = sessions.AccessRequest { branches: [["mail"]], reason: "Why", asked_at: Moment.epoch() }
   var before = starting_state()
   change_session(edit before, session => session.requests.push(asked))
@@ -172,7 +172,7 @@ test "a request's branches never change" {
   )
 }
 
-test "nor do they in a row of their own, wherever the request was before" {
+test "a request's own row keeps its branches, wherever the request was before" {
   asked = sessions.AccessRequest { branches: [["mail"]], reason: "Why", asked_at: Moment.epoch() }
   var before = starting_state()
   if each(false, true) {

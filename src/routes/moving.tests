@@ -225,7 +225,7 @@ test "the undo of a move doesn't carry a secret out, until its old place is mark
   })
 }
 
-test "that holds after the session, for any part of what moved, and after any conflict" {
+test "a secret in any part of a move stops its undo, even after the session, if no conflict does" {
   with_server(() => {
     desk = desk_lending(`{"mail":{"imap":{"keys":["K"],"port":143}}}`)
     _ = (desk.move("/mail/imap", "/archive/imap"), desk.put("/archive/imap/port", "993"))

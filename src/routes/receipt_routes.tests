@@ -106,7 +106,7 @@ test "edits to one value are undone from the last, across sessions" {
   })
 }
 
-test "an undo keeps what was later put in a record, and doesn't bring a record back" {
+test "an undo keeps what the employee put in a record, and doesn't restore one that they removed" {
   with_server(() => {
     desk = set_up_desk()
     _ = desk.put("/vpn/proxy/a", "1")
@@ -158,7 +158,7 @@ test "the undo that empties a kept record removes it" {
   })
 }
 
-test "kept records above it go too, even after a restart" {
+test "an undo removes each kept record that it empties on the way up, even after a restart" {
   with_server(() => {
     desk = set_up_desk(`{}`)
     _ = desk.put("/vpn/proxy", `{}`)
@@ -324,7 +324,7 @@ test "a record that someone removed doesn't come back because a later one there 
   })
 }
 
-test "a record that was never kept comes back too" {
+test "a record that an undo removed comes back, even if it was never kept" {
   with_server(() => {
     desk = set_up_desk(`{"vpn":{}}`)
     _ = desk.put("/vpn/proxy", `{}`)

@@ -134,7 +134,7 @@ test "a secret that isn't there can't be made, and doesn't hold its records" {
   })
 }
 
-test "a change to the list takes effect at once, and stops no undo" {
+test "a change to the secrets takes effect at once, and an earlier write can still be undone" {
   with_server(() => {
     desk = desk_with_secrets()
     _ = desk.put("/mail/signature", `"Ann Lee"`)
@@ -183,7 +183,7 @@ test "secrets don't count toward the limit on size" {
   })
 }
 
-test "nor do their masks, when a view is sent back" {
+test "secrets' masks don't count toward the limit on size, when a view is sent back" {
   with_server(() => {
     desk = desk_with_secrets(["/vpn"])
     name = "k".repeat(1_000)

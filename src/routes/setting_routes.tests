@@ -60,7 +60,7 @@ test "what a technician has put in an account doesn't count toward its employee'
   })
 }
 
-test "it counts once they change it, though a write that adds nothing is always accepted" {
+test "a technician's value counts once the employee changes it, but may always be made smaller" {
   with_server(() => {
     desk = desk_lending(`{}`)
     _ = desk.put("/archive", letters(200_000))
