@@ -74,6 +74,24 @@ test "the employee undoes one edit, once, and the others stay" {
   })
 }
 
+test "an edit repeated with one key is a new entry, but a repeated undo gets its first reply" {
+  with_server(() => {
+    original = `{"mail":{"sig":"A"}}`
+    desk = desk_lending(original)
+    keyed = Desk {
+      ..desk,
+      ann: desk.ann.with_header("idempotency-key", "k"),
+      tess: desk.tess.with_header("idempotency-key", "k"),
+    }
+
+    expect keyed.put("/mail/sig", `"T"`).body == `{"entry":1}`
+    expect keyed.put("/mail/sig", `"T"`).body == `{"entry":2}`
+    expect desk.receipt().json_at("entries.1.changes") == "[]"
+    for _ in 0..2 { expect keyed.undo(1).status() == 204 }
+    expect refusal(desk.undo(1)) == "409 already_undone" and desk.stored("") == original
+  })
+}
+
 test "a later change stops an undo, even if it put the same value back" {
   with_server(() => {
     desk = set_up_desk()
@@ -384,6 +402,23 @@ test "an undo doesn't put a value in the place of a record that a later edit's u
     _ = desk.delete("/mail/imap/port")
     check_blocked(desk, 1, "/mail/imap/port", by_entry: 3)
     for number in [3, 2] { _ = after_undo(desk, number) }
+    expect after_undo(desk, 1) == original
+  })
+}
+
+test "an edit that would be stranded is named once the undo has no other conflict, newest first" {
+  with_server(() => {
+    original = `{"mail":{"imap":"off","port":143}}`
+    desk = desk_lending(original)
+    _ = desk.put("/mail", `{"imap":{},"port":993}`)
+    _ = desk.put("/mail/imap/a", "1")
+    _ = desk.delete("/mail/imap/a")
+    _ = desk.put("/mail/port", "25")
+    for (path, number) in [("/mail/port", 4), ("/mail/imap/a", 3), ("/mail/imap/a", 2)] {
+      check_blocked(desk, 1, path, by_entry: number)
+      _ = after_undo(desk, number)
+    }
+
     expect after_undo(desk, 1) == original
   })
 }

@@ -1,5 +1,7 @@
 import server/scenarios { move_clock, wait }
-import /src/scenes { Desk, admin, assign, hire, open_session, set_up_desk, sign_up, with_server }
+import /src/scenes {
+  Desk, admin, assign, desk_lending, hire, open_session, refusal, set_up_desk, sign_up, with_server,
+}
 import /src/sessions { Reason }
 
 with scenarios
@@ -43,6 +45,34 @@ test "a session ends for good, and keeps the first reason" {
     expect desk.ann.get(desk.session).text_at("ended.reason") == reason.name
     _ = desk.ann.post("/tickets/{desk.ticket}/close", "")
     expect desk.ann.get(desk.session).text_at("ended.reason") == reason.name
+  })
+}
+
+const signed = `{"mail":{"sig":"A"}}`
+
+test "a closed ticket can't be closed again or lent on, and ending its session changes nothing" {
+  with_server(() => {
+    desk = desk_lending(signed)
+    expect desk.ann.post("/tickets/{desk.ticket}/close", "").status() == 200
+    expect refusal(desk.ann.post("/tickets/{desk.ticket}/close", "")) == "409 ticket_closed"
+    expect refusal(open_session(desk.ann, desk.ticket, "tess", ["/mail"])) == "409 ticket_closed"
+
+    ended = desk.tess.post("{desk.session}/end", "")
+    expect ended.status() == 200 and ended.text_at("ended.reason") == "ticket_closed"
+  })
+}
+
+test "removing a technician ends only their sessions, and their edits can still be undone" {
+  with_server(() => {
+    desk = desk_lending(signed)
+    toms_desk = Desk(desk.ann, hire("tom"), ["/mail"])
+    expect desk.put("/mail/sig", `"T"`).status() == 200 and desk.ask_for(["/pay"]).status() == 201
+    desk.end_session(:technician_left)
+
+    view = toms_desk.look("/mail")
+    expect view.status() == 200 and view.json_at("value") == `{"sig":"T"}`
+    expect refusal(desk.answer(1, approved: true)) == "403 session_ended"
+    expect desk.undo(1).status() == 204 and desk.stored("") == signed
   })
 }
 

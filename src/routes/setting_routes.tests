@@ -71,3 +71,13 @@ test "a technician's value counts once the employee changes it, but may always b
     expect desk.ann.put("/settings/more", "1").status() == 413
   })
 }
+
+test "a technician's value doesn't become the employee's when they write the same again" {
+  with_server(() => {
+    desk = desk_lending(`{}`)
+    expect desk.put("/archive", letters(200_000)).status() == 200
+    expect desk.ann.put("/settings/archive", letters(200_000)).status() == 204
+    expect desk.ann.put("/settings/notes", letters(100_000)).status() == 204
+    expect desk.undo(1).status() == 204 and desk.stored("") == "\{\"notes\":{letters(100_000)}}"
+  })
+}

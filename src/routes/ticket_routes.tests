@@ -21,6 +21,29 @@ test "an employee files a ticket, which only they and the help desk see" {
   })
 }
 
+fn subjects_on(page: scenarios.Reply) -> List<Text> {
+  List.filled_by(page.int_at("tickets.size"), i => page.text_at("tickets.{i}.subject"))
+}
+
+test "an employee's tickets come newest first and the queue oldest first, in pages of up to 200" {
+  with_server(() => {
+    (ann, tess) = (sign_up("ann"), hire("tess"))
+    for subject in ["A", "B", "C"] {
+      expect ann.post("/tickets", `{"subject":"S"}`.replace("S", subject)).status() == 201
+    }
+
+    lists = [(ann, "/tickets", ["C", "B", "A"]), (tess, "/queue", ["A", "B", "C"])]
+    for (caller, route, order) in lists {
+      first = caller.get("{route}?limit=2")
+      second = caller.get("{route}?limit=2&from={first.text_at("next")}")
+      expect subjects_on(first) == [copy order[0], copy order[1]]
+      expect subjects_on(second) == [copy order[2]] and second.json_at("next") == "null"
+      expect caller.get("{route}?limit=200").status() == 200
+      for limit in [0, 201] { expect caller.get("{route}?limit={limit}").status() == 400 }
+    }
+  })
+}
+
 test "the help desk assigns a ticket to a technician, until it's closed" {
   with_server(() => {
     (ann, tess) = (sign_up("ann"), hire("tess"))
