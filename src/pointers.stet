@@ -29,6 +29,59 @@ pub fn way_to(path: [Text]) -> List<Pointer> {
   List.filled_by(path.size, i => copy path[..i + 1])
 }
 
+pub spec fn is_above(holder: Pointer, path: Pointer) -> Bool {
+  is_within(path, holder) and holder.size < path.size
+}
+
+pub spec fn has_all_above(paths: Set<Pointer>) -> Bool {
+  every path in paths {
+    every holder: Pointer {
+      if is_above(holder, path) { paths.has(holder) }
+    }
+  }
+}
+
+// Adds each path that's above `path`. It stops at the first that's there, since the rest are too.
+pub fn add_holders(edit holders: Set<Pointer>, path: Pointer) {
+  proved require has_all_above(holders)
+  claim every other: Pointer {
+    holders.has(other) == ((old holders).has(other) or is_above(other, path))
+  }
+
+  for level in reverse 0..path.size {
+    invariant every other: Pointer {
+      holders.has(other)
+        == ((old holders).has(other) or (is_above(other, path) and other.size >= level))
+    }
+
+    if holders.has(path[..level]) { return }
+    _ = holders.add(copy path[..level])
+  }
+}
+
+// Returns those of the `records` that hold `path`. `levels` has their depths, which saves a search
+// at each of the others.
+pub fn records_above(path: Pointer, records: Set<Pointer>, levels: Set<Int>) -> List<Pointer> {
+  proved require every record in records { levels.has(record.size) }
+  claim every record: Pointer {
+    result.has(record) == (records.has(record) and is_within(path, record))
+  }
+
+  var found = List<Pointer>()
+  for level in 0..path.size + 1 {
+    if levels.has(level) and records.has(copy path[..level]) { found.push(copy path[..level]) }
+  }
+
+  found
+}
+
+pub fn is_within_any(path: Pointer, records: Set<Pointer>, levels: Set<Int>) -> Bool {
+  proved require every record in records { levels.has(record.size) }
+  claim result == any record in records { is_within(path, record) }
+
+  not records_above(path, records, levels).is_empty()
+}
+
 // Returns whether a setting may be kept at `path`. A URL couldn't name "", "." or "..", and
 // "$masked" marks what a view hides.
 pub fn is_valid(path: [Text]) -> Bool {

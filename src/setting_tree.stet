@@ -1,11 +1,13 @@
 // One employee's settings. They're kept flat, with a node for each record and each value, so that a
 // change can be worked out, checked and recorded one path at a time.
-part gone
 part held_back
-part kept
 part moves
-part swaps
 part undo
+part undo/conflicts
+part undo/gone
+part undo/kept
+part undo/swaps
+part undo/turns
 part proofs/hiding
 part proofs/hiding_moves
 part proofs/moving
@@ -17,7 +19,7 @@ part proofs/writing
 import json
 import server/store
 import ./grants { Grant, Scope }
-import ./pointers { Pointer, is_within }
+import ./pointers { Pointer, is_above, is_within }
 import ./secrets { Secrets }
 
 // A value is any JSON but an object, as text. So a list is one value, whatever it holds.

@@ -29,11 +29,6 @@ pub fn Settings.trace_swaps(
   }
 }
 
-// Whether the last change at `path` is that of an edit which is known to have come after `id`.
-fn Settings.is_edited_after(self, id: EditId, path: Pointer) -> Bool {
-  @stamp(path) is some(stamp) and id.is_before(stamp)
-}
-
 // Whether undoing an edit would put a value where a record is, or could come back.
 fn Settings.displaces_record(self, id: EditId, changes: Changes, path: Pointer) -> Bool {
   changes.get(path)?.before is some(:value(_)) and (@has_record(path) or @has_gone_since(id, path))
@@ -49,14 +44,14 @@ fn holders_refilled(changes: Changes) -> Set<Pointer> {
 
   var holders = Set<Pointer>()
   for path, change in changes {
-    invariant has_all_above(holders)
+    invariant pointers.has_all_above(holders)
     invariant every holder: Pointer {
       holders.has(holder) == any done, made in changes {
         not _rest.has(done) and made.before is not none and is_above(holder, done)
       }
     }
 
-    if change.before is not none { add_holders(edit holders, path) }
+    if change.before is not none { pointers.add_holders(edit holders, path) }
   }
 
   holders
@@ -108,15 +103,8 @@ fn Settings.edited_below_displaced(self, id: EditId, changes: Changes) -> Set<Po
           and @is_below_displaced(id, changes, other))
     }
 
-    if id.is_before(stamp) and is_within_any(path, records, levels) { _ = found.add(path) }
+    if id.is_before(stamp) and pointers.is_within_any(path, records, levels) { _ = found.add(path) }
   }
 
   found
-}
-
-fn is_within_any(path: Pointer, records: Set<Pointer>, levels: Set<Int>) -> Bool {
-  proved require every record in records { levels.has(record.size) }
-  claim result == any record in records { is_within(path, record) }
-
-  not records_above(path, records, levels).is_empty()
 }
