@@ -10,7 +10,7 @@ import server/saved_state { Tx }
 import ./receipts { Entry }
 import ./secrets { Secrets }
 import ./sessions { Reason, Session }
-import ./setting_tree { Changes, EditId, Settings, Swaps }
+import ./setting_tree { Settings }
 import ./state { State }
 import ./tickets { Person, Ticket }
 
@@ -160,21 +160,4 @@ pub fn Owner.session(self, state: State, rank: Int, id: Str) -> Session {
 // An entry on the receipt of one of their sessions.
 pub fn Owner.entry(self, stored: Private<Entry>) -> read Entry {
   stored.read(@reader) else panic("a receipt belongs to its session's employee")
-}
-
-// Traces through their receipts what undoing the edit `id` has to know, without copying an entry.
-pub fn Owner.trace_swaps(
-  self,
-  state: State,
-  settings: Settings,
-  edit swaps: Swaps,
-  id: EditId,
-  changes: Changes,
-) {
-  settings.trace_swaps(edit swaps, id, changes, (by, path) => {
-    state.receipts.read((by.session, by.number), stored => {
-      :edited(made) = @entry(stored).action else panic("only an edit leaves a stamp")
-      copy made[path]
-    }) else panic("an edit stays on its receipt")
-  })
 }

@@ -8,7 +8,7 @@ import ./grants { Grant, Scope }
 import ./secrets { Secrets }
 import ./scenes { Desk, assign, file_ticket, hire, open_session, sign_up, with_server }
 import ./setting_tree {
-  Changes, Conflicts, Document, EditId, Move, Nodes, Refusal, Settings, Swaps,
+  Change, Changes, ConflictFinder, Document, Edit, EditId, Move, Nodes, Refusal, Settings,
 }
 
 // With two names and three values, random steps often meet.
@@ -375,6 +375,10 @@ fn World.add_event(edit self, before: Shape, after: Shape, changes: Changes, is_
   @history.push(Event { before, places, changes: if is_edit { changes } else { none }, emptied })
 }
 
+fn change_by(history: [Event], by: EditId, path: List<Text>) -> Change {
+  copy (history[by.number].changes else panic("it's an edit"))[path]
+}
+
 // Returns whether the edit with this number was undone.
 fn World.undo(edit self, number: Int) -> Bool {
   event = copy @history[number]
@@ -385,14 +389,15 @@ fn World.undo(edit self, number: Int) -> Bool {
   later = copy @history[number + 1..]
   id = edit_id(number)
   conflicts = conflicts_of(@history, number, before)
-  var swaps = Swaps()
-  @settings.trace_swaps(edit swaps, id, changes, (by, path) => {
-    copy (@history[by.number].changes else panic("it's an edit"))[path]
-  })
+  var finder = ConflictFinder(@settings)
+  expect finder.find(id, changes, (by, path) => change_by(@history, by, path))
+    == pointers_to(conflicts)
 
-  expect @settings.conflicts(id, changes, swaps) == pointers_to(conflicts)
-  @settings.undo(id, changes, swaps) catch Conflicts(found) {
-    expect not conflicts.is_empty() and Set.of(found.paths) == pointers_to(conflicts)
+  // `Office` checks the undos that would reveal a secret.
+  made = Edit { id, changes, move: none }
+  @settings.undo(made, Secrets {}, (by, path) => change_by(@history, by, path)) catch refusal {
+    expect not conflicts.is_empty()
+    expect refusal is :changed_since(paths) and Set.of(paths) == pointers_to(conflicts)
 
     // Whatever the rule is, each place that's named was changed after the edit.
     expect conflicts.all(place => later.any(it => it.places.has(place)))
@@ -600,14 +605,16 @@ test "edits that were saved without a turn bring a record back, if they're known
 
   for number in [1, 3] { undo_among(edit settings, edits.key_at(number), edits) }
   expect all_of(settings).size == 1
-  expect settings.conflicts(edits.key_at(4), edits[edits.key_at(4)], Swaps()).is_empty()
+  var finder = ConflictFinder(settings)
+  expect finder
+      .find(edits.key_at(4), edits[edits.key_at(4)], (by, path) => copy edits[by][path])
+      .is_empty()
     == (maker == "s")
 }
 
 fn undo_among(edit settings: Settings, id: EditId, standing: Map<EditId, Changes>) {
-  var swaps = Swaps()
-  settings.trace_swaps(edit swaps, id, standing[id], (by, path) => copy standing[by][path])
-  settings.undo(id, standing[id], swaps)
+  made = Edit { id, changes: standing[id], move: none }
+  settings.undo(made, Secrets {}, (by, path) => copy standing[by][path])
 }
 
 // Tries each edit that stands, and goes on from every undo that's accepted.

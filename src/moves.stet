@@ -123,7 +123,7 @@ pub spec fn returns_secrets_safely(
 
 // Returns whether undoing this move, which made these changes, would carry anything out of a
 // secret.
-pub fn Move.undo_reveals(self, changes: Changes, secrets: Secrets) -> Bool {
+fn Move.undo_reveals(self, changes: Changes, secrets: Secrets) -> Bool {
   claim result == not returns_secrets_safely(@from, @to, changes, secrets)
 
   changes.any((path, change) => {

@@ -1,7 +1,7 @@
 // The entries on a session's receipt. There's one for each thing that the technician did.
 import server/store
 import ./pointers { Pointer, is_within }
-import ./setting_tree { Changes, Move, Node, Refusal, is_from_a_tree, size_of }
+import ./setting_tree { Changes, Edit, EditId, Move, Node, Refusal, is_from_a_tree, size_of }
 
 pub type Action =
   | read(Text?)  // The JSON that they were sent, or none if nothing was there.
@@ -32,8 +32,19 @@ pub fn Entry.new(
   Entry { at, path, action, turn, to }
 }
 
+// The stamp of the edit, if this is the entry with that number on that session's receipt.
+pub fn Entry.edit_id(self, session: Str, number: Int) -> EditId {
+  EditId { session, number, turn: @turn }
+}
+
+// Returns none unless this is an edit's entry.
+pub fn Entry.as_edit(self, session: Str, number: Int) -> Edit? {
+  :edited(changes) = @action else return none
+  Edit { id: @edit_id(session, number), changes, move: @move() }
+}
+
 // Returns none unless this is a move's entry.
-pub fn Entry.move(self) -> Move? {
+fn Entry.move(self) -> Move? {
   to = try @to
   Move.of(@path, to) else panic("an entry's paths are those of a Move")
 }

@@ -4,7 +4,7 @@ import random
 import ./documents
 import ./grants { Grant, Scope }
 import ./secrets { Secrets }
-import ./setting_tree { Changes, EditId, Settings, Swaps }
+import ./setting_tree { Changes, Edit, EditId, Settings }
 
 fn write(
   edit settings: Settings,
@@ -42,9 +42,9 @@ test "no edits or undos change how much the employee can write" (seed: u32) {
   room = room_in(settings)
   for number in 1..=8 {
     if not standing.is_empty() and rng.below(3) == 0 {
-      // Nothing here changes between a value and a record.
       id = copy standing.key_at(rng.below(standing.size))
-      settings.undo(id, standing[id], Swaps()) catch _ { continue }
+      made = Edit { id, changes: standing[id], move: none }
+      settings.undo(made, Secrets {}, (by, path) => copy standing[by][path]) catch _ { continue }
       _ = standing.swap_remove(id)
     } else {
       id = EditId { session: "s", number, turn: number }

@@ -51,6 +51,7 @@ pub data EditId { session: Text, number: Int, turn: Int = 0 }
 
 // A path has a stamp if the last change to it was a technician's edit, even one that removed it.
 // Undo goes by stamps, since a value that was changed and then changed back would look untouched.
+// The other fields are for undo too, and undo.stet says how they work together.
 pub type Settings {
   nodes: Nodes = Map(),
   stamps: Map<Pointer, EditId> = Map(),

@@ -5,7 +5,8 @@ import random
 import ./documents
 import ./grants { Scope }
 import ./pointers { Pointer }
-import ./setting_tree { Changes, Document, EditId, Move, Nodes, Settings, Swaps }
+import ./secrets { Secrets }
+import ./setting_tree { Changes, Document, Edit, EditId, Move, Nodes, Settings }
 
 // `standing` has the edits that haven't been undone, oldest first.
 type Account { settings: Settings = Settings.empty(), standing: List<(EditId, Changes)> = [] }
@@ -33,13 +34,13 @@ fn Account.move(edit self, from: Str, to: Str, by: EditId) -> Changes? {
 
 fn Account.undo(edit self, at: Int) -> Bool {
   (id, changes) = copy @standing[at]
-  var swaps = Swaps()
-  @settings.trace_swaps(edit swaps, id, changes, (by, path) => {
+  @settings.undo(Edit { id, changes, move: none }, Secrets {}, (by, path) => {
     (_, made) = @standing.first_where(it => it.0 == by) else panic("a stamp's edit stands")
     copy made[path]
-  })
+  }) catch _ {
+    return false
+  }
 
-  @settings.undo(id, changes, swaps) catch _ { return false }
   _ = @standing.remove(at)
   true
 }

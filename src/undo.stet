@@ -1,8 +1,88 @@
 // Undoing one of a technician's edits, whatever has happened since.
+//
+// The receipt has what the edit did at each path. Five fields of `Settings` say what came after:
+// - `stamps` has the edit that last changed each path, unless the employee has changed it since. An
+//   edit can be undone only while all of its paths have its stamp. Its undo puts back the stamps
+//   from before, so the edits at one path form a chain through the receipts, newest first.
+// - `kept` has the records that an undo left in place, or brought back, only for the sake of what
+//   they hold. The undo that empties one removes it (undo/kept.stet).
+// - `gone` has the records that undos removed, so that another undo can bring one back if it has
+//   something to put there (undo/gone.stet).
+// - `turn` counts the edits. Each stamp and each gone record has its turn, which tells an undo
+//   whether that came after its own edit (undo/turns.stet).
+// - `employee_changed` has the turns of the employee's changes, since those leave no stamp. With
+//   the stamps, it stops a record from coming back over a later change.
+//
+// Say that edit 1 makes the record /a, the employee puts x in it, and edit 2 removes x. Undoing 1
+// removes /a, which is then gone. Undoing 2 brings /a back to hold x, as a kept record, unless
+// someone has changed /a since turn 2.
 part of setting_tree
 
-// The paths whose later changes an undo would erase or strand.
-pub data Conflicts { paths: List<Pointer> }
+// An edit, as its entry on a receipt has it. `move` is none unless it was one.
+pub data Edit { id: EditId, changes: read Changes, move: Move? }
+
+pub type UndoRefusal =
+  | changed_since(List<Pointer>)  // The paths whose later changes it would erase or strand.
+  | would_reveal_secret
+
+// Puts back what an edit changed, or fails with an UndoRefusal and changes nothing. `change_by`
+// looks up what an edit that hasn't been undone did at a path.
+pub fn Settings.undo(
+  edit self,
+  made: Edit,
+  secrets: Secrets,
+  change_by: fn(EditId, Pointer) -> Change,
+) {
+  proved require is_from_a_tree(made.changes)
+  claim if fails { identical(self, old self) and Settings.check_undo failed _ }
+  claim if succeeds {
+    Settings.check_undo returned _ and @is_undo_of(old self, made.id, made.changes) and @is_tidy()
+  }
+
+  // Whatever is traced, only a later edit can be stranded.
+  spec is_latest = every path: Pointer {
+    not (old self).is_obstacle(made.id, made.changes, path)
+      and not (old self).is_edited_after(made.id, path)
+  }
+
+  claim if is_latest and made.is_safe_to_undo(secrets) { succeeds }
+
+  var swaps = Swaps()
+  @trace_swaps(edit swaps, made.id, made.changes, change_by)
+  @check_undo(made, secrets, swaps)
+  @take_back(made.id, made.changes)
+}
+
+spec fn Edit.is_safe_to_undo(self, secrets: Secrets) -> Bool {
+  @move is not some(move) or returns_secrets_safely(move.from, move.to, @changes, secrets)
+}
+
+// Fails if the undo has to be refused.
+fn Settings.check_undo(self, made: Edit, secrets: Secrets, swaps: Swaps) {
+  claim if succeeds { @can_put_back(made.id, made.changes) }
+
+  // It's refused just for its conflicts, which are all named, or else for a secret.
+  spec is_clear = every path: Pointer { not @is_conflict(made.id, made.changes, swaps, path) }
+  claim succeeds == (is_clear and made.is_safe_to_undo(secrets))
+  claim if fails UndoRefusal(refusal) {
+    match refusal {
+      :changed_since(paths) => not is_clear and every path: Pointer {
+        paths.has(path) == @is_conflict(made.id, made.changes, swaps, path)
+      }
+      :would_reveal_secret => is_clear
+    }
+  }
+
+  conflicts = @conflicts(made.id, made.changes, swaps)
+  if not conflicts.is_empty() {
+    prove @is_conflict(made.id, made.changes, swaps, conflicts.keys()[0])
+    fail UndoRefusal.changed_since(conflicts.keys())
+  }
+
+  if made.move is some(move) and move.undo_reveals(made.changes, secrets) {
+    fail UndoRefusal.would_reveal_secret
+  }
+}
 
 // The edit's paths all still had its stamp. Each goes back to what it was, except that a record is
 // kept if it holds anything else. All else that changes is that a kept record goes if it's empty,
@@ -37,28 +117,15 @@ pub spec fn Settings.is_kept_after(self, id: EditId, changes: Changes, path: Poi
   @keeping_without(id, KeptRecord { path, stamp }) is some(:while_needed)
 }
 
-// Puts back what the edit `id` changed, or changes nothing if there's a conflict.
-pub fn Settings.undo(edit self, id: EditId, changes: Changes, swaps: Swaps) {
-  proved require is_from_a_tree(changes)
-  claim if fails { identical(self, old self) }
-
-  // It's refused just if there's a conflict, and the refusal names each one.
-  claim succeeds == every path: Pointer { not (old self).is_conflict(id, changes, swaps, path) }
-  claim if fails Conflicts(refusal) {
-    every path: Pointer {
-      refusal.paths.has(path) == (old self).is_conflict(id, changes, swaps, path)
-    }
-  }
-
-  claim if succeeds { @is_undo_of(old self, id, changes) and @is_tidy() }
-
+// Makes the changes of an undo that has been accepted.
+fn Settings.take_back(edit self, id: EditId, changes: Changes) {
+  proved require is_from_a_tree(changes) and @can_put_back(id, changes)
+  claim @is_undo_of(old self, id, changes) and @is_tidy()
   claim @keeps_turns(old self)
 
   // A record counts as kept just if an undo kept it or brought it back.
-  claim if succeeds {
-    every path, _ in @nodes {
-      @is_kept(path) == (old self).is_kept_after(id, changes, path)
-    }
+  claim every path, _ in @nodes {
+    @is_kept(path) == (old self).is_kept_after(id, changes, path)
   }
 
   claim every record, _ in @kept {
@@ -79,12 +146,6 @@ pub fn Settings.undo(edit self, id: EditId, changes: Changes, swaps: Swaps) {
           or (@node(path) is none and (old self).is_kept_after(id, changes, path))
           or (@node(path) is some(:record) and (old self).can_come_back(id, path)))
     }
-  }
-
-  conflicts = @conflicts(id, changes, swaps)
-  if not conflicts.is_empty() {
-    prove @is_conflict(id, changes, swaps, conflicts.keys()[0])
-    fail Conflicts { paths: conflicts.keys() }
   }
 
   prove every path: Pointer { @can_be_made(id, changes, path) } by {

@@ -116,13 +116,13 @@ pub fn no_undo_brings_a_record_back_over_a_later_change(
           if changes.has(path) { is_cleared = true }
         }
       }
-      :undo(id, given, swaps) => {
+      :undo(id, given, context) => {
         is_earlier = not newer.has(id)
         if is_earlier and id.turn > start { continue }
 
         changes = newer.get(id) else given
         comes_back = settings.records_needed(changes).has(inner)
-        settings.undo(id, changes, swaps) catch _ { continue }
+        settings.undo_in(context, id, changes) catch _ { continue }
         proof undone_at(was, settings, id, changes, path)
         prove settings.remembers(path, was.employee_changed.get(path))
         if is_forgotten {

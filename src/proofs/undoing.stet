@@ -24,8 +24,18 @@ fn Settings.act(edit self, act: Act) -> Changes {
   }
 }
 
+// All else that an undo is given. The proofs hold whatever it is.
+pub data UndoContext { move: Move?, secrets: Secrets, receipts: Map<EditId, Changes> }
+
+fn Settings.undo_in(edit self, context: UndoContext, id: EditId, changes: Changes) {
+  proved require is_from_a_tree(changes)
+
+  made = Edit { id, changes, move: context.move }
+  @undo(made, context.secrets, (by, path) => copy context.receipts[by][path])
+}
+
 // An undo has `changes` only for an edit from before the run. The run remembers those of its own.
-pub type Step = write(Act) | undo(id: EditId, changes: Changes, swaps: Swaps)
+pub type Step = write(Act) | undo(id: EditId, changes: Changes, context: UndoContext)
 
 // Once `later` has changed a path, no undo of an earlier edit touches that path, whatever writes
 // and undos come between. Only undoing `later` itself lifts that. The exception is a record that a
@@ -78,10 +88,10 @@ pub fn no_undo_erases_a_later_change(
         if changes.has(path) and write.by == later.by { is_put = false }
         spec is_cleared = is_cleared or (changes.has(path) and write.by is none)
       }
-      :undo(id, changes, swaps) => if newer.get(id) is some(own) {
+      :undo(id, changes, context) => if newer.get(id) is some(own) {
         comes_back = settings.records_needed(own).has(path)
         spec was = settings
-        settings.undo(id, own, swaps) catch _ { continue }
+        settings.undo_in(context, id, own) catch _ { continue }
         proof undone_at(was, settings, id, own, path)
         if comes_back { was_kept = true }
         if own.get(path) is some(change) and change.before is none { was_kept = true }
@@ -93,7 +103,7 @@ pub fn no_undo_erases_a_later_change(
         may_go =
           was_kept and before is some(:record) and not (is_put and settings.stamp(path) == later.by)
         spec was = settings
-        settings.undo(id, changes, swaps) catch _ { continue }
+        settings.undo_in(context, id, changes) catch _ { continue }
         proof undone_at(was, settings, id, changes, path)
         if settings.node(path) != before and not (may_go and settings.node(path) is none) {
           return false
@@ -142,12 +152,13 @@ spec fn is_recent(
   if stamp is some(id) { id == later.by or newer.has(id) } else { is_cleared }
 }
 
-// If nothing has happened since an edit, its undo is accepted, and leaves no trace of it.
+// If nothing has happened since an edit, its undo leaves no trace of it, and is accepted unless it
+// would reveal a secret.
 pub fn the_latest_edit_can_be_undone(
   before: Settings,
   write: Act,
   id: EditId,
-  swaps: Swaps,
+  context: UndoContext,
 ) -> ProofOnly<Bool> fails nothing {
   proved require before.is_tidy()
   proved require every _, keeping in before.kept { keeping != :emptied_by(id) }  // The id is new.
@@ -164,7 +175,10 @@ pub fn the_latest_edit_can_be_undone(
     if settings.is_kept_after(id, changes, path) { before.is_kept(path) }
   }
 
-  settings.undo(id, changes, swaps) catch _ { return proof_only(false) }
+  settings.undo_in(context, id, changes) catch _ {
+    return proof_only(not Edit { id, changes, move: context.move }.is_safe_to_undo(context.secrets))
+  }
+
   prove every path: Pointer {
     settings.node(path) == before.node(path)
       or (settings.node(path) is none and before.is_kept(path))

@@ -7,7 +7,7 @@ import /src/access { Owner }
 import /src/documents
 import /src/pointers { Pointer }
 import /src/receipts { Entry }
-import /src/setting_tree { Changes, Conflicts, EditId, Settings, Swaps }
+import /src/setting_tree { Change, Changes, ConflictFinder, EditId, Settings, UndoRefusal }
 import /src/state { State, database }
 import ./inputs { Paging }
 import ./session_routes { SessionReply }
@@ -15,6 +15,14 @@ import ./session_routes { SessionReply }
 pub fn add_routes(edit router: http.Router<Text>) {
   router.read("GET /sessions/:id/receipt", show)
   router.write("POST /sessions/:id/receipt/:number/undo", undo)
+}
+
+// Looks up what an edit did at a path, without copying the rest of its entry.
+fn change_by(state: State, owner: Owner, by: EditId, path: Pointer) -> Change {
+  state.receipts.read((by.session, by.number), stored => {
+    :edited(changes) = owner.entry(stored).action else panic("only an edit leaves a stamp")
+    copy changes[path]
+  }) else panic("an edit stays on its receipt")
 }
 
 // A side is left out if nothing was there.
@@ -59,8 +67,7 @@ EntryReply is Json { tag = :member("kind") }
 fn EntryReply.new(
   state: State,
   owner: Owner,
-  settings: Settings,
-  edit swaps: Swaps,
+  edit finder: ConflictFinder,
   id: EditId,
   entry: Entry,
 ) -> EntryReply {
@@ -72,13 +79,12 @@ fn EntryReply.new(
     :edited(changes) => {
       undone_at = state.undone_at.get((id.session, number))
       paths: List<Pointer> = if undone_at is none {
-        owner.trace_swaps(state, settings, edit swaps, id, changes)
-        settings.conflicts(id, changes, swaps).keys()
+        finder.find(id, changes, (by, changed) => change_by(state, owner, by, changed)).keys()
       } else {
         []
       }
 
-      conflicts = conflict_replies(settings, paths)
+      conflicts = conflict_replies(finder.settings, paths)
       :edited(EditReply {
         number,
         at,
@@ -102,17 +108,10 @@ fn show(caller: SignedIn<Text>, request: Request, id: Str, paging: Paging) -> Re
     owner = access.owner_for(caller)
     session = owner.session(state, caller.role, id)
     settings = owner.settings(state)
-    var swaps = Swaps()
+    var finder = ConflictFinder(settings)
     page = state.receipts.all().under(id).page(paging.from, paging.limit, ((_, number), stored) => {
       entry = owner.entry(stored)
-      EntryReply(
-        state,
-        owner,
-        settings,
-        edit swaps,
-        EditId { session: id, number, turn: entry.turn },
-        entry,
-      )
+      EntryReply(state, owner, edit finder, entry.edit_id(id, number), entry)
     })
 
     ReceiptReply {
@@ -125,36 +124,35 @@ fn show(caller: SignedIn<Text>, request: Request, id: Str, paging: Paging) -> Re
 
 data ConflictsReply is Json { error: Text, message: Text, conflicts: List<ConflictReply> }
 
+fn refuse_undo(settings: Settings, refusal: UndoRefusal) -> Response {
+  match refusal {
+    :changed_since(paths) => http.json(409, json.encode(ConflictsReply {
+      error: "changed_since",
+      message: "undoing that edit would erase later changes",
+      conflicts: conflict_replies(settings, paths),
+    }))
+    :would_reveal_secret => fail error.conflict(
+      "undoing that move would carry a secret to a path that isn't one",
+      code: "would_reveal_secret",
+    )
+  }
+}
+
 fn undo(caller: SignedIn<Text>, request: Request, id: Str, number: Int) -> Response {
   database.write(request, caller, (state, tx) => {
     owner = access.owner_in(tx)
     _ = owner.session(state, tx.role, id)
     entry = owner.entry(error.found(state.receipts.get((id, number))))
-    :edited(changes) =
-      entry.action else fail error.conflict("that isn't an edit", code: "not_an_edit")
+    made =
+      entry.as_edit(id, number) else fail error.conflict("that isn't an edit", code: "not_an_edit")
     if state.undone_at.has((id, number)) {
       fail error.conflict("that edit was already undone", code: "already_undone")
     }
 
-    var settings = owner.settings(state), swaps = Swaps()
-    edit_id = EditId { session: id, number, turn: entry.turn }
-    owner.trace_swaps(state, settings, edit swaps, edit_id, changes)
-    settings.undo(edit_id, changes, swaps) catch Conflicts(found) {
-      reply = ConflictsReply {
-        error: "changed_since",
-        message: "undoing that edit would erase later changes",
-        conflicts: conflict_replies(settings, found.paths),
-      }
-
-      return http.json(409, json.encode(reply))
-    }
-
-    // This comes after any conflict. The undo hasn't been saved yet.
-    if entry.move() is some(move) and move.undo_reveals(changes, owner.secrets(state)) {
-      fail error.conflict(
-        "undoing that move would carry a secret to a path that isn't one",
-        code: "would_reveal_secret",
-      )
+    var settings = owner.settings(state)
+    secrets = owner.secrets(state)
+    settings.undo(made, secrets, (by, path) => change_by(state, owner, by, path)) catch refusal {
+      return refuse_undo(settings, refusal)
     }
 
     tx.allow_when_full()  // This only helps a small undo.

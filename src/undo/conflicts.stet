@@ -2,6 +2,24 @@
 // record that it can't bring back. If there's none, a conflict is an edit that it would strand.
 part of setting_tree
 
+// Finds the conflicts of several edits, as for a page of a receipt, and traces each path only once.
+// It borrows the settings, so what it has traced can't go out of date.
+pub type ConflictFinder { pub readonly settings: read Settings, swaps: Swaps = Map() }
+
+pub fn ConflictFinder.new(settings: Settings) -> ConflictFinder { ConflictFinder { settings } }
+
+// Returns the conflicts that undoing the edit `id` would meet. `change_by` is as in
+// `Settings.undo`.
+pub fn ConflictFinder.find(
+  edit self,
+  id: EditId,
+  changes: Changes,
+  change_by: fn(EditId, Pointer) -> Change,
+) -> Set<Pointer> {
+  @settings.trace_swaps(edit @swaps, id, changes, change_by)
+  @settings.conflicts(id, changes, @swaps)
+}
+
 // Whether `found` is a reason not to put back what the edit `id` changed at `path`.
 spec fn Settings.blocks(self, id: EditId, changes: Changes, path: Pointer, found: Pointer) -> Bool {
   change = changes.get(path) else return false
@@ -18,7 +36,7 @@ spec fn Settings.is_obstacle(self, id: EditId, changes: Changes, found: Pointer)
 }
 
 // What an undo would strand only matters once nothing else is in its way.
-pub spec fn Settings.is_conflict(
+spec fn Settings.is_conflict(
   self,
   id: EditId,
   changes: Changes,
@@ -32,7 +50,7 @@ pub spec fn Settings.is_conflict(
 
 // Returns the paths of the later changes that stop the edit `id` from being undone. `swaps` has to
 // have been traced for it.
-pub fn Settings.conflicts(self, id: EditId, changes: Changes, swaps: Swaps) -> Set<Pointer> {
+fn Settings.conflicts(self, id: EditId, changes: Changes, swaps: Swaps) -> Set<Pointer> {
   claim every path: Pointer { result.has(path) == @is_conflict(id, changes, swaps, path) }
   claim if result.is_empty() { @can_put_back(id, changes) }
 

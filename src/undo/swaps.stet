@@ -4,11 +4,11 @@ part of setting_tree
 
 // For some paths, the latest edit that stands and that removed or replaced a value there. A stamp
 // only has the last edit at its path, so these are traced through the receipts.
-pub type Swaps = Map<Pointer, EditId?>
+type Swaps = Map<Pointer, EditId?>
 
 // Adds to `swaps` what undoing the edit `id` has to know. `change_by` looks up what an edit did at
 // a path. Edits can share one Swaps, for as long as the settings stay the same.
-pub fn Settings.trace_swaps(
+fn Settings.trace_swaps(
   self,
   edit swaps: Swaps,
   id: EditId,
