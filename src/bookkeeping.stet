@@ -1,6 +1,19 @@
-// Rules that tie the settings, their stamps and the receipts together. `State.rules` has them
-// proved for every route and job. They never run, since they'd do each request's work again.
+// Rules that tie sessions to tickets, and settings and their stamps to receipts. `State.rules` has
+// them proved for every route and job. They never run, since they'd read every row, or do each
+// request's work again.
 part of state
+
+// No session outlasts its ticket, or its technician's turn on it. Unlike the rules that run, this
+// doesn't rely on a ticket's `session` to say which one has to end.
+spec fn State.are_sessions_current(self) -> Bool {
+  every id: Text {
+    if @sessions.row(id) is some(session) and session.ending is none {
+      @tickets.row(session.ticket) is some(ticket) and is_current(ticket, id, session)
+    }
+  }
+}
+
+pub proof fn a_new_state_has_no_stray_session() { claim State {}.are_sessions_current() }
 
 // Each new entry on a receipt says what really happened, and that was within its session's grant
 // and kept to the employee's secrets.
