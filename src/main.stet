@@ -20,6 +20,7 @@ import ./routes/session_routes
 import ./routes/setting_routes
 import ./routes/ticket_routes
 import ./state { database }
+import ./upgrades
 
 // These are the only ways to look inside an employee's rows. The first three have claims about who
 // they let in, and the rules show nothing to anyone.
@@ -73,7 +74,7 @@ pub fn main() {
   http_config.validate(host)
   with saved_state.Store = database.open(), settings.Given = settings.give(head_admin) {
     members.add_admin_from_env("ADMIN_NAME", "ADMIN_PASSWORD", database, Role.admin.rank)
-    account_routes.reserve_departures()
+    upgrades.reserve_departures()
     cores.each(config.core_count(port), _ => {
       http.serve(
         host,

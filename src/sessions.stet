@@ -34,14 +34,7 @@ pub data Session {
   opened_at: Moment,
   expires_at: Moment,
   ending: Ending? = none,  // An expiry or a departure is saved here late: ask `State.ending_of`.
-  requests: List<AccessRequest> = [],  // Only earlier releases put any here: ask `State.request`.
+  requests: List<AccessRequest> = [],  // Only earlier releases put any here: see requests.stet.
   receipt_size: Int = 0,
   stint: Int = 0,  // The technician's when it was opened, as in `State.stint_of`.
-}
-
-// Returns whether each request that the session had `before` is still there, for the same branches.
-pub fn Session.keeps_requests_of(self, before: Session) -> Bool {
-  claim if identical(@requests, before.requests) { result }
-
-  every i, asked in before.requests { @requests.get(i)?.branches == asked.branches }
 }

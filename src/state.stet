@@ -1,6 +1,8 @@
 // The stored data. state_rules.stet has the rules that every change to it has to pass.
 part bookkeeping
+part requests
 part state_rules
+part stints
 
 import server/private_rows { Private, Reader }
 import server/saved_state { Tx }
@@ -76,42 +78,6 @@ pub fn State.save_settings(edit self, reader: Reader, take settings: Settings) {
 pub fn State.secrets_for(self, reader: Reader) -> Secrets {
   stored = @secrets.get(reader.owner) else return Secrets {}
   stored.read(reader) else panic("secrets are stored under their owner's id")
-}
-
-// Requests have their own rows, or a technician could make a session's too large to end.
-pub fn State.request(self, id: Str, session: Session, number: Int) -> AccessRequest? {
-  if number < 1 { return none }
-  @requests.get((id, number)) else session.requests.get(number - 1)
-}
-
-// A session has a request for each number from 1 to this.
-pub fn State.request_count(self, id: Str, session: Session) -> Int {
-  var count = session.requests.size
-  while @requests.has((id, count + 1)) { count += 1 }
-  count
-}
-
-// A stint is one spell on the help desk. This numbers a member's current one, or else their next.
-pub fn State.stint_of(self, member_id: Str) -> Int { @departures.count_under(member_id) }
-
-// Ends every session of a member's stint. It's one small row, since the member chooses how many
-// sessions they have and how large those are, and could make a change to them all fail.
-pub fn State.end_stint(edit self, member_id: Str, now: Moment) {
-  if not @has_sessions(member_id) { return }
-
-  @reserves.remove(member_id)
-  @departures.insert((member_id, @stint_of(member_id)), now)
-}
-
-// Returns whether a member's current stint has a session whose ending hasn't been saved.
-pub fn State.has_sessions(self, member_id: Str) -> Bool {
-  @sessions.count_by(it => it.unended_by_stint, (member_id, @stint_of(member_id))) > 0
-}
-
-// Once memory is full, the store refuses any change that adds more than it removes. So whoever has
-// a session also has a row of padding, which is larger than the departure that will replace it.
-pub fn State.reserve_departure(edit self, member_id: Str) {
-  @reserves.put(member_id, " ".repeat(256))
 }
 
 // Returns how the session ended, or none if it's still live.

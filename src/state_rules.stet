@@ -221,21 +221,6 @@ fn Transition.grants_only_own_settings(self) -> Bool {
   })
 }
 
-// Otherwise a technician could swap a request's branches while the employee was reading it.
-fn Transition.keeps_requests(self) -> Bool {
-  @after.sessions.all_changes(@before.sessions, (_, old_session, new_session) => {
-    was = old_session else return true
-    now = new_session else return true
-    now.keeps_requests_of(was)
-  })
-    and @after.requests.all_changes(@before.requests, ((id, number), _, new_request) => {
-      now = new_request else return false
-      session = @before.sessions.get(id) else return false
-      was = @before.request(id, session, number) else return true
-      now.branches == was.branches
-    })
-}
-
 fn Transition.keeps_session_terms(self) -> Bool {
   @after.sessions.all_changes(@before.sessions, (_, old_session, new_session) => {
     was = old_session else return true

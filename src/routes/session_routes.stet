@@ -50,6 +50,15 @@ fn RequestReply.new(number: Int, asked: AccessRequest) -> RequestReply {
   }
 }
 
+fn request_replies(state: State, id: Str, session: Session) -> List<RequestReply> {
+  var replies = List<RequestReply>()
+  loop {
+    number = replies.size + 1
+    asked = state.request(id, session, number) else return replies
+    replies.push(RequestReply(number, asked))
+  }
+}
+
 pub data SessionReply {
   id: Text,
   ticket: Text,
@@ -74,9 +83,7 @@ pub fn SessionReply.new(state: State, id: Str, session: Session, now: Moment) ->
     opened_at: session.opened_at,
     expires_at: session.expires_at,
     ended: state.ending_of(session, now),
-    requests: List.filled_by(state.request_count(id, session), i => {
-      RequestReply(i + 1, state.request(id, session, i + 1) else panic("it was counted"))
-    }),
+    requests: request_replies(state, id, session),
   }
 }
 
