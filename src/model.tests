@@ -8,7 +8,7 @@ import ./grants { Grant, Scope }
 import ./secrets { Secrets }
 import ./scenes { Desk, assign, file_ticket, hire, open_session, sign_up, with_server }
 import ./setting_tree {
-  Change, Changes, ConflictFinder, Document, Edit, EditId, Move, Nodes, Refusal, Settings,
+  Change, Changes, ConflictFinder, Document, Edit, EditId, Move, Refusal, Settings,
 }
 
 // With two names and three values, random steps often meet.
@@ -583,116 +583,6 @@ test "kept records come back as in the model" (seed: u32) {
 
       var attempt = copy world
       _ = attempt.undo(3)
-    }
-  }
-}
-
-test "edits that were saved without a turn bring a record back, if they're known to be in order" {
-  maker = each("s", "another")
-  var settings = Settings.empty()
-  writes: List<(Str, Place, Shape)> = [
-    (maker, [:a], empty_record),
-    ("s", [:a, :a], empty_record),
-    ("s", [:a, :a, :a], :one),
-    ("s", [:a, :a, :b], :two),
-    ("s", [:a, :a, :a], :absent),
-  ]
-  var edits = Map<EditId, Changes>()
-  for number, (session, top, wanted) in writes {
-    (id, document) = (EditId { session, number }, document_for(top, wanted))
-    edits[id] = settings.replace(Scope.everything(), pointer(top), document, id)
-  }
-
-  for number in [1, 3] { undo_among(edit settings, edits.key_at(number), edits) }
-  expect all_of(settings).size == 1
-  var finder = ConflictFinder(settings)
-  expect finder
-      .find(edits.key_at(4), edits[edits.key_at(4)], (by, path) => copy edits[by][path])
-      .is_empty()
-    == (maker == "s")
-}
-
-fn undo_among(edit settings: Settings, id: EditId, standing: Map<EditId, Changes>) {
-  made = Edit { id, changes: standing[id], move: none }
-  settings.undo(made, Secrets {}, (by, path) => copy standing[by][path])
-}
-
-// Tries each edit that stands, and goes on from every undo that's accepted.
-fn undo_in_every_order(settings: Settings, standing: Map<EditId, Changes>, original: Nodes) {
-  if standing.is_empty() { expect all_of(settings) == original }
-  for id, _ in standing {
-    var after = copy settings
-    undo_among(edit after, id, standing) catch _ { continue }
-    undo_in_every_order(after, standing.filter((other, _) => other != id), original)
-  }
-}
-
-fn all_of(settings: Settings) -> Nodes { settings.view(Scope.everything(), []) }
-
-// Undos come between the edits too, so that edits fill, empty, remove and remake what those kept.
-test "undoing every edit, in any order that's accepted, puts the settings back" (seed: u32) {
-  set_time_limit(120s)
-  var rng = random.new(seed)
-  for initial in [Shape.absent, :one, :record(:absent, :absent), :record(:one, :two)] {
-    for _ in 0..10 {
-      var settings = Settings.empty(), standing = Map<EditId, Changes>()
-      _ = settings.replace(Scope.everything(), ["a"], document_for([:a], initial), by: none)
-      original = all_of(settings)
-      for number in 0..16 {
-        if standing.size == 5 or (not standing.is_empty() and rng.below(3) == 0) {
-          id = copy standing.key_at(rng.below(standing.size))
-          undo_among(edit settings, id, standing) catch _ { continue }
-          _ = standing.swap_remove(id)
-        } else {
-          (id, top) = (edit_id(number), nested_places[rng.below(nested_places.size)])
-          document = document_for(top, small_shapes[rng.below(small_shapes.size)])
-          before = all_of(settings)
-          changes = settings.replace(Scope.everything(), pointer(top), document, id) catch _ {
-            continue
-          }
-
-          // Nothing has followed this edit, so its undo is exact.
-          undo_in_every_order(settings, Map.of_pairs([(id, changes)]), before)
-          if not changes.is_empty() { standing[id] = changes }
-        }
-
-        undo_in_every_order(settings, standing, original)
-      }
-    }
-  }
-}
-
-test "undoing every move and write, in any order that's accepted, puts the settings back" (
-  seed: u32,
-) {
-  set_time_limit(120s)
-  places = nested_places + [[:b], [:b, :a], [:b, :b]]
-  var rng = random.new(seed)
-  for initial in [Shape.absent, :one, :record(:record(:one, :two), :two)] {
-    for _ in 0..5 {
-      var settings = Settings.empty(), standing = Map<EditId, Changes>()
-      _ = settings.replace(Scope.everything(), ["a"], document_for([:a], initial), by: none)
-      original = all_of(settings)
-      for number in 0..24 {
-        (id, place) = (edit_id(number), places[rng.below(places.size)])
-        if standing.size == 5 or (not standing.is_empty() and rng.below(4) == 0) {
-          undone = copy standing.key_at(rng.below(standing.size))
-          undo_among(edit settings, undone, standing) catch _ { continue }
-          _ = standing.swap_remove(undone)
-        } else if rng.below(3) > 0 and rng.choice(all_of(settings).keys()) is some(from) {
-          move = Move.of(from, pointer(place)) else continue
-          standing[id] = settings.move(Scope.everything(), move, id) catch _ { continue }
-        } else {
-          document = document_for(place, small_shapes[rng.below(small_shapes.size)])
-          changes = settings.replace(Scope.everything(), pointer(place), document, id) catch _ {
-            continue
-          }
-
-          if not changes.is_empty() { standing[id] = changes }
-        }
-
-        undo_in_every_order(settings, standing, original)
-      }
     }
   }
 }

@@ -1,33 +1,17 @@
 // An employee has the same room for their own writes, whatever technicians do beside them.
-import json
 import random
-import ./documents
+import ./account { Account }
 import ./grants { Grant, Scope }
+import ./scenes { letters }
 import ./secrets { Secrets }
-import ./setting_tree { Changes, Edit, EditId, Settings }
-
-fn write(
-  edit settings: Settings,
-  scope: Scope,
-  top: List<Text>,
-  size: Int,
-  by: EditId?,
-) -> Changes? {
-  wanted = documents.parse(top, json.parse("\"{"x".repeat(size)}\"").tree())
-  settings.replace(scope, top, wanted, by) catch _ { return none }
-}
 
 // The most that the employee can put at a path of their own.
-fn room_in(settings: Settings) -> Int {
+fn room_in(account: Account) -> Int {
   var fits = 0, too_much = 262_000
   while too_much - fits > 1 {
-    var trial = copy settings
+    var trial = copy account
     size = (fits + too_much) / 2
-    if write(edit trial, Scope.everything(), ["notes"], size, by: none) is none {
-      too_much = size
-    } else {
-      fits = size
-    }
+    if trial.write_as_employee("/notes", letters(size)) { fits = size } else { too_much = size }
   }
 
   fits
@@ -37,22 +21,17 @@ fn room_in(settings: Settings) -> Int {
 test "no edits or undos change how much the employee can write" (seed: u32) {
   set_time_limit(120s)
   lent = Scope { grant: Grant { branches: [["lent"]] }, secrets: Secrets {} }
-  var rng = random.new(seed), settings = Settings.empty(), standing = Map<EditId, Changes>()
-  _ = write(edit settings, Scope.everything(), ["own"], 260_000, by: none)
-  room = room_in(settings)
-  for number in 1..=8 {
-    if not standing.is_empty() and rng.below(3) == 0 {
-      id = copy standing.key_at(rng.below(standing.size))
-      made = Edit { id, changes: standing[id], move: none }
-      settings.undo(made, Secrets {}, (by, path) => copy standing[by][path]) catch _ { continue }
-      _ = standing.swap_remove(id)
+  var rng = random.new(seed), account = Account()
+  expect account.write_as_employee("/own", letters(260_000))
+  room = room_in(account)
+  for _ in 0..8 {
+    is_accepted = if not account.standing.is_empty() and rng.below(3) == 0 {
+      account.undo(rng.below(account.standing.size))
     } else {
-      id = EditId { session: "s", number, turn: number }
-      top: List<Text> = ["lent", "{rng.below(2)}", "{rng.below(3)}"]
-      standing[id] =
-        write(edit settings, lent, top, [1, 1_000, 100_000][rng.below(3)], id) else continue
+      path = "/lent/{rng.below(2)}/{rng.below(3)}"
+      account.write(path, letters([1, 1_000, 100_000][rng.below(3)]), lent)
     }
 
-    expect room_in(settings) == room
+    if is_accepted { expect room_in(account) == room }
   }
 }
