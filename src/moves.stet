@@ -88,9 +88,9 @@ pub fn Settings.move(edit self, scope: Scope, move: Move, by: EditId) -> Changes
   }
 
   claim if (old self).plan_move(scope, move) returns changes {
-    if not (old self).has_room_for(scope, changes) {
+    if not (old self).grant_has_room_for(scope, changes) {
       fails Refusal.too_large
-    } else if not (old self).has_room_to_stamp(scope, changes) {
+    } else if not (old self).grant_has_room_to_stamp(scope, changes) {
       fails Refusal.too_many_paths
     } else {
       succeeds and identical(result, changes)

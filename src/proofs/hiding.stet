@@ -244,8 +244,8 @@ fn attempt(edit settings: Settings, write: Write) -> (Changes?, Outcome) {
   plan = plan_or_none(settings, write)
   if plan is some(planned) {
     _ = (
-      settings.has_room_for(write.scope, planned),
-      settings.has_room_to_stamp(write.scope, planned),
+      settings.grant_has_room_for(write.scope, planned),
+      settings.grant_has_room_to_stamp(write.scope, planned),
     )
   }
 

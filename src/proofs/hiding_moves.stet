@@ -59,7 +59,10 @@ fn attempt_move(
 
   plan = move_plan_or_none(settings, scope, move)
   if plan is some(planned) {
-    _ = (settings.has_room_for(scope, planned), settings.has_room_to_stamp(scope, planned))
+    _ = (
+      settings.grant_has_room_for(scope, planned),
+      settings.grant_has_room_to_stamp(scope, planned),
+    )
   }
 
   changes = settings.move(scope, move, by) catch Refusal(reason) { return (plan, :refused(reason)) }
