@@ -12,8 +12,10 @@ part undo/gone
 part undo/kept
 part undo/swaps
 part undo/turns
+part proofs/acts
 part proofs/hiding
 part proofs/hiding_moves
+part proofs/hiding_writes
 part proofs/moving
 part proofs/returning
 part proofs/sizing

@@ -69,100 +69,6 @@ spec fn are_alike_everywhere(a: Settings, b: Settings, scope: Scope) -> Bool {
   every path: Pointer { is_alike_at(a, b, scope, path) }
 }
 
-proof fn same_objection(a: Settings, b: Settings, scope: Scope, top: Pointer, wanted: Document) {
-  require are_alike_everywhere(a, b, scope)
-  claim a.objection(scope, top, wanted) == b.objection(scope, top, wanted)
-
-  prove every path, node in wanted.nodes {
-    a.can_take(scope, path, node) == b.can_take(scope, path, node)
-  }
-
-  prove every path in wanted.masked { a.is_unmasked(scope, path) == b.is_unmasked(scope, path) }
-
-  prove every path, node in wanted.nodes {
-    if a.can_take(scope, path, node)
-        or (is_reset(scope, top, wanted.nodes.get(top)) and path == top) {
-      (a.node(path) is some(stored)
-          and stored != node
-          and not a.is_replaced(scope, top, wanted, path))
-        == (b.node(path) is some(found)
-          and found != node
-          and not b.is_replaced(scope, top, wanted, path))
-    }
-  }
-}
-
-proof fn same_change(
-  a: Settings,
-  b: Settings,
-  scope: Scope,
-  top: Pointer,
-  wanted: Document,
-  path: Pointer,
-) {
-  require is_alike_at(a, b, scope, path), not scope.secrets.covers(path)
-  require a.objection(scope, top, wanted) is none, b.objection(scope, top, wanted) is none
-  claim a.change_at(scope, top, wanted, path) == b.change_at(scope, top, wanted, path)
-}
-
-pub data Write { scope: Scope, top: Pointer, wanted: Document, by: EditId? }
-
-// Whether a write that was accepted took the settings from `before` to these.
-spec fn Settings.is_written(self, before: Settings, write: Write, changes: Changes) -> Bool {
-  opaque
-  before.is_plan(write.scope, write.top, write.wanted, changes)
-    and @differs_just_by(before, changes, write.by)
-}
-
-proof fn still_alike(
-  a: Settings,
-  b: Settings,
-  after_a: Settings,
-  after_b: Settings,
-  write: Write,
-  in_a: Changes,
-  in_b: Changes,
-) {
-  require look_alike(a, b, write.scope), agree_outside(in_a, in_b, write.scope.secrets)
-  require after_a.is_written(a, write, in_a), after_b.is_written(b, write, in_b)
-  claim look_alike(after_a, after_b, write.scope)
-
-  Write { scope, top, wanted, .. } = write
-  prove every path: Pointer {
-    if scope.secrets.covers(path) {
-      after_a.has_secret_from(a, write, path) and after_b.has_secret_from(b, write, path)
-    }
-  } by {
-    // A secret has what a reset put there in both, or else is untouched in both.
-    only_a_reset_writes_a_secret(a, after_a, write, in_a, path)
-    only_a_reset_writes_a_secret(b, after_b, write, in_b, path)
-  }
-
-  prove every path: Pointer {
-    after_a.node(path) == after_b.node(path)
-      or (after_a.node(path) == a.node(path) and after_b.node(path) == b.node(path))
-  }
-}
-
-spec fn Settings.has_secret_from(self, before: Settings, write: Write, path: Pointer) -> Bool {
-  Write { scope, top, wanted, .. } = write
-  is_replaced = is_reset(scope, top, wanted.nodes.get(top)) and is_within(path, top)
-  @node(path) == if is_replaced { wanted.nodes.get(path) } else { before.node(path) }
-}
-
-proof fn only_a_reset_writes_a_secret(
-  before: Settings,
-  after: Settings,
-  write: Write,
-  changes: Changes,
-  path: Pointer,
-) {
-  require after.is_written(before, write, changes), write.scope.secrets.covers(path)
-  claim after.has_secret_from(before, write, path)
-
-  a_plan_stays_in_scope(before, write.scope, write.top, write.wanted, changes, path)
-}
-
 type Outcome = accepted(Changes) | refused(Refusal)
 
 // Both are refused for the same reason, or both make the same changes outside the secrets.
@@ -178,34 +84,89 @@ spec fn agree_outside(a: Changes, b: Changes, secrets: Secrets) -> Bool {
   every path: Pointer { secrets.covers(path) or a.get(path) == b.get(path) }
 }
 
-// A technician's write, even a reset, gets the same answer from both, and leaves them looking
-// alike. So no series of writes and views tells them apart either.
-pub fn a_write_tells_nothing_hidden(a: Settings, b: Settings, write: Write) -> ProofOnly<Bool>
+// A technician's write, reset or move gets the same answer from both, and leaves them looking
+// alike. So no series of edits and views tells them apart either.
+pub fn an_edit_tells_nothing_hidden(a: Settings, b: Settings, act: Act) -> ProofOnly<Bool>
     fails nothing {
-  proved require look_alike(a, b, write.scope) and write.by is not none
+  proved require look_alike(a, b, act.scope) and act.by is not none
   claim result
 
-  Write { scope, top, wanted, .. } = write
+  scope = act.scope
   prove every path: Pointer { is_alike_at(a, b, scope, path) } by { alike_at(a, b, scope, path) }
-  proof same_objection(a, b, scope, top, wanted)
+  proof same_objection_to_act(a, b, act)
 
   var after_a = copy a, after_b = copy b
-  (plan_a, outcome_a) = attempt(edit after_a, write)
-  (plan_b, outcome_b) = attempt(edit after_b, write)
+  (plan_a, outcome_a) = attempt(edit after_a, act)
+  (plan_b, outcome_b) = attempt(edit after_b, act)
   if (plan_a, plan_b) is (some(in_a), some(in_b)) {
-    prove every path: Pointer {
-      if not scope.secrets.covers(path) { in_a.get(path) == in_b.get(path) }
-    } by {
-      same_change(a, b, scope, top, wanted, path)
-    }
-
+    proof same_plan(a, b, act, in_a, in_b)
     proof same_room(a, b, scope, in_a, in_b)
     if outcome_a is :accepted(_) {
-      proof still_alike(a, b, after_a, after_b, write, in_a, in_b)
+      proof still_alike(a, b, after_a, after_b, act, in_a, in_b)
     }
   }
 
   proof_only(are_alike(outcome_a, outcome_b, scope.secrets) and look_alike(after_a, after_b, scope))
+}
+
+proof fn same_objection_to_act(a: Settings, b: Settings, act: Act) {
+  require look_alike(a, b, act.scope), are_alike_everywhere(a, b, act.scope)
+  claim a.objection_to_act(act) == b.objection_to_act(act)
+
+  match act.kind {
+    :replace(top, wanted) => same_objection(a, b, act.scope, top, wanted)
+    :move(move) => same_objection_to(a, b, act.scope, move)
+  }
+}
+
+proof fn same_plan(a: Settings, b: Settings, act: Act, in_a: Changes, in_b: Changes) {
+  require look_alike(a, b, act.scope), are_alike_everywhere(a, b, act.scope)
+  require a.is_act_plan(act, in_a), b.is_act_plan(act, in_b)
+  claim agree_outside(in_a, in_b, act.scope.secrets)
+  claim if act.kind is :move(_) {
+    every path: Pointer { in_a.get(path) == in_b.get(path) }
+  }
+
+  match act.kind {
+    :replace(top, wanted) => {
+      prove every path: Pointer {
+        if not act.scope.secrets.covers(path) { in_a.get(path) == in_b.get(path) }
+      } by {
+        same_change(a, b, act.scope, top, wanted, path)
+      }
+    }
+    :move(move) => {
+      prove every path: Pointer { in_a.get(path) == in_b.get(path) } by {
+        same_move_at(a, b, act.scope, move, in_a, in_b, path)
+      }
+    }
+  }
+}
+
+// Whether an act that was accepted took the settings from `before` to these.
+spec fn Settings.is_result_of(self, before: Settings, act: Act, changes: Changes) -> Bool {
+  opaque
+  before.is_act_plan(act, changes) and @differs_just_by(before, changes, act.by)
+}
+
+proof fn still_alike(
+  a: Settings,
+  b: Settings,
+  after_a: Settings,
+  after_b: Settings,
+  act: Act,
+  in_a: Changes,
+  in_b: Changes,
+) {
+  require look_alike(a, b, act.scope), are_alike_everywhere(a, b, act.scope)
+  require after_a.is_result_of(a, act, in_a), after_b.is_result_of(b, act, in_b)
+  claim look_alike(after_a, after_b, act.scope)
+
+  same_plan(a, b, act, in_a, in_b)
+  match act.kind {
+    :replace(_, _) => alike_after_a_write(a, b, after_a, after_b, act, in_a, in_b)
+    :move(_) => alike_after_same_changes(a, b, after_a, after_b, act.scope, in_a, in_b, act.by)
+  }
 }
 
 spec fn Settings.limit_passed(self, scope: Scope, by: EditId?, changes: Changes) -> Refusal? {
@@ -217,13 +178,13 @@ spec fn Settings.limit_passed(self, scope: Scope, by: EditId?, changes: Changes)
   if by is not none and is_full { :too_many_paths } else { none }
 }
 
-// Makes a write. Unless there's an objection, this also returns what it would have changed.
-fn attempt(edit settings: Settings, write: Write) -> (Changes?, Outcome) {
-  proved require write.by is not none
+// Makes an edit. Unless there's an objection, this also returns what it would have changed.
+fn attempt(edit settings: Settings, act: Act) -> (Changes?, Outcome) {
+  proved require act.by is not none
   spec was = old settings
-  spec objection = was.objection(write.scope, write.top, write.wanted)
+  spec objection = was.objection_to_act(act)
   claim if result.0 is some(planned) {
-    was.is_plan(write.scope, write.top, write.wanted, planned)
+    was.is_act_plan(act, planned) and objection is none
   } else {
     objection is not none
   }
@@ -231,33 +192,26 @@ fn attempt(edit settings: Settings, write: Write) -> (Changes?, Outcome) {
   claim match result.1 {
     :accepted(changes) => result.0 is some(planned)
       and identical(changes, planned)
-      and was.limit_passed(write.scope, write.by, planned) is none
-      and settings.is_written(was, write, planned)
+      and was.limit_passed(act.scope, act.by, planned) is none
+      and settings.is_result_of(was, act, planned)
     :refused(reason) => identical(settings, was)
       and (if result.0 is some(planned) {
-        was.limit_passed(write.scope, write.by, planned)
+        was.limit_passed(act.scope, act.by, planned)
       } else {
         objection
       }) == reason
   }
 
-  plan = plan_or_none(settings, write)
+  plan = settings.plan_act(act)
   if plan is some(planned) {
-    _ = (
-      settings.grant_has_room_for(write.scope, planned),
-      settings.grant_has_room_to_stamp(write.scope, planned),
-    )
+    // What `replace` and `move` claim about the limits supposes that these two return, since their
+    // sums could overflow. Calling them shows that they do, so their answers aren't needed.
+    _ = settings.grant_has_room_for(act.scope, planned)
+    _ = settings.grant_has_room_to_stamp(act.scope, planned)
   }
 
-  changes = settings.replace(write.scope, write.top, write.wanted, write.by) catch Refusal(reason) {
-    return (plan, :refused(reason))
-  }
-
+  changes = settings.act(act) catch Refusal(reason) { return (plan, :refused(reason)) }
   (plan, :accepted(changes))
-}
-
-fn plan_or_none(settings: Settings, write: Write) -> Changes? {
-  settings.plan(write.scope, write.top, write.wanted) catch _ { return none }
 }
 
 proof fn same_room(a: Settings, b: Settings, scope: Scope, in_a: Changes, in_b: Changes) {

@@ -1,77 +1,5 @@
-// Nor can a technician tell what's hidden by trying to move things.
+// Lemmas about a move, which `an_edit_tells_nothing_hidden` needs.
 part of setting_tree
-
-// A move gets the same answer from both, and leaves them looking alike.
-pub fn a_move_tells_nothing_hidden(
-  a: Settings,
-  b: Settings,
-  scope: Scope,
-  move: Move,
-  by: EditId,
-) -> ProofOnly<Bool> fails nothing {
-  proved require look_alike(a, b, scope)
-  claim result
-
-  prove every path: Pointer { is_alike_at(a, b, scope, path) } by { alike_at(a, b, scope, path) }
-  proof same_objection_to(a, b, scope, move)
-
-  var after_a = copy a, after_b = copy b
-  (plan_a, outcome_a) = attempt_move(edit after_a, scope, move, by)
-  (plan_b, outcome_b) = attempt_move(edit after_b, scope, move, by)
-  if (plan_a, plan_b) is (some(in_a), some(in_b)) {
-    prove every path: Pointer { in_a.get(path) == in_b.get(path) } by {
-      same_move_at(a, b, scope, move, in_a, in_b, path)
-    }
-
-    proof same_room(a, b, scope, in_a, in_b)
-    if outcome_a is :accepted(_) {
-      proof alike_after_same_changes(a, b, after_a, after_b, scope, in_a, in_b, by)
-    }
-  }
-
-  proof_only(are_alike(outcome_a, outcome_b, scope.secrets) and look_alike(after_a, after_b, scope))
-}
-
-// Makes a move. Unless there's an objection, this also returns what it would have changed.
-fn attempt_move(
-  edit settings: Settings,
-  scope: Scope,
-  move: Move,
-  by: EditId,
-) -> (Changes?, Outcome) {
-  spec was = old settings
-  spec objection = was.objection_to(scope, move)
-  claim if result.0 is some(planned) {
-    was.is_move_plan(scope, move, planned) and objection is none
-  } else {
-    objection is not none
-  }
-
-  claim match result.1 {
-    :accepted(changes) => result.0 is some(planned)
-      and identical(changes, planned)
-      and was.limit_passed(scope, by, planned) is none
-      and settings.differs_just_by(was, planned, by)
-    :refused(reason) => identical(settings, was)
-      and (if result.0 is some(planned) { was.limit_passed(scope, by, planned) } else { objection })
-        == reason
-  }
-
-  plan = move_plan_or_none(settings, scope, move)
-  if plan is some(planned) {
-    _ = (
-      settings.grant_has_room_for(scope, planned),
-      settings.grant_has_room_to_stamp(scope, planned),
-    )
-  }
-
-  changes = settings.move(scope, move, by) catch Refusal(reason) { return (plan, :refused(reason)) }
-  (plan, :accepted(changes))
-}
-
-fn move_plan_or_none(settings: Settings, scope: Scope, move: Move) -> Changes? {
-  settings.plan_move(scope, move) catch _ { return none }
-}
 
 // Whether all of the branch at `top` is granted, and none of it is held back.
 spec fn Settings.shows_all_of(self, scope: Scope, top: Pointer) -> Bool {
@@ -168,7 +96,7 @@ proof fn alike_after_same_changes(
   scope: Scope,
   in_a: Changes,
   in_b: Changes,
-  by: EditId,
+  by: EditId?,
 ) {
   require look_alike(a, b, scope), every path: Pointer { in_a.get(path) == in_b.get(path) }
   require after_a.differs_just_by(a, in_a, by), after_b.differs_just_by(b, in_b, by)

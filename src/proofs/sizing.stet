@@ -2,30 +2,13 @@
 part of setting_tree
 
 // What the writer sees is within 256 KiB afterward, or else is no larger than it was.
-pub fn no_write_grows_past_the_limit(before: Settings, write: Write) -> ProofOnly<Bool>
-    fails nothing {
-  proved require write.by is not none
+pub fn no_edit_grows_past_the_limit(before: Settings, act: Act) -> ProofOnly<Bool> fails nothing {
+  proved require act.by is not none
   claim result
 
-  Write { scope, top, wanted, by } = write
+  scope = act.scope
   var after = copy before
-  changes = after.replace(scope, top, wanted, by) catch _ { return proof_only(true) }
-
-  spec (was, now) = (SpecMap.of(before.nodes), SpecMap.of(after.nodes))
-  proof changes_add_up(scope, was, now, SpecMap.of(changes))
-  proof_only(size_seen(scope, now) <= max(size_seen(scope, was), 256 * 1_024))
-}
-
-pub fn no_move_grows_past_the_limit(
-  before: Settings,
-  scope: Scope,
-  move: Move,
-  by: EditId,
-) -> ProofOnly<Bool> fails nothing {
-  claim result
-
-  var after = copy before
-  changes = after.move(scope, move, by) catch _ { return proof_only(true) }
+  changes = after.act(act) catch _ { return proof_only(true) }
 
   spec (was, now) = (SpecMap.of(before.nodes), SpecMap.of(after.nodes))
   proof changes_add_up(scope, was, now, SpecMap.of(changes))

@@ -2,28 +2,6 @@
 // true for every input.
 part of setting_tree
 
-// A write of either kind.
-pub data Act { scope: Scope, kind: ActKind, by: EditId? }
-pub type ActKind = replace(top: Pointer, wanted: Document) | move(Move)
-
-fn Settings.act(edit self, act: Act) -> Changes {
-  claim if fails { identical(self, old self) }
-  claim if succeeds {
-    @differs_just_by(old self, result, act.by)
-      and is_from_a_tree(result)
-      and @notes_kept(old self, result, act.by)
-      and @notes_turn(old self, result, act.by)
-  }
-
-  match act.kind {
-    :replace(top, wanted) => @replace(act.scope, top, wanted, act.by)
-    :move(move) => {
-      id = act.by else fail Refusal.outside_grant  // Only technicians move things.
-      @move(act.scope, move, id)
-    }
-  }
-}
-
 // All else that an undo is given. The proofs hold whatever it is.
 pub data UndoContext { move: Move?, secrets: Secrets, receipts: Map<EditId, Changes> }
 
