@@ -22,6 +22,14 @@ pub fn start(take extra_settings: List<exec.EnvVar> = []) -> exec.Child {
   server
 }
 
+pub fn stop(server: exec.Child, time_limit: Duration = 10s) {
+  if exec.stop(server, :term, time_limit) is not :exited(0) {
+    panic("the server didn't stop cleanly")
+  }
+}
+
+pub fn kill(server: exec.Child) { _ = exec.stop(server, :kill, 0s) }
+
 pub fn send(api: web.Client, method: Str, path: Url, body: Str) -> web.Response {
   request = web.Request {
     method,
@@ -46,6 +54,15 @@ pub fn sign_in(path: Url, name: Str) -> web.Client {
   token = call(api, "POST", path, login, 200).at("token").text()
   api.auth = web.bearer_from_secret(copy token, url)
   api
+}
+
+pub fn settings_of(employee: web.Client) -> Text {
+  call(employee, "GET", "/settings", "", 200).json()
+}
+
+// Panics with `problem` unless the employee's settings are the `expected` ones.
+pub fn check_settings(employee: web.Client, expected: Str, problem: Literal) {
+  if settings_of(employee) != expected { panic("{problem}") }
 }
 
 // As many branches as a list may have, each as deep and as long as a path may be.

@@ -4,9 +4,12 @@
 import exec
 import tasks
 import web
-import ./driver { call, largest_request, open_session, send, sign_in, start }
+import ./driver {
+  call, check_settings, largest_request, open_session, send, settings_of, sign_in, start, stop,
+}
 
-// Each read in one of Bo's sessions adds 250 KB to its receipt.
+// Each read in one of Bo's sessions adds 250 KB to its receipt, which has room for 32 of them. So
+// 30 sessions hold more than the server's 200 MB.
 type Filler { bo: web.Client, root: web.Client, sessions: List<Url>, reads: Int = 0 }
 
 fn Filler.new(take root: web.Client) -> Filler {
@@ -47,12 +50,12 @@ fn call_when_settled(api: web.Client, method: Str, path: Url, body: Str, status:
 
 // No kind of edit gets through or is recorded, but a view still does.
 fn try_editing(ann: web.Client, technician: web.Client, session: Url) {
-  before = call(ann, "GET", "/settings", "", 200).json()
+  before = settings_of(ann)
   _ = call(technician, "DELETE", "{session}/settings/mail/rules", "", 507)
   _ = call(technician, "PUT", "{session}/settings/mail/rules", "1", 507)
   _ = call(technician, "PUT", "{session}/settings", `{"mail":{}}`, 507)
   _ = call(technician, "POST", "{session}/move", `{"from":"/mail/rules","to":"/mail/r"}`, 507)
-  if call(ann, "GET", "/settings", "", 200).json() != before { panic("an edit got through") }
+  check_settings(ann, before, "an edit got through")
 
   call_when_settled(technician, "POST", "{session}/view", `{"path":"/mail"}`, 200)
   entries = call(ann, "GET", "{session}/receipt", "", 200).at("entries").items().count()
@@ -101,7 +104,7 @@ fn main() {
   _ = call(ann, "PUT", "/settings/mail/rules", "\"{"r".repeat(20_000)}\"", 204)
   tess_on_mail = open_session(ann, root, ["/mail"], technician: "tess")
   root_on_mail = open_session(ann, root, ["/mail"])
-  original = call(ann, "GET", "/settings", "", 200).json()
+  original = settings_of(ann)
   _ = call(tess, "DELETE", "{sessions[0]}/settings/vpn", "", 200)
 
   // Tom has no session. Both he and Tess have stored responses, which a removal may withhold.
@@ -117,7 +120,7 @@ fn main() {
   try_editing(ann, tess, tess_on_mail)
   try_editing(ann, root, root_on_mail)
   call_when_settled(ann, "POST", "{sessions[0]}/receipt/1/undo", "", 204)
-  if call(ann, "GET", "/settings", "", 200).json() != original { panic("the undo left a trace") }
+  check_settings(ann, original, "the undo left a trace")
 
   // A session can be ended, and an edit in it is then refused for that.
   try_ending(ann, root, tess_on_mail, :end_session)
@@ -132,5 +135,5 @@ fn main() {
   _ = call(root, "PUT", "/members/tess/role", `{"role":"technician"}`, 204)
   _ = call(tess, "POST", "{sessions[3]}/view", `{}`, 403)
 
-  if exec.stop(server, :term, 10s) is not :exited(0) { panic("the server didn't stop cleanly") }
+  stop(server)
 }

@@ -3,7 +3,9 @@
 import exec
 import json
 import web
-import ./driver { call, largest_branches, largest_request, open_session, send, sign_in, start }
+import ./driver {
+  call, kill, largest_branches, largest_request, open_session, send, sign_in, start, stop,
+}
 
 // `second` is an account that Tess has signed up, to file tickets for herself.
 data Siege { ann: web.Client, tess: web.Client, root: web.Client, second: web.Client }
@@ -56,10 +58,7 @@ fn check_ended(employee: web.Client, session: Url) {
   if reason != "technician_left" { panic("the session ended as {reason}") }
 }
 
-fn stop(server: exec.Child) {
-  if exec.stop(server, :term, 30s) is not :exited(0) { panic("the server didn't stop cleanly") }
-}
-
+// With their requests, 100 of the largest sessions are over the 64 MiB that one change may write.
 fn try_many_large_sessions() {
   data_folder = exec.EnvVar { name: "DATA", value: "large" }
   var server = start([data_folder])
@@ -72,14 +71,15 @@ fn try_many_large_sessions() {
   check_ended(siege.ann, mail)
   for session in others { check_ended(siege.second, session) }
 
-  _ = exec.stop(server, :kill, 0s)
+  kill(server)
   server = start([data_folder])
   siege.give_role("technician")
   if siege.check_shut_out(mail) != "session_ended" { panic("the old session came back") }
   _ = call(siege.tess, "POST", "{siege.lend_mail()}/view", `{"path":"/mail"}`, 200)
-  stop(server)
+  stop(server, 30s)
 }
 
+// 400 sessions have room for more requests than fit in 200 MB.
 fn try_with_memory_short() {
   environment = [
     exec.EnvVar { name: "DATA", value: "short" },
@@ -93,11 +93,11 @@ fn try_with_memory_short() {
   siege.give_role("employee")
   _ = siege.check_shut_out(mail)
 
-  _ = exec.stop(server, :kill, 0s)
+  kill(server)
   server = start(copy environment)
   _ = siege.check_shut_out(mail)
   check_ended(siege.ann, mail)
-  stop(server)
+  stop(server, 30s)
 }
 
 fn main() {
