@@ -130,6 +130,7 @@ fn main() {
   for i, session in crowded { try_ending(ann, root, session, Ending.all[i]) }
 
   filler.fill_until_refused(:staff)
+  for name in ["root", "tess"] { _ = sign_in("/login", name) }
   for i, ending in Ending.all { try_ending(ann, root, sessions[i], ending) }
   _ = call(with_key(root, "k"), "PUT", "/members/tom/role", `{"role":"employee"}`, 204)
   _ = call(root, "PUT", "/members/tess/role", `{"role":"technician"}`, 204)
