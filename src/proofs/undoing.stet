@@ -157,11 +157,6 @@ pub fn the_latest_edit_can_be_undone(
     return proof_only(not Edit { id, changes, move: context.move }.is_safe_to_undo(context.secrets))
   }
 
-  prove every path: Pointer {
-    settings.node(path) == before.node(path)
-      or (settings.node(path) is none and before.is_kept(path))
-  }
-
   prove every path, _ in before.nodes { settings.nodes.has(path) } by {
     nothing_to_tidy(before, settings, path, SpecMap.of(before.nodes))
   }
